@@ -1,0 +1,126 @@
+// Turns files into pages: each image with its companion, in the order that they were scanned.
+import json { Json }
+import ./companion { Label, PageNumber, Printed }
+import ./scans { File, Scan }
+
+// What happened between the previous page and this one.
+pub type Gap =
+  | unbroken
+  | stop        // The scanner paused or its counter restarted, as at a jam or between passes.
+  | lost(Size)  // The counter skipped this many pages while the scanner kept running.
+
+pub Gap is Json
+
+pub data Page is Json {
+  files: Files,
+  written: Moment,
+  label: Label,
+  has_image: Bool,
+  gap: Gap = :unbroken,
+}
+
+// The image comes first, if there is one.
+type Files = List<File> where it.size > 0
+
+pub fn Page.name(self) -> Str { @files[0].name }
+
+pub fn Page.is_spoiled(self) -> Bool { not @has_image or @label is :unreadable }
+
+pub fn Page.printed(self) -> Printed? {
+  if @label is :numbered(printed) { printed } else { none }
+}
+
+pub fn Page.number(self) -> PageNumber? { @printed()?.number }
+
+// `arrived` has only images and companions. `previous` is the last page before these.
+pub fn from_scans(arrived: [Scan], previous: Page?, pause: Duration) -> List<Page> {
+  var pages = List<Page>()
+  for _, namesakes in arrived.group_by(scan => copy scans.stem(scan.file.name)) {
+    pages.append(pair_up(namesakes))
+  }
+
+  pages.sort_by(page => page.files[0].serial)
+  pages = restore_order(pages)
+  for at in 0..pages.size {
+    before = if at > 0 { pages[at - 1] } else { previous else continue }
+    pages[at].gap = gap_between(before, pages[at], pause)
+  }
+
+  pages
+}
+
+// A restarted counter gives several pages the same name. If one of those lacks a file, position
+// can't say which, so the files that were written closest together are paired first.
+fn pair_up(namesakes: [Scan]) -> List<Page> {
+  var images = namesakes.filter(scan => scan.content is not :companion(_))
+  var companions = namesakes.filter(scan => scan.content is :companion(_))
+  var pages = List<Page>()
+  if images.size == companions.size {
+    for at, image in images { pages.push(page_of([image, companions[at]])) }
+    return pages
+  }
+
+  while closest_pair(images, companions) is some((image, companion)) {
+    pages.push(page_of([images.remove(image), companions.remove(companion)]))
+  }
+
+  pages + (images + companions).map(alone => page_of([alone]))
+}
+
+fn closest_pair(images: [Scan], companions: [Scan]) -> (Size, Size)? {
+  var pairs = List<(Duration, Size, Size)>()
+  for at, image in images {
+    nearest = try companions.find_min_by(companion => apart(image.written, companion.written))
+    pairs.push((apart(image.written, companions[nearest].written), at, nearest))
+  }
+
+  (_, image, companion) = try pairs.min_by(pair => pair.0)
+  (image, companion)
+}
+
+fn apart(a: Moment, b: Moment) -> Duration {
+  if a < b { b - a } else { a - b }
+}
+
+fn page_of(parts: [Scan]) -> Page {
+  Page {
+    files: parts.map(part => part.file),
+    written: parts[0].written,
+    label: if parts.last()?.content is some(:companion(label)) { label } else { :unreadable },
+    has_image: parts[0].content is :image,
+  }
+}
+
+// A slow upload can be overtaken. A page goes back if it fills a hole in the counter's current run.
+fn restore_order(take arrived: List<Page>) -> List<Page> {
+  var pages = List<Page>()
+  for page in take arrived { pages.insert(hole_for(page, pages) else pages.size, page) }
+  pages
+}
+
+fn hole_for(page: Page, pages: [Page]) -> Size? {
+  for at in reverse 1..pages.size {
+    if (try counter_step(page, pages[at])) <= 0 { return none }
+    if (try counter_step(pages[at - 1], pages[at])) <= 0 { return none }
+    if (try counter_step(pages[at - 1], page)) > 0 { return at }
+  }
+
+  none
+}
+
+// How far the counter went up. It's none unless both names are in one series.
+fn counter_step(from: Page, to: Page) -> Int? {
+  first = try scans.counter(from.name())
+  second = try scans.counter(to.name())
+  if first.series == second.series { second.value - first.value } else { none }
+}
+
+fn gap_between(before: Page, page: Page, pause: Duration) -> Gap {
+  if apart(before.written, page.written) >= pause { return :stop }
+  if scans.counter(before.name()) is none and scans.counter(page.name()) is none {
+    return :unbroken
+  }
+
+  step = counter_step(before, page) else return :stop
+  if step < 1 { :stop } else if step == 1 { :unbroken } else { :lost(step - 1) }
+}

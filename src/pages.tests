@@ -1,0 +1,82 @@
+// Each word is a file's name, and "+" is a minute's wait. A companion's page number is its serial.
+fn arrive(names: Str) -> List<Scan> {
+  var arrived = List<Scan>(), now = Moment.epoch()
+  for name in names.words() {
+    now = now + if name == "+" { 1m } else { 100ms }
+    if name == "+" { continue }
+    serial = arrived.size + 1
+    content: scans.Content = if name.ends_with(".txt") {
+      :companion(companion.parse("page: {serial}"))
+    } else {
+      :image
+    }
+
+    arrived.push(Scan { file: File { serial, name }, written: now, content })
+  }
+
+  arrived
+}
+
+// Shows each page as its files' serials, with "?" if it's spoiled.
+fn pages_of(names: Str) -> Text {
+  from_scans(arrive(names), none, 5s)
+    .map(page => {
+      gap = match page.gap {
+        :unbroken => ""
+        :stop => "| "
+        :lost(count) => "lost {count} "
+      }
+
+      serials = page.files.map(file => "{file.serial}").join("+")
+      "{gap}{serials}{if page.is_spoiled() { "?" } else { "" }}"
+    })
+    .join(" ")
+}
+
+test "a companion may come before its image, or long after it" {
+  expect pages_of("1.txt 1.tif 2.tif 3.tif + 2.txt 3.tif.txt") == "2+1 3+5 4+6"
+}
+
+test "a pause, a restarted counter and a new series are stops" {
+  expect pages_of("1.tif 1.txt + 2.tif 2.txt") == "1+2 | 3+4"
+  expect pages_of("9999.tif 9999.txt 0000.tif 0000.txt") == "1+2 | 3+4"
+  expect pages_of("a1.tif a1.txt b2.tif b2.txt") == "1+2 | 3+4"
+  expect pages_of("a.tif a.txt b.tif b.txt") == "1+2 3+4"
+}
+
+test "a skipped counter means lost pages, unless the scanner stopped" {
+  expect pages_of("1.tif 1.txt 4.tif 4.txt") == "1+2 lost 2 3+4"
+  expect pages_of("1.tif 1.txt + 4.tif 4.txt") == "1+2 | 3+4"
+}
+
+test "a page that was overtaken goes back to its place" {
+  expect pages_of("1.tif 1.txt 3.tif 3.txt 4.tif 4.txt 2.tif 2.txt") == "1+2 7+8 3+4 5+6"
+}
+
+test "a name that's reused after a jam doesn't borrow the other page's file" {
+  expect pages_of("1.tif + 1.tif 1.txt") == "1? | 2+3"
+  expect pages_of("1.tif + 1.txt 1.tif") == "1? | 3+2"
+  expect pages_of("1.txt + 1.tif 1.txt") == "1? | 2+3"
+  expect pages_of("1.tif + 1.tif 1.txt 1.txt") == "1+3 | 2+4"
+}
+
+test "the first page's gap is measured from the page before it" {
+  previous = from_scans(arrive("1.tif 1.txt"), none, 5s)[0]
+  expect from_scans(arrive("3.tif 3.txt"), previous, 5s)[0].gap == :lost(1)
+}
+
+table Name | text: Str {
+  a        | "1.tif"
+  b        | "1.txt"
+  c        | "2.tif"
+  d        | "2.txt"
+  e        | "3.tif"
+  f        | "3.txt"
+  wait     | "+"
+}
+
+test "every file is in exactly one page" (names: List<Name>) {
+  arrived = arrive(names.map(name => name.text).join(" "))
+  files = from_scans(arrived, none, 5s).flat_map(page => page.files)
+  expect files.sorted_by(file => file.serial) == arrived.map(scan => scan.file)
+}

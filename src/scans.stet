@@ -1,0 +1,54 @@
+// The files that the scanner delivers, and what their names say.
+import json { Json }
+import ./companion { Label }
+
+// Scanners reuse names, so each file gets a serial number as it arrives.
+pub data File is Json { serial: Size, name: Text }
+
+pub type Content = image | empty_image | companion(Label) | other
+
+pub data Scan is Json { file: File, written: Moment, content: Content }
+
+pub Content is Json
+
+pub type Kind = image | companion | other
+
+// A name such as scan_0042 is in the series "scan_".
+pub data Counter { series: Str, value: Int }
+
+const image_extensions: List<Text> = [
+  "bmp", "gif", "jp2", "jpeg", "jpg", "pbm", "pdf", "pgm", "png", "pnm", "ppm", "tif", "tiff",
+  "webp",
+]
+
+pub fn extension(name: Str) -> Text { (name.cut_last('.').1 else "").lower_ascii() }
+
+pub fn kind_of(name: Str) -> Kind {
+  suffix = extension(name)
+  if suffix == "txt" { :companion } else if image_extensions.has(suffix) { :image } else { :other }
+}
+
+// What an image's name shares with its companion's, which may be a.txt or a.tif.txt.
+pub fn stem(name: Str) -> Str {
+  base = name.cut_last('.').0
+  if kind_of(name) is :companion and kind_of(base) is :image { base.cut_last('.').0 } else { base }
+}
+
+pub fn counter(name: Str) -> Counter? {
+  base = stem(name)
+  start = if base.bytes.find_last_where(byte => not byte.is_digit()) is some(at) {
+    at + 1
+  } else {
+    0
+  }
+
+  Counter { series: base[..start], value: try base[start..].to_int() }
+}
+
+test "what a name says" {
+  expect kind_of("a.TIF") == :image and kind_of("a.tif.txt") == :companion
+  expect kind_of(each("Thumbs.db", "tif")) == :other
+  expect stem(each("v1.2.tif", "v1.2.txt", "v1.2.tif.txt")) == "v1.2"
+  expect counter("é_0042.tif.txt") == Counter { series: "é_", value: 42 }
+  expect counter("cover.tif") is none
+}
