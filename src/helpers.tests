@@ -1,0 +1,44 @@
+// A short notation for what comes out of the scanner. Each word is one of:
+//
+//   3, 3/8   a numbered page, with the printed total     _   an unnumbered page
+//   A, A'    the front and the back of a separator       ?   a page with no companion
+//   A:mode   a front with a word after its code          3!  a page whose image is empty
+//   |        a stop                                      ~   a page that the counter shows was lost
+//
+// A word can end in a tag, such as 3.new, to tell two scans apart.
+import ./companion
+import ./pages { Gap, Page }
+import ./scans { File }
+
+pub fn companion_text(word: Str) -> Text? {
+  mark = word.cut('.').0.trim_suffix("!")
+  if mark == "?" { return none }
+  if mark == "_" { return "" }
+  if mark.bytes[0].is_digit() { return "page: {mark.replace("/", " of ")}\n" }
+  "separator: {mark.replace("'", " back").replace(":", " ")}\n"
+}
+
+// Each page is named by its word.
+pub fn scanned(words: Str, first_serial: Size = 0) -> List<Page> {
+  var found = List<Page>(), gap = Gap.unbroken
+  for word in words.words() {
+    if word == "|" or word == "~" {
+      gap = if word == "|" { :stop } else { :lost(1) }
+      continue
+    }
+
+    found.push(Page {
+      files: [File { serial: first_serial + found.size, name: word }],
+      written: Moment.epoch(),
+      label: if companion_text(word) is some(text) { companion.parse(text) } else { :unreadable },
+      has_image: not word.contains("!"),
+      gap,
+    })
+
+    gap = :unbroken
+  }
+
+  found
+}
+
+pub fn shown(list: [Page]) -> Text { list.map(page => copy page.name()).join(" ") }

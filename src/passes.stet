@@ -1,0 +1,101 @@
+// One side of one deed's sheets, as it went through the scanner.
+import ./pages { Gap, Page }
+
+pub table Side | step: Int {
+  front        | 2
+  back         | -2
+}
+
+// `pages` are in the order of the sheets, so a pass of backs has been turned around.
+pub data Pass {
+  pages: List<Page>,
+  fed_again: List<Page>,  // scans of a sheet that's also in `pages`
+  is_shaky: Bool,         // The scanner stopped, and an unnumbered sheet could have been fed twice.
+}
+
+pub fn Pass.new(scanned: [Page], side: Side) -> Pass {
+  var kept = List<Page>(), fed_again = List<Page>()
+  var before_stop = 0  // how many of `kept` came before the latest stop
+  for at, page in scanned {
+    if page.gap is :stop { before_stop = kept.size }
+    if is_jam_victim(kept, scanned[at..], side) {
+      fed_again.push(page)
+    } else if page.number() is some(number)
+        and kept[..before_stop].find_where(other => other.number() == number) is some(earlier) {
+      fed_again.push(if page.is_spoiled() { page } else { replace(edit kept[earlier], page) })
+    } else {
+      kept.push(page)
+    }
+  }
+
+  if side is :back { kept.reverse() }
+  is_shaky = stops(scanned).any(at => at > 0) and kept.any(page => page.number() is none)
+  Pass { pages: kept, fed_again, is_shaky }
+}
+
+// A sheet that jams often leaves a scan with no number. It's known to have been fed again if the
+// numbers on both sides of it leave no room for another sheet.
+fn is_jam_victim(kept: [Page], rest: [Page], side: Side) -> Bool {
+  [page, next, ..] = rest else return false
+  if page.number() is not none or next.gap is not :stop { return false }
+  after = next.number() else return false
+  before = (kept.last() else return side is :front and after == 1).number() else return false
+  if side is :front { after <= before + side.step } else { after >= before + side.step }
+}
+
+fn stops(scanned: [Page]) -> List<Size> {
+  var found = List<Size>()
+  for at, page in scanned {
+    if page.gap is :stop { found.push(at) }
+  }
+
+  found
+}
+
+// The bottom deed of a stack has no separator between its fronts and its backs. This returns how
+// many of its pages are fronts, or none if nothing shows that. It never just splits them in half,
+// since that would hide a miscount. `last_gap` comes after the last page.
+pub fn find_turn(scanned: [Page], last_gap: Gap) -> Size? {
+  var candidates = stops(scanned)
+  if last_gap is :stop { candidates.push(scanned.size) }
+
+  // This comes first because odd and even don't tell the sides apart in every deed.
+  if candidates is [only] and only * 2 == scanned.size { return only }
+
+  earliest = if scanned.find_last_where(page => has_parity(page, 1)) is some(at) {
+    at + 1
+  } else {
+    0
+  }
+
+  latest = scanned.find_where(page => has_parity(page, 0)) else scanned.size
+  if earliest == latest { return earliest }
+  if earliest < latest { candidates.retain(at => earliest <= at <= latest) }
+  if candidates is [only] { only } else { none }
+}
+
+fn has_parity(page: Page, remainder: Int) -> Bool {
+  page.number() is some(number) and number % 2 == remainder
+}
+
+// Counts the pages of each stretch in which no sheet can have been fed twice: the scanner didn't
+// stop, and the printed numbers didn't turn back. So a deed has at least that many sheets.
+pub fn run_sizes(scanned: [Page], side: Side) -> List<Size> {
+  var sizes = List<Size>(), size = 0, latest: Int? = none
+  for page in scanned {
+    turns_back = latest is some(before)
+      and page.number() is some(number)
+      and (number - before) * side.step <= 0
+    if size > 0 and (page.gap is :stop or turns_back) {
+      sizes.push(size)
+      size = 0
+      latest = none
+    }
+
+    size += 1
+    if page.number() is some(number) { latest = number }
+  }
+
+  if size > 0 { sizes.push(size) }
+  sizes
+}

@@ -1,0 +1,53 @@
+import ./helpers { scanned, shown }
+
+fn cleaned(words: Str, side: Side) -> (Text, Text) {
+  pass = Pass(scanned(words), side)
+  (shown(pass.pages), shown(pass.fed_again))
+}
+
+fn turn(words: Str) -> Size? { find_turn(scanned(words), :unbroken) }
+
+test "backs are put in the order of their sheets" {
+  expect cleaned("_ 4 2", :back) == ("2 4 _", "")
+}
+
+test "sheets that are fed again after a jam replace their first scans" {
+  expect cleaned("1 3 5 | 3.new 5.new 7", :front) == ("1 3.new 5.new 7", "3 5")
+  expect cleaned("6 4 | 4.new 2", :back) == ("2 4.new 6", "4")
+  expect cleaned("1 3 | 3! | 5", :front) == ("1 3 5", "3!")
+}
+
+test "a number that repeats with no stop isn't a second feed" {
+  expect cleaned("1 3 1 3", :front) == ("1 3 1 3", "")
+}
+
+test "a jam's unnumbered scan is left out only if there's no room for it" {
+  expect cleaned("1 ? | 3", :front) == ("1 3", "?")
+  expect cleaned("_ | 1", :front) == ("1", "_")
+  expect cleaned("6 _ | 4", :back) == ("4 6", "_")
+  expect cleaned("1 _ | 5", :front) == ("1 _ 5", "")
+  expect cleaned("_ | 4 2", :back) == ("2 4 _", "")
+  expect cleaned("1 _ 3", :front) == ("1 _ 3", "")
+}
+
+test "a stop among unnumbered pages makes a pass shaky" {
+  expect Pass(scanned("_ | _"), :front).is_shaky
+  expect not Pass(scanned(each("| _ _", "1 | 3", "1 ? | 3")), :front).is_shaky
+}
+
+test "the turn is found by page numbers, or by the only stop that they allow" {
+  expect turn("1 3 4 2") == 2 and turn("1 | 3 5 4 2") == 3
+  expect turn("1 | 3 | _ 2") == 2 and turn("_ _ _ | _") == 3
+  expect turn("1 2 | _ _") == 2 and turn("1 2 3 | _ _") == 3
+  expect find_turn(scanned("_ _"), :stop) == 2
+}
+
+test "the turn is never guessed" {
+  expect turn(each("_ _ _ _", "1 3 _ 2", "_ _ | _ | _")) is none
+  expect find_turn(scanned("_ | _"), :stop) is none
+}
+
+test "a run ends at a stop, or where the numbers turn back" {
+  expect run_sizes(scanned("| 1 _ 5 | 5 7 1"), :front) == [3, 2, 1]
+  expect run_sizes(scanned("_ 4 2 4"), :back) == [3, 1]
+}
