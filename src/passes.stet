@@ -15,7 +15,7 @@ pub data Pass {
 
 pub fn Pass.new(scanned: [Page], side: Side) -> Pass {
   var kept = List<Page>(), fed_again = List<Page>()
-  var before_stop = 0  // how many of `kept` came before the latest stop
+  var before_stop = 0  // how many of `kept` the clerk may be feeding again
   for at, page in scanned {
     if page.gap is :stop { before_stop = kept.size }
     if is_jam_victim(kept, scanned[at..], side) {
@@ -24,6 +24,7 @@ pub fn Pass.new(scanned: [Page], side: Side) -> Pass {
         and kept[..before_stop].find_where(other => other.number() == number) is some(earlier) {
       fed_again.push(if page.is_spoiled() { page } else { replace(edit kept[earlier], page) })
     } else {
+      if page.number() is not none { before_stop = 0 }
       kept.push(page)
     }
   }

@@ -17,7 +17,8 @@ test "sheets that are fed again after a jam replace their first scans" {
   expect cleaned("1 3 | 3! | 5", :front) == ("1 3 5", "3!")
 }
 
-test "a number that repeats with no stop isn't a second feed" {
+test "a repeated number is a second feed only straight after a stop" {
+  expect cleaned("1 3 | 5 3", :front) == ("1 3 5 3", "")
   expect cleaned("1 3 1 3", :front) == ("1 3 1 3", "")
 }
 
