@@ -7,6 +7,7 @@ import json { Json }
 import ./companion { Mode, Separator }
 import ./pages { Gap, Page }
 import ./passes
+import ./trouble { Trouble }
 
 // One trip of one deed through the scanner. Pages are in the order that they were scanned.
 pub data Reading { code: Text, mode: Mode, separators: List<Page>, sides: Sides }
@@ -16,9 +17,7 @@ pub type Sides = clear(Passes) | doubtful(Doubt)
 pub data Passes { fronts: List<Page>, backs: List<Page>, lost: Size }
 
 // The pages may be of either side, or of another deed.
-pub data Doubt { pages: List<Page>, least_sheets: Size, cause: Cause }
-
-pub type Cause = no_backs | separator_missed | turn_unknown
+pub data Doubt { pages: List<Page>, least_sheets: Size, cause: Trouble }
 
 // A deed whose separator's back hasn't been seen yet.
 pub data OpenDeed is Json {
@@ -112,7 +111,7 @@ fn Stack.add_back(edit self, between: [Page], page: Page, code: Str) -> Finished
 
 fn Stack.position(self, code: Str) -> Size? { @open.find_where(deed => deed.code == code) }
 
-fn Stack.abandon_from(edit self, at: Size, cause: Cause) -> List<Reading> {
+fn Stack.abandon_from(edit self, at: Size, cause: Trouble) -> List<Reading> {
   @open.split_off(at).map(deed => {
     doubt = Doubt { pages: deed.fronts, least_sheets: sure_sheets(deed.fronts, []), cause }
     Reading {
