@@ -1,8 +1,9 @@
 // All that has been scanned of one deed. Each page is in one of its four lists.
 import json { Json }
+import ./companion { Mode }
 import ./pages { Page }
 import ./passes { Pass }
-import ./placement { Plan, Scanned }
+import ./placement { Known, Plan, Scanned }
 import ./stack { Passes, Reading }
 import ./trouble { Trouble }
 
@@ -36,21 +37,41 @@ pub fn Deed.wanted_sheets(self) -> List<Size> {
   wanted
 }
 
-pub fn Deed.add(edit self, reading: Reading) {
+// Returns the pages that have no place in a complete deed.
+pub fn Deed.add(edit self, reading: Reading) -> List<Page> {
+  if reading.mode is not :usual {
+    @set_aside_placed()
+    @slots.clear()
+  }
+
   @separators.extend(reading.separators)
-  match reading.sides {
-    :clear(sides) => {
-      scanned = without_refeeds(sides)
-      @replaced.extend(scanned.fronts.fed_again + scanned.backs.fed_again)
-      @trouble = trouble_with(scanned)
-      @set_aside.append(@follow(placement.plan(scanned)))
-    }
+  left_over = match reading.sides {
+    :clear(sides) => @add_passes(sides, reading.mode)
     :doubtful(doubt) => {
-      @grow_to(doubt.least_sheets)
+      // A reading that may have another deed's pages can't overrule one that was clear.
+      if @slots.all(slot => slot is none) { @grow_to(doubt.least_sheets) }
       @trouble = doubt.cause
-      @set_aside.extend(doubt.pages)
+      copy doubt.pages
     }
   }
+
+  if not @is_complete() {
+    @set_aside.extend(left_over)
+    return []
+  }
+
+  @replaced.append(replace(edit @set_aside, []))
+  left_over
+}
+
+fn Deed.add_passes(edit self, sides: Passes, mode: Mode) -> List<Page> {
+  scanned = without_refeeds(sides)
+  known = Known { slots: @slots, wanted_sheets: @wanted_sheets(), is_irregular: @is_irregular }
+  plan = placement.plan(known, scanned)
+  @replaced.extend(scanned.fronts.fed_again + scanned.backs.fed_again)
+  @trouble = trouble_with(scanned)
+  @is_irregular = plan.is_irregular or mode is :unnumbered
+  @follow(plan)
 }
 
 fn without_refeeds(sides: Passes) -> Scanned {
@@ -74,7 +95,7 @@ fn trouble_with(scanned: Scanned) -> Trouble {
 
 // Returns the pages that weren't placed.
 fn Deed.follow(edit self, plan: Plan) -> List<Page> {
-  @is_irregular = plan.is_irregular
+  if plan.starts_over { @set_aside_placed() }
   @grow_to(plan.least_sheets)
   var left_over = List<Page>()
   for move in plan.moves {
@@ -86,6 +107,11 @@ fn Deed.follow(edit self, plan: Plan) -> List<Page> {
   }
 
   left_over
+}
+
+fn Deed.set_aside_placed(edit self) {
+  @set_aside.append(@placed())
+  @slots = List.filled(@slots.size, none)
 }
 
 fn Deed.grow_to(edit self, sheets: Size) {

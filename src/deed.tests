@@ -1,22 +1,26 @@
 import ./helpers { scanned, shown }
 import ./stack { Stack }
 
-// Scans each of these between deed A's separators.
-fn deed_after(trips: [Str]) -> Deed {
-  var deed = Deed("A"), stack = Stack {}, between = List<Page>()
-  for page in scanned(trips.map(trip => "A {trip} A'").join(" ")) {
+// Scans each of these between deed A's separators. One may begin with a front of its own. Returns
+// the pages that the deed had no place for, too.
+fn scan_trips(trips: [Str]) -> (Deed, Text) {
+  var deed = Deed("A"), stack = Stack {}, between = List<Page>(), strays = List<Page>()
+  stacks = trips.map(trip => "{if trip.starts_with("A") { "" } else { "A" }} {trip} A'")
+  for page in scanned(stacks.join(" ")) {
     :separator(separator) = page.label else {
       between.push(page)
       continue
     }
 
     for reading in stack.add(replace(edit between, []), page, separator).readings {
-      deed.add(reading)
+      strays.append(deed.add(reading))
     }
   }
 
-  deed
+  (deed, shown(strays))
 }
+
+fn deed_after(trips: [Str]) -> Deed { scan_trips(trips).0 }
 
 // A hole is shown as "-".
 fn Deed.layout(self) -> Text { @slots.map(slot => copy (slot?.name() else "-")).join(" ") }
@@ -77,3 +81,57 @@ test "if the holes wouldn't say what's missing, nothing is placed" {
 }
 
 test "a deed with no pages isn't complete" { expect not deed_after([""]).is_complete() }
+
+test "rescanned sheets fill the holes, by a number on either side" {
+  deed = deed_after(["1 3 5 7 | _ 6 2", "7.new 3.new | 4 _.new"])
+  expect deed.layout() == "1 2 3.new 4 5 6 7.new _.new"
+  expect shown(deed.replaced) == "7 3 _" and deed.set_aside.is_empty()
+  expect layout_after(["1 3 | 2", "| 4"]) == "1 2 3 4"
+}
+
+test "a rescan goes over a page of a complete deed, unless it's spoiled itself" {
+  expect layout_after(["1 3 | 4 2", "3.new | 4.new"]) == "1 2 3.new 4.new"
+  (deed, strays) = scan_trips(["1 3 | 4 2", "3! | 4.new"])
+  expect deed.layout() == "1 2 3 4.new" and strays == "3!"
+  expect layout_after(["1 3 | 4 2", "1.new 3! | 4.new 2.new"]) == "1.new 2.new 3 4.new"
+}
+
+test "an unnumbered sheet is placed only if it's just what was asked for" {
+  first = "_.a ? _.e | _.f _.d _.b"
+  expect layout_after([first, "_.c | _.new"]) == "_.a _.b _.c _.new _.e _.f"
+  expect layout_after([first, "_ _ | _ _"]) == "_.a _.b - _.d _.e _.f"
+  (deed, strays) = scan_trips([each("1 | 2", "_.a _.c | _.d _.b"), "_.x | _.y"])
+  expect deed.is_complete() and strays == "_.x _.y"
+}
+
+test "a part of an unnumbered deed isn't taken for all of it" {
+  expect layout_after(["_ _ _ | _ _", "_ _ | _ _"]) == "- - - - - -"
+  deed = deed_after(["_ _ | _", "_.a _.c | _.d _.b"])
+  expect deed.layout() == "_.a _.b _.c _.d" and shown(deed.replaced) == "_ _ _"
+}
+
+test "a rescan's fronts and backs aren't paired if their counts or numbers disagree" {
+  expect layout_after(["1 3 5 | 2", "3.new 5.new | _"]) == "1 2 3.new - 5.new -"
+  expect layout_after(["1 3 5 7 | 2", "3.new 7.new | _ 6"]) == "1 2 3.new - 5 6 7.new -"
+}
+
+test "a rescan with a number in it twice isn't used" {
+  expect scan_trips(["1 3 | 4 2", "3.x 3.y | 4.y 4.x"]).1 == "3.x 3.y 4.x 4.y"
+}
+
+test "a rescan that shows more sheets makes a complete deed incomplete" {
+  expect layout_after(["1 | 2", "5 | 6"]) == "1 2 - - 5 6"
+  expect layout_after(["_ | _", "_ _ | _"]) == "- - - -"
+  expect layout_after(["1 2 | _ _", "4 | _"]) == "- - - -"
+}
+
+test "in a deed with blank backs, a rescan goes over the page with its number" {
+  expect layout_after(["1 2 3 | _ _ _", "2.new | _.new"]) == "1 _ 2.new _.new 3 _"
+}
+
+test "a separator can ask for a deed to be taken afresh" {
+  expect layout_after(["1 9 | 4 2", "1 3 | 4 2"]) == "1 2 3 4 - - - - 9 -"
+  deed = deed_after(["1 9 | 4 2", "A:afresh 1.new 3 | 4.new 2.new"])
+  expect deed.layout() == "1.new 2.new 3 4.new" and deed.replaced.size == 4
+  expect layout_after(["101 | 102", "A:unnumbered 101 | 102"]) == "101 102"
+}

@@ -9,14 +9,32 @@ pub data Plan {
   moves: List<Move>,
   least_sheets: Size,
   is_irregular: Bool = false,  // The numbers skip some sides, as when the backs are blank.
+  starts_over: Bool = false,   // The pages that were placed before may be in the wrong slots.
 }
 
 // Both passes of a deed, and how many of its files never arrived.
 pub data Scanned { fronts: Pass, backs: Pass, lost: Size, least_sheets: Size }
 
-pub fn plan(scanned: Scanned) -> Plan {
-  if scanned.can_pair_by_position() and as_whole_deed(scanned) is some(whole) { return whole }
-  as_first_reading(scanned)
+// What earlier readings have left in the deed.
+pub data Known { slots: [Page?], wanted_sheets: List<Size>, is_irregular: Bool }
+
+pub fn plan(known: Known, scanned: Scanned) -> Plan {
+  if scanned.can_pair_by_position()
+      and could_be_whole(known, scanned)
+      and as_whole_deed(scanned) is some(whole) {
+    is_reshaped = whole.moves.size != known.slots.size or whole.is_irregular != known.is_irregular
+    return Plan { ..whole, starts_over: is_reshaped }
+  }
+
+  if known.slots.all(slot => slot is none) { return as_first_reading(scanned) }
+  as_rescan(known, scanned)
+}
+
+fn could_be_whole(known: Known, scanned: Scanned) -> Bool {
+  both = scanned.fronts.pages + scanned.backs.pages
+  was_numbered = known.slots.any(slot => slot?.number() is not none)
+  both.size >= known.slots.size
+    and (not was_numbered or both.any(page => page.number() is not none))
 }
 
 // A pass that isn't shaky vouches for the other's count.
@@ -47,6 +65,7 @@ fn as_whole_deed(scanned: Scanned) -> Plan? {
 }
 
 fn has_every_number(moves: [Move]) -> Bool {
+  if moves.any(move => move.page.is_spoiled() and move.page.number() is not none) { return false }
   printed = moves.filter_map(move => move.page.printed())
   for at, mark in printed {
     if mark.number != at + 1 or (mark.total else 0) > printed.size { return false }
@@ -58,8 +77,8 @@ fn has_every_number(moves: [Move]) -> Bool {
 // Only numbered pages are placed. If the others can't be those of the holes that this leaves, the
 // holes don't say what's missing, so nothing is placed.
 fn as_first_reading(scanned: Scanned) -> Plan {
-  fronts = by_number(scanned.fronts.pages, :front)
-  backs = by_number(scanned.backs.pages, :back)
+  fronts = scanned.fronts.pages.map(page => on_side(page, regular_slot(page), :front))
+  backs = scanned.backs.pages.map(page => on_side(page, regular_slot(page), :back))
   moves = fronts + backs
 
   // A number that's out of order was probably misread.
@@ -72,11 +91,70 @@ fn as_first_reading(scanned: Scanned) -> Plan {
   Plan { moves: if fits { moves } else { unplaced(moves) }, least_sheets }
 }
 
-fn by_number(pass: [Page], side: Side) -> List<Move> {
-  pass.map(page => {
-    slot = regular_slot(page)
-    Move { page, slot: if slot is some(at) and side_of(at) == side { slot } else { none } }
+fn as_rescan(known: Known, scanned: Scanned) -> Plan {
+  fronts = scanned.fronts.pages.map(page => on_side(page, known.slot_for(page), :front))
+  backs = scanned.backs.pages.map(page => on_side(page, known.slot_for(page), :back))
+  var moves = fronts + backs
+
+  // A number that's there twice suggests another deed's sheets, with their separator forgotten.
+  claimed = moves.filter_map(move => move.slot)
+  if Set.of(claimed).size < claimed.size {
+    return Plan { moves: unplaced(moves), least_sheets: 0, is_irregular: known.is_irregular }
+  }
+
+  // The deed has a sheet that we didn't know of, and nothing says where it goes.
+  least_sheets = sheets_needed(moves)
+  if scanned.least_sheets > max(least_sheets, known.slots.size / 2)
+      or moves.any(move => move.page.number() is not none and known.slot_for(move.page) is none) {
+    return Plan { moves: unplaced(moves), least_sheets: scanned.least_sheets, starts_over: true }
+  }
+
+  if scanned.can_pair_by_position()
+      and find_sheets(fronts, backs, known.wanted_sheets) is some(sheets) {
+    moves = on_sheets(fronts, sheets, 0) + on_sheets(backs, sheets, 1)
+  }
+
+  Plan { moves, least_sheets, is_irregular: known.is_irregular }
+}
+
+fn Known.slot_for(self, page: Page) -> Size? {
+  if not @is_irregular { return regular_slot(page) }
+  number = try page.number()
+  @slots.find_where(slot => slot?.number() == number)
+}
+
+// A number on either side says which sheet it is. Sheets with none are found only if the rescan is
+// just the sheets that were asked for. Returns none if a front and its back disagree.
+fn find_sheets(fronts: [Move], backs: [Move], wanted: [Size]) -> List<Size?>? {
+  require fronts.size == backs.size
+
+  if (fronts + backs).any(move => move.page.number() is not none and move.slot is none) {
+    return none
+  }
+
+  var sheets = List<Size?>(), is_as_asked = fronts.size == wanted.size
+  for at, front in fronts {
+    by_front = front.slot.map(slot => slot / 2)
+    by_back = backs[at].slot.map(slot => slot / 2)
+    if by_front is not none and by_back is not none and by_front != by_back { return none }
+    sheet = by_front else by_back
+    if sheet is not none and sheets.has(sheet) { return none }
+    if sheet is not none and sheet != wanted.get(at) { is_as_asked = false }
+    sheets.push(sheet)
+  }
+
+  if is_as_asked { wanted.map(sheet => some(sheet)) } else { sheets }
+}
+
+fn on_sheets(pass: [Move], sheets: [Size?], offset: Size) -> List<Move> {
+  List.filled_by(pass.size, at => {
+    Move { page: pass[at].page, slot: sheets[at].map(sheet => sheet * 2 + offset) }
   })
+}
+
+// A number that belongs on the other side of a sheet was probably misread.
+fn on_side(page: Page, slot: Size?, side: Side) -> Move {
+  Move { page, slot: if slot is some(at) and side_of(at) == side { slot } else { none } }
 }
 
 fn regular_slot(page: Page) -> Size? { (try page.number()) - 1 }
