@@ -25,6 +25,8 @@ pub fn Deed.is_complete(self) -> Bool { @slots.size > 0 and @slots.all(slot => s
 
 pub fn Deed.placed(self) -> List<Page> { @slots.filter_map(slot => slot) }
 
+pub fn Deed.all_pages(self) -> List<Page> { @placed() + @separators + @replaced + @set_aside }
+
 pub fn Deed.sheet_count(self) -> Size { @slots.size / 2 }
 
 // The sheets that lack a side, counted from 0.

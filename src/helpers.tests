@@ -8,7 +8,7 @@
 // A word can end in a tag, such as 3.new, to tell two scans apart.
 import ./companion
 import ./pages { Gap, Page }
-import ./scans { File }
+import ./scans { File, Scan }
 
 pub fn companion_text(word: Str) -> Text? {
   mark = word.cut('.').0.trim_suffix("!")
@@ -42,3 +42,26 @@ pub fn scanned(words: Str, first_serial: Size = 0) -> List<Page> {
 }
 
 pub fn shown(list: [Page]) -> Text { list.map(page => copy page.name()).join(" ") }
+
+// The files that a scanner would write for these words. It restarts its counter at each stop.
+pub fn delivered(words: Str) -> List<Scan> {
+  var files = List<Scan>(), counter = 0, now = Moment.epoch()
+  for word in words.words() {
+    counter += 1
+    now = now + if word == "|" { 1m } else { 1s }
+    if word == "|" { counter = 0 }
+    if word == "|" or word == "~" { continue }
+    image = File { serial: files.size, name: "{counter}.tif" }
+    files.push(Scan {
+      file: image,
+      written: now,
+      content: if word.contains("!") { :empty_image } else { :image },
+    })
+
+    text = companion_text(word) else continue
+    file = File { serial: files.size, name: "{counter}.txt" }
+    files.push(Scan { file, written: now, content: :companion(companion.parse(text)) })
+  }
+
+  files
+}

@@ -32,6 +32,8 @@ pub fn Page.printed(self) -> Printed? {
 
 pub fn Page.number(self) -> PageNumber? { @printed()?.number }
 
+pub fn files_of(pages: [Page]) -> List<File> { pages.flat_map(page => page.files) }
+
 // `arrived` has only images and companions. `previous` is the last page before these.
 pub fn from_scans(arrived: [Scan], previous: Page?, pause: Duration) -> List<Page> {
   var pages = List<Page>()

@@ -1,0 +1,109 @@
+// The watcher's whole state, apart from the deeds that are complete. It uses no ports, so the same
+// files always lead to the same deeds, even when a crash makes the watcher do the work again.
+import json { Json }
+import ./deed { Deed }
+import ./pages { Page }
+import ./scans { File, Scan }
+import ./stack { Finished, Stack }
+
+// A file that belongs to no deed.
+pub data Stray is Json { file: File, reason: StrayReason }
+
+pub type StrayReason = not_a_page | outside_any_deed | unplaced_rescan(code: Text)
+
+pub StrayReason is Json
+
+pub data Ledger {
+  next_serial: Size = 0,    // of the first file that hasn't been taken in
+  loose: List<Scan> = [],   // what has come since the last separator
+  last_page: Page? = none,  // that separator
+  stack: Stack = Stack {},
+  held: Map<Text, Deed> = Map(),
+  strays: List<Stray> = [],
+
+  // What the folders don't show yet. It's saved first, so that it's finished after a crash.
+  changed: Map<Text, Deed> = Map(),
+  new_strays: List<Stray> = [],
+}
+
+pub Ledger is Json { is_saved = true }
+
+// `load` returns what's on record for a code, or a new deed.
+pub fn Ledger.take_in<E>(
+  edit self,
+  arrived: [Scan],
+  pause: Duration,
+  load: fn(Str) -> Deed fails E,
+) {
+  var owed = @unshelved_files() + arrived.map(scan => scan.file)
+  for scan in arrived {
+    @next_serial = scan.file.serial + 1
+    if scan.content is :other {
+      @new_strays.push(Stray { file: scan.file, reason: :not_a_page })
+    } else {
+      @loose.push(scan)
+    }
+  }
+
+  Finished { readings, strays } = @follow_stack(pause)
+  @add_strays(strays, :outside_any_deed)
+  for reading in readings {
+    if not @changed.has(reading.code) {
+      known = load(reading.code)
+      owed.append(pages.files_of(known.all_pages()))
+      @changed[reading.code] = known
+    }
+
+    edit changing = @changed.get(reading.code) else panic("it was just loaded")
+    unplaced = changing.add(reading)
+    @add_strays(unplaced, :unplaced_rescan(reading.code))
+  }
+
+  if serials(owed) != serials(@unshelved_files()) { panic("a scan was lost or counted twice") }
+}
+
+// Takes the loose pages up to the last separator. The rest mean nothing until the next one comes.
+fn Ledger.follow_stack(edit self, pause: Duration) -> Finished {
+  loose_pages = pages.from_scans(@loose, @last_page, pause)
+  var finished = Finished {}, used = 0
+  for at, page in loose_pages {
+    :separator(separator) = page.label else continue
+    if at == loose_pages.size - 1 and page.files.size == 1 { break }  // Its image may still come.
+    step = @stack.add(loose_pages[used..at], page, separator)
+    finished.readings.extend(step.readings)
+    finished.strays.extend(step.strays)
+    @last_page = page
+    used = at + 1
+  }
+
+  still_loose = Set.of(serials(pages.files_of(loose_pages[used..])))
+  @loose.retain(scan => still_loose.has(scan.file.serial))
+  finished
+}
+
+fn Ledger.add_strays(edit self, stray_pages: [Page], reason: StrayReason) {
+  for file in pages.files_of(stray_pages) { @new_strays.push(Stray { file, reason }) }
+}
+
+// Call this once the folders show `changed` and `new_strays`.
+pub fn Ledger.mark_shelved(edit self) {
+  for code, shelved in replace(edit @changed, Map()) {
+    if shelved.is_complete() { @held.swap_remove(code) } else { @held[code] = shelved }
+  }
+
+  @strays.append(replace(edit @new_strays, []))
+}
+
+// The files of a stack that's still being scanned.
+pub fn Ledger.waiting_files(self) -> List<File> {
+  open_pages = @stack.open.flat_map(open => [open.separator] + open.fronts)
+  pages.files_of(open_pages) + @loose.map(scan => scan.file)
+}
+
+fn Ledger.unshelved_files(self) -> List<File> {
+  var files = @waiting_files() + @new_strays.map(stray => stray.file)
+  for _, changing in @changed { files.append(pages.files_of(changing.all_pages())) }
+  files
+}
+
+fn serials(files: [File]) -> List<Size> { files.map(file => file.serial).sorted() }

@@ -1,0 +1,84 @@
+import ./helpers { delivered }
+
+// A ledger with the deeds that it has shelved.
+data Office { ledger: Ledger = Ledger {}, deeds: Map<Text, Deed> = Map() }
+
+fn Office.receive(edit self, arrived: [Scan]) {
+  deeds = copy @deeds
+  @ledger.take_in(arrived, 5s, code => deeds.get(code) else Deed(code))
+  for code, shelved in @ledger.changed { @deeds[code] = shelved }
+  @ledger.mark_shelved()
+}
+
+fn office_after(words: Str) -> Office {
+  var office = Office {}
+  office.receive(delivered(words))
+  office
+}
+
+fn Office.published(self) -> List<Text> {
+  @deeds.keys().filter(code => not @ledger.held.has(code)).sorted()
+}
+
+test "a miscount holds one deed, and its rescan releases it" {
+  first = "A 1 3 B _ | _ B' 2 A'"
+  expect office_after(first).published() == ["B"] and office_after(first).ledger.held.has("A")
+  expect office_after("{first} | A 3 | 4 A'").published() == ["A", "B"]
+}
+
+test "fronts wait for their backs" {
+  office = office_after("A 1 B 1 | 2 B' 2")
+  expect office.published() == ["B"] and office.ledger.waiting_files().size == 6
+}
+
+test "what belongs to no deed is a stray" {
+  var office = office_after("? A 1 | 2 A' | A ? | ? A'")
+  thumbs = File { serial: 99, name: "Thumbs.db" }
+  office.receive([Scan { file: thumbs, written: Moment.epoch(), content: :other }])
+  expect office.ledger.strays.map(stray => stray.reason)
+    == [:outside_any_deed, :unplaced_rescan("A"), :unplaced_rescan("A"), :not_a_page]
+}
+
+test "a separator whose companion comes first waits for its image" {
+  var files = delivered("A 1 | 2 A'"), office = Office {}
+  swap(edit files[6].file.name, edit files[7].file.name)
+  files[7].content = replace(edit files[6].content, files[7].content)
+  office.receive(files[..7])
+  office.receive(files[7..])
+  expect office.published() == ["A"] and office.ledger.waiting_files().is_empty()
+}
+
+table Word | text: Str {
+  a        | "A"
+  a_back   | "A'"
+  b        | "B"
+  b_back   | "B'"
+  afresh   | "A:afresh"
+  plain    | "B:unnumbered"
+  one      | "1"
+  two      | "2"
+  three    | "3"
+  four     | "4/6"
+  blank    | "_"
+  torn     | "?"
+  empty    | "3!"
+  stop     | "|"
+  lost     | "~"
+}
+
+test "whatever is scanned, each file is in exactly one place" (words: List<Word>, batch: u8) {
+  files = delivered(words.map(word => word.text).join(" "))
+  var office = Office {}
+  for some_files in files.chunks(Int(batch) + 1) { office.receive(some_files) }
+  found = office.ledger.waiting_files()
+    + office.ledger.strays.map(stray => stray.file)
+    + office.deeds.values().flat_map(known => pages.files_of(known.all_pages()))
+  expect found.sorted_by(file => file.serial) == files.map(scan => scan.file)
+}
+
+test "it makes no difference how often the watcher looks" (words: List<Word>, batch: u8) {
+  text = words.map(word => word.text).join(" ")
+  var office = Office {}
+  for some_files in delivered(text).chunks(Int(batch) + 1) { office.receive(some_files) }
+  expect office.deeds == office_after(text).deeds
+}
