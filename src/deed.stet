@@ -29,6 +29,11 @@ pub fn Deed.all_pages(self) -> List<Page> { @placed() + @separators + @replaced 
 
 pub fn Deed.sheet_count(self) -> Size { @slots.size / 2 }
 
+// Whether a sheet can be found by the page numbers that its place implies.
+pub fn Deed.numbers_every_side(self) -> Bool {
+  not @is_irregular and @slots.any(slot => slot?.number() is not none)
+}
+
 // The sheets that lack a side, counted from 0.
 pub fn Deed.wanted_sheets(self) -> List<Size> {
   var wanted = List<Size>()

@@ -5,6 +5,8 @@ import ./companion { Label }
 // Scanners reuse names, so each file gets a serial number as it arrives.
 pub data File is Json { serial: Size, name: Text }
 
+pub fn File.unique_name(self) -> Text { "{@serial.zero_pad(9)}-{@name}" }
+
 pub type Content = image | empty_image | companion(Label) | other
 
 pub data Scan is Json { file: File, written: Moment, content: Content }

@@ -1,0 +1,87 @@
+// The problem list, which clerks read.
+import printf
+import ./deed { Deed }
+import ./ledger { Ledger, Stray }
+
+// A file that can't be taken from the inbox.
+pub data Stuck { name: Text, reason: StuckReason }
+
+pub table StuckReason | message: Str {
+  still_open          | "is still being written, and no deed is assembled until it's closed"
+  denied              | "may not be read"
+  not_a_file          | "isn't a plain file"
+}
+
+// It's empty if there's nothing to do.
+pub fn list(state: Ledger, stuck: [Stuck]) -> Text {
+  held = state.held.values().sorted_by(one => one.code[..]).map(one => request(one))
+  section("To scan again", held)
+    + section(
+      "In no deed (remove each file when it's dealt with)",
+      state.strays.map(stray => stray_line(stray)),
+    )
+    + section("Left in the inbox", stuck.map(file => "inbox/{file.name} {file.reason.message}."))
+    + section("Waiting for the rest of the stack", waiting_lines(state))
+}
+
+pub fn request(held: Deed) -> Text {
+  "{title(held.code)}: scan {what_to_scan(held)} again, because {held.trouble.message}."
+    + " Its scans are in held/{held.code}."
+}
+
+fn what_to_scan(held: Deed) -> Text {
+  wanted = held.wanted_sheets()
+  if wanted.size == held.sheet_count() {
+    return if wanted.size < 2 { "all of it" } else { "all of it (at least {wanted.size} sheets)" }
+  }
+
+  ranges_of(wanted)
+    .map(((first, last)) => {
+      sheets = if first == last { "sheet {first + 1}" } else { "sheets {first + 1}-{last + 1}" }
+      if held.numbers_every_side() {
+        "{sheets} (pages {first * 2 + 1}-{last * 2 + 2})"
+      } else {
+        sheets
+      }
+    })
+    .join(" and ")
+}
+
+fn ranges_of(rising: [Size]) -> List<(Size, Size)> {
+  var ranges = List<(Size, Size)>()
+  for number in rising {
+    if edit ranges.last() is some(range) and range.1 + 1 == number {
+      range.1 = number
+    } else {
+      ranges.push((number, number))
+    }
+  }
+
+  ranges
+}
+
+fn stray_line(stray: Stray) -> Text {
+  reason = match stray.reason {
+    :not_a_page => "isn't an image or a companion"
+    :outside_any_deed => "wasn't under a separator"
+    :unplaced_rescan(code) => "was scanned for {title(code)}, which is complete without it"
+  }
+
+  "strays/{stray.file.unique_name()} {reason}."
+}
+
+fn waiting_lines(state: Ledger) -> List<Text> {
+  deeds = state.stack.open.map(open => "{title(open.code)}: the back of its separator hasn't come.")
+  deeds + state.waiting_files().map(file => file.unique_name())
+}
+
+// A deed's code as it's printed on the separator.
+fn title(code: Str) -> Text {
+  code.percent_decode() else panic("a code was percent-encoded")
+}
+
+fn section(heading: Str, lines: [Text]) -> Text {
+  if lines.is_empty() { return "" }
+  body = lines.map(line => "  {printf.replace_control_chars(line.replace("\n", " "))}\n")
+  "{heading}:\n{body.join("")}"
+}

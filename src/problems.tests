@@ -1,0 +1,37 @@
+import ./helpers { delivered }
+
+fn list_after(words: Str) -> Text {
+  var state = Ledger {}
+  state.take_in(delivered(words), 5s, code => Deed(code))
+  state.mark_shelved()
+  list(state, [])
+}
+
+test "the list is empty when all is well" { expect list_after("A 1 | 2 A'") == "" }
+
+test "it says which sheets to scan again, and why" {
+  expect list_after("A/1 1 3 5 7 9 11 | 12 10 6 A/1'")
+    == "To scan again:\n"
+      + "  A/1: scan sheets 1-2 (pages 1-4) and sheet 4 (pages 7-8) again, because there weren't as"
+      + " many backs as fronts. Its scans are in held/A%2F1.\n"
+  expect list_after("A _ ? | _ _ A'").contains("A: scan sheet 2 again, because a scan was spoiled.")
+  expect list_after("A _ _ | _ A'").contains("A: scan all of it (at least 2 sheets) again")
+}
+
+test "it names each stray, and each file of an unfinished stack" {
+  expect list_after("? A ?") == """
+    In no deed (remove each file when it's dealt with):
+      strays/000000000-1.tif wasn't under a separator.
+    Waiting for the rest of the stack:
+      A: the back of its separator hasn't come.
+      000000001-2.tif
+      000000002-2.txt
+      000000003-3.tif
+
+    """
+}
+
+test "a file's name can't forge a line" {
+  expect list(Ledger {}, [Stuck { name: "a\nb", reason: :denied }])
+    == "Left in the inbox:\n  inbox/a b may not be read.\n"
+}
