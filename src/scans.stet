@@ -7,6 +7,11 @@ pub data File is Json { serial: Size, name: Text }
 
 pub fn File.unique_name(self) -> Text { "{@serial.zero_pad(9)}-{@name}" }
 
+pub fn File.from_unique_name(unique_name: Str) -> File? {
+  (serial, name) = unique_name.cut('-')
+  File { serial: try Size.of(try serial.parse_digits(10)), name: try name }
+}
+
 pub type Content = image | empty_image | companion(Label) | other
 
 pub data Scan is Json { file: File, written: Moment, content: Content }

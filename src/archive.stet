@@ -1,0 +1,69 @@
+// Every file that has ever arrived. A file gets here by one rename and is never changed or removed,
+// so a crash can't lose it, and a restarted counter can't overwrite it.
+import io
+import ./companion { Label }
+import ./scans { Content, File, Scan }
+
+const files_per_folder = 1000
+
+// This leaves room for the serial in a name of 255 bytes.
+const max_name_bytes = 230
+
+// Anything larger is some other text file.
+const max_companion_bytes = 65_536
+
+const root = ".store/scans"
+
+fn folder_for(serial: Size) -> Text { "{root}/{(serial / files_per_folder).zero_pad(6)}" }
+
+pub fn path_of(file: File) -> Text { "{folder_for(file.serial)}/{file.unique_name()}" }
+
+pub fn take_from_inbox(top: io.Folder, name: Str, serial: Size) {
+  top.make_folders(folder_for(serial))
+  top.rename_new("inbox/{name}", path_of(File { serial, name: shortened(name) }))
+}
+
+// Keeps the counter, and cuts an image's name and its companion's at the same place.
+fn shortened(name: Str) -> Text {
+  if scans.kind_of(name) is :other { return name.last_bytes(max_name_bytes) }
+  stem = scans.stem(name)
+  stem.last_bytes(max_name_bytes) + name[stem.size..]
+}
+
+// The files from this serial on, in order.
+pub fn files_since(top: io.Folder, first: Size) -> List<File> {
+  var files = List<File>(), serial = first
+  while top.exists(folder_for(serial)) {
+    // A run that was killed may have left a rename here that a power cut would still undo.
+    top.sync(folder_for(serial))
+    for name in top.list_names(folder_for(serial)) {
+      if File.from_unique_name(name) is some(file) and file.serial >= first { files.push(file) }
+    }
+
+    serial += files_per_folder
+  }
+
+  files.sorted_by(file => file.serial)
+}
+
+pub fn examine(top: io.Folder, file: File) -> Scan {
+  stat = top.stat(path_of(file)) else fail top.error(path_of(file), :missing)
+  content: Content = match if stat.kind is :file { scans.kind_of(file.name) } else { :other } {
+    :image => if stat.size == 0 { :empty_image } else { :image }
+    :companion => :companion(read_label(top, file))
+    :other => :other
+  }
+
+  Scan { file, written: stat.modified.moment(), content }
+}
+
+fn read_label(top: io.Folder, file: File) -> Label {
+  contents = top.read(
+    path_of(file),
+    max_companion_bytes,
+  ) catch io.Error { reason: :too_large, .. } {
+    return :unreadable
+  }
+
+  companion.parse(contents)
+}
