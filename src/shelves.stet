@@ -1,0 +1,82 @@
+// The folders that people look in. They hold links to the archive's files, so any step here can be
+// done again after a crash.
+import file_details
+import io
+import ./archive
+import ./deed { Deed }
+import ./pages { Page }
+import ./scans { File }
+
+const staging = ".store/staging"
+const retired = ".store/retired"
+
+pub fn create(top: io.Folder) {
+  for name in ["deeds", "held", "replaced", "strays"] { top.make_folders(name) }
+}
+
+pub fn shelve(top: io.Folder, changed: Deed) {
+  // Nothing goes into deeds/ unless it's complete.
+  claim before publish(_, published) { published.is_complete() }
+
+  if changed.is_complete() {
+    publish(top, changed)
+    withdraw(top, "held/{changed.code}")
+  } else {
+    withdraw(top, "deeds/{changed.code}")
+    install(top, changed, "held/{changed.code}")
+  }
+
+  link_as_scanned(top, pages.files_of(changed.replaced), "replaced/{changed.code}")
+}
+
+fn publish(top: io.Folder, complete: Deed) { install(top, complete, "deeds/{complete.code}") }
+
+pub fn shelve_strays(top: io.Folder, files: [File]) { link_as_scanned(top, files, "strays") }
+
+// Builds the folder out of sight, and puts it in place in one step.
+fn install(top: io.Folder, shown: Deed, target: Str) {
+  top.remove_tree(staging)
+  top.make_folders(staging)
+  digits = max(4, "{shown.slots.size}".size)
+  for slot, filled in shown.slots {
+    page = filled else continue
+    for file in page.files {
+      link(top, file, "{staging}/{(slot + 1).zero_pad(digits)}.{scans.extension(file.name)}")
+    }
+  }
+
+  link_as_scanned(top, pages.files_of(shown.separators), "{staging}/separators")
+  link_as_scanned(top, pages.files_of(shown.set_aside), "{staging}/unplaced")
+  top.sync(staging)
+
+  if top.exists(target) and top.swap(staging, target) { return top.remove_tree(staging) }
+  withdraw(top, target)  // for a disk that can't swap
+  top.rename_new(staging, target)
+}
+
+// Renames the folder first, so that it's never seen half removed.
+fn withdraw(top: io.Folder, folder: Str) {
+  top.remove_tree(retired)
+  if top.exists(folder) {
+    top.rename_new(folder, retired)
+    top.remove_tree(retired)
+  }
+}
+
+fn link_as_scanned(top: io.Folder, files: [File], folder: Str) {
+  if files.is_empty() { return }
+  top.make_folders(folder)
+  for file in files { link(top, file, "{folder}/{file.unique_name()}") }
+  top.sync(folder)
+}
+
+// Some disks have no hard links, and Linux may refuse one to a file of the scanner's user.
+fn link(top: io.Folder, file: File, at: Str) {
+  file_details.make_hard_link_in(top, archive.path_of(file), at) catch e {
+    match e.reason {
+      :exists => {}
+      :denied | :unsupported => top.copy_file(archive.path_of(file), at)
+      else => fail e
+    }
+  }
+}
