@@ -7,7 +7,7 @@ import ./ledger { Ledger, Stray }
 pub data Stuck { name: Text, reason: StuckReason }
 
 pub table StuckReason | message: Str {
-  still_open          | "is still being written, and no deed is assembled until it's closed"
+  still_open          | "is still being written"
   denied              | "may not be read"
   not_a_file          | "isn't a plain file"
 }
@@ -24,7 +24,13 @@ pub fn list(state: Ledger, stuck: [Stuck]) -> Text {
     + section("Waiting for the rest of the stack", waiting_lines(state))
 }
 
-pub fn request(held: Deed) -> Text {
+// A line for the log.
+pub fn outcome(changed: Deed) -> Text {
+  if not changed.is_complete() { return request(changed) }
+  "{title(changed.code)}: published, with {changed.sheet_count().with_noun("sheet", "sheets")}."
+}
+
+fn request(held: Deed) -> Text {
   "{title(held.code)}: scan {what_to_scan(held)} again, because {held.trouble.message}."
     + " Its scans are in held/{held.code}."
 }
