@@ -1,15 +1,16 @@
-// deeds FOLDER [--pause DURATION]
+// deeds FOLDER [--pause DURATION] [--once]
 //
 // Assembles the pages that a scanner writes to FOLDER/inbox into FOLDER/deeds.
 import cli
 import io
-import ./inbox
 import ./office { Office }
+import ./watcher
 
 // Assembles a scanner's loose pages into one ordered folder for each deed.
 data Options {
   folder: cli.File,   // where to keep inbox/, deeds/ and the rest
   pause: Pause = 5s,  // a wait this long between two pages means that the scanner stopped
+  once: Bool,         // deal with what's in the inbox now, and exit
 }
 
 Options is cli.Cli { folder as "FOLDER", pause as "--pause DURATION" }
@@ -27,9 +28,12 @@ fn run(options: Options) -> u8 {
   }
 
   var registry = Office.open(top, options.pause)
-  stuck = inbox.collect(edit registry)
-  if not inbox.holds_up_assembly(stuck) { registry.assemble() }
-  if registry.update_problem_list(stuck) { exit_with_problems } else { 0 }
+  if options.once {
+    return if watcher.run_once(edit registry) { exit_with_problems } else { 0 }
+  }
+
+  watcher.watch(edit registry, "{options.folder.path()}/inbox", options.pause)
+  0
 }
 
 fn main() -> u8 {

@@ -1,6 +1,8 @@
 // These tests run the real main on a simulated machine. The scripts in test/ use a real one.
 import file_details
-import server/scenarios { CommandResult, main_host, read_file, run_command, wait, write_file }
+import server/scenarios {
+  CommandResult, main_host, read_file, run_command, start_command, wait, write_file,
+}
 import ./helpers { companion_text }
 
 fn with_tool(scene: fn()) { scenarios.run(main, autostart: false, scene) }
@@ -51,12 +53,12 @@ fn problem_list() -> Text {
   read_file("top/problems.txt") else panic("there's no problem list")
 }
 
-fn run_once() -> Int { run_command("top").exit_code }
+fn run_once() -> Int { run_command("top --once").exit_code }
 
 test "a stack becomes one ordered folder for each deed" with scenarios {
   with_tool(() => {
     scan("A 1 3 B _.a | _.b B' _ 2 A'")
-    expect run_command("top")
+    expect run_command("top --once")
       == CommandResult { stderr: "B: published, with 1 sheet.\nA: published, with 2 sheets.\n" }
     expect images_in("deeds/A") == "1 2 3 _" and images_in("deeds/B") == "_.a _.b"
     expect images_in("deeds/A/separators") == "A A'" and images_in("inbox") == ""
@@ -102,7 +104,7 @@ test "what can't be taken stays in the inbox, and is listed" with scenarios {
 test "a damaged ledger stops the program, and isn't overwritten" with scenarios {
   with_tool(() => {
     write_file("top/.store/ledger.json", "\{")
-    result = run_command("top")
+    result = run_command("top --once")
     expect result.exit_code == 1 and result.stderr.contains("ledger.json\" is damaged")
     expect read_file("top/.store/ledger.json") == "\{"
   })
@@ -111,5 +113,47 @@ test "a damaged ledger stops the program, and isn't overwritten" with scenarios 
 test "a wrong command line" with scenarios {
   with_tool(() => {
     expect run_command(each("", "top --pause 0s")).exit_code == 2
+  })
+}
+
+test "the watcher publishes once the scanner is quiet, and waits any time for the backs"
+    with scenarios {
+  with_tool(() => {
+    watching = start_command("top")
+    scan("A 1 3")
+    wait(2s)
+    expect images_in("inbox") == ""
+    wait(10m)
+    expect problem_list().contains("A: the back of its separator hasn't come.")
+
+    scan("_ 2 A'")  // These have the same names as the fronts.
+    wait(3s)
+    expect images_in("deeds/A") == ""
+    wait(5s)
+    expect images_in("deeds/A") == "1 2 3 _" and problem_list() == ""
+    watching.signal(:term)
+  })
+}
+
+test "a companion that comes late still finds its image" with scenarios {
+  with_tool(() => {
+    watching = start_command("top")
+    scan("A ? | 2 ?")
+    wait(1m)
+    write_file("top/inbox/a2.txt", "page: 1")
+    write_file("top/inbox/b2.txt", "separator: A back")
+    wait(1m)
+    expect images_in("deeds/A") == "? 2" and problem_list() == ""
+    watching.signal(:term)
+  })
+}
+
+test "only one watcher uses a folder" with scenarios {
+  with_tool(() => {
+    watching = start_command("top")
+    wait(1s)
+    expect run_command("top --once")
+      == CommandResult { exit_code: 1, stderr: "deeds: another watcher is using top\n" }
+    watching.signal(:term)
   })
 }
