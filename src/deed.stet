@@ -82,12 +82,11 @@ fn Deed.add_passes(edit self, sides: Passes, mode: Mode) -> List<Page> {
 }
 
 fn without_refeeds(sides: Passes) -> Scanned {
-  runs = passes.run_sizes(sides.fronts, :front) + passes.run_sizes(sides.backs, :back)
   Scanned {
     fronts: Pass(sides.fronts, :front),
     backs: Pass(sides.backs, :back),
     lost: sides.lost,
-    least_sheets: runs.max() else 0,
+    least_sheets: sides.least_sheets,
   }
 }
 

@@ -135,3 +135,11 @@ test "a separator can ask for a deed to be taken afresh" {
   expect deed.layout() == "1.new 2.new 3 4.new" and deed.replaced.size == 4
   expect layout_after(["101 | 102", "A:unnumbered 101 | 102"]) == "101 102"
 }
+
+test "a separator's jammed scan isn't counted as one of the deed's sheets" {
+  expect layout_after(["1 | 2 _ |"]) == "- -"
+}
+
+test "if a sheet that was asked for doesn't fit the numbering, the whole deed is asked for" {
+  expect layout_after(["1 ? | _ _", "2 | _"]) == "- - - -"
+}

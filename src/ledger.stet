@@ -96,7 +96,7 @@ pub fn Ledger.mark_shelved(edit self) {
 
 // The files of a stack that's still being scanned.
 pub fn Ledger.waiting_files(self) -> List<File> {
-  open_pages = @stack.open.flat_map(open => [open.separator] + open.fronts)
+  open_pages = @stack.open.flat_map(open => [open.separator] + open.fronts.pages)
   pages.files_of(open_pages) + @loose.map(scan => scan.file)
 }
 

@@ -104,8 +104,12 @@ fn as_rescan(known: Known, scanned: Scanned) -> Plan {
 
   // The deed has a sheet that we didn't know of, and nothing says where it goes.
   least_sheets = sheets_needed(moves)
-  if scanned.least_sheets > max(least_sheets, known.slots.size / 2)
-      or moves.any(move => move.page.number() is not none and known.slot_for(move.page) is none) {
+  has_unknown_sheet = scanned.least_sheets > max(least_sheets, known.slots.size / 2)
+    or moves.any(move => move.page.number() is not none and known.slot_for(move.page) is none)
+
+  // We may have misjudged how the deed is numbered, and asking for the same sheets wouldn't help.
+  is_misjudged = not known.wanted_sheets.is_empty() and has_misfit(moves)
+  if has_unknown_sheet or is_misjudged {
     return Plan { moves: unplaced(moves), least_sheets: scanned.least_sheets, starts_over: true }
   }
 
@@ -128,9 +132,7 @@ fn Known.slot_for(self, page: Page) -> Size? {
 fn find_sheets(fronts: [Move], backs: [Move], wanted: [Size]) -> List<Size?>? {
   require fronts.size == backs.size
 
-  if (fronts + backs).any(move => move.page.number() is not none and move.slot is none) {
-    return none
-  }
+  if has_misfit(fronts) or has_misfit(backs) { return none }
 
   var sheets = List<Size?>(), is_as_asked = fronts.size == wanted.size
   for at, front in fronts {
@@ -144,6 +146,10 @@ fn find_sheets(fronts: [Move], backs: [Move], wanted: [Size]) -> List<Size?>? {
   }
 
   if is_as_asked { wanted.map(sheet => some(sheet)) } else { sheets }
+}
+
+fn has_misfit(moves: [Move]) -> Bool {
+  moves.any(move => move.page.number() is not none and move.slot is none)
 }
 
 fn on_sheets(pass: [Move], sheets: [Size?], offset: Size) -> List<Move> {
