@@ -42,7 +42,7 @@ pub fn from_scans(arrived: [Scan], previous: Page?, pause: Duration) -> List<Pag
   }
 
   pages.sort_by(page => page.files[0].serial)
-  pages = restore_order(pages)
+  pages = restore_order(pages, pause)
   for at in 0..pages.size {
     before = if at > 0 { pages[at - 1] } else { previous else continue }
     pages[at].gap = gap_between(before, pages[at], pause)
@@ -94,13 +94,21 @@ fn page_of(parts: [Scan]) -> Page {
 }
 
 // A slow upload can be overtaken. A page goes back if it fills a hole in the counter's current run.
-fn restore_order(take arrived: List<Page>) -> List<Page> {
+fn restore_order(take arrived: List<Page>, pause: Duration) -> List<Page> {
   var pages = List<Page>()
-  for page in take arrived { pages.insert(hole_for(page, pages) else pages.size, page) }
+  for page in take arrived {
+    pages.insert(hole_for(page, pages, pause) else pages.size, page)
+  }
+
   pages
 }
 
-fn hole_for(page: Page, pages: [Page]) -> Size? {
+fn hole_for(page: Page, pages: [Page], pause: Duration) -> Size? {
+  // After a pause it's a restarted counter, unless the page's companion came in good time.
+  last = try pages.last()
+  is_all_later = page.files.all(file => file.serial > last.files[0].serial)
+  if is_all_later and apart(last.written, page.written) >= pause { return none }
+
   for at in reverse 1..pages.size {
     if (try counter_step(page, pages[at])) <= 0 { return none }
     if (try counter_step(pages[at - 1], pages[at])) <= 0 { return none }

@@ -53,6 +53,11 @@ test "a page that was overtaken goes back to its place" {
   expect pages_of("1.tif 1.txt 3.tif 3.txt 4.tif 4.txt 2.tif 2.txt") == "1+2 7+8 3+4 5+6"
 }
 
+test "a counter that restarts in a hole doesn't fill it" {
+  expect pages_of("1.tif 1.txt 3.tif 3.txt + 2.tif 2.txt") == "1+2 lost 1 3+4 | 5+6"
+  expect pages_of("1.tif 1.txt 2.txt 3.tif 3.txt + 2.tif") == "1+2 | 6+3 | 4+5"
+}
+
 test "a name that's reused after a jam doesn't borrow the other page's file" {
   expect pages_of("1.tif + 1.tif 1.txt") == "1? | 2+3"
   expect pages_of("1.tif + 1.txt 1.tif") == "1? | 3+2"
