@@ -23,6 +23,17 @@ pub fn take_from_inbox(top: io.Folder, name: Str, serial: Size) {
   top.rename_new("inbox/{name}", path_of(File { serial, name: shortened(name) }))
 }
 
+// A power cut in the middle of a rename can leave a file with both names, and it would be taken for
+// a second scan. Only the newest file's rename can have been unfinished.
+pub fn finish_taking(top: io.Folder, newest: File) {
+  archived = top.stat(path_of(newest)) else return
+  for entry in top.list("inbox") {
+    if shortened(entry.name) == newest.name and entry.stat.is_same_file(archived) {
+      top.remove("inbox/{entry.name}")
+    }
+  }
+}
+
 // Keeps the counter, and cuts an image's name and its companion's at the same place.
 fn shortened(name: Str) -> Text {
   if scans.kind_of(name) is :other { return name.last_bytes(max_name_bytes) }

@@ -1,3 +1,4 @@
+import file_details
 import system { FakeDisk }
 
 with Fs, Disk, FileInfo, FileControl = FakeDisk.new()
@@ -29,4 +30,16 @@ test "the longest names still pair up" {
 test "a huge text file isn't a usable companion" {
   top = arrive("a.txt", "\n".repeat(70_000), 0)
   expect examine(top, files_since(top, 0)[0]).content == :companion(:unreadable)
+}
+
+test "a file that a power cut left in both folders isn't taken twice" {
+  top = arrive("a.tif", "first", 0)
+  newest = File { serial: 0, name: "a.tif" }
+  file_details.make_hard_link_in(top, path_of(newest), "inbox/a.tif")
+  finish_taking(top, newest)
+  expect top.list_names("inbox").is_empty() and top.read_text(path_of(newest)) == "first"
+
+  top.save("inbox/a.tif", "first")
+  finish_taking(top, newest)
+  expect top.exists("inbox/a.tif")
 }

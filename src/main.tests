@@ -157,3 +157,32 @@ test "only one watcher uses a folder" with scenarios {
     watching.signal(:term)
   })
 }
+
+fn everything_shown() -> List<Text> {
+  folders = [
+    "deeds/A", "deeds/B", "deeds/C", "held/A", "held/B", "held/C", "replaced/A", "replaced/B",
+  ]
+  (folders[..] + ["held/C/unplaced", "strays", "inbox"]).map(folder => images_in(folder))
+}
+
+test "whatever fails, no folder is ever half made, and the next run finishes the work"
+    with scenarios {
+  set_time_limit(300s)
+  with_tool(() => {
+    scan("A 1 B 1 | 2 B' A'")
+    expect run_once() == 3
+
+    // This completes A, replaces a page of B, holds C and leaves a stray.
+    scan("? A B 1.new C _ | C' B' 2 A'")
+    _ = simulate(() => run_once())
+    if each(false, true) { main_host().power_loss() }
+    expect images_in("deeds/A") is "" | "1 2"
+    expect images_in("deeds/B") is "1 2" | "1.new 2"
+    expect images_in("deeds/C") == ""
+
+    expect run_once() == 3
+    main_host().power_loss()
+    expect everything_shown() == ["1 2", "1.new 2", "", "", "", "", "", "1", "_", "?", ""]
+    expect images_in("deeds/A/separators") == "A A' A A'"
+  })
+}

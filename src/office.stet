@@ -29,8 +29,12 @@ pub Damaged is Shown {
 pub fn Office.open(take top: io.Folder, pause: Duration) -> Office {
   for folder in ["inbox", records] { top.make_folders(folder) }
   state = load<Ledger>(top, ledger_path) else Ledger {}
-  newest = archive.files_since(top, state.next_serial).last()?.serial
-  next_serial = if newest is some(serial) { serial + 1 } else { state.next_serial }
+  var next_serial = state.next_serial
+  if archive.files_since(top, max(next_serial - 1, 0)).last() is some(newest) {
+    archive.finish_taking(top, newest)
+    next_serial = newest.serial + 1
+  }
+
   var office = Office { top, pause, state, next_serial }
   office.save()
   office
