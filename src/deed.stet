@@ -16,12 +16,24 @@ pub type Deed {
   pub readonly trouble: Trouble = :no_pages,  // what went wrong last, if the deed is incomplete
   is_irregular: Bool = false,
 }
+  claim @slots.size % 2 == 0
+  claim every slot in @slots {
+    if slot is some(page) { not page.is_spoiled() }
+  }
 
 pub Deed is Json { is_saved = true }
 
 pub fn Deed.new(code: Str) -> Deed { Deed { code } }
 
-pub fn Deed.is_complete(self) -> Bool { @slots.size > 0 and @slots.all(slot => slot is not none) }
+pub fn Deed.is_complete(self) -> Bool {
+  // Each side of each known sheet has an image and a companion that could be read.
+  claim result
+    == (@slots.size >= 2 and every slot in @slots {
+      slot is some(page) and page.has_image and page.label is not :unreadable
+    })
+
+  @slots.size > 0 and @slots.all(slot => slot is not none)
+}
 
 pub fn Deed.placed(self) -> List<Page> { @slots.filter_map(slot => slot) }
 
@@ -46,6 +58,9 @@ pub fn Deed.wanted_sheets(self) -> List<Size> {
 
 // Returns the pages that have no place in a complete deed.
 pub fn Deed.add(edit self, reading: Reading) -> List<Page> {
+  // A sheet that was once known of is never forgotten, unless the separator asks for that.
+  claim if reading.mode is :usual { @slots.size >= old @slots.size }
+
   if reading.mode is not :usual {
     @set_aside_placed()
     @slots.clear()

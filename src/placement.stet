@@ -18,7 +18,19 @@ pub data Scanned { fronts: Pass, backs: Pass, lost: Size, least_sheets: Size }
 // What earlier readings have left in the deed.
 pub data Known { slots: [Page?], wanted_sheets: List<Size>, is_irregular: Bool }
 
+// The page's own printed number puts it there: it's the slot's number, or that of the page in it.
+spec fn is_placed_by_number(known: Known, move: Move) -> Bool {
+  slot = move.slot else return true
+  number = move.page.number() else return false
+  number == slot + 1 or (slot < known.slots.size and known.slots[slot]?.number() == number)
+}
+
 pub fn plan(known: Known, scanned: Scanned) -> Plan {
+  // Fronts and backs are never paired by position when their counts differ.
+  claim if scanned.fronts.pages.size != scanned.backs.pages.size {
+    every move in result.moves { is_placed_by_number(known, move) }
+  }
+
   if scanned.can_pair_by_position()
       and could_be_whole(known, scanned)
       and as_whole_deed(scanned) is some(whole) {
