@@ -21,6 +21,13 @@ pub type Deed {
     if slot is some(page) { not page.is_spoiled() }
   }
 
+  // There's a slot for every page that a printed number or total tells of.
+  claim every slot in @slots {
+    if slot is some(page) and page.label is :numbered(printed) {
+      printed.number <= @slots.size and (printed.total else 0) <= @slots.size
+    }
+  }
+
 pub Deed is Json { is_saved = true }
 
 pub fn Deed.new(code: Str) -> Deed { Deed { code } }
@@ -35,7 +42,11 @@ pub fn Deed.is_complete(self) -> Bool {
   @slots.size > 0 and @slots.all(slot => slot is not none)
 }
 
-pub fn Deed.placed(self) -> List<Page> { @slots.filter_map(slot => slot) }
+pub fn Deed.placed(self) -> List<Page> {
+  claim every page: Page { result.count_of(page) == @slots.count_of(some(page)) }
+
+  @slots.filter_map(slot => slot)
+}
 
 pub fn Deed.all_pages(self) -> List<Page> { @placed() + @separators + @replaced + @set_aside }
 
@@ -56,10 +67,30 @@ pub fn Deed.wanted_sheets(self) -> List<Size> {
   wanted
 }
 
+spec fn Deed.times_held(self, page: Page) -> Int {
+  @slots.count_of(some(page))
+    + @separators.count_of(page)
+    + @replaced.count_of(page)
+    + @set_aside.count_of(page)
+}
+
+spec fn times_read(reading: Reading, page: Page) -> Int {
+  reading.separators.count_of(page) + match reading.sides {
+    :clear(sides) => sides.fronts.count_of(page) + sides.backs.count_of(page)
+    :doubtful(doubt) => doubt.pages.count_of(page)
+  }
+}
+
 // Returns the pages that have no place in a complete deed.
 pub fn Deed.add(edit self, reading: Reading) -> List<Page> {
   // A sheet that was once known of is never forgotten, unless the separator asks for that.
   claim if reading.mode is :usual { @slots.size >= old @slots.size }
+
+  // No page is lost, and none is in two places.
+  claim every page: Page {
+    @times_held(page) + result.count_of(page)
+      == (old self).times_held(page) + times_read(reading, page)
+  }
 
   if reading.mode is not :usual {
     @set_aside_placed()
@@ -87,6 +118,12 @@ pub fn Deed.add(edit self, reading: Reading) -> List<Page> {
 }
 
 fn Deed.add_passes(edit self, sides: Passes, mode: Mode) -> List<Page> {
+  claim @slots.size >= old @slots.size
+  claim every page: Page {
+    @times_held(page) + result.count_of(page)
+      == (old self).times_held(page) + sides.fronts.count_of(page) + sides.backs.count_of(page)
+  }
+
   scanned = without_refeeds(sides)
   known = Known { slots: @slots, wanted_sheets: @wanted_sheets(), is_irregular: @is_irregular }
   plan = placement.plan(known, scanned)
@@ -116,11 +153,23 @@ fn trouble_with(scanned: Scanned) -> Trouble {
 
 // Returns the pages that weren't placed.
 fn Deed.follow(edit self, plan: Plan) -> List<Page> {
+  claim @slots.size >= old @slots.size
+  claim every page: Page {
+    @times_held(page) + result.count_of(page)
+      == (old self).times_held(page) + placement.times_moved(plan.moves, page)
+  }
+
   if plan.starts_over { @set_aside_placed() }
   @grow_to(plan.least_sheets)
   var left_over = List<Page>()
-  for move in plan.moves {
+  for at, move in plan.moves {
+    invariant every page: Page {
+      @times_held(page) + left_over.count_of(page)
+        == (old self).times_held(page) + placement.times_moved(plan.moves[..at], page)
+    }
+
     if move.slot is some(slot) and not move.page.is_spoiled() {
+      @grow_to(move.page.least_pages().ceil_div(2))  // whatever the plan allowed for
       if replace(edit @slots[slot], move.page) is some(earlier) { @replaced.push(earlier) }
     } else {
       left_over.push(move.page)
@@ -131,10 +180,16 @@ fn Deed.follow(edit self, plan: Plan) -> List<Page> {
 }
 
 fn Deed.set_aside_placed(edit self) {
+  claim @slots.size == old @slots.size and every slot in @slots { slot is none }
+  claim every page: Page { @times_held(page) == (old self).times_held(page) }
+
   @set_aside.append(@placed())
   @slots = List.filled(@slots.size, none)
 }
 
 fn Deed.grow_to(edit self, sheets: Size) {
-  while @slots.size < sheets * 2 { @slots.push(none) }
+  claim @slots.size == max(old @slots.size, sheets * 2)
+  claim every page: Page { @times_held(page) == (old self).times_held(page) }
+
+  @slots.grow_to(sheets * 2, none)
 }

@@ -32,6 +32,12 @@ pub fn Page.printed(self) -> Printed? {
 
 pub fn Page.number(self) -> PageNumber? { @printed()?.number }
 
+// How many pages this page's deed has, at least, going by what's printed on it.
+pub fn Page.least_pages(self) -> Size {
+  printed = @printed() else return 0
+  max(printed.number, printed.total else 0)
+}
+
 pub fn files_of(pages: [Page]) -> List<File> { pages.flat_map(page => page.files) }
 
 // `arrived` has only images and companions. `previous` is the last page before these.

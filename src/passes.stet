@@ -14,6 +14,10 @@ pub data Pass {
 }
 
 pub fn Pass.new(scanned: [Page], side: Side) -> Pass {
+  claim every page: Page {
+    result.pages.count_of(page) + result.fed_again.count_of(page) == scanned.count_of(page)
+  }
+
   var kept = List<Page>(), fed_again = List<Page>()
   var before_stop = 0  // how many of `kept` the clerk may be feeding again
   for at, page in scanned {

@@ -18,6 +18,12 @@ pub data Scanned { fronts: Pass, backs: Pass, lost: Size, least_sheets: Size }
 // What earlier readings have left in the deed.
 pub data Known { slots: [Page?], wanted_sheets: List<Size>, is_irregular: Bool }
 
+pub spec fn times_moved(moves: [Move], page: Page) -> Int { moves.count(move => move.page == page) }
+
+pub spec fn Scanned.times_kept(self, page: Page) -> Int {
+  @fronts.pages.count_of(page) + @backs.pages.count_of(page)
+}
+
 // The page's own printed number puts it there: it's the slot's number, or that of the page in it.
 spec fn is_placed_by_number(known: Known, move: Move) -> Bool {
   slot = move.slot else return true
@@ -30,6 +36,9 @@ pub fn plan(known: Known, scanned: Scanned) -> Plan {
   claim if scanned.fronts.pages.size != scanned.backs.pages.size {
     every move in result.moves { is_placed_by_number(known, move) }
   }
+
+  // Each page is in one move.
+  claim every page: Page { times_moved(result.moves, page) == scanned.times_kept(page) }
 
   if scanned.can_pair_by_position()
       and could_be_whole(known, scanned)
@@ -57,8 +66,19 @@ fn Scanned.can_pair_by_position(self) -> Bool {
 }
 
 fn as_whole_deed(scanned: Scanned) -> Plan? {
+  require scanned.fronts.pages.size == scanned.backs.pages.size
+  claim if result is some(whole) {
+    every page: Page { times_moved(whole.moves, page) == scanned.times_kept(page) }
+  }
+
   var moves = List<Move>()
   for sheet, front in scanned.fronts.pages {
+    invariant every page: Page {
+      times_moved(moves, page)
+        == scanned.fronts.pages[..sheet].count_of(page)
+          + scanned.backs.pages[..sheet].count_of(page)
+    }
+
     moves.push(Move { page: front, slot: sheet * 2 })
     moves.push(Move { page: scanned.backs.pages[sheet], slot: sheet * 2 + 1 })
   }
@@ -89,6 +109,8 @@ fn has_every_number(moves: [Move]) -> Bool {
 // Only numbered pages are placed. If the others can't be those of the holes that this leaves, the
 // holes don't say what's missing, so nothing is placed.
 fn as_first_reading(scanned: Scanned) -> Plan {
+  claim every page: Page { times_moved(result.moves, page) == scanned.times_kept(page) }
+
   fronts = scanned.fronts.pages.map(page => on_side(page, regular_slot(page), :front))
   backs = scanned.backs.pages.map(page => on_side(page, regular_slot(page), :back))
   moves = fronts + backs
@@ -104,9 +126,18 @@ fn as_first_reading(scanned: Scanned) -> Plan {
 }
 
 fn as_rescan(known: Known, scanned: Scanned) -> Plan {
+  claim every page: Page { times_moved(result.moves, page) == scanned.times_kept(page) }
+
   fronts = scanned.fronts.pages.map(page => on_side(page, known.slot_for(page), :front))
   backs = scanned.backs.pages.map(page => on_side(page, known.slot_for(page), :back))
   var moves = fronts + backs
+  prove every page: Page {
+    times_moved(fronts, page) == scanned.fronts.pages.count_of(page)
+  }
+
+  prove every page: Page {
+    times_moved(backs, page) == scanned.backs.pages.count_of(page)
+  }
 
   // A number that's there twice suggests another deed's sheets, with their separator forgotten.
   claimed = moves.filter_map(move => move.slot)
@@ -128,6 +159,9 @@ fn as_rescan(known: Known, scanned: Scanned) -> Plan {
   if scanned.can_pair_by_position()
       and find_sheets(fronts, backs, known.wanted_sheets) is some(sheets) {
     moves = on_sheets(fronts, sheets, 0) + on_sheets(backs, sheets, 1)
+    prove every page: Page {
+      times_moved(moves, page) == times_moved(fronts, page) + times_moved(backs, page)
+    }
   }
 
   Plan { moves, least_sheets, is_irregular: known.is_irregular }
@@ -165,6 +199,8 @@ fn has_misfit(moves: [Move]) -> Bool {
 }
 
 fn on_sheets(pass: [Move], sheets: [Size?], offset: Size) -> List<Move> {
+  claim every page: Page { times_moved(result, page) == times_moved(pass, page) }
+
   List.filled_by(pass.size, at => {
     Move { page: pass[at].page, slot: sheets[at].map(sheet => sheet * 2 + offset) }
   })
@@ -204,7 +240,7 @@ fn sheets_needed(moves: [Move]) -> Size {
   var sheets: Size = 0
   for move in moves {
     slot = move.slot else continue
-    sheets = max(sheets, max(slot / 2 + 1, (move.page.printed()?.total else 0).ceil_div(2)))
+    sheets = max(sheets, max(slot + 1, move.page.least_pages()).ceil_div(2))
   }
 
   sheets
