@@ -85,3 +85,7 @@ test "every file is in exactly one page" (names: List<Name>) {
   files = from_scans(arrived, none, 5s).flat_map(page => page.files)
   expect files.sorted_by(file => file.serial) == arrived.map(scan => scan.file)
 }
+
+test "a huge number in a name isn't a counter" {
+  expect pages_of("1.tif 1.txt 900000000000000000.tif") == "1+2 | 3?"
+}

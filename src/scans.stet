@@ -23,6 +23,9 @@ pub type Kind = image | companion | other
 // A name such as scan_0042 is in the series "scan_".
 pub data Counter { series: Str, value: Int }
 
+// A longer number is a timestamp or an id, and its jumps don't mean that pages were lost.
+const max_counter_digits = 9
+
 const image_extensions: List<Text> = [
   "bmp", "gif", "jp2", "jpeg", "jpg", "pbm", "pdf", "pgm", "png", "pnm", "ppm", "tif", "tiff",
   "webp",
@@ -49,6 +52,7 @@ pub fn counter(name: Str) -> Counter? {
     0
   }
 
+  if base.size - start > max_counter_digits { return none }
   Counter { series: base[..start], value: try base[start..].to_int() }
 }
 
@@ -57,5 +61,5 @@ test "what a name says" {
   expect kind_of(each("Thumbs.db", "tif")) == :other
   expect stem(each("v1.2.tif", "v1.2.txt", "v1.2.tif.txt")) == "v1.2"
   expect counter("é_0042.tif.txt") == Counter { series: "é_", value: 42 }
-  expect counter("cover.tif") is none
+  expect counter(each("cover.tif", "20270108101502.tif")) is none
 }
