@@ -2,6 +2,7 @@
 ## Open questions
 - **What do separator sheets look like?** The spec only says that a page may have a separator code. We take it that each deed lies under a sheet of its own, with the deed's code on the front and the code and the word `back` on the back. With blank backs, one lost page would leave every back in the stack without a deed, so they aren't supported.
 - **Whose counts have to agree?** We compare the fronts and backs of one deed, since its separators mark it off in both passes, after leaving out what printed numbers show was fed twice. So a miscount in one deed doesn't hold up the rest of its stack.
+- **Is `1, blank, 3, blank` complete?** It could be two sheets numbered on every side, or three one-sided sheets of which one is missing. We publish it, unless a printed total says that there's more.
 
 ## Rules that always hold
 1. Fronts and backs are never paired by position when their counts differ.
@@ -9,3 +10,28 @@
 3. A deed with a known missing page is never published as complete.
 4. A spoiled scan never takes the place of a good one.
 5. A crash or a power cut loses no scan, and nobody ever sees half a deed's folder.
+
+## Other rules
+Files
+- Pages count in the order that they arrive, and a backlog in the order of its files' times, and then of their names and counters. A folder serves one scanner.
+- A file is taken once it's closed and has stayed the same for 0.4 s. `--once` only checks that it's closed, which Linux won't say of another user's file. While a page's file is open, nothing is assembled.
+- Names that begin with a dot, or end in `~`, `.tmp` or `.part`, are ignored. Folders, links and unreadable files stay in the inbox, and are listed.
+- An image is known by its extension (bmp, gif, jp2, jpeg, jpg, pbm, pdf, pgm, png, pnm, ppm, tif, tiff, webp), and isn't looked into. Its companion may be `a.txt` or `a.tif.txt`.
+- Up to nine digits at the end of a name are the counter. If it skips while the scanner keeps running, those pages count as lost. So names mustn't end in a time of day.
+- A scan is spoiled if its image is empty or missing, or its companion is missing, over 64 KiB, not UTF-8, gives two marks or has a line with no colon. Other keys are ignored, and a `page:` that isn't from 1 to 99,999 counts as unnumbered.
+- A code is one word, and is percent-encoded in folder names, where it has to fit in 255 bytes.
+
+Deeds
+- Printed numbers have to count every side from 1, or else run 1, 2, 3 over the numbered pages with none missing. Blank backs are published too.
+- In the bottom deed of a stack, the turn is found from odd and even numbers, or from a stop. If neither shows it, the whole deed is asked for.
+- A scan just before a stop is replaced if its number comes again straight after, or if it has no number and its neighbors leave no room for it.
+- If both passes of a deed stopped and have unnumbered pages, or files were lost, only numbered pages are placed.
+- If a side of a separator is missed, the deeds on both sides of it are asked for in full.
+- Fronts wait for their backs without a time limit, until a later stack shows that they aren't coming.
+- A rescanned sheet is found by the number on either side. One with no number is placed only if the rescan is just the sheets that were asked for, or the whole deed.
+- A code that comes again is always a rescan. If that shows the deed to have more sheets, it goes back from `deeds/` to `held/`. If its pages may be mixed with another deed's, or can't be placed, a complete deed stays published and they become strays.
+- Scans that were set aside count as replaced once the deed is complete.
+
+Folders
+- A deed's folder is rebuilt whenever the deed is scanned again, and may be after a crash, even if it was taken away. Anything that was added to it is then removed.
+- Published files are hard links where possible, so copy one before editing it. Nothing is ever removed from `.store/scans`.
