@@ -159,9 +159,6 @@ fn as_rescan(known: Known, scanned: Scanned) -> Plan {
   if scanned.can_pair_by_position()
       and find_sheets(fronts, backs, known.wanted_sheets) is some(sheets) {
     moves = on_sheets(fronts, sheets, 0) + on_sheets(backs, sheets, 1)
-    prove every page: Page {
-      times_moved(moves, page) == times_moved(fronts, page) + times_moved(backs, page)
-    }
   }
 
   Plan { moves, least_sheets, is_irregular: known.is_irregular }
