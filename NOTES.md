@@ -25,7 +25,7 @@ Deeds
 - Printed numbers have to count every side from 1, or else run 1, 2, 3 over the numbered pages with none missing. Blank backs are published too.
 - In the bottom deed of a stack, the turn is found from odd and even numbers, or from a stop. If neither shows it, the whole deed is asked for.
 - A scan just before a stop is replaced if its number comes again straight after, or if it has no number and its neighbors leave no room for it.
-- If both passes of a deed stopped and have unnumbered pages, or files were lost, only numbered pages are placed.
+- If both passes of a deed stopped and have unnumbered pages, or a numbered deed stopped just after an unnumbered page, or files were lost, only numbered pages are placed.
 - If a side of a separator is missed, the deeds on both sides of it are asked for in full.
 - Fronts wait for their backs without a time limit, until a later stack shows that they aren't coming.
 - A rescanned sheet is found by the number on either side. One with no number is placed only if the rescan is just the sheets that were asked for, or the whole deed.

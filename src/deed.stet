@@ -139,6 +139,7 @@ fn without_refeeds(sides: Passes) -> Scanned {
     backs: Pass(sides.backs, :back),
     lost: sides.lost,
     least_sheets: sides.least_sheets,
+    ends_in_jam: sides.ends_in_jam,
   }
 }
 
@@ -148,7 +149,8 @@ fn trouble_with(scanned: Scanned) -> Trouble {
   if fronts.pages.size != backs.pages.size { return :counts_differ }
   if fronts.pages.is_empty() { return :no_pages }
   if (fronts.pages + backs.pages).any(page => page.is_spoiled()) { return :spoiled }
-  if fronts.is_shaky and backs.is_shaky { :jammed_twice } else { :numbers_disagree }
+  if fronts.is_shaky and backs.is_shaky { return :jammed_twice }
+  if scanned.has_suspect() { :jammed } else { :numbers_disagree }
 }
 
 // Returns the pages that weren't placed.

@@ -143,3 +143,8 @@ test "a separator's jammed scan isn't counted as one of the deed's sheets" {
 test "if a sheet that was asked for doesn't fit the numbering, the whole deed is asked for" {
   expect layout_after(["1 ? | _ _", "2 | _"]) == "- - - -"
 }
+
+test "a jammed scan doesn't stand in for a sheet that was missed" {
+  expect layout_after(["_ | 3 | 4 2"]) == "- 2 3 4"
+  expect layout_after(["1 3 | 4 _ |"]) == "1 - 3 4"
+}

@@ -217,3 +217,26 @@ test "every mishap at every place in a stack of two deeds" {
     for place in 0..15 { check_against_paper(papers, [(mishap, u8(place))]) }
   }
 }
+
+test "after any two mishaps, a fully numbered deed is either held or as it is on paper" {
+  deeds = [("A", 2), ("B", 3), ("C", 2)].map(((code, sheets)) => {
+    (copy code, Paper { style: :with_totals, sheets }.sides(code))
+  })
+
+  var first_words = both_passes(deeds)
+  suffer(edit first_words, each(Mishap.all), u8(each(0..first_words.size)))
+  for mishap in Mishap.all {
+    for place in 0..first_words.size {
+      var words = copy first_words, trial = Trial {}
+      suffer(edit words, mishap, u8(place))
+
+      // If the last front blurs and its second feed never arrives, the files are just those of a
+      // sound stack whose last front has no number.
+      if words.filter(word => word != "~").join(" ").contains("_.blurred | | 4/4.C3") { continue }
+      trial.scan(words)
+      for (code, sides) in deeds {
+        if trial.published(code) is some(published) { expect (words, published) == (words, sides) }
+      }
+    }
+  }
+}

@@ -11,6 +11,7 @@ pub data Pass {
   pages: List<Page>,
   fed_again: List<Page>,  // scans of a sheet that's also in `pages`
   is_shaky: Bool,         // The scanner stopped, and an unnumbered sheet could have been fed twice.
+  has_suspect: Bool,      // A jammed scan may be standing in for a sheet that was missed.
 }
 
 pub fn Pass.new(scanned: [Page], side: Side) -> Pass {
@@ -19,6 +20,7 @@ pub fn Pass.new(scanned: [Page], side: Side) -> Pass {
   }
 
   var kept = List<Page>(), fed_again = List<Page>()
+  var has_suspect = false
   var before_stop = 0  // how many of `kept` the clerk may be feeding again
   for at, page in scanned {
     if page.gap is :stop { before_stop = kept.size }
@@ -29,21 +31,26 @@ pub fn Pass.new(scanned: [Page], side: Side) -> Pass {
       fed_again.push(if page.is_spoiled() { page } else { replace(edit kept[earlier], page) })
     } else {
       if page.number() is not none { before_stop = 0 }
+      if number_after_jam(scanned[at..]) is not none { has_suspect = true }
       kept.push(page)
     }
   }
 
   if side is :back { kept.reverse() }
   is_shaky = stops(scanned).any(at => at > 0) and kept.any(page => page.number() is none)
-  Pass { pages: kept, fed_again, is_shaky }
+  Pass { pages: kept, fed_again, is_shaky, has_suspect }
 }
 
-// A sheet that jams often leaves a scan with no number. It's known to have been fed again if the
-// numbers on both sides of it leave no room for another sheet.
+// A sheet that jams often leaves a scan with no number, and then a stop. If `rest` begins like
+// that, this returns the number that the scanner went on with.
+fn number_after_jam(rest: [Page]) -> Int? {
+  [page, next, ..] = rest else return none
+  if page.number() is none and next.gap is :stop { try next.number() } else { none }
+}
+
+// It's known to have been fed again if the numbers on both sides leave no room for another sheet.
 fn is_jam_victim(kept: [Page], rest: [Page], side: Side) -> Bool {
-  [page, next, ..] = rest else return false
-  if page.number() is not none or next.gap is not :stop { return false }
-  after = next.number() else return false
+  after = number_after_jam(rest) else return false
   before = (kept.last() else return side is :front and after == 1).number() else return false
   if side is :front { after <= before + side.step } else { after >= before + side.step }
 }

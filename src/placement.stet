@@ -13,7 +13,7 @@ pub data Plan {
 }
 
 // Both passes of a deed, and how many of its files never arrived.
-pub data Scanned { fronts: Pass, backs: Pass, lost: Size, least_sheets: Size }
+pub data Scanned { fronts: Pass, backs: Pass, lost: Size, least_sheets: Size, ends_in_jam: Bool }
 
 // What earlier readings have left in the deed.
 pub data Known { slots: [Page?], wanted_sheets: List<Size>, is_irregular: Bool }
@@ -62,7 +62,14 @@ fn could_be_whole(known: Known, scanned: Scanned) -> Bool {
 fn Scanned.can_pair_by_position(self) -> Bool {
   @fronts.pages.size == @backs.pages.size
     and @lost == 0
+    and not @has_suspect()
     and not (@fronts.is_shaky and @backs.is_shaky)
+}
+
+// Whether an unnumbered scan, where numbers are to be expected, may be what a jam left behind.
+pub fn Scanned.has_suspect(self) -> Bool {
+  is_numbered = (@fronts.pages + @backs.pages).any(page => page.number() is not none)
+  @fronts.has_suspect or @backs.has_suspect or (@ends_in_jam and is_numbered)
 }
 
 fn as_whole_deed(scanned: Scanned) -> Plan? {

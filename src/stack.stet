@@ -14,7 +14,13 @@ pub data Reading { code: Text, mode: Mode, separators: List<Page>, sides: Sides 
 
 pub type Sides = clear(Passes) | doubtful(Doubt)
 
-pub data Passes { fronts: List<Page>, backs: List<Page>, lost: Size, least_sheets: Size }
+pub data Passes {
+  fronts: List<Page>,
+  backs: List<Page>,
+  lost: Size,
+  least_sheets: Size,
+  ends_in_jam: Bool,
+}
 
 // The pages may be of either side, or of another deed.
 pub data Doubt { pages: List<Page>, least_sheets: Size, cause: Trouble }
@@ -158,6 +164,7 @@ fn clear_sides(fronts: Stretch, backs: Stretch) -> Sides {
     backs: backs.pages,
     lost: fronts.lost() + backs.lost(),
     least_sheets: (fronts.run_sizes(:front) + backs.run_sizes(:back)).max() else 0,
+    ends_in_jam: fronts.ends_in_jam() or backs.ends_in_jam(),
   })
 }
 
@@ -168,9 +175,12 @@ fn sure_sheets(after_front: Stretch, before_back: Stretch) -> Size {
 }
 
 // An unnumbered page just before a stop and a separator may be that separator's jammed scan.
+fn Stretch.ends_in_jam(self) -> Bool {
+  @last_gap is :stop and @pages.last() is some(last) and last.number() is none
+}
+
 fn Stretch.run_sizes(self, side: Side) -> List<Size> {
-  ends_in_jam = @last_gap is :stop and @pages.last() is some(last) and last.number() is none
-  passes.run_sizes(if ends_in_jam { @pages[..@pages.size - 1] } else { @pages[..] }, side)
+  passes.run_sizes(if @ends_in_jam() { @pages[..@pages.size - 1] } else { @pages[..] }, side)
 }
 
 fn Stretch.believed(self, mode: Mode) -> Stretch {

@@ -8,6 +8,7 @@ pub table Trouble  | message: Str {
   counts_differ    | "there weren't as many backs as fronts"
   files_lost       | "the scanner's counter shows that files were lost"
   spoiled          | "a scan was spoiled"
+  jammed           | "the scanner stopped at a page whose number wasn't read"
   jammed_twice     | "both passes stopped among unnumbered pages"
   numbers_disagree | "the pages don't fit the printed numbers"
   no_pages         | "there was nothing under its separator"
