@@ -148,7 +148,7 @@ fn trouble_with(scanned: Scanned) -> Trouble {
   if lost > 0 { return :files_lost }
   if fronts.pages.size != backs.pages.size { return :counts_differ }
   if fronts.pages.is_empty() { return :no_pages }
-  if (fronts.pages + backs.pages).any(page => page.is_spoiled()) { return :spoiled }
+  if scanned.has_spoiled() { return :spoiled }
   if fronts.is_shaky and backs.is_shaky { return :jammed_twice }
   if scanned.has_suspect() { :jammed } else { :numbers_disagree }
 }

@@ -96,6 +96,14 @@ test "a rescan goes over a page of a complete deed, unless it's spoiled itself" 
   expect layout_after(["1 3 | 4 2", "1.new 3! | 4.new 2.new"]) == "1.new 2.new 3 4.new"
 }
 
+test "a spoiled rescan leaves the good scans where they are" {
+  (deed, strays) = scan_trips(["1 2 | _.b _.a", "1.new ? | _.y _.x"])
+  expect deed.layout() == "1.new _.x 2 _.b" and strays == "? _.y"
+  expect layout_after(["_.a 1 | 2 _.b", "_.x ? | ? _.y"]) == "_.a _.b 1 2"
+  expect layout_after(["1 ? | _.b _.a", each("2! | _", "2 | ?")]) == "1 _.a - _.b"
+  expect layout_after(["1 2 ? | _ _ _", "3! | _.new"]) == "1 _ 2 _ - _"
+}
+
 test "an unnumbered sheet is placed only if it's just what was asked for" {
   first = "_.a ? _.e | _.f _.d _.b"
   expect layout_after([first, "_.c | _.new"]) == "_.a _.b _.c _.new _.e _.f"

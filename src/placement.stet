@@ -44,11 +44,23 @@ pub fn plan(known: Known, scanned: Scanned) -> Plan {
       and could_be_whole(known, scanned)
       and as_whole_deed(scanned) is some(whole) {
     is_reshaped = whole.moves.size != known.slots.size or whole.is_irregular != known.is_irregular
-    return Plan { ..whole, starts_over: is_reshaped }
+
+    // A spoiled scan may hide a number, so it's no reason to think that the numbering has changed.
+    if not is_reshaped or not scanned.has_spoiled() or known.is_outgrown_by(whole) {
+      return Plan { ..whole, starts_over: is_reshaped }
+    }
   }
 
-  if known.slots.all(slot => slot is none) { return as_first_reading(scanned) }
+  if known.is_empty() { return as_first_reading(scanned) }
   as_rescan(known, scanned)
+}
+
+fn Known.is_empty(self) -> Bool { @slots.all(slot => slot is none) }
+
+fn Known.is_outgrown_by(self, whole: Plan) -> Bool { @is_empty() or whole.moves.size > @slots.size }
+
+pub fn Scanned.has_spoiled(self) -> Bool {
+  @fronts.pages.any(page => page.is_spoiled()) or @backs.pages.any(page => page.is_spoiled())
 }
 
 fn could_be_whole(known: Known, scanned: Scanned) -> Bool {
@@ -154,11 +166,13 @@ fn as_rescan(known: Known, scanned: Scanned) -> Plan {
 
   // The deed has a sheet that we didn't know of, and nothing says where it goes.
   least_sheets = sheets_needed(moves)
+  is_held = not known.wanted_sheets.is_empty()
   has_unknown_sheet = scanned.least_sheets > max(least_sheets, known.slots.size / 2)
-    or moves.any(move => move.page.number() is not none and known.slot_for(move.page) is none)
+    or (not is_held
+      and moves.any(move => move.page.number() is not none and known.slot_for(move.page) is none))
 
   // We may have misjudged how the deed is numbered, and asking for the same sheets wouldn't help.
-  is_misjudged = not known.wanted_sheets.is_empty() and has_misfit(moves)
+  is_misjudged = is_held and has_misfit(moves) and not scanned.has_spoiled()
   if has_unknown_sheet or is_misjudged {
     return Plan { moves: unplaced(moves), least_sheets: scanned.least_sheets, starts_over: true }
   }
