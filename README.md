@@ -55,6 +55,6 @@ The back of the second sheet is missed, and then rescanned.
 
 Before each batch is saved, the watcher checks that every file in it is in exactly one place, and stops if it isn't.
 
-The rest is only tested. src/ledger.tests compares the results with a model of the paper, with one mishap at each place in a stack, and a clerk who does what's asked. For numbered deeds it also tries every two mishaps. src/main.tests tries a kill, a power cut and a failing disk during a run. The scripts in test/ use real files and signals.
+The rest is only tested. src/paper.tests compares the results with a model of the paper, with one mishap at each place in a stack, and a clerk who does what's asked. For numbered deeds it also tries every two mishaps. src/main.tests tries a kill, a power cut and a failing disk during a run. The scripts in test/ use real files and signals.
 
 No program can see a fault that leaves no trace, such as an unnumbered sheet that's missed in both passes, an unnumbered deed that loses one sheet's front and another's back, or a blurred scan that arrives as a sound unnumbered page.

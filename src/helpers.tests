@@ -7,6 +7,8 @@
 //
 // A word can end in a tag, such as 3.new, to tell two scans apart.
 import ./companion
+import ./deed { Deed }
+import ./ledger { Ledger }
 import ./pages { Gap, Page }
 import ./scans { File, Scan }
 
@@ -64,4 +66,18 @@ pub fn delivered(words: Str) -> List<Scan> {
   }
 
   files
+}
+
+// A ledger with the deeds that it has shelved.
+pub data Office { ledger: Ledger = Ledger {}, deeds: Map<Text, Deed> = Map() }
+
+pub fn Office.receive(edit self, arrived: [Scan]) {
+  deeds = copy @deeds
+  @ledger.take_in(arrived, 5s, code => deeds.get(code) else Deed(code))
+  for code, shelved in @ledger.changed { @deeds[code] = shelved }
+  @ledger.mark_shelved()
+}
+
+pub fn Office.published(self) -> List<Text> {
+  @deeds.keys().filter(code => not @ledger.held.has(code)).sorted()
 }

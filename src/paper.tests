@@ -1,0 +1,158 @@
+// A model of the paper: real deeds go through a scanner that has mishaps, and what's published is
+// compared with the paper. Each page's tag says what it really is.
+import ./helpers { Office, delivered }
+
+type Style = with_totals | numbered | last_back_blank | unnumbered | backs_blank | cover_sheet
+type Sheets = Int where 1 <= it <= 4
+data Paper { style: Style, sheets: Sheets }
+type Papers = List<Paper> where 1 <= it.size <= 3
+
+type Mishap =
+  | double_feed
+  | file_lost
+  | no_companion
+  | empty_image
+  | pause
+  | fed_again
+  | two_fed_again
+  | torn_and_fed_again
+  | blurred_and_fed_again
+
+fn Paper.sides(self, code: Str) -> List<Text> {
+  List.filled_by(@sheets * 2, at => {
+    mark = match @style {
+      :with_totals => "{at + 1}/{@sheets * 2}"
+      :numbered => "{at + 1}"
+      :last_back_blank => if at + 1 == @sheets * 2 { "_" } else { "{at + 1}" }
+      :unnumbered => "_"
+      :backs_blank => if at % 2 == 1 { "_" } else { "{at / 2 + 1}" }
+      :cover_sheet => if at < 2 { "_" } else { "{at - 1}" }
+    }
+
+    "{mark}.{code}{at}"
+  })
+}
+
+fn code_at(position: Size) -> Text { "{Char(u8(position + 'A'))}" }
+
+// Each deed is its code and the sides of the sheets under its separator.
+fn both_passes(deeds: [(Text, List<Text>)]) -> List<Text> {
+  var fronts = List<Text>(), backs = List<Text>()
+  for (code, sides) in deeds {
+    fronts.push(code)
+    backs.push("{code}'")
+    for at, side in sides {
+      if at % 2 == 0 { fronts.push(side) } else { backs.push(side) }
+    }
+  }
+
+  fronts + ["|"] + backs.reversed()
+}
+
+fn suffer(edit words: List<Text>, mishap: Mishap, place: u8) {
+  at = Int(place) % words.size
+  word = copy words[at]
+  if not words[at].contains(".") and word is "|" | "~" | "?" { return }
+  earlier = if at > 0 and words[at - 1] != "|" { words[at - 1] } else { "" }
+  instead = match mishap {
+    :double_feed => ""
+    :file_lost => "~"
+    :no_companion => "?"
+    :empty_image => word.replace(".", "!.")
+    :pause => "| {word}"
+    :fed_again => "{word} | {word}"
+    :two_fed_again => "{word} | {earlier} {word}"
+    :torn_and_fed_again => "? | {word}"
+    :blurred_and_fed_again => "_.blurred | {word}"
+  }
+
+  words = words[..at] + instead.words().map(one => copy one) + words[at + 1..]
+}
+
+// An office, with what each of its images really shows.
+data Trial { office: Office = Office {}, words: List<Text> = [] }
+
+fn Trial.scan(edit self, words: [Text]) {
+  @words.extend(words + ["|"])
+  @office.receive(delivered(@words.join(" "))[@office.ledger.next_serial..])
+}
+
+fn Trial.published(self, code: Str) -> List<Text>? {
+  if not @office.published().has(code) { return none }
+  images = delivered(@words.join(" ")).filter(scan => scan.content is not :companion(_))
+  shown = @words.filter(word => word is not "|" | "~")
+  (try @office.deeds.get(code)).placed().map(page => {
+    shown[images.find_where(scan => scan.file == page.files[0]) else panic("it isn't an image")]
+  })
+}
+
+// Scans the papers with these mishaps, and then has a clerk do what's asked, without any.
+fn check_against_paper(papers: [Paper], mishaps: [(Mishap, u8)]) {
+  deeds = List.filled_by(papers.size, at => (code_at(at), papers[at].sides(code_at(at))))
+  var words = both_passes(deeds), trial = Trial {}
+  for (mishap, place) in mishaps { suffer(edit words, mishap, place) }
+  trial.scan(words)
+
+  for (code, sides) in deeds {
+    if mishaps.is_empty() { expect trial.published(code) is not none }
+    for _ in 0..2 {
+      if trial.published(code) is not none { break }
+      trial.scan(both_passes([(code, asked_for(trial.office, code, sides))]))
+    }
+  }
+
+  for (code, sides) in deeds { expect trial.published(code) == sides }
+}
+
+// If the list asks for a sheet that the deed doesn't have, the test fails here.
+fn asked_for(office: Office, code: Str, sides: [Text]) -> List<Text> {
+  held = office.ledger.held.get(code) else return sides
+  wanted = held.wanted_sheets()
+  if wanted.size == held.sheet_count() { return sides }
+  wanted.flat_map(sheet => copy sides[sheet * 2..sheet * 2 + 2])
+}
+
+test "a clean stack is published as it is on paper" (papers: Papers) {
+  check_against_paper(papers, [])
+}
+
+test "after any one mishap, doing what's asked gives the deeds as they are on paper" (
+  papers: Papers,
+  mishap: Mishap,
+  place: u8,
+) {
+  check_against_paper(papers, [(mishap, place)])
+}
+
+test "every mishap at every place in a stack of two deeds" {
+  papers = [
+    Paper { style: each(Style.all), sheets: 3 },
+    Paper { style: each(Style.all), sheets: 2 },
+  ]
+  for mishap in Mishap.all {
+    for place in 0..15 { check_against_paper(papers, [(mishap, u8(place))]) }
+  }
+}
+
+test "after any two mishaps, a fully numbered deed is either held or as it is on paper" {
+  deeds = [("A", 2), ("B", 3), ("C", 2)].map(((code, sheets)) => {
+    (copy code, Paper { style: :with_totals, sheets }.sides(code))
+  })
+
+  var first_words = both_passes(deeds)
+  suffer(edit first_words, each(Mishap.all), u8(each(0..first_words.size)))
+  for mishap in Mishap.all {
+    for place in 0..first_words.size {
+      var words = copy first_words, trial = Trial {}
+      suffer(edit words, mishap, u8(place))
+
+      // If the last front blurs and its second feed never arrives, the files are just those of a
+      // sound stack whose last front has no number.
+      if words.filter(word => word != "~").join(" ").contains("_.blurred | | 4/4.C3") { continue }
+      trial.scan(words)
+      for (code, sides) in deeds {
+        if trial.published(code) is some(published) { expect (words, published) == (words, sides) }
+      }
+    }
+  }
+}
