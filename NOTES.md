@@ -30,6 +30,8 @@ Deeds
 - Fronts wait for their backs without a time limit, until a later stack shows that they aren't coming.
 - A rescanned sheet is found by the number on either side. One with no number is placed only if the rescan is just the sheets that were asked for, or the whole deed.
 - A code that comes again is always a rescan. If that shows the deed to have more sheets, it goes back from `deeds/` to `held/`. If its pages may be mixed with another deed's, or can't be placed, a complete deed stays published and they become strays.
+- A deed is held until it has every page that a number or total on one of its scans has told of, even a scan that was spoiled, replaced or set aside. Only `afresh` or `unnumbered` forgets those.
+- The highest number in a scan is taken for a misread if no other page has it, and it's out of order or on the wrong side of its sheet. Where numbers start again and repeat, the pages beyond that are taken for another deed's.
 - Scans that were set aside count as replaced once the deed is complete.
 
 Folders

@@ -4,6 +4,7 @@ import json { Json }
 
 // A deed has a place for every page up to its highest number, so a misread one has to be bounded.
 pub type PageNumber = Int where 1 <= it <= 99_999
+pub type PageCount = Int where 0 <= it <= 99_999
 
 pub data Printed is Json { number: PageNumber, total: PageNumber? = none }
 

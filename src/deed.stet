@@ -1,6 +1,7 @@
 // All that has been scanned of one deed. Each page is in one of its four lists.
 import json { Json }
-import ./companion { Mode }
+import ./companion { Mode, PageCount }
+import ./extent
 import ./pages { Page }
 import ./passes { Pass }
 import ./placement { Known, Plan, Scanned }
@@ -15,6 +16,7 @@ pub type Deed {
   pub readonly set_aside: List<Page> = [],  // what couldn't be placed while the deed is incomplete
   pub readonly trouble: Trouble = :no_pages,  // what went wrong last, if the deed is incomplete
   is_irregular: Bool = false,
+  highest_page: PageCount = 0,  // that any of its scans has told of, placed or not
 }
   claim @slots.size % 2 == 0
   claim every slot in @slots {
@@ -95,6 +97,7 @@ pub fn Deed.add(edit self, reading: Reading) -> List<Page> {
   if reading.mode is not :usual {
     @set_aside_placed()
     @slots.clear()
+    @highest_page = 0
   }
 
   @separators.extend(reading.separators)
@@ -108,6 +111,12 @@ pub fn Deed.add(edit self, reading: Reading) -> List<Page> {
     }
   }
 
+  @grow_to(@highest_page.ceil_div(2))
+  if @is_complete() and @lacks_highest_page() {
+    @set_aside_placed()
+    @trouble = :numbers_disagree
+  }
+
   if not @is_complete() {
     @set_aside.extend(left_over)
     return []
@@ -115,6 +124,13 @@ pub fn Deed.add(edit self, reading: Reading) -> List<Page> {
 
   @replaced.append(replace(edit @set_aside, []))
   left_over
+}
+
+// Where the numbers skip sides, a full set of slots doesn't show that every page is there.
+fn Deed.lacks_highest_page(self) -> Bool {
+  @is_irregular
+    and @highest_page > 0
+    and not @slots.any(slot => (slot?.number() else 0) >= @highest_page)
 }
 
 fn Deed.add_passes(edit self, sides: Passes, mode: Mode) -> List<Page> {
@@ -125,6 +141,7 @@ fn Deed.add_passes(edit self, sides: Passes, mode: Mode) -> List<Page> {
   }
 
   scanned = without_refeeds(sides)
+  @highest_page = max(@highest_page, extent.of_passes(sides.fronts, sides.backs))
   known = Known { slots: @slots, wanted_sheets: @wanted_sheets(), is_irregular: @is_irregular }
   plan = placement.plan(known, scanned)
   @replaced.extend(scanned.fronts.fed_again + scanned.backs.fed_again)

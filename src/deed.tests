@@ -137,6 +137,32 @@ test "in a deed with blank backs, a rescan goes over the page with its number" {
   expect layout_after(["1 2 3 | _ _ _", "2.new | _.new"]) == "1 _ 2.new _.new 3 _"
 }
 
+test "a number or total counts even if its page is replaced, spoiled or set aside" {
+  expect layout_after(["1/8 | 1 3 | 4 2"]) == "1 2 3 4 - - - -"
+  for first in ["1/8! 3 | 4 2", "5 1 | 2 6", "1/6 9 3 | 4 2", "1 2 5 | _ _", "1 1 | 6 4 2"] {
+    deed = deed_after([first, "1 3 | 4 2"])
+    expect not deed.is_complete() and deed.sheet_count() >= 3
+  }
+}
+
+test "in a deed with blank backs, every number that was told of has to be there" {
+  for trips in [["1/3 2/3 | _ _", "1 2 | _ _"], ["1 2 | _ _", "2/3 | _"], ["1 2 | _ _", "3! | _"]] {
+    expect layout_after(trips) == "- - - -"
+    expect layout_after(trips[..] + ["1 2 3 | _ _ _"]) == "1 _ 2 _ 3 _"
+  }
+
+  expect not deed_after(["1 2 4 | _ _ _", "1 2 3 | _ _ _"]).is_complete()
+}
+
+test "a lone number that's out of order or on the wrong side isn't held against a deed" {
+  first = each("1 9 5 | 6 4 2", "1 3 8 | 6 4 2", "1 3 5 | 6 8 2", "1 3 5 | 9 4 2")
+  expect layout_after([first, "1 3 5 | 6 4 2"]) == "1 2 3 4 5 6"
+}
+
+test "nor are the numbers of a deed whose separator was forgotten" {
+  expect layout_after(["1 3 | 4 2", "3 1/8 3/8 | 4/8 2/8 4"]) == "1 2 3 4"
+}
+
 test "a separator can ask for a deed to be taken afresh" {
   expect layout_after(["1 9 | 4 2", "1 3 | 4 2"]) == "1 2 3 4 - - - - 9 -"
   deed = deed_after(["1 9 | 4 2", "A:afresh 1.new 3 | 4.new 2.new"])

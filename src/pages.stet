@@ -1,6 +1,6 @@
 // Turns files into pages: each image with its companion, in the order that they were scanned.
 import json { Json }
-import ./companion { Label, PageNumber, Printed }
+import ./companion { Label, PageCount, PageNumber, Printed }
 import ./scans { File, Scan }
 
 // What happened between the previous page and this one.
@@ -33,7 +33,7 @@ pub fn Page.printed(self) -> Printed? {
 pub fn Page.number(self) -> PageNumber? { @printed()?.number }
 
 // How many pages this page's deed has, at least, going by what's printed on it.
-pub fn Page.least_pages(self) -> Size {
+pub fn Page.least_pages(self) -> PageCount {
   printed = @printed() else return 0
   max(printed.number, printed.total else 0)
 }

@@ -111,3 +111,29 @@ pub fn run_sizes(scanned: [Page], side: Side) -> List<Size> {
   if size > 0 { sizes.push(size) }
   sizes
 }
+
+// Where the numbers turn back and then repeat, other than as a second feed straight after a stop.
+// That suggests that another deed begins there, and that its separator was forgotten.
+pub fn restarts(scanned: [Page], side: Side) -> List<Size> {
+  var found = List<Size>(), seen = Set<Int>(), may_be_refeed = false
+  var latest: Int? = none, turned_back: Size? = none
+  for at, page in scanned {
+    if page.gap is :stop { may_be_refeed = true }
+    number = page.number() else continue
+    if may_be_refeed and seen.has(number) { continue }
+    may_be_refeed = false
+    if latest is some(before) and (number - before) * side.step <= 0 {
+      turned_back = turned_back else at
+    }
+
+    if seen.has(number) {
+      found.push(turned_back.take() else at)
+      seen.clear()
+    }
+
+    seen.add(number)
+    latest = number
+  }
+
+  found
+}
