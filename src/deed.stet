@@ -106,6 +106,7 @@ pub fn Deed.add(edit self, reading: Reading) -> List<Page> {
     :doubtful(doubt) => {
       // A reading that may have another deed's pages can't overrule one that was clear.
       if @slots.all(slot => slot is none) { @grow_to(doubt.least_sheets) }
+      @highest_page = max(@highest_page, extent.of_pages(doubt.own))
       @trouble = doubt.cause
       copy doubt.pages
     }

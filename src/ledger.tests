@@ -17,6 +17,42 @@ test "fronts wait for their backs" {
   expect office.published() == ["B"] and office.ledger.waiting_files().size == 6
 }
 
+test "a deed's numbers are remembered when a side of a separator is missed" {
+  first = each(
+    "A 1/8 5/8 | 6/8 2/8",
+    "A 1 3 | 8 4 2",
+    "1 3 | 8 4 2 A'",
+    "A 1 _ _ 8 _ _ A'",
+    "A 1 | 3 7 B 1 | 2 2 A'",
+    "A 1 1 | 2 B' 8 _ 2 A'",
+    "B 1 A 1 | 3 7 | 4 2 2 B'",
+    "A 1 B 1 | 2 B' 8 _",
+  )
+
+  office = office_after("{first} | A 1 3 | 4 2 A'")
+  expect office.ledger.held.get("A")?.wanted_sheets() == [2, 3]
+}
+
+test "a missed or repeated separator doesn't give a deed its neighbor's numbers" {
+  first = each(
+    "A 1 1/8 3/8 | 4/8 2/8 B' 2 A'",
+    "A 1 B 1/8 3/8 | 4/8 2/8 2 A'",
+    "B 1/8 3/8 A 1 | 2 4/8 2/8 B'",
+    "B 1/8 3/8 _ | _ A' 4/8 2/8 B'",
+    "A _ | 1/8 C 1 | 2 C' 2/8 B' _",
+    "B 1/8 3/8 A | 3/8 A 1 | 2 A' 4/8 2/8 B'",
+    "B 1/8 3/8 A _ | _ A' 4/8 | A' 4/8 2/8 B'",
+    "A:unnumbered 101 | 102",
+  )
+
+  expect office_after("{first} | A _ | _ A'").published().has("A")
+}
+
+test "a rescan that lacks a separator can still show that a published deed has more sheets" {
+  expect office_after("A 1 | 2 A' | A 3 | 4 | B 1 | 2 B' | C").published() == ["B"]
+  expect office_after("A 1 | 2 A' | A 1 1 3 | 4 2 B' 2 A'").published() == ["A"]
+}
+
 test "what belongs to no deed is a stray" {
   var office = office_after("? A 1 | 2 A' | A ? | ? A'")
   thumbs = File { serial: 99, name: "Thumbs.db" }

@@ -5,6 +5,7 @@
 // so the back of a deed's separator is the last that's seen of the deed.
 import json { Json }
 import ./companion { Mode, Separator }
+import ./extent
 import ./pages { Gap, Page }
 import ./passes { Side }
 import ./trouble { Trouble }
@@ -22,8 +23,12 @@ pub data Passes {
   ends_in_jam: Bool,
 }
 
-// The pages may be of either side, or of another deed.
-pub data Doubt { pages: List<Page>, least_sheets: Size, cause: Trouble }
+pub data Doubt {
+  pages: List<Page>,  // These may be of either side, or of another deed.
+  own: List<Page>,    // those of them that are taken to be this deed's
+  least_sheets: Size,
+  cause: Trouble,
+}
 
 // The pages between two separators, and the gap before the second one.
 pub data Stretch is Json { pages: List<Page> = [], last_gap: Gap = :unbroken }
@@ -55,6 +60,19 @@ pub fn Stack.add(edit self, between: [Page], page: Page, separator: Separator) -
 
 fn Stack.is_in_fronts(self) -> Bool { @last is some(last) and last.face is :front(_) }
 
+// What may follow the last open deed's own pages, before the next separator.
+type Overrun =
+  | nothing
+  | other_deed  // A separator was missed.
+  | refeed      // The clerk went back to the sheets of a deed above it.
+
+// For when the last open deed's back is found to be missing. Its own pages are all there is if the
+// backs got as far as this deed's, with no other deed turning up.
+fn Stack.overrun(self) -> Overrun {
+  is_due = not @is_in_fronts() and @open.last() is some(top) and top.next == @last?.code
+  if is_due { :nothing } else { :other_deed }
+}
+
 fn Stack.add_front(edit self, between: Stretch, deed: OpenDeed) -> Finished {
   var finished = Finished {}
   if @is_in_fronts() {
@@ -63,13 +81,19 @@ fn Stack.add_front(edit self, between: Stretch, deed: OpenDeed) -> Finished {
     top.next = deed.code
 
     // The clerk has gone back to this separator, and is feeding what's under it again.
-    if @position(deed.code) is some(at) { finished.readings = @abandon_from(at, :no_backs) }
+    if @position(deed.code) is some(at) {
+      finished.readings = @abandon_from(at, :no_backs, if at > 0 { :refeed } else { :nothing })
+    }
   } else {
     // A new stack begins. These pages are most likely the backs of the deed that was due next.
-    finished.readings =
-      @abandon_from(0, if between.pages.is_empty() { :no_backs } else { :separator_missed })
+    cause: Trouble = if between.pages.is_empty() { :no_backs } else { :separator_missed }
+    is_one_due = @open.size == 1
+    finished.readings = @abandon_from(0, cause, @overrun())
     if edit finished.readings.last() is some(due) and edit due.sides is :doubtful(doubt) {
       doubt.pages.extend(between.pages)
+      if is_one_due {
+        doubt.own.append(between.own_pages(due.mode, :back, is_mixed: false))
+      }
     } else {
       finished.strays = between.pages
     }
@@ -93,7 +117,7 @@ fn Stack.add_back(edit self, between: Stretch, page: Page, code: Str) -> Finishe
 
   var readings = List<Reading>()
   if @position(code) is some(at) {
-    readings = @abandon_from(at + 1, :separator_missed)
+    readings = @abandon_from(at + 1, :separator_missed, @overrun())
     deed = @open.remove(at)
 
     // If the same neighbor didn't end both passes, one of them has another deed's pages in it.
@@ -103,6 +127,8 @@ fn Stack.add_back(edit self, between: Stretch, page: Page, code: Str) -> Finishe
       least_sheets = sure_sheets(deed.fronts, between)
       :doubtful(Doubt {
         pages: deed.fronts.pages + backs.pages,
+        own: deed.fronts.own_pages(deed.mode, :front, is_mixed: readings.is_empty())
+          + between.own_pages(deed.mode, :back, is_mixed: not readings.is_empty()),
         least_sheets,
         cause: :separator_missed,
       })
@@ -110,9 +136,12 @@ fn Stack.add_back(edit self, between: Stretch, page: Page, code: Str) -> Finishe
 
     readings.push(deed.finish(page, sides))
   } else {
+    // If this back has been fed twice, the first try went on into the next deed.
+    beside = if previous == code { between.since_last_stop() } else { between }
     doubt = Doubt {
       pages: backs.pages,
-      least_sheets: sure_sheets(Stretch {}, between),
+      own: beside.own_pages(:usual, :back, is_mixed: @is_in_fronts()),
+      least_sheets: sure_sheets(Stretch {}, beside),
       cause: :separator_missed,
     }
 
@@ -124,11 +153,20 @@ fn Stack.add_back(edit self, between: Stretch, page: Page, code: Str) -> Finishe
 
 fn Stack.position(self, code: Str) -> Size? { @open.find_where(deed => deed.code == code) }
 
-fn Stack.abandon_from(edit self, at: Size, cause: Trouble) -> List<Reading> {
-  @open.split_off(at).map(deed => {
+fn Stack.abandon_from(edit self, at: Size, cause: Trouble, overrun: Overrun) -> List<Reading> {
+  abandoned = @open.split_off(at)
+  abandoned.map(deed => {
+    is_top = deed.code == abandoned.last()?.code
+    fronts = if is_top and overrun is :refeed {
+      deed.fronts.before_last_stop()
+    } else {
+      deed.fronts
+    }
+
     doubt = Doubt {
       pages: deed.fronts.pages,
-      least_sheets: sure_sheets(deed.fronts, Stretch {}),
+      own: fronts.own_pages(deed.mode, :front, is_mixed: is_top and overrun is :other_deed),
+      least_sheets: sure_sheets(fronts, Stretch {}),
       cause,
     }
 
@@ -155,7 +193,8 @@ fn split_at_turn(mode: Mode, between: Stretch) -> Sides {
   }
 
   least_sheets = min(sure_sheets(both, both), both.pages.size.ceil_div(2))
-  :doubtful(Doubt { pages: both.pages, least_sheets, cause: :turn_unknown })
+  own = extent.own_pages(both.pages, :front)
+  :doubtful(Doubt { pages: both.pages, own, least_sheets, cause: :turn_unknown })
 }
 
 fn clear_sides(fronts: Stretch, backs: Stretch) -> Sides {
@@ -181,6 +220,22 @@ fn Stretch.ends_in_jam(self) -> Bool {
 
 fn Stretch.run_sizes(self, side: Side) -> List<Size> {
   passes.run_sizes(if @ends_in_jam() { @pages[..@pages.size - 1] } else { @pages[..] }, side)
+}
+
+fn Stretch.last_stop(self) -> Size? {
+  if @last_gap is :stop { @pages.size } else { @pages.find_last_where(page => page.gap is :stop) }
+}
+
+fn Stretch.before_last_stop(self) -> Stretch {
+  Stretch { pages: @pages[..@last_stop() else return self], last_gap: :stop }
+}
+
+fn Stretch.since_last_stop(self) -> Stretch {
+  Stretch { ..self, pages: @pages[(@last_stop() else 0)..] }
+}
+
+fn Stretch.own_pages(self, mode: Mode, side: Side, is_mixed: Bool) -> List<Page> {
+  extent.own_pages(@believed(mode).pages, side, is_mixed)
 }
 
 fn Stretch.believed(self, mode: Mode) -> Stretch {
