@@ -143,7 +143,13 @@ fn Deed.add_passes(edit self, sides: Passes, mode: Mode) -> List<Page> {
 
   scanned = without_refeeds(sides)
   @highest_page = max(@highest_page, extent.of_passes(sides.fronts, sides.backs))
-  known = Known { slots: @slots, wanted_sheets: @wanted_sheets(), is_irregular: @is_irregular }
+  known = Known {
+    slots: @slots,
+    wanted_sheets: @wanted_sheets(),
+    is_irregular: @is_irregular,
+    highest_page: @highest_page,
+  }
+
   plan = placement.plan(known, scanned)
   @replaced.extend(scanned.fronts.fed_again + scanned.backs.fed_again)
   @trouble = trouble_with(scanned)

@@ -53,6 +53,14 @@ test "equal counts don't hide a missing page" {
   expect layout_after(["1/3 | 2/3"]) == "1/3 2/3 - -"
 }
 
+test "if a sheet is missing from both passes, it may not be the same sheet" {
+  expect layout_after(["1/3 | _"]) == "1/3 - - -"
+  expect layout_after(["1/3 | _", "1/3 | _"]) == "1/3 - - -"
+  expect layout_after(["1 3 5 | 2", "3 | _"]) == "1 2 3 - 5 -"
+  expect layout_after(["1 | 2", "3/5 | _"]) == "1 2 3/5 - - -"
+  expect layout_after(["1/3 | _", "1/3 3/3 | _ 2/3"]) == "1/3 2/3 3/3 _"
+}
+
 test "files that the counter shows were lost hold the deed" {
   expect layout_after(["1 ~ 5 | 6 4 2"]) == "1 2 - 4 5 6"
   expect not deed_after([each("1 3 ~ 4 2", "_ ~ _ | _ ~ _")]).is_complete()

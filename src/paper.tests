@@ -2,7 +2,16 @@
 // compared with the paper. Each page's tag says what it really is.
 import ./helpers { Office, delivered }
 
-type Style = with_totals | numbered | last_back_blank | unnumbered | backs_blank | cover_sheet
+type Style =
+  | with_totals
+  | numbered
+  | last_back_blank
+  | last_back_blank_with_totals
+  | unnumbered
+  | backs_blank
+  | backs_blank_with_totals
+  | cover_sheet
+
 type Sheets = Int where 1 <= it <= 4
 data Paper { style: Style, sheets: Sheets }
 type Papers = List<Paper> where 1 <= it.size <= 3
@@ -24,8 +33,14 @@ fn Paper.sides(self, code: Str) -> List<Text> {
       :with_totals => "{at + 1}/{@sheets * 2}"
       :numbered => "{at + 1}"
       :last_back_blank => if at + 1 == @sheets * 2 { "_" } else { "{at + 1}" }
+      :last_back_blank_with_totals => if at + 1 == @sheets * 2 {
+        "_"
+      } else {
+        "{at + 1}/{@sheets * 2 - 1}"
+      }
       :unnumbered => "_"
       :backs_blank => if at % 2 == 1 { "_" } else { "{at / 2 + 1}" }
+      :backs_blank_with_totals => if at % 2 == 1 { "_" } else { "{at / 2 + 1}/{@sheets}" }
       :cover_sheet => if at < 2 { "_" } else { "{at - 1}" }
     }
 

@@ -16,7 +16,12 @@ pub data Plan {
 pub data Scanned { fronts: Pass, backs: Pass, lost: Size, least_sheets: Size, ends_in_jam: Bool }
 
 // What earlier readings have left in the deed.
-pub data Known { slots: [Page?], wanted_sheets: List<Size>, is_irregular: Bool }
+pub data Known {
+  slots: [Page?],
+  wanted_sheets: List<Size>,
+  is_irregular: Bool,
+  highest_page: Size,  // This counts the new reading too.
+}
 
 pub spec fn times_moved(moves: [Move], page: Page) -> Int { moves.count(move => move.page == page) }
 
@@ -63,10 +68,11 @@ pub fn Scanned.has_spoiled(self) -> Bool {
   @fronts.pages.any(page => page.is_spoiled()) or @backs.pages.any(page => page.is_spoiled())
 }
 
+// If a sheet is missing, each pass may lack a different one, so equal counts prove nothing.
 fn could_be_whole(known: Known, scanned: Scanned) -> Bool {
   both = scanned.fronts.pages + scanned.backs.pages
   was_numbered = known.slots.any(slot => slot?.number() is not none)
-  both.size >= known.slots.size
+  both.size >= max(known.slots.size, known.highest_page)
     and (not was_numbered or both.any(page => page.number() is not none))
 }
 
@@ -178,11 +184,18 @@ fn as_rescan(known: Known, scanned: Scanned) -> Plan {
   }
 
   if scanned.can_pair_by_position()
-      and find_sheets(fronts, backs, known.wanted_sheets) is some(sheets) {
+      and find_sheets(fronts, backs, known.lacking_sheets()) is some(sheets) {
     moves = on_sheets(fronts, sheets, 0) + on_sheets(backs, sheets, 1)
   }
 
   Plan { moves, least_sheets, is_irregular: known.is_irregular }
+}
+
+// Those that were asked for, and those that the new reading has told of.
+fn Known.lacking_sheets(self) -> List<Size> {
+  var lacking = @wanted_sheets
+  for sheet in @slots.size / 2..@highest_page.ceil_div(2) { lacking.push(sheet) }
+  lacking
 }
 
 fn Known.slot_for(self, page: Page) -> Size? {
@@ -192,7 +205,8 @@ fn Known.slot_for(self, page: Page) -> Size? {
 }
 
 // A number on either side says which sheet it is. Sheets with none are found only if the rescan is
-// just the sheets that were asked for. Returns none if a front and its back disagree.
+// just the sheets that were asked for. Returns none if a front and its back disagree, or if a
+// sheet that's wanted isn't there, since its back may then be standing in for another's.
 fn find_sheets(fronts: [Move], backs: [Move], wanted: [Size]) -> List<Size?>? {
   require fronts.size == backs.size
 
@@ -209,7 +223,8 @@ fn find_sheets(fronts: [Move], backs: [Move], wanted: [Size]) -> List<Size?>? {
     sheets.push(sheet)
   }
 
-  if is_as_asked { wanted.map(sheet => some(sheet)) } else { sheets }
+  if is_as_asked { return wanted.map(sheet => some(sheet)) }
+  if wanted.all(sheet => sheets.has(sheet)) { sheets } else { none }
 }
 
 fn has_misfit(moves: [Move]) -> Bool {
