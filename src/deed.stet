@@ -159,11 +159,11 @@ fn Deed.add_passes(edit self, sides: Passes, mode: Mode) -> List<Page> {
 
 fn without_refeeds(sides: Passes) -> Scanned {
   Scanned {
-    fronts: Pass(sides.fronts, :front),
-    backs: Pass(sides.backs, :back),
+    fronts: Pass(sides.fronts, :front, sides.fronts_end_in_jam),
+    backs: Pass(sides.backs, :back, sides.backs_end_in_jam),
     lost: sides.lost,
     least_sheets: sides.least_sheets,
-    ends_in_jam: sides.ends_in_jam,
+    ends_in_jam: sides.fronts_end_in_jam or sides.backs_end_in_jam,
   }
 }
 

@@ -190,3 +190,23 @@ test "a jammed scan doesn't stand in for a sheet that was missed" {
   expect layout_after(["_ | 3 | 4 2"]) == "- 2 3 4"
   expect layout_after(["1 3 | 4 _ |"]) == "1 - 3 4"
 }
+
+test "nor does a torn scan, or an unnumbered sheet that was fed twice" {
+  expect layout_after(["1 3 5 | _ 4 | _ 4"]) == "1 - 3 4 5 -"
+  expect layout_after(["1 3 5 | 6 ? | _"]) == "1 - 3 - 5 6"
+}
+
+test "a separator that jams twice isn't counted as a sheet either" {
+  first = "1 3 5 | 6 4 2 {each("?", "_")} | {each("?", "_")} |"
+  expect deed_after([first]).sheet_count() == 3
+  expect layout_after([first, "1 3 5 | 6 4 2"]) == "1 2 3 4 5 6"
+}
+
+test "nor are the sheets of a deed whose separator was forgotten" {
+  expect layout_after(["1 1 3 5 | 6 4 2 2", "1 | 2"]) == "1 2"
+}
+
+test "a cover sheet isn't overwritten by the pages that were missing behind it" {
+  expect layout_after(["_.a ? | ? _.b", "1 | 2"]) == "- - - -"
+  expect layout_after(["_.a ? | ? _.b", "1 | ?"]) == "_.a _.b - -"
+}

@@ -53,6 +53,12 @@ test "a rescan that lacks a separator can still show that a published deed has m
   expect office_after("A 1 | 2 A' | A 1 1 3 | 4 2 B' 2 A'").published() == ["A"]
 }
 
+test "a jam next to a separator unsettles a pass, as any other jam does" {
+  for stack in ["A _ _ | B 1 | 2 B' _ | _ A'", "A _ ? | B 1 | 2 B' _ _ A'"] {
+    expect office_after(stack).deeds.get("A")?.placed().size == 0
+  }
+}
+
 test "what belongs to no deed is a stray" {
   var office = office_after("? A 1 | 2 A' | A ? | ? A'")
   thumbs = File { serial: 99, name: "Thumbs.db" }

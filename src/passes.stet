@@ -14,7 +14,8 @@ pub data Pass {
   has_suspect: Bool,      // A jammed scan may be standing in for a sheet that was missed.
 }
 
-pub fn Pass.new(scanned: [Page], side: Side) -> Pass {
+// `ends_in_jam` says that the last page has no number, and that the scanner stopped after it.
+pub fn Pass.new(scanned: [Page], side: Side, ends_in_jam: Bool = false) -> Pass {
   claim every page: Page {
     result.pages.count_of(page) + result.fed_again.count_of(page) == scanned.count_of(page)
   }
@@ -28,16 +29,23 @@ pub fn Pass.new(scanned: [Page], side: Side) -> Pass {
       fed_again.push(page)
     } else if page.number() is some(number)
         and kept[..before_stop].find_where(other => other.number() == number) is some(earlier) {
+      // An unnumbered sheet that came since the stop was fed again too, or it wouldn't be here.
+      if kept.size > before_stop { has_suspect = true }
       fed_again.push(if page.is_spoiled() { page } else { replace(edit kept[earlier], page) })
     } else {
       if page.number() is not none { before_stop = 0 }
-      if number_after_jam(scanned[at..]) is not none { has_suspect = true }
+      if number_after_jam(scanned[at..]) is not none or is_torn(scanned[at..]) {
+        has_suspect = true
+      }
+
       kept.push(page)
     }
   }
 
   if side is :back { kept.reverse() }
-  is_shaky = stops(scanned).any(at => at > 0) and kept.any(page => page.number() is none)
+  has_stopped = ends_in_jam or stops(scanned).any(at => at > 0)
+  is_shaky = has_stopped and kept.any(page => page.number() is none)
+  if ends_in_jam and scanned.last() is some(last) and last.is_spoiled() { has_suspect = true }
   Pass { pages: kept, fed_again, is_shaky, has_suspect }
 }
 
@@ -46,6 +54,12 @@ pub fn Pass.new(scanned: [Page], side: Side) -> Pass {
 fn number_after_jam(rest: [Page]) -> Int? {
   [page, next, ..] = rest else return none
   if page.number() is none and next.gap is :stop { try next.number() } else { none }
+}
+
+// Whether `rest` begins with a spoiled scan that has no number, and then a stop.
+fn is_torn(rest: [Page]) -> Bool {
+  [page, next, ..] = rest else return false
+  page.is_spoiled() and page.number() is none and next.gap is :stop
 }
 
 // It's known to have been fed again if the numbers on both sides leave no room for another sheet.
@@ -81,7 +95,14 @@ pub fn find_turn(scanned: [Page], last_gap: Gap) -> Size? {
   }
 
   latest = scanned.find_where(page => has_parity(page, 0)) else scanned.size
-  if earliest == latest { return earliest }
+
+  // `1 2` and then a stop may be two fronts, whose backs were missed.
+  numbers = scanned.filter_map(page => page.number())
+  may_be_fronts = candidates is [only] and only == scanned.size and numbers.is_sorted()
+  if earliest == latest {
+    return if may_be_fronts and earliest < scanned.size { none } else { earliest }
+  }
+
   if earliest < latest { candidates.retain(at => earliest <= at <= latest) }
   if candidates is [only] { only } else { none }
 }

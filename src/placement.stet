@@ -178,9 +178,14 @@ fn as_rescan(known: Known, scanned: Scanned) -> Plan {
       and moves.any(move => move.page.number() is not none and known.slot_for(move.page) is none))
 
   // We may have misjudged how the deed is numbered, and asking for the same sheets wouldn't help.
-  is_misjudged = is_held and has_misfit(moves) and not scanned.has_spoiled()
+  is_astray = is_held and known.is_astray(moves)
+  is_misjudged = (is_astray or (is_held and has_misfit(moves))) and not scanned.has_spoiled()
   if has_unknown_sheet or is_misjudged {
     return Plan { moves: unplaced(moves), least_sheets: scanned.least_sheets, starts_over: true }
+  }
+
+  if is_astray {
+    return Plan { moves: unplaced(moves), least_sheets, is_irregular: known.is_irregular }
   }
 
   if scanned.can_pair_by_position()
@@ -189,6 +194,15 @@ fn as_rescan(known: Known, scanned: Scanned) -> Plan {
   }
 
   Plan { moves, least_sheets, is_irregular: known.is_irregular }
+}
+
+// Whether the first numbers to be seen point at a sheet that wasn't asked for, as when that sheet
+// is a cover.
+fn Known.is_astray(self, moves: [Move]) -> Bool {
+  @slots.all(slot => slot?.number() is none)
+    and moves.any(
+      move => move.slot is some(slot) and slot < @slots.size and not @wanted_sheets.has(slot / 2)
+    )
 }
 
 // Those that were asked for, and those that the new reading has told of.
@@ -252,7 +266,10 @@ fn side_of(slot: Size) -> Side {
 
 fn unplaced(moves: [Move]) -> List<Move> { moves.map(move => Move { page: move.page, slot: none }) }
 
-fn rises(pass: [Move]) -> Bool { pass.filter_map(move => move.slot).is_sorted() }
+fn rises(pass: [Move]) -> Bool {
+  slots = pass.filter_map(move => move.slot)
+  slots.is_sorted() and Set.of(slots).size == slots.size
+}
 
 // How many sheets a pass reaches over, or none if its unplaced pages don't fit between the others.
 fn sheets_taken(pass: [Move]) -> Size? {

@@ -20,7 +20,8 @@ pub data Passes {
   backs: List<Page>,
   lost: Size,
   least_sheets: Size,
-  ends_in_jam: Bool,
+  fronts_end_in_jam: Bool,
+  backs_end_in_jam: Bool,
 }
 
 pub data Doubt {
@@ -198,12 +199,16 @@ fn split_at_turn(mode: Mode, between: Stretch) -> Sides {
 }
 
 fn clear_sides(fronts: Stretch, backs: Stretch) -> Sides {
+  has_other_deed = not passes.restarts(fronts.pages, :front).is_empty()
+    or not passes.restarts(backs.pages, :back).is_empty()
+  longest_run = (fronts.run_sizes(:front) + backs.run_sizes(:back)).max() else 0
   :clear(Passes {
     fronts: fronts.pages,
     backs: backs.pages,
     lost: fronts.lost() + backs.lost(),
-    least_sheets: (fronts.run_sizes(:front) + backs.run_sizes(:back)).max() else 0,
-    ends_in_jam: fronts.ends_in_jam() or backs.ends_in_jam(),
+    least_sheets: if has_other_deed { sure_sheets(fronts, backs) } else { longest_run },
+    fronts_end_in_jam: fronts.ends_in_jam(),
+    backs_end_in_jam: backs.ends_in_jam(),
   })
 }
 
@@ -218,9 +223,18 @@ fn Stretch.ends_in_jam(self) -> Bool {
   @last_gap is :stop and @pages.last() is some(last) and last.number() is none
 }
 
-fn Stretch.run_sizes(self, side: Side) -> List<Size> {
-  passes.run_sizes(if @ends_in_jam() { @pages[..@pages.size - 1] } else { @pages[..] }, side)
+// A separator may jam more than once, and leave a scan and a stop each time.
+fn Stretch.without_jams(self) -> [Page] {
+  var end = @pages.size, gap = @last_gap
+  while gap is :stop and end > 0 and @pages[end - 1].number() is none {
+    end -= 1
+    gap = @pages[end].gap
+  }
+
+  @pages[..end]
 }
+
+fn Stretch.run_sizes(self, side: Side) -> List<Size> { passes.run_sizes(@without_jams(), side) }
 
 fn Stretch.last_stop(self) -> Size? {
   if @last_gap is :stop { @pages.size } else { @pages.find_last_where(page => page.gap is :stop) }
