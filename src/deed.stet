@@ -16,7 +16,7 @@ pub type Deed {
   pub readonly set_aside: List<Page> = [],  // what couldn't be placed while the deed is incomplete
   pub readonly trouble: Trouble = :no_pages,  // what went wrong last, if the deed is incomplete
   is_irregular: Bool = false,
-  highest_page: PageCount = 0,  // that any of its scans has told of, placed or not
+  pub readonly highest_page: PageCount = 0,  // that any of its scans has told of, placed or not
 }
   claim @slots.size % 2 == 0
   claim every slot in @slots {
@@ -57,6 +57,13 @@ pub fn Deed.sheet_count(self) -> Size { @slots.size / 2 }
 // Whether a sheet can be found by the page numbers that its place implies.
 pub fn Deed.numbers_every_side(self) -> Bool {
   not @is_irregular and @slots.any(slot => slot?.number() is not none)
+}
+
+// Whether it may be shorter than it's thought to be, as when a separator's scan or another deed's
+// page was counted with it, or a number was misread.
+pub fn Deed.has_doubtful_length(self) -> Bool {
+  is_vouched_for = extent.of_pages(@placed()) >= @slots.size - 1
+  @sheet_count() > 1 and (not is_vouched_for or @trouble is :numbers_disagree)
 }
 
 // The sheets that lack a side, counted from 0.

@@ -1,6 +1,8 @@
 // A model of the paper: real deeds go through a scanner that has mishaps, and what's published is
 // compared with the paper. Each page's tag says what it really is.
+import ./deed { Deed }
 import ./helpers { Office, delivered }
+import ./problems
 
 type Style =
   | with_totals
@@ -170,4 +172,114 @@ test "after any two mishaps, a fully numbered deed is either held or as it is on
       }
     }
   }
+}
+
+// The clerk does what the problem list asks, and has no mishaps. Returns whether that meant
+// scanning the deed afresh.
+fn Trial.finish(edit self, code: Str, sides: [Text]) -> Bool {
+  for _ in 0..2 {
+    if @published(code) is not none { break }
+    if @office.ledger.held.get(code) is some(held) and is_shorter(sides, held) {
+      if problems.outcome(held).contains("afresh") {
+        @scan(["{code}:afresh"] + both_passes([(code, sides)])[1..])
+        return true
+      }
+
+      @scan(both_passes([(code, sides)]))
+    } else {
+      @scan(both_passes([(code, asked_for(@office, code, sides))]))
+    }
+  }
+
+  false
+}
+
+fn is_shorter(sides: [Text], held: Deed) -> Bool {
+  has_page = sides.any(side => side.cut('.').0.cut('/').0.to_int() == held.highest_page)
+  sides.size < held.sheet_count() * 2 or (held.highest_page > 0 and not has_page)
+}
+
+// What the watcher can see of these words: no tags, and no lost file next to a stop.
+fn as_seen(words: [Text]) -> Text {
+  var seen = List<Str>()
+  for word in words {
+    if word is "|" | "~" and seen.last() == "|" { continue }
+    while word == "|" and seen.last() == "~" { seen.pop() }
+    seen.push(word.cut('.').0)
+  }
+
+  seen.join(" ")
+}
+
+// Whether some other deeds, with one mishap at most, would give just the same files. No program
+// could then do better than to publish those.
+fn could_be(words: [Text], others: [(Text, List<Text>)]) -> Bool {
+  seen = as_seen(words)
+  with_a_mishap(both_passes(others)).any(other => as_seen(other) == seen)
+}
+
+// Every way that one mishap can change these words, and no mishap.
+fn with_a_mishap(words: [Text], spares_separators: Bool = false) -> List<List<Text>> {
+  var ways = Set<List<Text>>()
+  ways.add(words)
+  for mishap in Mishap.all {
+    for place in 0..words.size {
+      first = if mishap is :two_fed_again { max(place - 1, 0) } else { place }
+      if spares_separators and words[first..=place].any(word => word.bytes[0].is_letter()) {
+        continue
+      }
+
+      var changed = copy words
+      suffer(edit changed, mishap, u8(place))
+      ways.add(changed)
+    }
+  }
+
+  ways.keys()
+}
+
+fn with_two_mishaps(words: [Text], spares_separators: Bool = false) -> List<List<Text>> {
+  once = with_a_mishap(words, spares_separators)
+  Set.of(once.flat_map(one => with_a_mishap(one, spares_separators))).keys()
+}
+
+// Whatever mishaps these words had, doing what's asked has to publish the deeds as they are on
+// paper. Returns whether any had to be scanned afresh.
+fn check_ending(deeds: [(Text, List<Text>)], words: [Text]) -> Bool {
+  var trial = Trial {}, published = List<(Text, List<Text>)>(), was_afresh = false
+  trial.scan(words)
+  for (code, sides) in deeds {
+    if trial.finish(code, sides) { was_afresh = true }
+    published.push((code, trial.published(code) else panic("{code} is still held after {words}")))
+  }
+
+  were_seen = published.filter(((code, _)) => words.has(code) or words.has("{code}'"))
+  left_no_trace = published != deeds and could_be(words, were_seen)
+  if not left_no_trace { expect (words, published) == (words, deeds) }
+  was_afresh
+}
+
+// Only trouble with a separator can make a deed look longer than it is.
+fn check_two_mishaps(papers: [Paper]) {
+  deeds = List.filled_by(papers.size, at => (code_at(at), papers[at].sides(code_at(at))))
+  separators_spared = Set.of(with_two_mishaps(both_passes(deeds), spares_separators: true))
+  for words in with_two_mishaps(both_passes(deeds)) {
+    was_afresh = check_ending(deeds, words)
+    if separators_spared.has(words) { expect (words, was_afresh) == (words, false) }
+  }
+}
+
+test "after any two mishaps, doing what's asked gives a deed of any style as it is on paper" {
+  check_two_mishaps([Paper { style: each(Style.all), sheets: each(1, 2, 3) }])
+}
+
+test "and so it does above or below another deed" {
+  set_time_limit(120s)
+  var papers = [
+    Paper { style: each(Style.all), sheets: 2 },
+    Paper { style: each(Style.with_totals, Style.unnumbered), sheets: 1 },
+  ]
+
+  if each(false, true) { papers.reverse() }
+  check_two_mishaps(papers)
 }

@@ -32,7 +32,14 @@ pub fn outcome(changed: Deed) -> Text {
 
 fn request(held: Deed) -> Text {
   "{title(held.code)}: scan {what_to_scan(held)} again, because {held.trouble.message}."
-    + " Its scans are in held/{held.code}."
+    + " Its scans are in held/{held.code}.{way_out(held)}"
+}
+
+// No usual scan makes a deed shorter, so without this a clerk could be asked forever.
+fn way_out(held: Deed) -> Text {
+  if not held.has_doubtful_length() { return "" }
+  page = if held.highest_page > 0 { ", or no page {held.highest_page}" } else { "" }
+  " If it has fewer than {held.sheet_count()} sheets{page}, scan all of it under a separator marked afresh."
 }
 
 fn what_to_scan(held: Deed) -> Text {

@@ -18,6 +18,14 @@ test "it says which sheets to scan again, and why" {
   expect list_after("A _ _ | _ A'").contains("A: scan all of it (at least 2 sheets) again")
 }
 
+test "it says what to do if a deed may be shorter than it's thought to be" {
+  expect list_after("A _ ? _ | _ ? _ A'")
+    .contains("If it has fewer than 3 sheets, scan all of it under a separator marked afresh.")
+  expect list_after("A 1 9 | 4 2 A' | A 1 3 | 4 2 A'")
+    .contains("fewer than 5 sheets, or no page 9,")
+  expect not list_after(each("A 1 | A'", "A 1 3 | 2 A'")).contains("afresh")
+}
+
 test "it names each stray, and each file of an unfinished stack" {
   expect list_after("? A ?") == """
     In no deed (remove each file when it's dealt with):
