@@ -30,6 +30,7 @@ Deeds
 - Fronts wait for their backs without a time limit, until a later stack shows that they aren't coming.
 - If a scan lacks a sheet that's known to be needed, only its numbered pages are placed, since each pass may have missed a different sheet.
 - A rescanned sheet is found by the number on either side. One with no number is placed only if the rescan is just the sheets that were asked for, or the whole deed.
+- A numbered page is replaced only by a scan with the same number, since another may be a blur or another sheet's.
 - If a rescan with nothing spoiled shows that a held deed's numbering was misjudged, the whole deed is asked for.
 - A code that comes again is always a rescan. If that shows the deed to have more sheets, it goes back from `deeds/` to `held/`. Otherwise, if its pages may be mixed with another deed's, or can't be placed, a complete deed stays published and they become strays.
 - A deed is held until it has every page that a number or total on one of its scans has told of, even a scan that was spoiled, replaced or set aside. Only `afresh` or `unnumbered` forgets those.

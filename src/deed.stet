@@ -201,7 +201,7 @@ fn Deed.follow(edit self, plan: Plan) -> List<Page> {
         == (old self).times_held(page) + placement.times_moved(plan.moves[..at], page)
     }
 
-    if move.slot is some(slot) and not move.page.is_spoiled() {
+    if move.slot is some(slot) and not move.page.is_spoiled() and not move.covers_a_number(@slots) {
       @grow_to(move.page.least_pages().ceil_div(2))  // whatever the plan allowed for
       if replace(edit @slots[slot], move.page) is some(earlier) { @replaced.push(earlier) }
     } else {

@@ -112,6 +112,13 @@ test "a spoiled rescan leaves the good scans where they are" {
   expect layout_after(["1 2 ? | _ _ _", "3! | _.new"]) == "1 _ 2 _ - _"
 }
 
+test "an unnumbered scan doesn't take the place of a numbered one" {
+  (deed, strays) = scan_trips(["1 3 | 4 2", "_ | 4.new"])
+  expect deed.layout() == "1 2 3 4.new" and strays == "_"
+  expect layout_after(["1 2 | _.b _.a", "1.new _ | _ _"]).ends_with(" 2 _.b")
+  expect layout_after(["1 2 | _.b _.a", "_ 1 | 2 _"]) == "1 _.a 2 _.b"
+}
+
 test "an unnumbered sheet is placed only if it's just what was asked for" {
   first = "_.a ? _.e | _.f _.d _.b"
   expect layout_after([first, "_.c | _.new"]) == "_.a _.b _.c _.new _.e _.f"

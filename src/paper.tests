@@ -283,3 +283,66 @@ test "and so it does above or below another deed" {
   if each(false, true) { papers.reverse() }
   check_two_mishaps(papers)
 }
+
+test "a rescan may have a mishap too" {
+  set_time_limit(120s)
+  sides = Paper { style: each(Style.all), sheets: each(1, 2, 3) }.sides("A")
+  spares_separators = each(true, false)
+  for first in with_a_mishap(both_passes([("A", sides)]), spares_separators) {
+    var held = Trial {}
+    held.scan(first)
+    if held.published("A") is not none { continue }
+    asked = both_passes([("A", asked_for(held.office, "A", sides))])
+    for second in with_a_mishap(asked, spares_separators) {
+      var trial = copy held
+      trial.scan(second)
+      was_afresh = trial.finish("A", sides)
+      expect (first, second, trial.published("A")) == (first, second, sides)
+      if spares_separators { expect (first, second, was_afresh) == (first, second, false) }
+    }
+  }
+}
+
+// The sides of some of a deed's sheets, for each way to choose at least one.
+fn some_sheets(sides: [Text]) -> List<List<Text>> {
+  var choices: List<List<Text>> = [[]]
+  for sheet in sides.chunks(2) { choices = choices + choices.map(choice => choice + sheet) }
+  choices[1..]
+}
+
+fn published_trial(sides: [Text]) -> Trial {
+  var trial = Trial {}
+  trial.scan(both_passes([("A", sides)]))
+  trial
+}
+
+test "a published deed stays as it is on paper when any of its sheets are rescanned with a mishap" {
+  sides = Paper { style: each(Style.all), sheets: each(1, 2, 3) }.sides("A")
+  for rescanned in some_sheets(sides) {
+    for words in with_a_mishap(both_passes([("A", rescanned)])) {
+      var trial = published_trial(sides)
+      trial.scan(words)
+      expect (words, trial.published("A")) == (words, sides)
+    }
+  }
+}
+
+// An unnumbered side may be swapped for another sheet's, or for a blur, with nothing to show it.
+test "and it keeps its numbered pages through two mishaps" {
+  set_time_limit(120s)
+  sides = Paper { style: each(Style.all), sheets: each(1, 2, 3) }.sides("A")
+  for rescanned in some_sheets(sides) {
+    rescan = both_passes([("A", rescanned)])
+    separators_spared = Set.of(with_two_mishaps(rescan, spares_separators: true))
+    for words in with_two_mishaps(rescan) {
+      var trial = published_trial(sides)
+      trial.scan(words)
+      if not separators_spared.has(words) { _ = trial.finish("A", sides) }
+      expect (words, numbered_only(trial.published("A") else [])) == (words, numbered_only(sides))
+    }
+  }
+}
+
+fn numbered_only(sides: [Text]) -> List<Text> {
+  sides.map(side => if side.starts_with("_") { "_" } else { side })
+}

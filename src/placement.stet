@@ -48,10 +48,13 @@ pub fn plan(known: Known, scanned: Scanned) -> Plan {
   if scanned.can_pair_by_position()
       and could_be_whole(known, scanned)
       and as_whole_deed(scanned) is some(whole) {
-    is_reshaped = whole.moves.size != known.slots.size or whole.is_irregular != known.is_irregular
+    is_reshaped = whole.moves.size != known.slots.size
+      or whole.is_irregular != known.is_irregular
+      or whole.moves.any(move => known.slot_for(move.page) is some(slot) and move.slot != slot)
 
-    // A spoiled scan may hide a number, so it's no reason to think that the numbering has changed.
-    if not is_reshaped or not scanned.has_spoiled() or known.is_outgrown_by(whole) {
+    // A bad scan may hide a number, so it's no reason to think that the numbering has changed.
+    is_bad = scanned.has_spoiled() or known.would_lose_a_number(whole)
+    if not is_reshaped or not is_bad or known.is_outgrown_by(whole) {
       return Plan { ..whole, starts_over: is_reshaped }
     }
   }
@@ -63,6 +66,19 @@ pub fn plan(known: Known, scanned: Scanned) -> Plan {
 fn Known.is_empty(self) -> Bool { @slots.all(slot => slot is none) }
 
 fn Known.is_outgrown_by(self, whole: Plan) -> Bool { @is_empty() or whole.moves.size > @slots.size }
+
+// A held deed's numbered pages may be in the wrong slots, so this is only asked of a complete one.
+fn Known.would_lose_a_number(self, whole: Plan) -> Bool {
+  @wanted_sheets.is_empty() and whole.moves.any(move => move.covers_a_number(@slots))
+}
+
+// Whether it goes on a page whose number it lacks. It may be a blur, or another sheet's.
+pub fn Move.covers_a_number(self, slots: [Page?]) -> Bool {
+  @slot is some(slot)
+    and slot < slots.size
+    and slots[slot]?.number() is some(number)
+    and @page.number() != number
+}
 
 pub fn Scanned.has_spoiled(self) -> Bool {
   @fronts.pages.any(page => page.is_spoiled()) or @backs.pages.any(page => page.is_spoiled())
