@@ -83,6 +83,14 @@ spec fn Deed.times_held(self, page: Page) -> Int {
     + @set_aside.count_of(page)
 }
 
+// Whether it runs to this page. If its numbers skip sides, only a printed number can show that.
+spec fn Deed.reaches(self, number: Int) -> Bool {
+  number <= @slots.size
+    and (number == 0
+      or not @is_irregular
+      or any slot in @slots { (slot?.number() else 0) >= number })
+}
+
 spec fn times_read(reading: Reading, page: Page) -> Int {
   reading.separators.count_of(page) + match reading.sides {
     :clear(sides) => sides.fronts.count_of(page) + sides.backs.count_of(page)
@@ -94,6 +102,20 @@ spec fn times_read(reading: Reading, page: Page) -> Int {
 pub fn Deed.add(edit self, reading: Reading) -> List<Page> {
   // A sheet that was once known of is never forgotten, unless the separator asks for that.
   claim if reading.mode is :usual { @slots.size >= old @slots.size }
+
+  // Nor is a page that a number or total has told of, wherever the scan that bore it ends up.
+  claim if reading.mode is :usual { @highest_page >= old @highest_page }
+  claim match reading.sides {
+    :clear(sides) => extent.covers(
+      @highest_page,
+      extent.own_pages(sides.fronts, :front),
+      extent.own_pages(sides.backs, :back),
+    )
+    :doubtful(doubt) => every page in doubt.own { page.least_pages() <= @highest_page }
+  }
+
+  // The deed isn't complete until it has that page.
+  claim if @is_complete() { @reaches(@highest_page) }
 
   // No page is lost, and none is in two places.
   claim every page: Page {
@@ -108,12 +130,12 @@ pub fn Deed.add(edit self, reading: Reading) -> List<Page> {
   }
 
   @separators.extend(reading.separators)
+  @highest_page = max(@highest_page, highest_page_in(reading))
   left_over = match reading.sides {
     :clear(sides) => @add_passes(sides, reading.mode)
     :doubtful(doubt) => {
       // A reading that may have another deed's pages can't overrule one that was clear.
       if @slots.all(slot => slot is none) { @grow_to(doubt.least_sheets) }
-      @highest_page = max(@highest_page, extent.of_pages(doubt.own))
       @trouble = doubt.cause
       copy doubt.pages
     }
@@ -134,6 +156,14 @@ pub fn Deed.add(edit self, reading: Reading) -> List<Page> {
   left_over
 }
 
+fn highest_page_in(reading: Reading) -> PageCount {
+  match reading.sides {
+    :clear(sides) =>
+      extent.of_passes(extent.own_pages(sides.fronts, :front), extent.own_pages(sides.backs, :back))
+    :doubtful(doubt) => extent.of_pages(doubt.own)
+  }
+}
+
 // Where the numbers skip sides, a full set of slots doesn't show that every page is there.
 fn Deed.lacks_highest_page(self) -> Bool {
   @is_irregular
@@ -149,7 +179,6 @@ fn Deed.add_passes(edit self, sides: Passes, mode: Mode) -> List<Page> {
   }
 
   scanned = without_refeeds(sides)
-  @highest_page = max(@highest_page, extent.of_passes(sides.fronts, sides.backs))
   known = Known {
     slots: @slots,
     wanted_sheets: @wanted_sheets(),

@@ -6,6 +6,9 @@ import ./passes { Side }
 // Those of the pages beside a deed's separator that are taken to be the deed's. `is_mixed` says
 // that another deed's are known to be among them, as its separator was missed.
 pub fn own_pages(scanned: [Page], side: Side, is_mixed: Bool = false) -> List<Page> {
+  // With no sign of another deed, they all are.
+  claim if not is_mixed and passes.has_no_repeat(scanned) { result == scanned }
+
   if is_mixed {
     return leading_run(if side is :front { scanned } else { scanned.reversed() })
   }
@@ -32,33 +35,75 @@ fn leading_run(outward: [Page]) -> List<Page> {
   run
 }
 
-// The highest page number that the two passes tell of. They're in the order that they were scanned.
-pub fn of_passes(fronts: [Page], backs: [Page]) -> PageCount {
-  own_fronts = own_pages(fronts, :front)
-  own_backs = own_pages(backs, :back)
-  own = own_fronts + own_backs
-  top = own.map(page => page.number() else 0).max() else 0
-  if not looks_misread(top, own_fronts, own_backs) { return of_pages(own) }
+// Every total on these passes is within `highest`, and so is every number, apart from a misread.
+pub spec fn covers(highest: Int, fronts: [Page], backs: [Page]) -> Bool {
+  every page in fronts + backs {
+    if page.label is :numbered(printed) {
+      (printed.total else 0) <= highest
+        and (printed.number <= highest or may_be_misread(printed.number, fronts, backs))
+    }
+  }
+}
 
+// No other page has as high a number, and it's on the wrong side of its sheet or out of order.
+spec fn may_be_misread(number: Int, fronts: [Page], backs: [Page]) -> Bool {
+  both = fronts + backs
+  both.count(page => page.number() == number) == 1
+    and (every page in both { (page.number() else 0) <= number })
+    and (every at, front in fronts {
+      if front.number() == number {
+        number % 2 == 0 or fronts[at + 1..].any(later => later.number() is not none)
+      }
+    })
+    and every at, back in backs {
+      if back.number() == number {
+        number % 2 == 1 or backs[..at].any(earlier => earlier.number() is not none)
+      }
+    }
+}
+
+// The highest page number that a deed's own pages tell of. Each pass is in the order of scanning.
+pub fn of_passes(fronts: [Page], backs: [Page]) -> PageCount {
+  claim covers(result, fronts, backs)
+
+  both = fronts + backs
+  top = both.map(page => page.number() else 0).max() else 0
+  is_misread = both.count(page => page.number() == top) == 1 and is_out_of_place(top, fronts, backs)
   var highest: PageCount = 0
-  for page in own {
+  for page in both {
     printed = page.printed() else continue
     highest = max(highest, printed.total else 0)
-    if printed.number != top { highest = max(highest, printed.number) }
+    if not is_misread or printed.number != top { highest = max(highest, printed.number) }
   }
 
   highest
 }
 
 // The highest page number that any of these tells of.
-pub fn of_pages(own: [Page]) -> PageCount { own.map(page => page.least_pages()).max() else 0 }
+pub fn of_pages(own: [Page]) -> PageCount {
+  claim every page in own {
+    if page.label is :numbered(printed) {
+      printed.number <= result and (printed.total else 0) <= result
+    }
+  }
 
-// Whether the highest number is on just one page, and doesn't belong there. Where the backs have no
-// numbers, a front may well have an even one.
-fn looks_misread(top: Int, fronts: [Page], backs: [Page]) -> Bool {
-  if (fronts + backs).count(page => page.number() == top) != 1 { return false }
-  back_numbers = backs.filter_map(page => page.number())
-  if back_numbers.has(top) { return top % 2 == 1 or back_numbers.first() != top }
-  last_front = fronts.filter_map(page => page.number()).last()
-  last_front != top or (top % 2 == 0 and not back_numbers.is_empty())
+  own.map(page => page.least_pages()).max() else 0
+}
+
+// The highest number belongs on the last front or the first back. Where the backs have no numbers,
+// a front may well have an even one.
+fn is_out_of_place(top: Int, fronts: [Page], backs: [Page]) -> Bool {
+  if last_number(fronts) == top {
+    return top % 2 == 0 and first_number(backs) is some(back) and back != top
+  }
+
+  top % 2 == 1 or first_number(backs) != top
+}
+
+fn first_number(pass: [Page]) -> Int? {
+  pass.first_where(page => page.number() is not none)?.number()
+}
+
+fn last_number(pass: [Page]) -> Int? {
+  pass.last_where(page => page.number() is not none)?.number()
 }

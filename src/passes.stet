@@ -136,9 +136,17 @@ pub fn run_sizes(scanned: [Page], side: Side) -> List<Size> {
 // Where the numbers turn back and then repeat, other than as a second feed straight after a stop.
 // That suggests that another deed begins there, and that its separator was forgotten.
 pub fn restarts(scanned: [Page], side: Side) -> List<Size> {
+  claim if has_no_repeat(scanned) { result.is_empty() }
+
   var found = List<Size>(), seen = Set<Int>(), may_be_refeed = false
   var latest: Int? = none, turned_back: Size? = none
   for at, page in scanned {
+    invariant every number in seen {
+      any earlier in 0..at { scanned[earlier].number() == number }
+    }
+
+    invariant if has_no_repeat(scanned) { found.is_empty() }
+
     if page.gap is :stop { may_be_refeed = true }
     number = page.number() else continue
     if may_be_refeed and seen.has(number) { continue }
@@ -157,4 +165,12 @@ pub fn restarts(scanned: [Page], side: Side) -> List<Size> {
   }
 
   found
+}
+
+pub spec fn has_no_repeat(scanned: [Page]) -> Bool {
+  every later in 0..scanned.size {
+    every earlier in 0..later {
+      scanned[later].number() is none or scanned[earlier].number() != scanned[later].number()
+    }
+  }
 }
