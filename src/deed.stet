@@ -91,6 +91,27 @@ spec fn Deed.reaches(self, number: Int) -> Bool {
       or any slot in @slots { (slot?.number() else 0) >= number })
 }
 
+// Each side that had a scan still has one, and with the same number if it had one.
+spec fn keeps_good_scans(before: [Page?], after: [Page?]) -> Bool {
+  before.size <= after.size and every at in 0..before.size {
+    if before[at] is some(good) {
+      after[at] is some(page) and (good.number() is none or page.number() == good.number())
+    }
+  }
+}
+
+// A spoiled scan doesn't count if its sheet was fed again.
+fn is_flawed(reading: Reading) -> Bool {
+  :clear(sides) = reading.sides else return true
+  without_refeeds(sides).has_spoiled()
+}
+
+spec fn Deed.has_numbers_of(self, reading: Reading) -> Bool {
+  :clear(sides) = reading.sides else return true
+  not @is_irregular
+    or every page in sides.fronts + sides.backs { placement.has_number_of(@slots, page) }
+}
+
 spec fn times_read(reading: Reading, page: Page) -> Int {
   reading.separators.count_of(page) + match reading.sides {
     :clear(sides) => sides.fronts.count_of(page) + sides.backs.count_of(page)
@@ -116,6 +137,16 @@ pub fn Deed.add(edit self, reading: Reading) -> List<Page> {
 
   // The deed isn't complete until it has that page.
   claim if @is_complete() { @reaches(@highest_page) }
+
+  // A reading that's spoiled or in doubt leaves no hole where there was a good scan, unless it
+  // shows that the deed has more sheets or pages.
+  claim if reading.mode is :usual
+      and is_flawed(reading)
+      and @slots.size == old @slots.size
+      and (old self).reaches(@highest_page)
+      and (old self).has_numbers_of(reading) {
+    keeps_good_scans(old @slots, @slots)
+  }
 
   // No page is lost, and none is in two places.
   claim every page: Page {
@@ -173,6 +204,16 @@ fn Deed.lacks_highest_page(self) -> Bool {
 
 fn Deed.add_passes(edit self, sides: Passes, mode: Mode) -> List<Page> {
   claim @slots.size >= old @slots.size
+  claim if without_refeeds(sides).has_spoiled()
+      and @slots.size == old @slots.size
+      and (not old @is_irregular
+        or every page in sides.fronts + sides.backs { placement.has_number_of(old @slots, page) }) {
+    keeps_good_scans(old @slots, @slots)
+      and (mode is :unnumbered
+        or @is_irregular == old @is_irregular
+        or every slot in old @slots { slot is none })
+  }
+
   claim every page: Page {
     @times_held(page) + result.count_of(page)
       == (old self).times_held(page) + sides.fronts.count_of(page) + sides.backs.count_of(page)
@@ -215,7 +256,8 @@ fn trouble_with(scanned: Scanned) -> Trouble {
 
 // Returns the pages that weren't placed.
 fn Deed.follow(edit self, plan: Plan) -> List<Page> {
-  claim @slots.size >= old @slots.size
+  claim @slots.size >= max(old @slots.size, plan.least_sheets * 2)
+  claim if not plan.starts_over { keeps_good_scans(old @slots, @slots) }
   claim every page: Page {
     @times_held(page) + result.count_of(page)
       == (old self).times_held(page) + placement.times_moved(plan.moves, page)
@@ -225,6 +267,7 @@ fn Deed.follow(edit self, plan: Plan) -> List<Page> {
   @grow_to(plan.least_sheets)
   var left_over = List<Page>()
   for at, move in plan.moves {
+    invariant if not plan.starts_over { keeps_good_scans(old @slots, @slots) }
     invariant every page: Page {
       @times_held(page) + left_over.count_of(page)
         == (old self).times_held(page) + placement.times_moved(plan.moves[..at], page)

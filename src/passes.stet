@@ -20,10 +20,19 @@ pub fn Pass.new(scanned: [Page], side: Side, ends_in_jam: Bool = false) -> Pass 
     result.pages.count_of(page) + result.fed_again.count_of(page) == scanned.count_of(page)
   }
 
+  // A spoiled second feed doesn't take the place of a good first one.
+  claim every page in scanned {
+    if not page.is_spoiled() and page.number() is not none { has_good_scan(result.pages, page) }
+  }
+
   var kept = List<Page>(), fed_again = List<Page>()
   var has_suspect = false
   var before_stop = 0  // how many of `kept` the clerk may be feeding again
   for at, page in scanned {
+    invariant every done in scanned[..at] {
+      if not done.is_spoiled() and done.number() is not none { has_good_scan(kept, done) }
+    }
+
     if page.gap is :stop { before_stop = kept.size }
     if is_jam_victim(kept, scanned[at..], side) {
       fed_again.push(page)
@@ -47,6 +56,10 @@ pub fn Pass.new(scanned: [Page], side: Side, ends_in_jam: Bool = false) -> Pass 
   is_shaky = has_stopped and kept.any(page => page.number() is none)
   if ends_in_jam and scanned.last() is some(last) and last.is_spoiled() { has_suspect = true }
   Pass { pages: kept, fed_again, is_shaky, has_suspect }
+}
+
+spec fn has_good_scan(kept: [Page], page: Page) -> Bool {
+  any other in kept { not other.is_spoiled() and other.number() == page.number() }
 }
 
 // A sheet that jams often leaves a scan with no number, and then a stop. If `rest` begins like

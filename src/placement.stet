@@ -36,10 +36,28 @@ spec fn is_placed_by_number(known: Known, move: Move) -> Bool {
   number == slot + 1 or (slot < known.slots.size and known.slots[slot]?.number() == number)
 }
 
+pub spec fn has_number_of(slots: [Page?], page: Page) -> Bool {
+  page.number() is none or any slot in slots { slot?.number() == page.number() }
+}
+
+// The deed has pages in it, and the scan is spoiled and shows no number that the deed can't place.
+spec fn is_spoiled_rescan(known: Known, scanned: Scanned) -> Bool {
+  (any slot in known.slots { slot is not none })
+    and scanned.has_spoiled()
+    and (not known.is_irregular or every page in scanned.fronts.pages + scanned.backs.pages {
+      has_number_of(known.slots, page)
+    })
+}
+
 pub fn plan(known: Known, scanned: Scanned) -> Plan {
   // Fronts and backs are never paired by position when their counts differ.
   claim if scanned.fronts.pages.size != scanned.backs.pages.size {
     every move in result.moves { is_placed_by_number(known, move) }
+  }
+
+  // A spoiled rescan doesn't undo what's placed, unless it shows more sheets.
+  claim if is_spoiled_rescan(known, scanned) and result.least_sheets * 2 <= known.slots.size {
+    not result.starts_over and result.is_irregular == known.is_irregular
   }
 
   // Each page is in one move.
@@ -108,6 +126,7 @@ pub fn Scanned.has_suspect(self) -> Bool {
 
 fn as_whole_deed(scanned: Scanned) -> Plan? {
   require scanned.fronts.pages.size == scanned.backs.pages.size
+  claim if result is some(whole) { whole.least_sheets * 2 >= whole.moves.size }
   claim if result is some(whole) {
     every page: Page { times_moved(whole.moves, page) == scanned.times_kept(page) }
   }
@@ -124,7 +143,7 @@ fn as_whole_deed(scanned: Scanned) -> Plan? {
     moves.push(Move { page: scanned.backs.pages[sheet], slot: sheet * 2 + 1 })
   }
 
-  least_sheets = sheets_needed(moves)
+  least_sheets = max(scanned.fronts.pages.size, sheets_needed(moves))
   if moves.all(move => move.page.number() is none or regular_slot(move.page) == move.slot) {
     return Plan { moves, least_sheets }
   }
@@ -167,6 +186,10 @@ fn as_first_reading(scanned: Scanned) -> Plan {
 }
 
 fn as_rescan(known: Known, scanned: Scanned) -> Plan {
+  claim if is_spoiled_rescan(known, scanned) and result.least_sheets * 2 <= known.slots.size {
+    not result.starts_over and result.is_irregular == known.is_irregular
+  }
+
   claim every page: Page { times_moved(result.moves, page) == scanned.times_kept(page) }
 
   fronts = scanned.fronts.pages.map(page => on_side(page, known.slot_for(page), :front))
