@@ -4,7 +4,7 @@ import ./companion { Mode, PageCount }
 import ./extent
 import ./pages { Page }
 import ./passes { Pass }
-import ./placement { Known, Plan, Scanned }
+import ./placement { Known, Move, Plan, Scanned }
 import ./stack { Passes, Reading }
 import ./trouble { Trouble }
 
@@ -91,6 +91,23 @@ spec fn Deed.reaches(self, number: Int) -> Bool {
       or any slot in @slots { (slot?.number() else 0) >= number })
 }
 
+// Second feeds aren't counted.
+fn has_equal_counts(reading: Reading) -> Bool {
+  :clear(sides) = reading.sides else return false
+  scanned = without_refeeds(sides)
+  scanned.fronts.pages.size == scanned.backs.pages.size
+}
+
+// Each page that's new in its slot bears the slot's number, or that of the page that was there.
+spec fn is_placed_by_number(before: [Page?], after: [Page?]) -> Bool {
+  every at, slot in after {
+    if slot is some(page) and not (at < before.size and before[at] == slot) {
+      page.number() is some(number)
+        and (number == at + 1 or (at < before.size and before[at]?.number() == number))
+    }
+  }
+}
+
 // Each side that had a scan still has one, and with the same number if it had one.
 spec fn keeps_good_scans(before: [Page?], after: [Page?]) -> Bool {
   before.size <= after.size and every at in 0..before.size {
@@ -137,6 +154,9 @@ pub fn Deed.add(edit self, reading: Reading) -> List<Page> {
 
   // The deed isn't complete until it has that page.
   claim if @is_complete() { @reaches(@highest_page) }
+
+  // If the counts differ, or it isn't clear which are fronts, only its number can place a page.
+  claim if not has_equal_counts(reading) { is_placed_by_number(old @slots, @slots) }
 
   // A reading that's spoiled or in doubt leaves no hole where there was a good scan, unless it
   // shows that the deed has more sheets or pages.
@@ -204,6 +224,10 @@ fn Deed.lacks_highest_page(self) -> Bool {
 
 fn Deed.add_passes(edit self, sides: Passes, mode: Mode) -> List<Page> {
   claim @slots.size >= old @slots.size
+  claim if without_refeeds(sides).fronts.pages.size != without_refeeds(sides).backs.pages.size {
+    is_placed_by_number(old @slots, @slots)
+  }
+
   claim if without_refeeds(sides).has_spoiled()
       and @slots.size == old @slots.size
       and (not old @is_irregular
@@ -254,10 +278,20 @@ fn trouble_with(scanned: Scanned) -> Trouble {
   if scanned.has_suspect() { :jammed } else { :numbers_disagree }
 }
 
+// Each page that's new in its slot was sent there by one of the moves.
+spec fn follows(moves: [Move], before: [Page?], after: [Page?]) -> Bool {
+  every at, slot in after {
+    if slot is some(page) and not (at < before.size and before[at] == slot) {
+      any move in moves { move.page == page and move.slot == at }
+    }
+  }
+}
+
 // Returns the pages that weren't placed.
 fn Deed.follow(edit self, plan: Plan) -> List<Page> {
   claim @slots.size >= max(old @slots.size, plan.least_sheets * 2)
   claim if not plan.starts_over { keeps_good_scans(old @slots, @slots) }
+  claim follows(plan.moves, old @slots, @slots)
   claim every page: Page {
     @times_held(page) + result.count_of(page)
       == (old self).times_held(page) + placement.times_moved(plan.moves, page)
@@ -267,6 +301,7 @@ fn Deed.follow(edit self, plan: Plan) -> List<Page> {
   @grow_to(plan.least_sheets)
   var left_over = List<Page>()
   for at, move in plan.moves {
+    invariant follows(plan.moves, old @slots, @slots)
     invariant if not plan.starts_over { keeps_good_scans(old @slots, @slots) }
     invariant every page: Page {
       @times_held(page) + left_over.count_of(page)
