@@ -81,3 +81,22 @@ pub fn Office.receive(edit self, arrived: [Scan]) {
 pub fn Office.published(self) -> List<Text> {
   @deeds.keys().filter(code => not @ledger.held.has(code)).sorted()
 }
+
+// For generated scans.
+pub table Word | text: Str {
+  a            | "A"
+  a_back       | "A'"
+  b            | "B"
+  b_back       | "B'"
+  afresh       | "A:afresh"
+  plain        | "B:unnumbered"
+  one          | "1"
+  two          | "2"
+  three        | "3"
+  four         | "4/6"
+  blank        | "_"
+  torn         | "?"
+  empty        | "3!"
+  stop         | "|"
+  lost         | "~"
+}

@@ -1,4 +1,4 @@
-import ./helpers { Office, delivered }
+import ./helpers { Office, Word, delivered }
 
 fn office_after(words: Str) -> Office {
   var office = Office {}
@@ -74,24 +74,6 @@ test "a separator whose companion comes first waits for its image" {
   office.receive(files[..7])
   office.receive(files[7..])
   expect office.published() == ["A"] and office.ledger.waiting_files().is_empty()
-}
-
-table Word | text: Str {
-  a        | "A"
-  a_back   | "A'"
-  b        | "B"
-  b_back   | "B'"
-  afresh   | "A:afresh"
-  plain    | "B:unnumbered"
-  one      | "1"
-  two      | "2"
-  three    | "3"
-  four     | "4/6"
-  blank    | "_"
-  torn     | "?"
-  empty    | "3!"
-  stop     | "|"
-  lost     | "~"
 }
 
 test "whatever is scanned, each file is in exactly one place" (words: List<Word>, batch: u8) {

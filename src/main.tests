@@ -3,7 +3,7 @@ import file_details
 import server/scenarios {
   CommandResult, main_host, read_file, run_command, start_command, wait, write_file,
 }
-import ./helpers { companion_text }
+import ./helpers { Word, companion_text }
 
 fn with_tool(scene: fn()) { scenarios.run(main, autostart: false, scene) }
 
@@ -184,5 +184,73 @@ test "whatever fails, no folder is ever half made, and the next run finishes the
     main_host().power_loss()
     expect everything_shown() == ["1 2", "1.new 2", "", "", "", "", "", "1", "_", "?", ""]
     expect images_in("deeds/A/separators") == "A A' A A'"
+  })
+}
+
+test "whatever fails as a deed goes back to held/, it's whole or gone, and no scan is lost"
+    with scenarios {
+  set_time_limit(300s)
+  with_tool(() => {
+    scan("A 1 | 2 A'")
+    expect run_once() == 0
+
+    scan("A 3 | A'")
+    _ = simulate(() => run_once())
+    if each(false, true) { main_host().power_loss() }
+    expect images_in("deeds/A") is "" | "1 2"
+
+    expect run_once() == 3 and problem_list().contains("A: scan sheet 2 (pages 3-4) again")
+    main_host().power_loss()
+    expect images_in("deeds/A") == "" and images_in("held/A") == "1 2 3"
+  })
+}
+
+// What each image that people can find holds: it's in a published deed or among the replaced pages,
+// or else the problem list names it or its folder.
+fn findable_images() -> List<Text> {
+  list = problem_list()
+  paths = main_host()
+    .run_function(
+      () => io.Folder.open_to_read("top")
+          .walk("", _ => true)
+          .map(entry => copy entry.name) catch e {
+        panic("{e}")
+      }
+    )
+  paths
+    .filter(path => {
+      path.ends_with(".tif") and match path.split('/').list() {
+        ["deeds" | "replaced", ..] => true
+        ["held", code, ..] => list.contains("held/{code}.")
+        ["strays", _] => list.contains(path)
+        [".store", "scans", _, name] => list.contains("  {name}\n")
+        else => false
+      }
+    })
+    .map(path => text_of(path))
+}
+
+type Batch = List<Word> where it.size <= 12
+type Batches = List<Batch> where it.size <= 4
+
+test "whatever is scanned, each image can be found in exactly one place" (batches: Batches)
+    with scenarios {
+  with_tool(() => {
+    var images = List<Text>()
+    for batch in batches {
+      var words = List<Text>()
+      for word in batch {
+        if word is :stop | :lost {
+          words.push(word.text)
+        } else {
+          words.push("{word.text}.{images.size}")
+          images.push(if word is :empty { "" } else { words[words.size - 1] })
+        }
+      }
+
+      scan(words.join(" "))
+      expect run_once() == if problem_list().is_empty() { 0 } else { 3 }
+      expect findable_images().sorted() == images.sorted()
+    }
   })
 }
