@@ -50,16 +50,21 @@ spec fn may_be_misread(number: Int, fronts: [Page], backs: [Page]) -> Bool {
   both = fronts + backs
   both.count(page => page.number() == number) == 1
     and (every page in both { (page.number() else 0) <= number })
-    and (every at, front in fronts {
-      if front.number() == number {
-        number % 2 == 0 or fronts[at + 1..].any(later => later.number() is not none)
-      }
-    })
-    and every at, back in backs {
-      if back.number() == number {
-        number % 2 == 1 or backs[..at].any(earlier => earlier.number() is not none)
-      }
-    }
+    and stands_out(number, fronts, backs)
+}
+
+spec fn stands_out(number: Int, fronts: [Page], backs: [Page]) -> Bool {
+  on_front = any at, front in fronts {
+    front.number() == number
+      and (number % 2 == 0 or any later in fronts[at + 1..] { later.number() is not none })
+  }
+
+  on_back = any at, back in backs {
+    back.number() == number
+      and (number % 2 == 1 or any earlier in backs[..at] { earlier.number() is not none })
+  }
+
+  on_front or on_back
 }
 
 // The highest page number that a deed's own pages tell of. Each pass is in the order of scanning.
@@ -69,8 +74,17 @@ pub fn of_passes(fronts: [Page], backs: [Page]) -> PageCount {
   both = fronts + backs
   top = both.map(page => page.number() else 0).max() else 0
   is_misread = both.count(page => page.number() == top) == 1 and is_out_of_place(top, fronts, backs)
+  prove if is_misread { may_be_misread(top, fronts, backs) }
+
   var highest: PageCount = 0
-  for page in both {
+  for at, page in both {
+    invariant every done in both[..at] {
+      if done.label is :numbered(printed) {
+        (printed.total else 0) <= highest
+          and (printed.number <= highest or (is_misread and printed.number == top))
+      }
+    }
+
     printed = page.printed() else continue
     highest = max(highest, printed.total else 0)
     if not is_misread or printed.number != top { highest = max(highest, printed.number) }
@@ -93,17 +107,14 @@ pub fn of_pages(own: [Page]) -> PageCount {
 // The highest number belongs on the last front or the first back. Where the backs have no numbers,
 // a front may well have an even one.
 fn is_out_of_place(top: Int, fronts: [Page], backs: [Page]) -> Bool {
-  if last_number(fronts) == top {
-    return top % 2 == 0 and first_number(backs) is some(back) and back != top
+  claim if result { stands_out(top, fronts, backs) }
+
+  if fronts.find_where(page => page.number() == top) is some(at) {
+    return has_numbers(fronts[at + 1..]) or (top % 2 == 0 and has_numbers(backs))
   }
 
-  top % 2 == 1 or first_number(backs) != top
+  at = backs.find_where(page => page.number() == top) else return false
+  top % 2 == 1 or has_numbers(backs[..at])
 }
 
-fn first_number(pass: [Page]) -> Int? {
-  pass.first_where(page => page.number() is not none)?.number()
-}
-
-fn last_number(pass: [Page]) -> Int? {
-  pass.last_where(page => page.number() is not none)?.number()
-}
+fn has_numbers(pass: [Page]) -> Bool { pass.any(page => page.number() is not none) }

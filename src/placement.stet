@@ -174,6 +174,13 @@ fn as_first_reading(scanned: Scanned) -> Plan {
   fronts = scanned.fronts.pages.map(page => on_side(page, regular_slot(page), :front))
   backs = scanned.backs.pages.map(page => on_side(page, regular_slot(page), :back))
   moves = fronts + backs
+  prove every page: Page {
+    times_moved(fronts, page) == scanned.fronts.pages.count_of(page)
+  }
+
+  prove every page: Page {
+    times_moved(backs, page) == scanned.backs.pages.count_of(page)
+  }
 
   // A number that's out of order was probably misread.
   is_in_order = rises(fronts) and rises(backs)
