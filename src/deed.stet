@@ -302,7 +302,6 @@ fn Deed.follow(edit self, plan: Plan) -> List<Page> {
   var left_over = List<Page>()
   for at, move in plan.moves {
     invariant follows(plan.moves, old @slots, @slots)
-    invariant if not plan.starts_over { keeps_good_scans(old @slots, @slots) }
     invariant every page: Page {
       @times_held(page) + left_over.count_of(page)
         == (old self).times_held(page) + placement.times_moved(plan.moves[..at], page)

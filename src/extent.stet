@@ -74,6 +74,8 @@ pub fn of_passes(fronts: [Page], backs: [Page]) -> PageCount {
   both = fronts + backs
   top = both.map(page => page.number() else 0).max() else 0
   is_misread = both.count(page => page.number() == top) == 1 and is_out_of_place(top, fronts, backs)
+
+  // This is the only number that's left out, and the claim allows for it.
   prove if is_misread { may_be_misread(top, fronts, backs) }
 
   var highest: PageCount = 0

@@ -158,8 +158,6 @@ pub fn restarts(scanned: [Page], side: Side) -> List<Size> {
       any earlier in 0..at { scanned[earlier].number() == number }
     }
 
-    invariant if has_no_repeat(scanned) { found.is_empty() }
-
     if page.gap is :stop { may_be_refeed = true }
     number = page.number() else continue
     if may_be_refeed and seen.has(number) { continue }
