@@ -2,7 +2,8 @@
 ## Open questions
 - **What do separator sheets look like?** The spec only says that a page may have a separator code. We take it that each deed lies under a sheet of its own, with the deed's code on the front and the code and the word `back` on the back. With blank backs, one lost page would leave every back in the stack without a deed, so they aren't supported.
 - **Whose counts have to agree?** We compare the fronts and backs of one deed, since its separators mark it off in both passes, after leaving out what printed numbers show was fed twice. So a miscount in one deed doesn't hold up the rest of its stack.
-- **Is `1, blank, 3, blank` complete?** It could be two sheets numbered on every side, or three one-sided sheets of which one is missing. We publish it, unless a printed total says that there's more.
+- **Is `1, blank, 3, blank` complete?** It could be two sheets numbered on every side, or three one-sided sheets of which one is missing. We publish it, unless a printed total is more than its four sides. So `1 of 2, blank` is published too.
+- **May a clerk overrule what earlier scans showed?** Two mishaps at a separator can look just like a longer deed, and so can a misread number. We hold the deed rather than risk a missing page, and the problem list says to scan it `afresh` if it's really shorter. That trusts the clerk to have all of its paper.
 
 ## Rules that always hold
 1. Fronts and backs are never paired by position when their counts differ.
@@ -30,9 +31,9 @@ Deeds
 - Fronts wait for their backs without a time limit, until a later stack shows that they aren't coming.
 - If a scan lacks a sheet that's known to be needed, only its numbered pages are placed, since each pass may have missed a different sheet.
 - A rescanned sheet is found by the number on either side. One with no number is placed only if the rescan is just the sheets that were asked for, or the whole deed.
-- A numbered page is replaced only by a scan with the same number, since another may be a blur or another sheet's.
+- A numbered page is replaced only by a scan with the same number, since another may be a blur or another sheet's. That doesn't hold when a scan of the whole deed shows it to be longer, or a held deed to be numbered differently.
 - If a rescan with nothing spoiled shows that a held deed's numbering was misjudged, the whole deed is asked for.
-- A code that comes again is always a rescan. If that shows the deed to have more sheets, it goes back from `deeds/` to `held/`. Otherwise, if its pages may be mixed with another deed's, or can't be placed, a complete deed stays published and they become strays.
+- A code that comes again is always a rescan. If that shows the deed to have more sheets or numbered pages, it goes back from `deeds/` to `held/`. Otherwise, if its pages may be mixed with another deed's, or can't be placed, a complete deed stays published and they become strays.
 - A deed is held until it has every page that a number or total on one of its scans has told of, even a scan that was spoiled, replaced or set aside. Only `afresh` or `unnumbered` forgets those.
 - The highest number in a scan is taken for a misread if no other page has it, and it's out of order or on the wrong side of its sheet. Where numbers start again and repeat, the pages beyond that are taken for another deed's.
 - A stray scan or a misread number can make a deed look longer than it is. So unless placed pages vouch for its length, the problem list says to scan it `afresh` if it's shorter.

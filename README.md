@@ -8,7 +8,7 @@ A watcher that turns a scanner's page files into one ordered folder for each dee
 It exits with 1 if it can't go on, as on a full disk. It may be killed at any time, and the next run carries on.
 
 ## Scanning
-Put each deed under its own separator sheet. Scan the whole stack's fronts, turn it over, and scan the backs. After a jam, feed the sheet again and carry on. To rescan, put just the sheets that are needed under the deed's separator, in order, and scan both passes as usual.
+Put each deed under its own separator sheet. Scan the whole stack's fronts, turn it over, and scan the backs. After a jam, feed the sheet again and carry on. To rescan, put just the sheets that are needed under the deed's separator, in order, and scan both passes as usual. If the deed is shorter than the problem list thinks, scan all of it under a separator marked `afresh`.
 
 The scanner writes each image, such as `scan_0007.tif`, to `inbox/`, with a companion `scan_0007.txt`:
 
@@ -49,12 +49,30 @@ The back of the second sheet is missed, and then rescanned.
     ls registry/deeds/D-17 registry/replaced/D-17
 
 ## What's proved
-- If a deed's fronts and backs differ in count, the place that's chosen for a page comes only from its own printed number. Telling fronts from backs, spotting second feeds, and putting the page in the chosen place are only tested.
-- Adding a scan of a deed to its record loses no page and doubles none: each is placed, kept as a separator, replaced, set aside, or handed back as a stray.
-- A deed is handed to the code that publishes it only if both sides of each of its known sheets have a scan that isn't spoiled, and it has at least as many sides as any number or total printed on those pages. A spoiled scan is never placed, and a known sheet is never forgotten unless a separator says so. Working out which sheets a deed has, and their order, is only tested.
+The proofs are about adding one scan of a deed to its record. Making pages from files, telling deeds apart, telling fronts from backs, and all work on the disk are only tested.
 
+- **Counts.** If a deed's fronts and backs differ in count, or it isn't clear which are which, a page is placed only by its own printed number. Second feeds aren't counted, and spotting them is only tested.
+- **No lost pages.** No page is lost or doubled: each is placed, kept as a separator, replaced, set aside, or handed back as a stray.
+- **Missing pages.** A deed is handed to the code that publishes it only if both sides of each of its known sheets have a scan that isn't spoiled. A known sheet is never forgotten unless a separator says so. Counting unnumbered sheets, and their order, is only tested.
+- **Printed numbers.** Nor is a number or total on one of the deed's own pages forgotten, even if that scan is spoiled, replaced or set aside. The deed isn't complete until it has that many sides, and where its numbers were found to skip sides, a page with a number that high. The exception is one number in each scan that looks misread: the highest, on one page alone, and out of order or on the wrong side. Which pages are its own is only tested if a number repeats, a separator is missed or repeated, or the turn isn't found.
+- **Spoiled scans.** A spoiled scan is never placed, and a spoiled second feed never drives out a good numbered page. After a rescan that's spoiled, or whose sides are in doubt, each side that had a good scan still has one, with the same number. That doesn't cover a separator that starts the deed afresh, or a rescan that shows more sheets or a page number that the deed doesn't have.
+
+A watcher that placed nothing would keep all of those, so that deeds do get published is only tested.
+
+## What's checked as it runs
 Before each batch is saved, the watcher checks that every file in it is in exactly one place, and stops if it isn't.
 
-The rest is only tested. src/paper.tests compares the results with a model of the paper, with one mishap at each place in a stack, and a clerk who does what's asked. For numbered deeds it also tries every two mishaps. src/main.tests tries a kill, a power cut and a failing disk during a run. The scripts in test/ use real files and signals.
+## What's tested
+src/paper.tests compares the results with a model of the paper, in eight styles of numbering, with nine kinds of mishap and a clerk who does what's asked.
 
-No program can see a fault that leaves no trace, such as an unnumbered sheet that's missed in both passes, an unnumbered deed that loses one sheet's front and another's back, or a blurred scan that arrives as a sound unnumbered page.
+| It tries, at every place | And expects |
+|-|-|
+| One mishap in a stack | Each deed is published as it is on paper |
+| Two mishaps, in a stack of one or two short deeds | The same, unless the files are just those of other deeds with one mishap at most. The clerk needs `afresh` only if a mishap was at a separator |
+| One mishap in a deed's scan, and one in its rescan | It's published as it is on paper |
+| One mishap in a rescan of any sheets of a published deed | It stays published, as it is on paper |
+| Two mishaps in such a rescan | It keeps its numbered pages. It's held again only if a mishap was at a separator, and doing what's asked then publishes it |
+
+src/main.tests tries a kill, a power cut and a failing disk while deeds are published, replaced and withdrawn. It also checks that each image of a generated scan can be found in exactly one place. The scripts in test/ use real files and signals.
+
+No program can see a fault that leaves no trace, such as a last or unnumbered sheet that's missed in both passes, a deed that loses one sheet's front and another's back with no number to show it, or a blurred scan that arrives as a sound unnumbered page.
