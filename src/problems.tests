@@ -26,6 +26,11 @@ test "it says what to do if a deed may be shorter than it's thought to be" {
   expect not list_after(each("A 1 | A'", "A 1 3 | 2 A'")).contains("afresh")
 }
 
+test "it says what to do if the printed numbers may mislead" {
+  expect list_after("A 101 103 | 104 102 A'").contains("under a separator marked unnumbered.")
+  expect not list_after("A 1 3 | 2 A'").contains("unnumbered")
+}
+
 test "it names each stray, and each file of an unfinished stack" {
   expect list_after("? A ?") == """
     In no deed (remove each file when it's dealt with):
