@@ -346,3 +346,31 @@ test "and it keeps its numbered pages through two mishaps" {
 fn numbered_only(sides: [Text]) -> List<Text> {
   sides.map(side => if side.starts_with("_") { "_" } else { side })
 }
+
+// If doing what's asked doesn't help, the clerk gives up on the printed numbers, but only when the
+// problem list suggests that.
+fn Trial.persist(edit self, code: Str, sides: [Text]) {
+  _ = @finish(code, sides)
+  held = @office.ledger.held.get(code) else return
+  if problems.outcome(held).contains("marked unnumbered") {
+    @scan(["{code}:unnumbered"] + both_passes([(code, sides)])[1..])
+  }
+}
+
+type Mark = Int where 0 <= it <= 9  // 0 is no number.
+type Numbering = List<(Mark, Mark)> where 1 <= it.size <= 4
+
+fn sides_marked(numbering: Numbering) -> List<Text> {
+  marks = numbering.flat_map(((front, back)) => [front, back])
+  List.filled_by(marks.size, at => if marks[at] == 0 { "_.A{at}" } else { "{marks[at]}.A{at}" })
+}
+
+test "however a deed is numbered, the problem list leads to its being published" (
+  numbering: Numbering,
+) {
+  sides = sides_marked(numbering)
+  var trial = Trial {}
+  trial.scan(both_passes([("A", sides)]))
+  trial.persist("A", sides)
+  expect trial.published("A") == sides
+}
