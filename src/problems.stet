@@ -32,14 +32,20 @@ pub fn outcome(changed: Deed) -> Text {
 
 fn request(held: Deed) -> Text {
   "{title(held.code)}: scan {what_to_scan(held)} again, because {held.trouble.message}."
-    + " Its scans are in held/{held.code}.{way_out(held)}"
+    + " Its scans are in held/{held.code}.{if_shorter(held)}{if_misnumbered(held)}"
 }
 
 // No usual scan makes a deed shorter, so without this a clerk could be asked forever.
-fn way_out(held: Deed) -> Text {
+fn if_shorter(held: Deed) -> Text {
   if not held.has_doubtful_length() { return "" }
   page = if held.highest_page > 0 { ", or no page {held.highest_page}" } else { "" }
   " If it has fewer than {held.sheet_count()} sheets{page}, scan all of it under a separator marked afresh."
+}
+
+// Nor does any other scan get past numbers that don't count from 1, or that are always misread.
+fn if_misnumbered(held: Deed) -> Str {
+  if held.trouble is not :numbers_disagree { return "" }
+  " If no sheet is missing and its numbers mislead, scan all of it under a separator marked unnumbered."
 }
 
 fn what_to_scan(held: Deed) -> Text {
