@@ -53,6 +53,12 @@ test "a rescan that lacks a separator can still show that a published deed has m
   expect office_after("A 1 | 2 A' | A 1 1 3 | 4 2 B' 2 A'").published() == ["A"]
 }
 
+test "numbers that were said to mislead aren't believed in a rescan either" {
+  first = "A:unnumbered 101 {each("?", "103")} | 104 102 A'"
+  expect office_after("{first} | A 103 | 104 A'").published() == ["A"]
+  expect office_after("{first} | A:afresh 101 | 102 A'").published() == []
+}
+
 test "a jam next to a separator unsettles a pass, as any other jam does" {
   for stack in ["A _ _ | B 1 | 2 B' _ | _ A'", "A _ ? | B 1 | 2 B' _ _ A'"] {
     expect office_after(stack).deeds.get("A")?.placed().size == 0

@@ -31,6 +31,11 @@ test "it says what to do if the printed numbers may mislead" {
   expect not list_after("A 1 3 | 2 A'").contains("unnumbered")
 }
 
+test "it warns against rescanning a part of a deed under the marked separator that it has" {
+  expect list_after("A:{each("afresh", "unnumbered")} _ ? | _ _ A'")
+    .contains("A: scan sheet 2 again under an unmarked separator, because")
+}
+
 test "it names each stray, and each file of an unfinished stack" {
   expect list_after("? A ?") == """
     In no deed (remove each file when it's dealt with):
