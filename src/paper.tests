@@ -66,6 +66,10 @@ fn both_passes(deeds: [(Text, List<Text>)]) -> List<Text> {
   fronts + ["|"] + backs.reversed()
 }
 
+fn marked_passes(code: Str, mark: Str, sides: [Text]) -> List<Text> {
+  ["{code}:{mark}"] + both_passes([(code, sides)])[1..]
+}
+
 fn suffer(edit words: List<Text>, mishap: Mishap, place: u8) {
   at = Int(place) % words.size
   word = copy words[at]
@@ -181,7 +185,7 @@ fn Trial.finish(edit self, code: Str, sides: [Text]) -> Bool {
     if @published(code) is not none { break }
     if @office.ledger.held.get(code) is some(held) and is_shorter(sides, held) {
       if problems.outcome(held).contains("afresh") {
-        @scan(["{code}:afresh"] + both_passes([(code, sides)])[1..])
+        @scan(marked_passes(code, "afresh", sides))
         return true
       }
 
@@ -353,7 +357,7 @@ fn Trial.persist(edit self, code: Str, sides: [Text]) {
   _ = @finish(code, sides)
   held = @office.ledger.held.get(code) else return
   if problems.outcome(held).contains("marked unnumbered") {
-    @scan(["{code}:unnumbered"] + both_passes([(code, sides)])[1..])
+    @scan(marked_passes(code, "unnumbered", sides))
   }
 }
 
@@ -373,4 +377,26 @@ test "however a deed is numbered, the problem list leads to its being published"
   trial.scan(both_passes([("A", sides)]))
   trial.persist("A", sides)
   expect trial.published("A") == sides
+}
+
+test "a scan under a marked separator may have a mishap too" {
+  (mark, first_number) = each(("afresh", 0), ("afresh", 1), ("unnumbered", 1), ("unnumbered", 101))
+  sides = List.filled_by(each(2, 4, 6), at => {
+    if first_number == 0 { "_.A{at}" } else { "{first_number + at}.A{at}" }
+  })
+
+  for words in with_a_mishap(marked_passes("A", mark, sides), spares_separators: true) {
+    var trial = Trial {}
+    trial.scan(words)
+    if trial.office.ledger.held.get("A") is some(held) {
+      // The clerk uses the separator that's on the deed, unless the list says otherwise.
+      asked = asked_for(trial.office, "A", sides)
+      is_warned = problems.outcome(held).contains("under an unmarked separator")
+      trial.scan(
+        if is_warned { both_passes([("A", asked)]) } else { marked_passes("A", mark, asked) }
+      )
+    }
+
+    expect (words, trial.published("A")) == (words, sides)
+  }
 }
