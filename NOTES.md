@@ -35,6 +35,7 @@ Deeds
 - If a rescan with nothing spoiled shows that a held deed's numbering was misjudged, the whole deed is asked for.
 - A code that comes again is always a rescan. If that shows the deed to have more sheets or numbered pages, it goes back from `deeds/` to `held/`. Otherwise, if its pages may be mixed with another deed's, or can't be placed, a complete deed stays published and they become strays.
 - A deed is held until it has every page that a number or total on one of its scans has told of, even a scan that was spoiled, replaced or set aside. Only `afresh` or `unnumbered` forgets those.
+- After a separator marked `unnumbered`, the deed's numbers are ignored in rescans too, until one is marked `afresh`.
 - The highest number in a scan is taken for a misread if no other page has it, and it's out of order or on the wrong side of its sheet. Where numbers start again and repeat, the pages beyond that are taken for another deed's.
 - A stray scan or a misread number can make a deed look longer than it is. So unless placed pages vouch for its length, the problem list says to scan it `afresh` if it's shorter.
 - Scans that were set aside count as replaced once the deed is complete.

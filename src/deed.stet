@@ -59,6 +59,19 @@ pub fn Deed.numbers_every_side(self) -> Bool {
   not @is_irregular and @slots.any(slot => slot?.number() is not none)
 }
 
+// The mode of the last separator that started the deed afresh, or `usual` if none has.
+pub fn Deed.last_start(self) -> Mode {
+  for page in reverse @separators {
+    if page.label is :separator(separator)
+        and separator.face is :front(mode)
+        and mode is not :usual {
+      return mode
+    }
+  }
+
+  :usual
+}
+
 // Whether it may be shorter than it's thought to be, as when a separator's scan or another deed's
 // page was counted with it, or a number was misread.
 pub fn Deed.has_doubtful_length(self) -> Bool {
@@ -183,7 +196,7 @@ pub fn Deed.add(edit self, reading: Reading) -> List<Page> {
   @separators.extend(reading.separators)
   @highest_page = max(@highest_page, highest_page_in(reading))
   left_over = match reading.sides {
-    :clear(sides) => @add_passes(sides, reading.mode)
+    :clear(sides) => @add_passes(sides)
     :doubtful(doubt) => {
       // A reading that may have another deed's pages can't overrule one that was clear.
       if @slots.all(slot => slot is none) { @grow_to(doubt.least_sheets) }
@@ -222,7 +235,7 @@ fn Deed.lacks_highest_page(self) -> Bool {
     and not @slots.any(slot => (slot?.number() else 0) >= @highest_page)
 }
 
-fn Deed.add_passes(edit self, sides: Passes, mode: Mode) -> List<Page> {
+fn Deed.add_passes(edit self, sides: Passes) -> List<Page> {
   claim @slots.size >= old @slots.size
   claim if without_refeeds(sides).fronts.pages.size != without_refeeds(sides).backs.pages.size {
     is_placed_by_number(old @slots, @slots)
@@ -233,9 +246,7 @@ fn Deed.add_passes(edit self, sides: Passes, mode: Mode) -> List<Page> {
       and (not old @is_irregular
         or every page in sides.fronts + sides.backs { placement.has_number_of(old @slots, page) }) {
     keeps_good_scans(old @slots, @slots)
-      and (mode is :unnumbered
-        or @is_irregular == old @is_irregular
-        or every slot in old @slots { slot is none })
+      and (@is_irregular == old @is_irregular or every slot in old @slots { slot is none })
   }
 
   claim every page: Page {
@@ -254,7 +265,7 @@ fn Deed.add_passes(edit self, sides: Passes, mode: Mode) -> List<Page> {
   plan = placement.plan(known, scanned)
   @replaced.extend(scanned.fronts.fed_again + scanned.backs.fed_again)
   @trouble = trouble_with(scanned)
-  @is_irregular = plan.is_irregular or mode is :unnumbered
+  @is_irregular = plan.is_irregular
   @follow(plan)
 }
 

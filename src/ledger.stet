@@ -55,7 +55,8 @@ pub fn Ledger.take_in<E>(
     }
 
     edit changing = @changed.get(reading.code) else panic("it was just loaded")
-    unplaced = changing.add(reading)
+    numbers_mislead = reading.mode is :usual and changing.last_start() is :unnumbered
+    unplaced = changing.add(if numbers_mislead { reading.without_numbers() } else { reading })
     @add_strays(unplaced, :unplaced_rescan(reading.code))
   }
 

@@ -40,6 +40,14 @@ pub fn Page.least_pages(self) -> PageCount {
 
 pub fn files_of(pages: [Page]) -> List<File> { pages.flat_map(page => page.files) }
 
+pub fn without_numbers(pages: [Page]) -> List<Page> {
+  pages.map(page => if page.label is :numbered(_) {
+    Page { ..page, label: :unmarked }
+  } else {
+    page
+  })
+}
+
 // `arrived` has only images and companions. `previous` is the last page before these.
 pub fn from_scans(arrived: [Scan], previous: Page?, pause: Duration) -> List<Page> {
   var pages = List<Page>()

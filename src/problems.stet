@@ -31,8 +31,14 @@ pub fn outcome(changed: Deed) -> Text {
 }
 
 fn request(held: Deed) -> Text {
-  "{title(held.code)}: scan {what_to_scan(held)} again, because {held.trouble.message}."
+  "{title(held.code)}: scan {what_to_scan(held)} again{which_separator(held)}, because {held.trouble.message}."
     + " Its scans are in held/{held.code}.{if_shorter(held)}{if_misnumbered(held)}"
+}
+
+// Under the marked one that's likely still on the deed, a few sheets would be taken for all of it.
+fn which_separator(held: Deed) -> Str {
+  is_part = held.wanted_sheets().size < held.sheet_count()
+  if is_part and held.last_start() is not :usual { " under an unmarked separator" } else { "" }
 }
 
 // No usual scan makes a deed shorter, so without this a clerk could be asked forever.

@@ -31,6 +31,19 @@ pub data Doubt {
   cause: Trouble,
 }
 
+pub fn Reading.without_numbers(self) -> Reading {
+  sides: Sides = match @sides {
+    :clear(both) => :clear(Passes {
+      ..both,
+      fronts: pages.without_numbers(both.fronts),
+      backs: pages.without_numbers(both.backs),
+    })
+    :doubtful(doubt) => :doubtful(Doubt { ..doubt, own: pages.without_numbers(doubt.own) })
+  }
+
+  Reading { ..self, sides }
+}
+
 // The pages between two separators, and the gap before the second one.
 pub data Stretch is Json { pages: List<Page> = [], last_gap: Gap = :unbroken }
 
@@ -253,12 +266,7 @@ fn Stretch.own_pages(self, mode: Mode, side: Side, is_mixed: Bool) -> List<Page>
 }
 
 fn Stretch.believed(self, mode: Mode) -> Stretch {
-  var believed = self
-  for edit page in believed.pages {
-    if mode is :unnumbered and page.label is :numbered(_) { page.label = :unmarked }
-  }
-
-  believed
+  if mode is :unnumbered { Stretch { ..self, pages: pages.without_numbers(@pages) } } else { self }
 }
 
 fn Stretch.lost(self) -> Size {
