@@ -138,6 +138,13 @@ test "a rescan's fronts and backs aren't paired if their counts or numbers disag
   expect layout_after(["1 3 5 7 | 2", "3.new 7.new | _ 6"]) == "1 2 3.new - 5 6 7.new -"
 }
 
+test "a misread number doesn't put a rescan over another sheet's page" {
+  expect layout_after(["1 3 5 | 6 4 2", "3.misread | 6.new"]) == "1 2 3 4 5 6"
+  expect layout_after(["1 3 5 | _ 4 2", "3.misread | _.new"]) == "1 2 3 4 5 _"
+  expect layout_after(["1 3 5 | 6 2", "5.misread | 4"]) == "1 2 3 - 5 6"
+  expect layout_after(["1 2 ? | _ _ _", "1.misread | _.new"]) == "1 _ 2 _ - _"
+}
+
 test "a rescan with a number in it twice isn't used" {
   expect scan_trips(["1 3 | 4 2", "3.x 3.y | 4.y 4.x"]).1 == "3.x 3.y 4.x 4.y"
 }
