@@ -400,3 +400,47 @@ test "a scan under a marked separator may have a mishap too" {
     expect (words, trial.published("A")) == (words, sides)
   }
 }
+
+// Every way that one number among these words can be read as another.
+fn with_a_misread(words: [Text]) -> List<List<Text>> {
+  var ways = List<List<Text>>()
+  for at, word in words {
+    if not word.bytes[0].is_digit() { continue }
+    for digit in 1..=7 {
+      ways.push(words[..at] + ["{digit}{word[1..]}"] + words[at + 1..])
+    }
+  }
+
+  ways
+}
+
+// Which side of the paper each of these is, whatever was read on it.
+fn tags(sides: [Text]) -> List<Text> { sides.map(side => copy (side.cut('.').1 else side)) }
+
+test "a misread number in a held deed's rescan doesn't put a page in the wrong place" {
+  set_time_limit(120s)
+  sides = Paper { style: each(Style.all), sheets: each(1, 2, 3) }.sides("A")
+  for first in with_a_mishap(both_passes([("A", sides)]), spares_separators: true) {
+    var held = Trial {}
+    held.scan(first)
+    if held.published("A") is not none { continue }
+    for second in with_a_misread(both_passes([("A", asked_for(held.office, "A", sides))])) {
+      var trial = copy held
+      trial.scan(second)
+      trial.persist("A", sides)
+      expect (first, second, tags(trial.published("A") else [])) == (first, second, tags(sides))
+    }
+  }
+}
+
+test "nor does one in a published deed's, unless it looks just like a rescan of other sheets" {
+  sides = Paper { style: each(Style.all), sheets: each(1, 2, 3) }.sides("A")
+  rescans = some_sheets(sides).map(rescanned => both_passes([("A", rescanned)]))
+  for words in rescans.flat_map(rescan => with_a_misread(rescan)) {
+    if rescans.any(other => other != words and as_seen(other) == as_seen(words)) { continue }
+    var trial = published_trial(sides)
+    trial.scan(words)
+    trial.persist("A", sides)
+    expect (words, tags(trial.published("A") else [])) == (words, tags(sides))
+  }
+}
