@@ -57,7 +57,7 @@ test "if a sheet is missing from both passes, it may not be the same sheet" {
   expect layout_after(["1/3 | _"]) == "1/3 - - -"
   expect layout_after(["1/3 | _", "1/3 | _"]) == "1/3 - - -"
   expect layout_after(["1 3 5 | 2", "3 | _"]) == "1 2 3 - 5 -"
-  expect layout_after(["1 | 2", "3/5 | _"]) == "1 2 3/5 - - -"
+  expect layout_after(["1 | 2", "3/5 | _"]) == "1 2 - - - -"
   expect layout_after(["1/3 | _", "1/3 3/3 | _ 2/3"]) == "1/3 2/3 3/3 _"
 }
 
@@ -114,7 +114,7 @@ test "a spoiled rescan leaves the good scans where they are" {
 
 test "an unnumbered scan doesn't take the place of a numbered one" {
   (deed, strays) = scan_trips(["1 3 | 4 2", "_ | 4.new"])
-  expect deed.layout() == "1 2 3 4.new" and strays == "_"
+  expect deed.layout() == "1 2 3 4" and strays == "_ 4.new"
   expect layout_after(["1 2 | _.b _.a", "1.new _ | _ _"]).ends_with(" 2 _.b")
   expect layout_after(["1 2 | _.b _.a", "_ 1 | 2 _"]) == "1 _.a 2 _.b"
 }
@@ -135,7 +135,7 @@ test "a part of an unnumbered deed isn't taken for all of it" {
 
 test "a rescan's fronts and backs aren't paired if their counts or numbers disagree" {
   expect layout_after(["1 3 5 | 2", "3.new 5.new | _"]) == "1 2 3.new - 5.new -"
-  expect layout_after(["1 3 5 7 | 2", "3.new 7.new | _ 6"]) == "1 2 3.new - 5 6 7.new -"
+  expect layout_after(["1 3 5 7 | 2", "3.new 7.new | _ 6"]) == "1 2 3 - 5 - 7 -"
 }
 
 test "a misread number doesn't put a rescan over another sheet's page" {
@@ -143,6 +143,8 @@ test "a misread number doesn't put a rescan over another sheet's page" {
   expect layout_after(["1 3 5 | _ 4 2", "3.misread | _.new"]) == "1 2 3 4 5 _"
   expect layout_after(["1 3 5 | 6 2", "5.misread | 4"]) == "1 2 3 - 5 6"
   expect layout_after(["1 2 ? | _ _ _", "1.misread | _.new"]) == "1 _ 2 _ - _"
+  expect layout_after(["1 | _", "3.misread | _.new"]) == "1 _ - -"
+  expect layout_after(["1 | _ _ _", "5.misread 3 | _ _"]) == "1 - - - - -"
 }
 
 test "a rescan with a number in it twice isn't used" {

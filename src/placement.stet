@@ -5,6 +5,8 @@ import ./passes { Pass, Side }
 
 pub data Move { page: Page, slot: Size? }
 
+fn Move.sheet(self) -> Size? { (try @slot) / 2 }
+
 pub data Plan {
   moves: List<Move>,
   least_sheets: Size,
@@ -230,7 +232,7 @@ fn as_rescan(known: Known, scanned: Scanned) -> Plan {
     return Plan { moves: unplaced(moves), least_sheets: scanned.least_sheets, starts_over: true }
   }
 
-  if is_astray {
+  if is_astray or known.suspects_a_misread(fronts, backs) {
     return Plan { moves: unplaced(moves), least_sheets, is_irregular: known.is_irregular }
   }
 
@@ -249,6 +251,39 @@ fn Known.is_astray(self, moves: [Move]) -> Bool {
     and moves.any(
       move => move.slot is some(slot) and slot < @slots.size and not @wanted_sheets.has(slot / 2)
     )
+}
+
+// A misread number would put a page in another sheet's place, so something has to bear each one
+// out: the other side of its sheet, what was asked for, or the sheet that it would replace.
+fn Known.suspects_a_misread(self, fronts: [Move], backs: [Move]) -> Bool {
+  // Unequal passes don't show which back goes with which front.
+  if fronts.size != backs.size { return false }
+  if not rises(fronts) and backs.all(back => back.slot is none) { return true }
+
+  named = Set.of((fronts + backs).filter_map(move => move.sheet()))
+  has_all_wanted = @wanted_sheets.all(sheet => named.has(sheet))
+  for at, front in fronts {
+    back = backs[at]
+    sheet = front.sheet() else back.sheet() else continue
+    is_borne_out = if front.slot is not none and back.slot is not none {
+      back.sheet() == sheet
+    } else {
+      @wanted_sheets.has(sheet)
+        or (has_all_wanted and @has_sheet_like(sheet, front.page, back.page))
+    }
+
+    if not is_borne_out { return true }
+  }
+
+  false
+}
+
+// Whether the deed has this sheet, and neither side lacks a number that's on it, unless it's
+// spoiled.
+fn Known.has_sheet_like(self, sheet: Size, front: Page, back: Page) -> Bool {
+  sides = [Move { page: front, slot: sheet * 2 }, Move { page: back, slot: sheet * 2 + 1 }]
+  sheet < @slots.size / 2
+    and sides.all(side => side.page.is_spoiled() or not side.covers_a_number(@slots))
 }
 
 // Those that were asked for, and those that the new reading has told of.
@@ -274,8 +309,8 @@ fn find_sheets(fronts: [Move], backs: [Move], wanted: [Size]) -> List<Size?>? {
 
   var sheets = List<Size?>(), is_as_asked = fronts.size == wanted.size
   for at, front in fronts {
-    by_front = front.slot.map(slot => slot / 2)
-    by_back = backs[at].slot.map(slot => slot / 2)
+    by_front = front.sheet()
+    by_back = backs[at].sheet()
     if by_front is not none and by_back is not none and by_front != by_back { return none }
     sheet = by_front else by_back
     if sheet is not none and sheets.has(sheet) { return none }
