@@ -65,6 +65,12 @@ test "a jam next to a separator unsettles a pass, as any other jam does" {
   }
 }
 
+test "an unnumbered sheet that stops both passes isn't dropped as two jams" {
+  expect office_after("A 1 | _ | 3 B 1 | 2 B' 4 | _ | 2 A'").published() == ["B"]
+  expect office_after("A 1 _ | 3 5 B 1 | 2 B' 6 4 _ | 2 A'").published() == ["B"]
+  expect office_after("A 1 _ | 3 5 B 1 | 2 B' 6 _ | 4 2 A'").published() == ["A", "B"]
+}
+
 test "what belongs to no deed is a stray" {
   var office = office_after("? A 1 | 2 A' | A ? | ? A'")
   thumbs = File { serial: 99, name: "Thumbs.db" }
