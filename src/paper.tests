@@ -444,3 +444,18 @@ test "nor does one in a published deed's, unless it looks just like a rescan of 
     expect (words, tags(trial.published("A") else [])) == (words, tags(sides))
   }
 }
+
+test "after any two mishaps, a deed with an unnumbered sheet anywhere in it is as it is on paper" {
+  set_time_limit(120s)
+  numbered = Paper { style: :numbered, sheets: 3 }.sides("A")
+  at = each(0..=3) * 2
+  sides = numbered[..at] + ["_.plan", "_.plan-back"] + numbered[at..]
+  for words in with_two_mishaps(both_passes([("A", sides)])) {
+    var trial = Trial {}
+    trial.scan(words)
+    trial.persist("A", sides)
+    published = trial.published("A") else panic("it's still held after {words}")
+    left_no_trace = published != sides and could_be(words, [("A", published)])
+    if not left_no_trace { expect (words, published) == (words, sides) }
+  }
+}
