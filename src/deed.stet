@@ -285,7 +285,10 @@ fn trouble_with(scanned: Scanned) -> Trouble {
   if fronts.pages.size != backs.pages.size { return :counts_differ }
   if fronts.pages.is_empty() { return :no_pages }
   if scanned.has_spoiled() { return :spoiled }
-  if fronts.is_shaky and backs.is_shaky { return :jammed_twice }
+  if (fronts.is_shaky and backs.is_shaky) or scanned.may_have_dropped_a_sheet() {
+    return :jammed_twice
+  }
+
   if scanned.has_suspect() { :jammed } else { :numbers_disagree }
 }
 

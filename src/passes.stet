@@ -12,6 +12,9 @@ pub data Pass {
   fed_again: List<Page>,  // scans of a sheet that's also in `pages`
   is_shaky: Bool,         // The scanner stopped, and an unnumbered sheet could have been fed twice.
   has_suspect: Bool,      // A jammed scan may be standing in for a sheet that was missed.
+
+  // For each sound scan that was left out as a jam's, the number on this side of the next sheet.
+  left_out_before: List<Int>,
 }
 
 // `ends_in_jam` says that the last page has no number, and that the scanner stopped after it.
@@ -26,7 +29,7 @@ pub fn Pass.new(scanned: [Page], side: Side, ends_in_jam: Bool = false) -> Pass 
   }
 
   var kept = List<Page>(), fed_again = List<Page>()
-  var has_suspect = false
+  var has_suspect = false, left_out_before = List<Int>()
   var before_stop = 0  // how many of `kept` the clerk may be feeding again
   for at, page in scanned {
     invariant every done in scanned[..at] {
@@ -36,6 +39,10 @@ pub fn Pass.new(scanned: [Page], side: Side, ends_in_jam: Bool = false) -> Pass 
     if page.gap is :stop { before_stop = kept.size }
     if is_jam_victim(kept, scanned[at..], side) {
       fed_again.push(page)
+      next_sheet = if side is :front { scanned.get(at + 1) } else { kept.last() }
+      if not page.is_spoiled() and next_sheet?.number() is some(number) {
+        left_out_before.push(number)
+      }
     } else if page.number() is some(number)
         and kept[..before_stop].find_where(other => other.number() == number) is some(earlier) {
       // An unnumbered sheet that came since the stop was fed again too, or it wouldn't be here.
@@ -55,7 +62,7 @@ pub fn Pass.new(scanned: [Page], side: Side, ends_in_jam: Bool = false) -> Pass 
   has_stopped = ends_in_jam or stops(scanned).any(at => at > 0)
   is_shaky = has_stopped and kept.any(page => page.number() is none)
   if ends_in_jam and scanned.last() is some(last) and last.is_spoiled() { has_suspect = true }
-  Pass { pages: kept, fed_again, is_shaky, has_suspect }
+  Pass { pages: kept, fed_again, is_shaky, has_suspect, left_out_before }
 }
 
 spec fn has_good_scan(kept: [Page], page: Page) -> Bool {

@@ -65,6 +65,8 @@ pub fn plan(known: Known, scanned: Scanned) -> Plan {
   // Each page is in one move.
   claim every page: Page { times_moved(result.moves, page) == scanned.times_kept(page) }
 
+  if scanned.may_have_dropped_a_sheet() { return as_unusable(known, scanned) }
+
   if scanned.can_pair_by_position()
       and could_be_whole(known, scanned)
       and as_whole_deed(scanned) is some(whole) {
@@ -124,6 +126,22 @@ fn Scanned.can_pair_by_position(self) -> Bool {
 pub fn Scanned.has_suspect(self) -> Bool {
   is_numbered = (@fronts.pages + @backs.pages).any(page => page.number() is not none)
   @fronts.has_suspect or @backs.has_suspect or (@ends_in_jam and is_numbered)
+}
+
+// Two jams at the same place look just like an unnumbered sheet that's fed by hand in both passes.
+pub fn Scanned.may_have_dropped_a_sheet(self) -> Bool {
+  @fronts.left_out_before.any(front => @backs.left_out_before.has(front + 1))
+}
+
+// Places nothing, and leaves what's placed as it is.
+fn as_unusable(known: Known, scanned: Scanned) -> Plan {
+  claim every page: Page { times_moved(result.moves, page) == scanned.times_kept(page) }
+
+  Plan {
+    moves: (scanned.fronts.pages + scanned.backs.pages).map(page => Move { page, slot: none }),
+    least_sheets: if known.is_empty() { scanned.least_sheets } else { 0 },
+    is_irregular: known.is_irregular,
+  }
 }
 
 fn as_whole_deed(scanned: Scanned) -> Plan? {
@@ -214,9 +232,7 @@ fn as_rescan(known: Known, scanned: Scanned) -> Plan {
 
   // A number that's there twice suggests another deed's sheets, with their separator forgotten.
   claimed = moves.filter_map(move => move.slot)
-  if Set.of(claimed).size < claimed.size {
-    return Plan { moves: unplaced(moves), least_sheets: 0, is_irregular: known.is_irregular }
-  }
+  if Set.of(claimed).size < claimed.size { return as_unusable(known, scanned) }
 
   // The deed has a sheet that we didn't know of, and nothing says where it goes.
   least_sheets = sheets_needed(moves)
