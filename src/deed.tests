@@ -222,6 +222,11 @@ test "nor are the sheets of a deed whose separator was forgotten" {
   expect layout_after(["1 1 3 5 | 6 4 2 2", "1 | 2"]) == "1 2"
 }
 
+test "the sheets under one that can't be read on either side may be another deed's" {
+  expect layout_after(["_.a ? _.c | _.d ? _.b", "_.a | _.b"]) == "- - - - - -"
+  expect layout_after(["1 ? 5 | 6 ? 2", "3 | 4"]) == "1 2 3 4 5 6"
+}
+
 test "a cover sheet isn't overwritten by the pages that were missing behind it" {
   expect layout_after(["_.a ? | ? _.b", "1 | 2"]) == "- - - -"
   expect layout_after(["_.a ? | ? _.b", "1 | ?"]) == "_.a _.b - -"
