@@ -459,3 +459,28 @@ test "after any two mishaps, a deed with an unnumbered sheet anywhere in it is a
     if not left_no_trace { expect (words, published) == (words, sides) }
   }
 }
+
+// Two deeds, and each way that the lower one's separator can have a mishap in both passes.
+fn with_a_bad_separator(upper: [Text], lower: [Text]) -> List<List<Text>> {
+  clean = both_passes([("A", upper), ("B", lower)])
+  Mishap.all.flat_map(on_back => {
+    Mishap.all.map(on_front => {
+      var words = copy clean
+      suffer(edit words, on_back, u8(words.find("B'") else panic("B has a back")))
+      suffer(edit words, on_front, u8(words.find("B") else panic("B has a front")))
+      words
+    })
+  })
+}
+
+test "scanning all of a held deed again never publishes its neighbor's pages in it" {
+  upper = Paper { style: each(Style.all), sheets: each(1, 2) }.sides("A")
+  lower = Paper { style: each(Style.all), sheets: each(1, 2) }.sides("B")
+  for words in with_a_bad_separator(upper, lower) {
+    var trial = Trial {}
+    trial.scan(words)
+    if trial.published("A") is not none { continue }
+    trial.scan(both_passes([("A", upper)]))
+    expect (words, trial.published("A") else upper) == (words, upper)
+  }
+}
