@@ -26,7 +26,7 @@ Deeds
 - Printed numbers have to count every side from 1, or else run 1, 2, 3 over the numbered pages with none missing. Blank backs are published too.
 - In the bottom deed of a stack, the turn is found from odd and even numbers, or from a stop. If neither shows it, or the numbers rise all the way to the only stop, the whole deed is asked for.
 - A scan just before a stop is replaced if its number comes again straight after, or if it has no number and its neighbors leave no room for it. But if both passes have such a scan between the same two sheets, it may be a sheet of its own, and nothing is placed.
-- If both passes of a deed stopped and have unnumbered pages, or a numbered deed stopped just after an unnumbered page, or any deed just after a torn one, or an unnumbered sheet was fed again with a numbered one, or files were lost, only numbered pages are placed.
+- If both passes of a deed stopped and have unnumbered pages, or a numbered deed stopped just after an unnumbered page, or any deed just after a torn one, or an unnumbered sheet was fed again with a numbered one, or files were lost, or a sheet with others under it has no readable companion on either side, only numbered pages are placed.
 - If a side of a separator is missed, the deeds on both sides of it are asked for in full. Of the pages that run together, only the numbered ones that lead on from a deed's own separator count as its own.
 - Fronts wait for their backs without a time limit, until a later stack shows that they aren't coming.
 - If a scan lacks a sheet that's known to be needed, only its numbered pages are placed, since each pass may have missed a different sheet.

@@ -120,6 +120,20 @@ fn Scanned.can_pair_by_position(self) -> Bool {
     and @lost == 0
     and not @has_suspect()
     and not (@fronts.is_shaky and @backs.is_shaky)
+    and not @may_hide_a_separator()
+}
+
+// A sheet that can't be read on either side may be a separator, with another deed under it.
+fn Scanned.may_hide_a_separator(self) -> Bool {
+  require @fronts.pages.size == @backs.pages.size
+
+  for sheet in 0..@fronts.pages.size - 1 {
+    if @fronts.pages[sheet].label is :unreadable and @backs.pages[sheet].label is :unreadable {
+      return true
+    }
+  }
+
+  false
 }
 
 // Whether an unnumbered scan, where numbers are to be expected, may be what a jam left behind.
