@@ -71,6 +71,18 @@ test "an unnumbered sheet that stops both passes isn't dropped as two jams" {
   expect office_after("A 1 _ | 3 5 B 1 | 2 B' 6 _ | 4 2 A'").published() == ["A", "B"]
 }
 
+test "if a deed turns out shorter than what was scanned for it, those scans are listed" {
+  for (words, files) in [
+    ("A 1 1 3 | 4 2 2 A' | A 1 | 2 A'", 12),
+    ("A _ ? _ | _ ? _ A' | A:afresh _ | _ A'", 10),
+    ("A _ _ | _ _ A' | A:afresh _ | _ A'", 8),
+    ("A _ _ | _ B 1 | 2 B' _ _ | _ A' | A _ _ | _ _ A'", 0),
+  ] {
+    office = office_after(words)
+    expect office.published().has("A") and office.ledger.strays.size == files
+  }
+}
+
 test "what belongs to no deed is a stray" {
   var office = office_after("? A 1 | 2 A' | A ? | ? A'")
   thumbs = File { serial: 99, name: "Thumbs.db" }
