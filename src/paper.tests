@@ -484,3 +484,22 @@ test "scanning all of a held deed again never publishes its neighbor's pages in 
     expect (words, trial.published("A") else upper) == (words, upper)
   }
 }
+
+test "the problem list isn't empty while a sheet that was scanned is in no published deed" {
+  upper = Paper { style: each(Style.all), sheets: each(1, 2) }.sides("A")
+  lower = Paper { style: each(Style.all), sheets: each(1, 2) }.sides("B")
+  for words in with_a_bad_separator(upper, lower) {
+    var trial = Trial {}
+    trial.scan(words)
+
+    // The clerk only knows of the deeds that the list names.
+    for (code, sides) in [("A", upper), ("B", lower)] {
+      if trial.office.ledger.held.has(code) { trial.persist(code, sides) }
+    }
+
+    if problems.list(trial.office.ledger, []).is_empty() {
+      published = (trial.published("A") else []) + (trial.published("B") else [])
+      expect (words, published) == (words, upper + lower)
+    }
+  }
+}
