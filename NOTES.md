@@ -39,7 +39,7 @@ Deeds
 - After a separator marked `unnumbered`, the deed's numbers are ignored in rescans too, until one is marked `afresh`.
 - The highest number in a scan is taken for a misread if no other page has it, and it's out of order or on the wrong side of its sheet. Where numbers start again and repeat, the pages beyond that are taken for another deed's.
 - A stray scan or a misread number can make a deed look longer than it is. So unless placed pages vouch for its length, the problem list says to scan it `afresh` if it's shorter.
-- Scans that were set aside count as replaced once the deed is complete.
+- Scans that were set aside count as replaced once the deed is complete. But if more sheets went through under its separator without a stop than it turns out to have, they all become strays, since some may be another deed's.
 
 Folders
 - A deed's folder is rebuilt whenever the deed is scanned again, and may be after a crash, even if it was taken away. Anything that was added to it is then removed.

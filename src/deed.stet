@@ -17,6 +17,7 @@ pub type Deed {
   pub readonly trouble: Trouble = :no_pages,  // what went wrong last, if the deed is incomplete
   is_irregular: Bool = false,
   pub readonly highest_page: PageCount = 0,  // that any of its scans has told of, placed or not
+  sheets_fed: Size = 0,  // the most that went through under its separator, whoever's they were
 }
   claim @slots.size % 2 == 0
   claim every slot in @slots {
@@ -195,6 +196,7 @@ pub fn Deed.add(edit self, reading: Reading) -> List<Page> {
 
   @separators.extend(reading.separators)
   @highest_page = max(@highest_page, highest_page_in(reading))
+  @sheets_fed = max(@sheets_fed, sheets_fed_in(reading))
   left_over = match reading.sides {
     :clear(sides) => @add_passes(sides)
     :doubtful(doubt) => {
@@ -216,8 +218,19 @@ pub fn Deed.add(edit self, reading: Reading) -> List<Page> {
     return []
   }
 
-  @replaced.append(replace(edit @set_aside, []))
+  // A shorter deed can't have replaced them all. Some may be those of a deed that nobody knows of.
+  earlier = replace(edit @set_aside, [])
+  was_longer = replace(edit @sheets_fed, @sheet_count()) > @sheet_count()
+  if was_longer { return earlier + left_over }
+  @replaced.append(earlier)
   left_over
+}
+
+fn sheets_fed_in(reading: Reading) -> Size {
+  match reading.sides {
+    :clear(sides) => sides.sheets_fed
+    :doubtful(doubt) => doubt.sheets_fed
+  }
 }
 
 fn highest_page_in(reading: Reading) -> PageCount {

@@ -13,7 +13,7 @@ import ./pages { Gap, Page }
 import ./scans { File, Scan }
 
 pub fn companion_text(word: Str) -> Text? {
-  mark = word.cut('.').0.trim_suffix("!")
+  mark = word.cut('.').0.trim_chars("!")
   if mark == "?" { return none }
   if mark == "_" { return "" }
   if mark.bytes[0].is_digit() { return "page: {mark.replace("/", " of ")}\n" }

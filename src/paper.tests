@@ -503,3 +503,13 @@ test "the problem list isn't empty while a sheet that was scanned is in no publi
     }
   }
 }
+
+test "but jams and misfeeds among a deed's own sheets leave nothing on it" {
+  sides = Paper { style: each(Style.all), sheets: each(1, 2, 3) }.sides("A")
+  for words in with_two_mishaps(both_passes([("A", sides)]), spares_separators: true) {
+    var trial = Trial {}
+    trial.scan(words)
+    _ = trial.finish("A", sides)
+    expect (words, problems.list(trial.office.ledger, [])) == (words, "")
+  }
+}

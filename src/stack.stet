@@ -20,6 +20,7 @@ pub data Passes {
   backs: List<Page>,
   lost: Size,
   least_sheets: Size,
+  sheets_fed: Size,  // at least, counting those of any deed whose separator was forgotten
   fronts_end_in_jam: Bool,
   backs_end_in_jam: Bool,
 }
@@ -28,6 +29,7 @@ pub data Doubt {
   pages: List<Page>,  // These may be of either side, or of another deed.
   own: List<Page>,    // those of them that are taken to be this deed's
   least_sheets: Size,
+  sheets_fed: Size = 0,  // as in Passes, but 0 where a missed separator accounts for other sheets
   cause: Trouble,
 }
 
@@ -208,7 +210,8 @@ fn split_at_turn(mode: Mode, between: Stretch) -> Sides {
 
   least_sheets = min(sure_sheets(both, both), both.pages.size.ceil_div(2))
   own = extent.own_pages(both.pages, :front)
-  :doubtful(Doubt { pages: both.pages, own, least_sheets, cause: :turn_unknown })
+  sheets_fed = both.most_without_a_stop().ceil_div(2)
+  :doubtful(Doubt { pages: both.pages, own, least_sheets, sheets_fed, cause: :turn_unknown })
 }
 
 fn clear_sides(fronts: Stretch, backs: Stretch) -> Sides {
@@ -220,6 +223,7 @@ fn clear_sides(fronts: Stretch, backs: Stretch) -> Sides {
     backs: backs.pages,
     lost: fronts.lost() + backs.lost(),
     least_sheets: if has_other_deed { sure_sheets(fronts, backs) } else { longest_run },
+    sheets_fed: max(fronts.most_without_a_stop(), backs.most_without_a_stop()),
     fronts_end_in_jam: fronts.ends_in_jam(),
     backs_end_in_jam: backs.ends_in_jam(),
   })
@@ -248,6 +252,17 @@ fn Stretch.without_jams(self) -> [Page] {
 }
 
 fn Stretch.run_sizes(self, side: Side) -> List<Size> { passes.run_sizes(@without_jams(), side) }
+
+// No side of a sheet is among these twice, whatever their numbers say.
+fn Stretch.most_without_a_stop(self) -> Size {
+  var most: Size = 0, run: Size = 0
+  for page in @without_jams() {
+    run = if page.gap is :stop { 1 } else { run + 1 }
+    most = max(most, run)
+  }
+
+  most
+}
 
 fn Stretch.last_stop(self) -> Size? {
   if @last_gap is :stop { @pages.size } else { @pages.find_last_where(page => page.gap is :stop) }
