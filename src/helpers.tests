@@ -46,11 +46,11 @@ pub fn scanned(words: Str, first_serial: Size = 0) -> List<Page> {
 pub fn shown(list: [Page]) -> Text { list.map(page => copy page.name()).join(" ") }
 
 // The files that a scanner would write for these words. It restarts its counter at each stop.
-pub fn delivered(words: Str) -> List<Scan> {
+pub fn delivered(words: Str, per_page: Duration = 1s) -> List<Scan> {
   var files = List<Scan>(), counter = 0, now = Moment.epoch()
   for word in words.words() {
     counter += 1
-    now = now + if word == "|" { 1m } else { 1s }
+    now = now + if word == "|" { 1m } else { per_page }
     if word == "|" { counter = 0 }
     if word == "|" or word == "~" { continue }
     image = File { serial: files.size, name: "{counter}.tif" }

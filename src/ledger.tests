@@ -83,6 +83,12 @@ test "if a deed turns out shorter than what was scanned for it, those scans are 
   }
 }
 
+test "a slow scanner's lost files hold a deed too" {
+  var office = Office {}
+  office.receive(delivered("A 1 ~ B 1 | 2 B' ~ 2 A'", per_page: 3s))
+  expect office.published() == ["B"]
+}
+
 test "what belongs to no deed is a stray" {
   var office = office_after("? A 1 | 2 A' | A ? | ? A'")
   thumbs = File { serial: 99, name: "Thumbs.db" }
