@@ -1,3 +1,5 @@
+import ./helpers
+
 // Each word is a file's name, and "+" is a minute's wait. A companion's page number is its serial.
 fn arrive(names: Str) -> List<Scan> {
   var arrived = List<Scan>(), now = Moment.epoch()
@@ -47,6 +49,14 @@ test "a pause, a restarted counter and a new series are stops" {
 test "a skipped counter means lost pages, unless the scanner stopped" {
   expect pages_of("1.tif 1.txt 4.tif 4.txt") == "1+2 lost 2 3+4"
   expect pages_of("1.tif 1.txt + 4.tif 4.txt") == "1+2 | 3+4"
+}
+
+type PageTime = Int where 0 <= it < 5000  // in ms, and less than the pause
+type LostRun = Int where 0 <= it <= 9
+
+test "lost pages are counted however long each page takes" (ms: PageTime, lost: LostRun) {
+  files = helpers.delivered("_ {"~ ".repeat(lost)}_", per_page: Duration.from_ms(ms))
+  expect from_scans(files, none, 5s)[1].gap == if lost == 0 { :unbroken } else { :lost(lost) }
 }
 
 test "a page that was overtaken goes back to its place" {
