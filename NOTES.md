@@ -18,7 +18,7 @@ Files
 - A file is taken once it's closed and has stayed the same for 0.4 s. `--once` only checks that it's closed, which Linux won't say of another user's file. While a page's file is open, nothing is assembled.
 - Names that begin with a dot, or end in `~`, `.tmp` or `.part`, are ignored. Folders, links and unreadable files stay in the inbox, and are listed.
 - An image is known by its extension (bmp, gif, jp2, jpeg, jpg, pbm, pdf, pgm, png, pnm, ppm, tif, tiff, webp), and isn't looked into. Its companion may be `a.txt` or `a.tif.txt`.
-- Up to nine digits at the end of a name are the counter. If it skips while the scanner keeps running, those pages count as lost. So names mustn't end in a time of day.
+- Up to nine digits at the end of a name are the counter. If it skips while the scanner keeps running, those pages count as lost. A skip of up to nine pages is allowed one more pause for each before the scanner counts as having stopped. Names mustn't end in a time of day.
 - A scan is spoiled if its image is empty or missing, or its companion is missing, over 64 KiB, not UTF-8, gives two marks or has a line with no colon. Other keys are ignored, and a `page:` that isn't from 1 to 99,999 counts as unnumbered.
 - A code is one word, and is percent-encoded in folder names, where it has to fit in 255 bytes.
 

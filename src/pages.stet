@@ -139,12 +139,19 @@ fn counter_step(from: Page, to: Page) -> Int? {
   if first.series == second.series { second.value - first.value } else { none }
 }
 
+// After a wait, a longer skip is more likely a counter that begins each job at a round number.
+const max_lost_in_a_wait = 9
+
 fn gap_between(before: Page, page: Page, pause: Duration) -> Gap {
-  if apart(before.written, page.written) >= pause { return :stop }
+  wait = apart(before.written, page.written)
   if scans.counter(before.name()) is none and scans.counter(page.name()) is none {
-    return :unbroken
+    return if wait < pause { :unbroken } else { :stop }
   }
 
-  step = counter_step(before, page) else return :stop
-  if step < 1 { :stop } else if step == 1 { :unbroken } else { :lost(step - 1) }
+  skipped = (counter_step(before, page) else return :stop) - 1
+  if skipped < 0 { return :stop }
+
+  // The pages that were lost took time to scan too.
+  longest_wait = if skipped <= max_lost_in_a_wait { pause * (skipped + 1) } else { pause }
+  if wait >= longest_wait { :stop } else if skipped == 0 { :unbroken } else { :lost(skipped) }
 }

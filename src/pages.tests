@@ -49,6 +49,7 @@ test "a pause, a restarted counter and a new series are stops" {
 test "a skipped counter means lost pages, unless the scanner stopped" {
   expect pages_of("1.tif 1.txt 4.tif 4.txt") == "1+2 lost 2 3+4"
   expect pages_of("1.tif 1.txt + 4.tif 4.txt") == "1+2 | 3+4"
+  expect pages_of("1001.tif 1001.txt + 2001.tif 2001.txt") == "1+2 | 3+4"
 }
 
 type PageTime = Int where 0 <= it < 5000  // in ms, and less than the pause
