@@ -2,8 +2,11 @@
 ## Open questions
 - **What do separator sheets look like?** The spec only says that a page may have a separator code. We take it that each deed lies under a sheet of its own, with the deed's code on the front and the code and the word `back` on the back. With blank backs, one lost page would leave every back in the stack without a deed, so they aren't supported.
 - **Whose counts have to agree?** We compare the fronts and backs of one deed, since its separators mark it off in both passes, after leaving out what printed numbers show was fed twice. So a miscount in one deed doesn't hold up the rest of its stack.
-- **Is `1, blank, 3, blank` complete?** It could be two sheets numbered on every side, or three one-sided sheets of which one is missing. We publish it, unless a printed total is more than its four sides. So `1 of 2, blank` is published too.
-- **May a clerk overrule what earlier scans showed?** Two mishaps at a separator can look just like a longer deed, and so can a misread number. We hold the deed rather than risk a missing page, and the problem list says to scan it `afresh` if it's really shorter. That trusts the clerk to have all of its paper.
+- **Is `1, blank, 3, blank` complete?** It could be two sheets numbered on every side, or three one-sided sheets of which one is missing. We publish it, unless a printed total is more than its four sides. So `1 of 2, blank` is published too, as is `1 of 3, blank, 3 of 3, blank`, though two one-sided sheets that stick together in both passes give just that. Holding them would also hold a two-sided deed whose backs' numbers aren't read.
+- **May a clerk overrule what earlier scans showed?** Two mishaps at a separator can look just like a longer deed, and so can a misread number. We hold the deed rather than risk a missing page, and the problem list says to scan it `afresh` if it's really shorter. That trusts the clerk to have all of its paper. A part of a deed under a marked separator is published as all of it, and only the strays that it leaves show that.
+- **Does the scanner's counter ever skip when nothing is lost?** We take it that it may at a jam or a new job, so a skip during a long stop is ignored. If both sides of a stack's last sheet are lost around the turn, its deed can be published without them. If it never skips, we could hold that deed.
+- **How often are printed numbers misread?** We believe a number when nothing contradicts it. So one that's misread as another page's replaces that page if it comes straight after a stop, in a rescan with unequal passes, or in a rescan of a published deed with blank backs. And a highest number on the wrong side of its sheet is taken for a misread, so `1, 2, 4, blank` is published without page 4 once sheet 2 is rescanned as `3, blank`. The alternative is to ask for whole deeds in those cases.
+- **Are plans fed by hand?** If an unnumbered sheet stops both passes for longer than `--pause`, its deed is asked for each time, until it goes through without a stop or the pause is made longer.
 
 ## Rules that always hold
 1. Fronts and backs are never paired by position when their counts differ.

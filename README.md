@@ -29,7 +29,7 @@ The scanner counts as having stopped when its counter restarts, its names change
 | `problems.txt` | What to scan again and why, strays, and any stack that isn't finished |
 | `held/CODE/` | The scans of a deed that isn't complete |
 | `replaced/CODE/` | Scans that later ones have replaced |
-| `strays/` | Files that belong to no deed. Remove one to take it off the list |
+| `strays/` | Files that belong to no deed, or may be another deed's. Remove one to take it off the list |
 | `.store/` | Every file that has arrived, and the watcher's records. The folders above link to it |
 
 ## Try it
@@ -54,10 +54,10 @@ The proofs are about adding one scan of a deed to its record. Making pages from 
 - **Counts.** If a deed's fronts and backs differ in count, or it isn't clear which are which, a page is placed only by its own printed number. Second feeds aren't counted, and spotting them is only tested.
 - **No lost pages.** No page is lost or doubled: each is placed, kept as a separator, replaced, set aside, or handed back as a stray.
 - **Missing pages.** A deed is handed to the code that publishes it only if both sides of each of its known sheets have a scan that isn't spoiled. A known sheet is never forgotten unless a separator says so. Counting unnumbered sheets, and their order, is only tested.
-- **Printed numbers.** Nor is a number or total on one of the deed's own pages forgotten, even if that scan is spoiled, replaced or set aside. The deed isn't complete until it has that many sides, and where its numbers were found to skip sides, a page with a number that high. The exception is one number in each scan that looks misread: the highest, on one page alone, and out of order or on the wrong side. Which pages are its own is only tested if a number repeats, a separator is missed or repeated, or the turn isn't found.
+- **Printed numbers.** Nor is a number or total on one of the deed's own pages forgotten, even if that scan is spoiled, replaced or set aside. The deed isn't complete until it has that many sides, and where its numbers were found to skip sides, a page with a number that high. The exception is one number in each scan that looks misread: the highest, on one page alone, and out of order or on the wrong side. A deed that was marked `unnumbered` has its numbers ignored. Which pages are its own is only tested if a number repeats, a separator is missed or repeated, or the turn isn't found.
 - **Spoiled scans.** A spoiled scan is never placed, and a spoiled second feed never drives out a good numbered page. After a rescan that's spoiled, or whose sides are in doubt, each side that had a good scan still has one, with the same number. That doesn't cover a separator that starts the deed afresh, or a rescan that shows more sheets or a page number that the deed doesn't have.
 
-A watcher that placed nothing would keep all of those, so that deeds do get published is only tested.
+A watcher that placed nothing would keep all of those, so that deeds do get published is only tested. So is that a page goes in the right place, and that a scan which is filed as replaced really was.
 
 ## What's checked as it runs
 Before each batch is saved, the watcher checks that every file in it is in exactly one place, and stops if it isn't.
@@ -72,7 +72,12 @@ src/paper.tests compares the results with a model of the paper, in eight styles 
 | One mishap in a deed's scan, and one in its rescan | It's published as it is on paper |
 | One mishap in a rescan of any sheets of a published deed | It stays published, as it is on paper |
 | Two mishaps in such a rescan | It keeps its numbered pages. It's held again only if a mishap was at a separator, and doing what's asked then publishes it |
+| One misread number in a rescan | Each page ends up in its place, unless the files are just those of a rescan of a published deed's other sheets |
+| Two mishaps, with an unnumbered sheet among numbered ones | It's published as it is on paper, with the same exception as for any two mishaps. The clerk may need `unnumbered` |
+| One mishap in a sheet under a marked separator | It's published as it is on paper |
+| A mishap at a separator in each pass | Scanning the deed above again doesn't publish the other's pages in it. The problem list isn't empty while a sheet is in no published deed |
+| Any numbering, with no mishap | Doing what the list suggests publishes the deed |
 
 src/main.tests tries a kill, a power cut and a failing disk while deeds are published, replaced and withdrawn. It also checks that each image of a generated scan can be found in exactly one place. The scripts in test/ use real files and signals.
 
-No program can see a fault that leaves no trace, such as a last or unnumbered sheet that's missed in both passes, a deed that loses one sheet's front and another's back with no number to show it, or a blurred scan that arrives as a sound unnumbered page.
+No program can see a fault that leaves no trace, such as a last or unnumbered sheet that's missed in both passes, a deed that loses one sheet's front and another's back with no number to show it, a blurred scan that arrives as a sound unnumbered page, or a separator that's missed in both passes where no number shows it. The open questions in NOTES.md have the faults that leave a trace which the watcher doesn't act on.
