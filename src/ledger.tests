@@ -1,4 +1,5 @@
 import ./helpers { Office, Word, delivered }
+import ./problems
 
 fn office_after(words: Str) -> Office {
   var office = Office {}
@@ -121,4 +122,10 @@ test "it makes no difference how often the watcher looks" (words: List<Word>, ba
   var office = Office {}
   for some_files in delivered(text).chunks(Int(batch) + 1) { office.receive(some_files) }
   expect office.deeds == office_after(text).deeds
+}
+
+test "a one-sided deed whose sheets stuck together is asked for in full" {
+  office = office_after(each("A 1/3 3/3 | _ _ A'", "A 1 3 | _ _ A'", "A 1/2 | _ A'"))
+  expect office.published() == []
+  expect problems.list(office.ledger, []).contains("A: scan all of it")
 }
