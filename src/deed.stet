@@ -105,6 +105,26 @@ spec fn Deed.reaches(self, number: Int) -> Bool {
       or any slot in @slots { (slot?.number() else 0) >= number })
 }
 
+spec fn Deed.is_one_sided(self) -> Bool {
+  every at, slot in @slots { at % 2 == 0 or slot?.number() is none }
+}
+
+spec fn Deed.has_pages_up_to(self, last: Int) -> Bool {
+  every number in 1..=last {
+    any slot in @slots { slot?.number() == number }
+  }
+}
+
+// As a one-sided deed, it has a sheet for each page that was told of, and its numbers leave none
+// out.
+spec fn Deed.has_every_front(self) -> Bool {
+  @highest_page <= @sheet_count() and every slot in @slots {
+    if slot is some(page) and page.label is :numbered(printed) {
+      @has_pages_up_to(max(max(printed.number, printed.total else 0), @highest_page))
+    }
+  }
+}
+
 // Second feeds aren't counted.
 fn has_equal_counts(reading: Reading) -> Bool {
   :clear(sides) = reading.sides else return false
@@ -168,6 +188,9 @@ pub fn Deed.add(edit self, reading: Reading) -> List<Page> {
 
   // The deed isn't complete until it has that page.
   claim if @is_complete() { @reaches(@highest_page) }
+
+  // Nor is a one-sided deed, while a number or total shows that any page is missing.
+  claim if @is_complete() and @is_one_sided() { @has_every_front() }
 
   // If the counts differ, or it isn't clear which are fronts, only its number can place a page.
   claim if not has_equal_counts(reading) { is_placed_by_number(old @slots, @slots) }

@@ -513,3 +513,18 @@ test "but jams and misfeeds among a deed's own sheets leave nothing on it" {
     expect (words, problems.list(trial.office.ledger, [])) == (words, "")
   }
 }
+
+// The last sheets can go missing without a trace, unless there's a total.
+test "whichever sheets of a one-sided deed stick together, it ends up as it is on paper" {
+  style = each(Style.backs_blank, Style.backs_blank_with_totals)
+  sides = Paper { style, sheets: each(2, 3, 4) }.sides("A")
+  for fed in some_sheets(sides) {
+    if style is :backs_blank and fed == sides[..fed.size] { continue }
+    for words in with_a_mishap(both_passes([("A", fed)]), spares_separators: true) {
+      var trial = Trial {}
+      trial.scan(words)
+      was_afresh = trial.finish("A", sides)
+      expect (words, trial.published("A"), was_afresh) == (words, sides, false)
+    }
+  }
+}
