@@ -2,7 +2,6 @@
 ## Open questions
 - **What do separator sheets look like?** The spec only says that a page may have a separator code. We take it that each deed lies under a sheet of its own, with the deed's code on the front and the code and the word `back` on the back. With blank backs, one lost page would leave every back in the stack without a deed, so they aren't supported.
 - **Whose counts have to agree?** We compare the fronts and backs of one deed, since its separators mark it off in both passes, after leaving out what printed numbers show was fed twice. So a miscount in one deed doesn't hold up the rest of its stack.
-- **Is `1, blank, 3, blank` complete?** It could be two sheets numbered on every side, or three one-sided sheets of which one is missing. We publish it, unless a printed total is more than its four sides. So `1 of 2, blank` is published too, as is `1 of 3, blank, 3 of 3, blank`, though two one-sided sheets that stick together in both passes give just that. Holding them would also hold a two-sided deed whose backs' numbers aren't read.
 - **May a clerk overrule what earlier scans showed?** Two mishaps at a separator can look just like a longer deed, and so can a misread number. We hold the deed rather than risk a missing page, and the problem list says to scan it `afresh` if it's really shorter. That trusts the clerk to have all of its paper. A part of a deed under a marked separator is published as all of it, and only the strays that it leaves show that.
 - **Does the scanner's counter ever skip when nothing is lost?** We take it that it may at a jam or a new job, so a skip during a long stop is ignored. If both sides of a stack's last sheet are lost around the turn, its deed can be published without them. If it never skips, we could hold that deed.
 - **How often are printed numbers misread?** We believe a number when nothing contradicts it. So one that's misread as another page's replaces that page if it comes straight after a stop, in a rescan with unequal passes, or in a rescan of a published deed with blank backs. And a highest number on the wrong side of its sheet is taken for a misread, so `1, 2, 4, blank` is published without page 4 once sheet 2 is rescanned as `3, blank`. The alternative is to ask for whole deeds in those cases.
@@ -14,6 +13,7 @@
 3. A deed with a known missing page is never published as complete.
 4. A spoiled scan never takes the place of a good one.
 5. A crash or a power cut loses no scan, and nobody ever sees half a deed's folder.
+6. A one-sided deed isn't published while a number or total shows that a page is missing, unless it's marked `unnumbered`.
 
 ## Other rules
 Files
@@ -27,7 +27,8 @@ Files
 
 Deeds
 - Printed numbers have to count every side from 1, or else run 1, 2, 3 over the numbered pages with none missing. Blank backs are published too.
-- In the bottom deed of a stack, the turn is found from odd and even numbers, or from a stop. If neither shows it, or the numbers rise all the way to the only stop, the whole deed is asked for.
+- A deed with no number on any back is one-sided, so only the second way will do, up to any printed total. Otherwise all of it is asked for, and its numbered fronts stay placed meanwhile. A two-sided deed whose backs' numbers aren't read needs `unnumbered`. This doesn't apply while a back is still wanted, or if no placed page has a number. A deed that's already published stays so until it's scanned again.
+- In the bottom deed of a stack, the turn is found from odd and even numbers, or from a stop. If neither shows it, or the numbers rise all the way to the only stop and may all be fronts, as in `1, 3, 4`, a stop and a blank, the whole deed is asked for.
 - A scan just before a stop is replaced if its number comes again straight after, or if it has no number and its neighbors leave no room for it. But if both passes have such a scan between the same two sheets, it may be a sheet of its own, and nothing is placed.
 - If both passes of a deed stopped and have unnumbered pages, or a numbered deed stopped just after an unnumbered page, or any deed just after a torn one, or an unnumbered sheet was fed again with a numbered one, or files were lost, or a sheet with others under it has no readable companion on either side, only numbered pages are placed.
 - If a side of a separator is missed, the deeds on both sides of it are asked for in full. Of the pages that run together, only the numbered ones that lead on from a deed's own separator count as its own.

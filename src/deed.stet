@@ -2,6 +2,7 @@
 import json { Json }
 import ./companion { Mode, PageCount }
 import ./extent
+import ./one_sided { has_every_number, has_no_numbered_back, shows_a_gap }
 import ./pages { Page }
 import ./passes { Pass }
 import ./placement { Known, Move, Plan, Scanned }
@@ -105,26 +106,6 @@ spec fn Deed.reaches(self, number: Int) -> Bool {
       or any slot in @slots { (slot?.number() else 0) >= number })
 }
 
-spec fn Deed.is_one_sided(self) -> Bool {
-  every at, slot in @slots { at % 2 == 0 or slot?.number() is none }
-}
-
-spec fn Deed.has_pages_up_to(self, last: Int) -> Bool {
-  every number in 1..=last {
-    any slot in @slots { slot?.number() == number }
-  }
-}
-
-// As a one-sided deed, it has a sheet for each page that was told of, and its numbers leave none
-// out.
-spec fn Deed.has_every_front(self) -> Bool {
-  @highest_page <= @sheet_count() and every slot in @slots {
-    if slot is some(page) and page.label is :numbered(printed) {
-      @has_pages_up_to(max(max(printed.number, printed.total else 0), @highest_page))
-    }
-  }
-}
-
 // Second feeds aren't counted.
 fn has_equal_counts(reading: Reading) -> Bool {
   :clear(sides) = reading.sides else return false
@@ -144,11 +125,18 @@ spec fn is_placed_by_number(before: [Page?], after: [Page?]) -> Bool {
 
 // Each side that had a scan still has one, and with the same number if it had one.
 spec fn keeps_good_scans(before: [Page?], after: [Page?]) -> Bool {
-  before.size <= after.size and every at in 0..before.size {
-    if before[at] is some(good) {
-      after[at] is some(page) and (good.number() is none or page.number() == good.number())
-    }
-  }
+  before.size <= after.size
+    and every at in 0..before.size { keeps_good_scan(before[at], after[at]) }
+}
+
+spec fn keeps_good_fronts(before: [Page?], after: [Page?]) -> Bool {
+  before.size <= after.size
+    and every at in 0..before.size { at % 2 == 1 or keeps_good_scan(before[at], after[at]) }
+}
+
+spec fn keeps_good_scan(before: Page?, after: Page?) -> Bool {
+  good = before else return true
+  after is some(page) and (good.number() is none or page.number() == good.number())
 }
 
 // A spoiled scan doesn't count if its sheet was fed again.
@@ -190,19 +178,25 @@ pub fn Deed.add(edit self, reading: Reading) -> List<Page> {
   claim if @is_complete() { @reaches(@highest_page) }
 
   // Nor is a one-sided deed, while a number or total shows that any page is missing.
-  claim if @is_complete() and @is_one_sided() { @has_every_front() }
+  claim if @is_complete() and has_no_numbered_back(@slots) {
+    has_every_number(@slots, @highest_page)
+  }
 
   // If the counts differ, or it isn't clear which are fronts, only its number can place a page.
   claim if not has_equal_counts(reading) { is_placed_by_number(old @slots, @slots) }
 
   // A reading that's spoiled or in doubt leaves no hole where there was a good scan, unless it
-  // shows that the deed has more sheets or pages.
+  // shows that the deed has more sheets or pages. A one-sided deed with a gap keeps only its
+  // fronts.
   claim if reading.mode is :usual
       and is_flawed(reading)
       and @slots.size == old @slots.size
       and (old self).reaches(@highest_page)
       and (old self).has_numbers_of(reading) {
     keeps_good_scans(old @slots, @slots)
+      or (has_no_numbered_back(old @slots)
+        and shows_a_gap(@slots, @highest_page)
+        and keeps_good_fronts(old @slots, @slots))
   }
 
   // No page is lost, and none is in two places.
@@ -233,6 +227,11 @@ pub fn Deed.add(edit self, reading: Reading) -> List<Page> {
   @grow_to(@highest_page.ceil_div(2))
   if @is_complete() and @lacks_highest_page() {
     @set_aside_placed()
+    @trouble = :numbers_disagree
+  }
+
+  if one_sided.is_short(@slots, @highest_page) {
+    @set_aside_backs()
     @trouble = :numbers_disagree
   }
 
@@ -374,6 +373,23 @@ fn Deed.set_aside_placed(edit self) {
 
   @set_aside.append(@placed())
   @slots = List.filled(@slots.size, none)
+}
+
+// Every sheet is then wanted, and the fronts still say what the deed's numbers and totals are.
+fn Deed.set_aside_backs(edit self) {
+  claim @slots.size == old @slots.size and every at, slot in @slots {
+    slot == if at % 2 == 0 { (old @slots)[at] } else { none }
+  }
+
+  claim if has_no_numbered_back(old @slots) and shows_a_gap(old @slots, @highest_page) {
+    shows_a_gap(@slots, @highest_page)
+  }
+
+  claim every page: Page { @times_held(page) == (old self).times_held(page) }
+
+  for sheet in 0..@sheet_count() {
+    if @slots[sheet * 2 + 1].take() is some(back) { @set_aside.push(back) }
+  }
 }
 
 fn Deed.grow_to(edit self, sheets: Size) {

@@ -231,3 +231,37 @@ test "a cover sheet isn't overwritten by the pages that were missing behind it" 
   expect layout_after(["_.a ? | ? _.b", "1 | 2"]) == "- - - -"
   expect layout_after(["_.a ? | ? _.b", "1 | ?"]) == "_.a _.b - -"
 }
+
+test "a one-sided deed needs every number up to its total, however it's put together" {
+  for (trips, layout) in [
+    ("1/3 3/3 | _ _", "1/3 - 3/3 -"),
+    ("1/2 _ | _ _", "1/2 - _ -"),
+    ("1 _ 5 | _ _ _", "1 - _ - 5 -"),
+    ("1/3 3/3! | _ _", "1/3 - - -"),
+    ("1 3 ? | _ _ _", "1 - 3 - - -"),
+    ("1 3 | _ ?, 1 | _", "1 - 3 -"),
+    ("1 ? | _ _, 3 | _", "1 - 3 -"),
+    ("1 | _, 1/2 | _", "1/2 -"),
+    ("1 | _, 2 | _", "1 -"),
+    ("1/3 3/3 | _ _, _ _ | _ _", "1/3 - 3/3 -"),
+  ] {
+    expect layout_after(trips.split(',').map(trip => trip.trim())) == layout
+  }
+}
+
+test "a number on one back makes a deed two-sided, and a back that wasn't read may have one" {
+  expect layout_after(["1 3 5 | _ 4 _"]) == "1 _ 3 4 5 _"
+  expect layout_after(["1 3 | _ ?"]) == "1 - 3 _"
+  expect layout_after(["1 3 | _ ?", "1 | 2"]) == "1 2 3 _"
+  expect layout_after(["1 3 | _ _", "A:unnumbered 1 3 | _ _"]) == "1 _ 3 _"
+}
+
+test "a one-sided deed that an earlier version published short stays so until it's scanned again" {
+  short = Deed { code: "A", slots: scanned("1/3 _ 3/3 _").map(page => some(page)), highest_page: 3 }
+  var deed = json.decode_saved<Deed>(json.encode(short))
+  expect deed.is_complete()
+
+  doubt = stack.Doubt { pages: [], own: [], least_sheets: 0, cause: :no_backs }
+  _ = deed.add(Reading { code: "A", mode: :usual, separators: [], sides: :doubtful(doubt) })
+  expect deed.wanted_sheets() == [0, 1]
+}

@@ -118,13 +118,21 @@ pub fn find_turn(scanned: [Page], last_gap: Gap) -> Size? {
 
   // `1 2` and then a stop may be two fronts, whose backs were missed.
   numbers = scanned.filter_map(page => page.number())
-  may_be_fronts = candidates is [only] and only == scanned.size and numbers.is_sorted()
+  may_be_fronts = candidates is [only]
+    and numbers.is_sorted()
+    and (only == scanned.size or (only == latest + 1 and may_be_short_and_one_sided(scanned, only)))
   if earliest == latest {
     return if may_be_fronts and earliest < scanned.size { none } else { earliest }
   }
 
   if earliest < latest { candidates.retain(at => earliest <= at <= latest) }
   if candidates is [only] { only } else { none }
+}
+
+// As in `1 3 4`, a stop and a blank, where taking 4 for a back would hide that page 2 is missing.
+fn may_be_short_and_one_sided(scanned: [Page], stop: Size) -> Bool {
+  numbers = scanned[..stop].filter_map(page => page.number())
+  (numbers.last() else 0) > numbers.size and scanned[stop..].all(page => page.number() is none)
 }
 
 fn has_parity(page: Page, remainder: Int) -> Bool {

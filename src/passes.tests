@@ -44,7 +44,7 @@ test "the turn is found by page numbers, or by the only stop that they allow" {
 }
 
 test "the turn is never guessed" {
-  expect turn(each("_ _ _ _", "1 3 _ 2", "_ _ | _ | _")) is none
+  expect turn(each("_ _ _ _", "1 3 _ 2", "_ _ | _ | _", "1 3 4 | _")) is none
   expect find_turn(scanned(each("_ | _", "1 2")), :stop) is none
 }
 

@@ -1,0 +1,93 @@
+// A deed with no number on any back is one-sided, so its numbers have to run 1, 2, 3. `slots` has
+// each sheet's front and then its back, and `highest_page` is the highest that any scan told of.
+import ./companion { PageCount }
+import ./pages { Page }
+
+pub spec fn has_no_numbered_back(slots: [Page?]) -> Bool {
+  every at, slot in slots { at % 2 == 0 or slot?.number() is none }
+}
+
+// If it has numbers, they leave out no page that was told of.
+pub spec fn has_every_number(slots: [Page?], highest_page: Int) -> Bool {
+  every slot in slots {
+    if slot is some(page) and page.label is :numbered(printed) {
+      has_pages_up_to(slots, max(max(printed.number, printed.total else 0), highest_page))
+    }
+  }
+}
+
+spec fn has_pages_up_to(slots: [Page?], last: Int) -> Bool {
+  every number in 1..=last {
+    any slot in slots { slot?.number() == number }
+  }
+}
+
+// It lacks a number, or has too few sheets for one.
+pub spec fn shows_a_gap(slots: [Page?], highest_page: Int) -> Bool {
+  not has_every_number(slots, highest_page)
+    or highest_page > slots.size / 2
+    or any at, slot in slots { (slot?.number() else 0) > at / 2 + 1 }
+}
+
+// Whether the deed is one-sided, and lacks a page that filling its holes wouldn't supply.
+pub fn is_short(slots: [Page?], highest_page: PageCount) -> Bool {
+  claim if result {
+    has_no_numbered_back(slots) and shows_a_gap(slots, highest_page)
+  }
+
+  claim if not result and has_no_numbered_back(slots) and every slot in slots { slot is not none } {
+    has_every_number(slots, highest_page)
+  }
+
+  if not has_blank_backs(slots) or slots.all(slot => slot?.number() is none) { return false }
+  if slots.any(slot => slot is none) { return has_too_few_sheets(slots, highest_page) }
+  not runs_up_to(slots, max(highest_page, highest_placed(slots)))
+}
+
+// A back that's still wanted may turn out to have a number.
+fn has_blank_backs(slots: [Page?]) -> Bool {
+  for at, slot in slots {
+    if at % 2 == 1 and (slot is none or slot?.number() is not none) { return false }
+  }
+
+  true
+}
+
+// Page n needs n - 1 sheets before it.
+fn has_too_few_sheets(slots: [Page?], highest_page: PageCount) -> Bool {
+  claim if result { shows_a_gap(slots, highest_page) }
+
+  for at, slot in slots {
+    if (slot?.number() else 0) > at / 2 + 1 { return true }
+  }
+
+  highest_page > slots.size / 2
+}
+
+fn runs_up_to(slots: [Page?], last: PageCount) -> Bool {
+  claim result == has_pages_up_to(slots, last)
+
+  var numbers = Set<Int>()
+  for at, slot in slots {
+    invariant every number: Int {
+      numbers.has(number) == any done in slots[..at] { done?.number() == number }
+    }
+
+    if slot?.number() is some(number) { numbers.add(number) }
+  }
+
+  for number in 1..last + 1 {
+    invariant has_pages_up_to(slots, number - 1)
+
+    if not numbers.has(number) { return false }
+  }
+
+  true
+}
+
+fn highest_placed(slots: [Page?]) -> PageCount {
+  claim every slot in slots { (slot?.least_pages() else 0) <= result }
+  claim result == 0 or any slot in slots { slot?.least_pages() == result }
+
+  slots.map(slot => slot?.least_pages() else 0).max() else 0
+}
