@@ -129,3 +129,13 @@ test "a one-sided deed whose sheets stuck together is asked for in full" {
   expect office.published() == []
   expect problems.list(office.ledger, []).contains("A: scan all of it")
 }
+
+test "rescanning a sheet under the deed's marked separator doesn't cut a published deed short" {
+  office = office_after(
+    "A:unnumbered 101 103 105 B:afresh 1 3 | 4 2 B' 106 104 102 A'"
+      + " | A:unnumbered 103 B:afresh {each("1 | 2", "3 | 4")} B' 104 A'"
+  )
+
+  expect office.published() == ["A", "B"] and office.ledger.strays.size == 4
+  expect office.deeds.get("A")?.sheet_count() == 3 and office.deeds.get("B")?.sheet_count() == 2
+}
