@@ -160,11 +160,15 @@ spec fn times_read(reading: Reading, page: Page) -> Int {
 
 // Returns the pages that have no place in a complete deed.
 pub fn Deed.add(edit self, reading: Reading) -> List<Page> {
+  // Using its last marked separator again is no way to start a published deed afresh.
+  spec is_rescan =
+    reading.mode is :usual or ((old self).is_complete() and reading.mode == (old self).last_start())
+
   // A sheet that was once known of is never forgotten, unless the separator asks for that.
-  claim if reading.mode is :usual { @slots.size >= old @slots.size }
+  claim if is_rescan { @slots.size >= old @slots.size }
 
   // Nor is a page that a number or total has told of, wherever the scan that bore it ends up.
-  claim if reading.mode is :usual { @highest_page >= old @highest_page }
+  claim if is_rescan { @highest_page >= old @highest_page }
   claim match reading.sides {
     :clear(sides) => extent.covers(
       @highest_page,
@@ -188,7 +192,7 @@ pub fn Deed.add(edit self, reading: Reading) -> List<Page> {
   // A reading that's spoiled or in doubt leaves no hole where there was a good scan, unless it
   // shows that the deed has more sheets or pages. A one-sided deed with a gap keeps only its
   // fronts.
-  claim if reading.mode is :usual
+  claim if is_rescan
       and is_flawed(reading)
       and @slots.size == old @slots.size
       and (old self).reaches(@highest_page)

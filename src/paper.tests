@@ -528,3 +528,27 @@ test "whichever sheets of a one-sided deed stick together, it ends up as it is o
     }
   }
 }
+
+// All that people can see of a deed, apart from its separators.
+fn Trial.shelved(self, code: Str) -> (List<Text>?, List<Size>, Text) {
+  record = @office.deeds.get(code) else panic("{code} was never scanned")
+  replaced = record.replaced.map(page => page.files[0].serial)
+  (@published(code), replaced, problems.list(@office.ledger, []))
+}
+
+test "a published deed's marked separator then does just what an unmarked one does" {
+  set_time_limit(120s)
+  mark = each("afresh", "unnumbered")
+  sides = Paper { style: each(Style.all), sheets: each(1, 2, 3) }.sides("A")
+  var published = Trial {}
+  published.scan(marked_passes("A", mark, sides))
+  for rescanned in some_sheets(sides) {
+    for words in with_a_mishap(marked_passes("A", mark, rescanned)) {
+      var marked = copy published, unmarked = copy published
+      marked.scan(words)
+      unmarked.scan(words.map(word => word.replace(":{mark}", "")))
+      expect (words, marked.published("A")) == (words, sides)
+      expect (words, marked.shelved("A")) == (words, unmarked.shelved("A"))
+    }
+  }
+}
