@@ -2,7 +2,7 @@
 ## Open questions
 - **What do separator sheets look like?** The spec only says that a page may have a separator code. We take it that each deed lies under a sheet of its own, with the deed's code on the front and the code and the word `back` on the back. With blank backs, one lost page would leave every back in the stack without a deed, so they aren't supported.
 - **Whose counts have to agree?** We compare the fronts and backs of one deed, since its separators mark it off in both passes, after leaving out what printed numbers show was fed twice. So a miscount in one deed doesn't hold up the rest of its stack.
-- **May a clerk overrule what earlier scans showed?** Two mishaps at a separator can look just like a longer deed, and so can a misread number. We hold the deed rather than risk a missing page, and the problem list says to scan it `afresh` if it's really shorter. That trusts the clerk to have all of its paper. A part of a deed under a marked separator is published as all of it, and only the strays that it leaves show that.
+- **May a clerk overrule what earlier scans showed?** Two mishaps at a separator can look just like a longer deed, and so can a misread number. We hold the deed rather than risk a missing page, and the problem list says to scan it `afresh` if it's really shorter. That trusts the clerk to have all of its paper. A part of a deed under a mark that counts is published as all of it, and only the strays that it leaves show that.
 - **Does the scanner's counter ever skip when nothing is lost?** We take it that it may at a jam or a new job, so a skip during a long stop is ignored. If both sides of a stack's last sheet are lost around the turn, its deed can be published without them. If it never skips, we could hold that deed.
 - **How often are printed numbers misread?** We believe a number when nothing contradicts it. So one that's misread as another page's replaces that page if it comes straight after a stop, in a rescan with unequal passes, or in a rescan of a published deed with blank backs. And a highest number on the wrong side of its sheet is taken for a misread, so `1, 2, 4, blank` is published without page 4 once sheet 2 is rescanned as `3, blank`. The alternative is to ask for whole deeds in those cases.
 - **Are plans fed by hand?** If an unnumbered sheet stops both passes for longer than `--pause`, its deed is asked for each time, until it goes through without a stop or the pause is made longer.
@@ -14,6 +14,7 @@
 4. A spoiled scan never takes the place of a good one.
 5. A crash or a power cut loses no scan, and nobody ever sees half a deed's folder.
 6. A one-sided deed isn't published while a number or total shows that a page is missing, unless it's marked `unnumbered`.
+7. Using its marked separator again never makes a published deed shorter.
 
 ## Other rules
 Files
@@ -39,7 +40,7 @@ Deeds
 - A numbered page is replaced only by a scan with the same number, since another may be a blur or another sheet's. That doesn't hold when a scan of the whole deed shows it to be longer, or a held deed to be numbered differently.
 - If a rescan with nothing spoiled shows that a held deed's numbering was misjudged, the whole deed is asked for.
 - A code that comes again is always a rescan. If that shows the deed to have more sheets or numbered pages, it goes back from `deeds/` to `held/`. Otherwise, if its pages may be mixed with another deed's, or can't be placed, a complete deed stays published and they become strays.
-- A deed is held until it has every page that a number or total on one of its scans has told of, even a scan that was spoiled, replaced or set aside. Only `afresh` or `unnumbered` forgets those.
+- A deed is held until it has every page that a number or total on one of its scans has told of, even a scan that was spoiled, replaced or set aside. Only an `afresh` or `unnumbered` that counts forgets those.
 - After a separator marked `unnumbered`, the deed's numbers are ignored in rescans too, until one is marked `afresh`.
 - The highest number in a scan is taken for a misread if no other page has it, and it's out of order or on the wrong side of its sheet. Where numbers start again and repeat, the pages beyond that are taken for another deed's.
 - A stray scan or a misread number can make a deed look longer than it is. So unless placed pages vouch for its length, the problem list says to scan it `afresh` if it's shorter.

@@ -8,7 +8,9 @@ A watcher that turns a scanner's page files into one ordered folder for each dee
 It exits with 1 if it can't go on, as on a full disk. It may be killed at any time, and the next run carries on.
 
 ## Scanning
-Put each deed under its own separator sheet. Scan the whole stack's fronts, turn it over, and scan the backs. After a jam, feed the sheet again and carry on. To rescan, put just the sheets that are needed under the deed's separator, in order, and scan both passes as usual. If the deed is shorter than the problem list thinks, scan all of it under a separator marked `afresh`, or `unnumbered` if its printed numbers mislead. What's under a marked separator is taken for the whole deed, so go back to an unmarked one to rescan a part of it.
+Put each deed under its own separator sheet. Scan the whole stack's fronts, turn it over, and scan the backs. After a jam, feed the sheet again and carry on. To rescan, put just the sheets that are needed under the deed's separator, in order, and scan both passes as usual. If the deed is shorter than the problem list thinks, scan all of it under a separator marked `afresh`, or `unnumbered` if its printed numbers mislead. What's under a marked separator is taken for the whole deed, so use an unmarked one to rescan a part of a held deed.
+
+A marked separator can stay with the paper. While a deed is published, a separator with the same mark as its last marked one counts as unmarked. So to shorten such a deed on purpose, scan all of it under the other mark: `unnumbered` if it was last marked `afresh`, and `afresh` if it was last marked `unnumbered`. Then scan all of it once more under its own mark, so that its numbers are believed or ignored as they were before.
 
 The scanner writes each image, such as `scan_0007.tif`, to `inbox/`, with a companion `scan_0007.txt`:
 

@@ -74,6 +74,9 @@ pub fn Deed.last_start(self) -> Mode {
   :usual
 }
 
+// A marked separator stays with the paper, so its mark says nothing new once the deed is published.
+pub fn Deed.ignores(self, mark: Mode) -> Bool { @is_complete() and mark == @last_start() }
+
 // Whether it may be shorter than it's thought to be, as when a separator's scan or another deed's
 // page was counted with it, or a number was misread.
 pub fn Deed.has_doubtful_length(self) -> Bool {
@@ -209,7 +212,7 @@ pub fn Deed.add(edit self, reading: Reading) -> List<Page> {
       == (old self).times_held(page) + times_read(reading, page)
   }
 
-  if reading.mode is not :usual {
+  if reading.mode is not :usual and not @ignores(reading.mode) {
     @set_aside_placed()
     @slots.clear()
     @highest_page = 0
@@ -381,6 +384,7 @@ fn Deed.set_aside_placed(edit self) {
 
 // Every sheet is then wanted, and the fronts still say what the deed's numbers and totals are.
 fn Deed.set_aside_backs(edit self) {
+  claim not @is_complete()
   claim @slots.size == old @slots.size and every at, slot in @slots {
     slot == if at % 2 == 0 { (old @slots)[at] } else { none }
   }

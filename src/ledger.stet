@@ -4,7 +4,7 @@ import json { Json }
 import ./deed { Deed }
 import ./pages { Page }
 import ./scans { File, Scan }
-import ./stack { Finished, Stack }
+import ./stack { Finished, Reading, Stack }
 
 // A file that belongs to no deed.
 pub data Stray is Json { file: File, reason: StrayReason }
@@ -45,41 +45,51 @@ pub fn Ledger.take_in<E>(
     }
   }
 
-  Finished { readings, strays } = @follow_stack(pause)
-  @add_strays(strays, :outside_any_deed)
-  for reading in readings {
-    if not @changed.has(reading.code) {
-      known = load(reading.code)
-      owed.append(pages.files_of(known.all_pages()))
-      @changed[reading.code] = known
-    }
-
-    edit changing = @changed.get(reading.code) else panic("it was just loaded")
-    numbers_mislead = reading.mode is :usual and changing.last_start() is :unnumbered
-    unplaced = changing.add(if numbers_mislead { reading.without_numbers() } else { reading })
-    @add_strays(unplaced, :unplaced_rescan(reading.code))
-  }
-
+  owed.append(@follow_stack(pause, load))
   if serials(owed) != serials(@unshelved_files()) { panic("a scan was lost or counted twice") }
 }
 
 // Takes the loose pages up to the last separator. The rest mean nothing until the next one comes.
-fn Ledger.follow_stack(edit self, pause: Duration) -> Finished {
+// Returns the files that were on record for the deeds that it changed.
+fn Ledger.follow_stack<E>(edit self, pause: Duration, load: fn(Str) -> Deed fails E) -> List<File> {
   loose_pages = pages.from_scans(@loose, @last_page, pause)
-  var finished = Finished {}, used = 0
+  var on_record = List<File>(), unplaced = List<(Text, List<Page>)>(), used = 0
   for at, page in loose_pages {
     :separator(separator) = page.label else continue
     if at == loose_pages.size - 1 and page.files.size == 1 { break }  // Its image may still come.
-    step = @stack.add(loose_pages[used..at], page, separator)
-    finished.readings.extend(step.readings)
-    finished.strays.extend(step.strays)
+    Finished { readings, strays } = @stack.add(loose_pages[used..at], page, separator)
+    @add_strays(strays, :outside_any_deed)
+    for reading in readings {
+      if not @changed.has(reading.code) {
+        known = load(reading.code)
+        on_record.append(pages.files_of(known.all_pages()))
+        @changed[reading.code] = known
+      }
+
+      unplaced.push((reading.code, @add_reading(reading)))
+    }
+
+    // The stack has to know, since it doesn't look at numbers under `unnumbered` to find the turn.
+    if separator.face is :front(:unnumbered)
+        and (@changed.get(separator.code) else load(separator.code)).ignores(:unnumbered) {
+      @stack.ignore_last_mark()
+    }
+
     @last_page = page
     used = at + 1
   }
 
+  for (code, left_over) in unplaced { @add_strays(left_over, :unplaced_rescan(code)) }
   still_loose = Set.of(serials(pages.files_of(loose_pages[used..])))
   @loose.retain(scan => still_loose.has(scan.file.serial))
-  finished
+  on_record
+}
+
+// Returns the pages that have no place in a complete deed.
+fn Ledger.add_reading(edit self, reading: Reading) -> List<Page> {
+  edit changing = @changed.get(reading.code) else panic("its deed was just loaded")
+  numbers_mislead = reading.mode is :usual and changing.last_start() is :unnumbered
+  changing.add(if numbers_mislead { reading.without_numbers() } else { reading })
 }
 
 fn Ledger.add_strays(edit self, stray_pages: [Page], reason: StrayReason) {

@@ -139,3 +139,32 @@ test "rescanning a sheet under the deed's marked separator doesn't cut a publish
   expect office.published() == ["A", "B"] and office.ledger.strays.size == 4
   expect office.deeds.get("A")?.sheet_count() == 3 and office.deeds.get("B")?.sheet_count() == 2
 }
+
+test "a first mark, a different mark and any mark on a held deed still start afresh" {
+  words = each(
+    "A 1 3 | 4 2 A' | A:afresh",
+    "A:unnumbered 1 3 | 4 2 A' | A:afresh",
+    "A:afresh 1 3 | 4 2 A' | A:unnumbered",
+    "A:afresh 1 3 | 2 A' | A:afresh",
+  )
+
+  office = office_after("{words} 1 | 2 A'")
+  expect office.published() == ["A"] and office.deeds.get("A")?.sheet_count() == 1
+}
+
+test "a published deed is shortened on purpose under the other mark, and then its own" {
+  (own, other, shorter) = each(
+    ("afresh", "unnumbered", "1 | 2"),
+    ("unnumbered", "afresh", "1 | 2"),
+    ("unnumbered", "afresh", "101 | 102"),
+  )
+
+  office = office_after("A:{own} 1 3 | 4 2 A' | A:{other} {shorter} A' | A:{own} {shorter} A'")
+  record = office.deeds.get("A") else panic("it was scanned")
+  expect record.is_complete() and record.sheet_count() == 1 and record.last_start().name == own
+}
+
+test "an unmarked rescan doesn't change which mark was the last" {
+  office = office_after("A:afresh 1 3 | 4 2 A' | A 3 | 4 A' | A:afresh 1 | 2 A'")
+  expect office.published() == ["A"] and office.deeds.get("A")?.sheet_count() == 2
+}

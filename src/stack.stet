@@ -74,6 +74,9 @@ pub fn Stack.add(edit self, between: [Page], page: Page, separator: Separator) -
   finished
 }
 
+// Takes the front separator that has just been added as an unmarked one.
+pub fn Stack.ignore_last_mark(edit self) { @open[@open.size - 1].mode = :usual }
+
 fn Stack.is_in_fronts(self) -> Bool { @last is some(last) and last.face is :front(_) }
 
 // What may follow the last open deed's own pages, before the next separator.
