@@ -168,3 +168,12 @@ test "an unmarked rescan doesn't change which mark was the last" {
   office = office_after("A:afresh 1 3 | 4 2 A' | A 3 | 4 A' | A:afresh 1 | 2 A'")
   expect office.published() == ["A"] and office.deeds.get("A")?.sheet_count() == 2
 }
+
+test "another deed's sheet neither completes a held deed nor overwrites a published one" {
+  held = office_after("A 1/6 3/6 5/6 | 6/6 2/6 A' | A 3/4 | 4/4 A'")
+  expect problems.list(held.ledger, [])
+    .contains("A: scan sheet 2 (pages 3-4) again, because the pages don't fit the printed numbers.")
+
+  published = office_after("A 1/4 3/4 | 4/4 2/4 A' | A 1/2 | 2/2 A'")
+  expect published.published() == ["A"] and published.ledger.strays.size == 4
+}
