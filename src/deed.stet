@@ -161,6 +161,23 @@ spec fn times_read(reading: Reading, page: Page) -> Int {
   }
 }
 
+// Some of the placed pages have totals, and this page's isn't one of them.
+spec fn has_other_total(slots: [Page?], page: Page) -> Bool {
+  page.total() is not none
+    and (any slot in slots { slot?.total() is not none })
+    and every slot in slots { slot?.total() != page.total() }
+}
+
+spec fn has_nothing_new(before: [Page?], after: [Page?]) -> Bool {
+  every at, slot in after { slot is none or (at < before.size and before[at] == slot) }
+}
+
+spec fn has_only(slots: [Page?], scans: [Page]) -> Bool {
+  every slot in slots {
+    if slot is some(page) { scans.has(page) }
+  }
+}
+
 // Returns the pages that have no place in a complete deed.
 pub fn Deed.add(edit self, reading: Reading) -> List<Page> {
   // Using its last marked separator again is no way to start a published deed afresh.
@@ -204,6 +221,13 @@ pub fn Deed.add(edit self, reading: Reading) -> List<Page> {
       or (has_no_numbered_back(old @slots)
         and shows_a_gap(@slots, @highest_page)
         and keeps_good_fronts(old @slots, @slots))
+  }
+
+  // A rescan with another deed's total isn't mixed with this deed's pages. Either nothing from it
+  // is placed, or it's taken for the whole deed and nothing else stays.
+  claim if is_rescan and any page in reading.pages() { has_other_total(old @slots, page) } {
+    has_nothing_new(old @slots, @slots)
+      or (has_equal_counts(reading) and has_only(@slots, reading.pages()))
   }
 
   // No page is lost, and none is in two places.

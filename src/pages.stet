@@ -32,6 +32,8 @@ pub fn Page.printed(self) -> Printed? {
 
 pub fn Page.number(self) -> PageNumber? { @printed()?.number }
 
+pub fn Page.total(self) -> PageNumber? { @printed()?.total }
+
 // How many pages this page's deed has, at least, going by what's printed on it.
 pub fn Page.least_pages(self) -> PageCount {
   printed = @printed() else return 0

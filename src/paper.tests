@@ -2,6 +2,7 @@
 // compared with the paper. Each page's tag says what it really is.
 import ./deed { Deed }
 import ./helpers { Office, delivered }
+import ./pages
 import ./problems
 
 type Style =
@@ -549,6 +550,54 @@ test "a published deed's marked separator then does just what an unmarked one do
       unmarked.scan(words.map(word => word.replace(":{mark}", "")))
       expect (words, marked.published("A")) == (words, sides)
       expect (words, marked.shelved("A")) == (words, unmarked.shelved("A"))
+    }
+  }
+}
+
+const styles_with_totals: List<Style> = [
+  :with_totals,
+  :last_back_blank_with_totals,
+  :backs_blank_with_totals,
+]
+
+fn total_of(sides: [Text]) -> Text {
+  sides[0].cut('.').0.cut('/').1 else panic("{sides[0]} has no total")
+}
+
+// Scans another deed's sheets as a rescan of A, and then has the clerk finish A with its own paper.
+fn check_wrong_sheets(take trial: Trial, sides: [Text], wrong: [Text]) {
+  before = trial.office.deeds.get("A")?.placed() else []
+  first_serial = trial.office.ledger.next_serial
+  trial.scan(wrong)
+  record = copy (trial.office.deeds.get("A") else panic("it was scanned"))
+  expect (wrong, record.placed().all(page => before.has(page))) == (wrong, true)
+
+  separators = pages.files_of(record.separators).map(file => file.serial)
+  var refused = List<Size>()
+  for serial in first_serial..trial.office.ledger.next_serial {
+    if not separators.has(serial) { refused.push(serial) }
+  }
+
+  _ = trial.finish("A", sides)
+  strays = trial.office.ledger.strays.map(stray => stray.file.serial)
+  expect (wrong, trial.published("A")) == (wrong, sides)
+  expect (wrong, strays.filter(serial => refused.has(serial)).sorted()) == (wrong, refused)
+}
+
+test "sheets with another deed's total end up as strays, whatever else happens to them" {
+  set_time_limit(120s)
+  sides = Paper { style: each(styles_with_totals), sheets: 2 }.sides("A")
+  other = Paper { style: each(styles_with_totals), sheets: each(1, 2, 3) }.sides("B")
+  if total_of(other) == total_of(sides) { return }
+
+  // The deed is published, or else held because one of its pages was spoiled.
+  var first = both_passes([("A", sides)]), trial = Trial {}
+  if each(none, 2, 5) is some(place) { suffer(edit first, :empty_image, u8(place)) }
+  trial.scan(first)
+  for picked in some_sheets(other) {
+    if picked == other and other.size > sides.size { continue }  // It looks like a longer A.
+    for wrong in with_a_mishap(both_passes([("A", picked)]), spares_separators: true) {
+      if wrong.any(word => word.contains("/")) { check_wrong_sheets(trial, sides, wrong) }
     }
   }
 }

@@ -33,6 +33,13 @@ pub data Doubt {
   cause: Trouble,
 }
 
+pub fn Reading.pages(self) -> List<Page> {
+  match @sides {
+    :clear(both) => both.fronts + both.backs
+    :doubtful(doubt) => doubt.pages
+  }
+}
+
 pub fn Reading.without_numbers(self) -> Reading {
   sides: Sides = match @sides {
     :clear(both) => :clear(Passes {
