@@ -1,4 +1,4 @@
-// All that has been scanned of one deed. Each page is in one of its four lists.
+// All that has been scanned of one deed. Each page is in one of its five lists.
 import json { Json }
 import ./companion { Mode, PageCount }
 import ./extent
@@ -15,6 +15,7 @@ pub type Deed {
   pub readonly separators: List<Page> = [],
   pub readonly replaced: List<Page> = [],
   pub readonly set_aside: List<Page> = [],  // what couldn't be placed while the deed is incomplete
+  pub readonly refused: List<Page> = [],  // rescans with another deed's total, until it's complete
   pub readonly trouble: Trouble = :no_pages,  // what went wrong last, if the deed is incomplete
   is_irregular: Bool = false,
   pub readonly highest_page: PageCount = 0,  // that any of its scans has told of, placed or not
@@ -52,7 +53,9 @@ pub fn Deed.placed(self) -> List<Page> {
   @slots.filter_map(slot => slot)
 }
 
-pub fn Deed.all_pages(self) -> List<Page> { @placed() + @separators + @replaced + @set_aside }
+pub fn Deed.all_pages(self) -> List<Page> {
+  @placed() + @separators + @replaced + @set_aside + @refused
+}
 
 pub fn Deed.sheet_count(self) -> Size { @slots.size / 2 }
 
@@ -99,6 +102,7 @@ spec fn Deed.times_held(self, page: Page) -> Int {
     + @separators.count_of(page)
     + @replaced.count_of(page)
     + @set_aside.count_of(page)
+    + @refused.count_of(page)
 }
 
 // Whether it runs to this page. If its numbers skip sides, only a printed number can show that.
@@ -172,10 +176,20 @@ spec fn has_nothing_new(before: [Page?], after: [Page?]) -> Bool {
   every at, slot in after { slot is none or (at < before.size and before[at] == slot) }
 }
 
-spec fn has_only(slots: [Page?], scans: [Page]) -> Bool {
+spec fn has_only(slots: [Page?], reading: Reading) -> Bool {
   every slot in slots {
-    if slot is some(page) { scans.has(page) }
+    if slot is some(page) { reading.sides is :clear(sides) and is_among(sides, page) }
   }
+}
+
+spec fn is_among(sides: Passes, page: Page) -> Bool {
+  sides.fronts.count_of(page) + sides.backs.count_of(page) > 0
+}
+
+// Either nothing from the reading is placed, or it's taken for the whole deed and nothing else
+// stays.
+spec fn is_kept_apart(reading: Reading, before: [Page?], after: [Page?]) -> Bool {
+  has_nothing_new(before, after) or (has_equal_counts(reading) and has_only(after, reading))
 }
 
 // Returns the pages that have no place in a complete deed.
@@ -223,11 +237,9 @@ pub fn Deed.add(edit self, reading: Reading) -> List<Page> {
         and keeps_good_fronts(old @slots, @slots))
   }
 
-  // A rescan with another deed's total isn't mixed with this deed's pages. Either nothing from it
-  // is placed, or it's taken for the whole deed and nothing else stays.
+  // A rescan with another deed's total isn't mixed with this deed's pages.
   claim if is_rescan and any page in reading.pages() { has_other_total(old @slots, page) } {
-    has_nothing_new(old @slots, @slots)
-      or (has_equal_counts(reading) and has_only(@slots, reading.pages()))
+    is_kept_apart(reading, old @slots, @slots)
   }
 
   // No page is lost, and none is in two places.
@@ -243,18 +255,10 @@ pub fn Deed.add(edit self, reading: Reading) -> List<Page> {
   }
 
   @separators.extend(reading.separators)
-  @highest_page = max(@highest_page, highest_page_in(reading))
+  told_before = @highest_page
+  @highest_page = max(told_before, highest_page_in(reading))
   @sheets_fed = max(@sheets_fed, sheets_fed_in(reading))
-  left_over = match reading.sides {
-    :clear(sides) => @add_passes(sides)
-    :doubtful(doubt) => {
-      // A reading that may have another deed's pages can't overrule one that was clear.
-      if @slots.all(slot => slot is none) { @grow_to(doubt.least_sheets) }
-      @trouble = doubt.cause
-      copy doubt.pages
-    }
-  }
-
+  left_over = @place_or_refuse(reading, told_before)
   @grow_to(@highest_page.ceil_div(2))
   if @is_complete() and @lacks_highest_page() {
     @set_aside_placed()
@@ -273,10 +277,75 @@ pub fn Deed.add(edit self, reading: Reading) -> List<Page> {
 
   // A shorter deed can't have replaced them all. Some may be those of a deed that nobody knows of.
   earlier = replace(edit @set_aside, [])
+  strays = replace(edit @refused, []) + left_over
   was_longer = replace(edit @sheets_fed, @sheet_count()) > @sheet_count()
-  if was_longer { return earlier + left_over }
+  if was_longer { return earlier + strays }
   @replaced.append(earlier)
-  left_over
+  strays
+}
+
+// Returns the pages that were neither placed nor refused.
+fn Deed.place_or_refuse(edit self, reading: Reading, told_before: PageCount) -> List<Page> {
+  claim if any page in reading.pages() { has_other_total(old @slots, page) } {
+    is_kept_apart(reading, old @slots, @slots)
+  }
+
+  if @meets_another_total(reading) {
+    sheets = @longer_length_in(reading, told_before) else {
+      @refused.extend(reading.pages())
+      @trouble = :numbers_disagree
+      return []
+    }
+
+    @set_aside_placed()
+    @grow_to(sheets)
+  }
+
+  match reading.sides {
+    :clear(sides) => @add_passes(sides)
+    :doubtful(doubt) => {
+      // A reading that may have another deed's pages can't overrule one that was clear.
+      if @slots.all(slot => slot is none) { @grow_to(doubt.least_sheets) }
+      @trouble = doubt.cause
+      copy doubt.pages
+    }
+  }
+}
+
+// Whether the placed pages have totals, and the reading has one that none of them has.
+fn Deed.meets_another_total(self, reading: Reading) -> Bool {
+  claim if reading.sides is :clear(_)
+      and any page in reading.pages() { has_other_total(@slots, page) } {
+    result
+  }
+
+  totals = Set.of(@slots.filter_map(slot => slot?.total()))
+  own = if reading.sides is :doubtful(doubt) { doubt.own } else { reading.pages() }
+  not totals.is_empty() and own.any(page => page.total() is some(total) and not totals.has(total))
+}
+
+// How many sheets the reading has, if it's all of the deed and shows it to be longer.
+fn Deed.longer_length_in(self, reading: Reading, told_before: PageCount) -> Size? {
+  claim if result is some(sheets) {
+    has_equal_counts(reading) and (sheets > @sheet_count() or not is_flawed(reading))
+  }
+
+  :clear(sides) = reading.sides else return none
+  scanned = without_refeeds(sides)
+  if placement.shows_longer(@known(), scanned, told_before) {
+    scanned.fronts.pages.size
+  } else {
+    none
+  }
+}
+
+fn Deed.known(self) -> Known {
+  Known {
+    slots: @slots,
+    wanted_sheets: @wanted_sheets(),
+    is_irregular: @is_irregular,
+    highest_page: @highest_page,
+  }
 }
 
 fn sheets_fed_in(reading: Reading) -> Size {
@@ -303,6 +372,10 @@ fn Deed.lacks_highest_page(self) -> Bool {
 
 fn Deed.add_passes(edit self, sides: Passes) -> List<Page> {
   claim @slots.size >= old @slots.size
+  claim every slot in @slots {
+    if slot is some(page) { (old @slots).has(slot) or is_among(sides, page) }
+  }
+
   claim if without_refeeds(sides).fronts.pages.size != without_refeeds(sides).backs.pages.size {
     is_placed_by_number(old @slots, @slots)
   }
@@ -321,14 +394,7 @@ fn Deed.add_passes(edit self, sides: Passes) -> List<Page> {
   }
 
   scanned = without_refeeds(sides)
-  known = Known {
-    slots: @slots,
-    wanted_sheets: @wanted_sheets(),
-    is_irregular: @is_irregular,
-    highest_page: @highest_page,
-  }
-
-  plan = placement.plan(known, scanned)
+  plan = placement.plan(@known(), scanned)
   @replaced.extend(scanned.fronts.fed_again + scanned.backs.fed_again)
   @trouble = trouble_with(scanned)
   @is_irregular = plan.is_irregular

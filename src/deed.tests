@@ -265,3 +265,56 @@ test "a one-sided deed that an earlier version published short stays so until it
   _ = deed.add(Reading { code: "A", mode: :usual, separators: [], sides: :doubtful(doubt) })
   expect deed.wanted_sheets() == [0, 1]
 }
+
+test "nothing is placed from a rescan that has another deed's total anywhere in it" {
+  wrong = each(
+    "3/4 | 4/4",
+    "3/6 | 4/4",
+    "3/4! | 4/6",
+    "3/4 | 3/6 | 4/6",
+    "3/4 | _ | 4/4",
+    "3/4 _ _ 4/4",
+    "1/4 2/4 3/4 4/4 | _ _ _ _",
+  )
+
+  first = "1/6 3/6 5/6 | 6/6 2/6"
+  held = deed_after([first, wrong])
+  expect held.layout() == "1/6 2/6 3/6 - 5/6 6/6" and held.trouble == :numbers_disagree
+  expect held.replaced.is_empty() and held.refused.size == scanned(wrong).size
+
+  (deed, strays) = scan_trips([first, wrong, "3/6.new | 4/6.new"])
+  expect deed.is_complete() and shown(deed.replaced) == "3/6" and strays == shown(scanned(wrong))
+}
+
+test "a rescan with no total, or with one that a placed page has, is placed" {
+  expect layout_after(["1/4 3/4 | 4/4 2/4", "3 | 4"]) == "1/4 2/4 3 4"
+  expect layout_after(["1 3 | 4 2", "1/2 | 2/2"]) == "1/2 2/2 3 4"
+  expect layout_after(["1/2 3/4 | 4/4 2/2", "1/4 | 2/4"]) == "1/4 2/4 3/4 4/4"
+}
+
+test "a higher total holds the deed, though its pages are refused" {
+  trips = ["1/4 3/4 | 4/4 2/4", "3/6 | 4/6", "5/6 | 6/6"]
+  expect layout_after(trips[..each(2, 3)]) == "1/4 2/4 3/4 4/4 - -"
+
+  // Only a sound scan of all of it takes their place.
+  expect layout_after(trips[..] + ["1/6 ? 5/6 | 6/6 4/6 2/6"]) == "1/4 2/4 3/4 4/4 - -"
+  (deed, strays) = scan_trips(trips[..] + ["1/6 3/6 5/6 | 6/6 4/6 2/6"])
+  expect deed.layout() == "1/6 2/6 3/6 4/6 5/6 6/6" and strays == "3/6 4/6 5/6 6/6"
+}
+
+test "a scan of the whole deed is placed if it has more sheets, whatever its total" {
+  first = "1/3 3/3 | _ 2/3"
+  expect layout_after([first, "1/6 3/6 5/6 | 6/6 4/6 2/6"]) == "1/6 2/6 3/6 4/6 5/6 6/6"
+  expect layout_after([first, "1/6 ? 5/6 | 6/6 4/6 2/6"]) == "1/6 2/6 - 4/6 5/6 6/6"
+  expect layout_after([first, "1/4 3/4 | 4/4 2/4"]) == "1/3 2/3 3/3 _"
+  expect layout_after(["1/2 2/2 | _ _", "1/3 2/3 3/3 | _ _ _"]) == "1/3 _ 2/3 _ 3/3 _"
+}
+
+test "a mark that counts starts afresh whatever the total, and what was refused is still a stray" {
+  (deed, strays) = scan_trips(["1/4 3/4 | 2/4", "1/2.x | 2/2.x", "A:afresh 1/2 | 2/2"])
+  expect deed.layout() == "1/2 2/2" and strays.ends_with("1/2.x 2/2.x")
+}
+
+test "a one-sided deed that's held for a gap still knows its total" {
+  expect layout_after(["1/3 3/3 | _ _", "1/2 | 2/2"]) == "1/3 - 3/3 -"
+}

@@ -94,6 +94,7 @@ pub table Word | text: Str {
   two          | "2"
   three        | "3"
   four         | "4/6"
+  other_total  | "1/2"
   blank        | "_"
   torn         | "?"
   empty        | "3!"

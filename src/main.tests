@@ -78,6 +78,27 @@ test "a later run fits a rescan into a held deed" with scenarios {
   })
 }
 
+fn expect_run(words: Str, exit_code: Int, logged: Str) {
+  scan(words)
+  result = run_command("top --once")
+  expect result.exit_code == exit_code and result.stdout == "" and result.stderr.contains(logged)
+}
+
+test "another deed's sheet waits in held/, and is a stray once the deed is published"
+    with scenarios {
+  with_tool(() => {
+    asked = "A: scan sheet 2 (pages 3-4) again"
+    expect_run("A 1/6 3/6 5/6 | 6/6 2/6 A'", 3, asked)
+    expect_run("A 3/4 | 4/4 A'", 3, "{asked}, because the pages don't fit the printed numbers.")
+    expect images_in("held/A/unplaced") == "3/4 4/4"
+
+    expect_run("A 3/6 | 4/6 A'", 3, "A: published, with 3 sheets.")
+    expect images_in("deeds/A") == "1/6 2/6 3/6 4/6 5/6 6/6" and images_in("replaced/A") == "3/6"
+    expect images_in("strays") == "3/4 4/4"
+    expect problem_list().count(".tif was scanned for A") == 2
+  })
+}
+
 test "a stray is listed until someone removes it" with scenarios {
   with_tool(() => {
     write_file("top/inbox/notes.doc", "notes")

@@ -1,5 +1,6 @@
 // Decides where the pages of one reading go. A deed has two slots for each sheet: slot 0 is the
 // first sheet's front, and slot 1 is its back.
+import ./extent
 import ./pages { Page }
 import ./passes { Pass, Side }
 
@@ -83,6 +84,33 @@ pub fn plan(known: Known, scanned: Scanned) -> Plan {
 
   if known.is_empty() { return as_first_reading(scanned) }
   as_rescan(known, scanned)
+}
+
+// Whether it's a scan of the whole deed, with more sheets than the deed had. `told_before` is the
+// highest page that earlier scans told of.
+pub fn shows_longer(known: Known, scanned: Scanned, told_before: Size) -> Bool {
+  claim if result {
+    scanned.fronts.pages.size == scanned.backs.pages.size
+      and (scanned.fronts.pages.size > known.slots.size / 2 or not scanned.has_spoiled())
+  }
+
+  if scanned.may_have_dropped_a_sheet()
+      or not scanned.can_pair_by_position()
+      or not could_be_whole(known, scanned)
+      or as_whole_deed(scanned) is none {
+    return false
+  }
+
+  sheets = scanned.fronts.pages.size
+  last_page = extent.of_pages(scanned.fronts.pages + scanned.backs.pages)
+  last_known_page = extent.of_pages(known.slots.filter_map(slot => slot))
+  if sheets > known.slots.size / 2 { return last_page >= last_known_page }
+
+  // An earlier rescan's total may have added the sheets already, and then a sound scan will do.
+  last_used_slot = known.slots.find_last_where(slot => slot is not none) else 0
+  min(told_before, last_page) > last_known_page
+    and sheets > max(last_used_slot + 1, last_known_page).ceil_div(2)
+    and not scanned.has_spoiled()
 }
 
 fn Known.is_empty(self) -> Bool { @slots.all(slot => slot is none) }

@@ -46,7 +46,7 @@ fn install(top: io.Folder, shown: Deed, target: Str) {
   }
 
   link_as_scanned(top, pages.files_of(shown.separators), "{staging}/separators")
-  link_as_scanned(top, pages.files_of(shown.set_aside), "{staging}/unplaced")
+  link_as_scanned(top, pages.files_of(shown.set_aside + shown.refused), "{staging}/unplaced")
   top.sync(staging)
 
   if top.exists(target) and top.swap(staging, target) { return top.remove_tree(staging) }
