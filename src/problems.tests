@@ -53,3 +53,9 @@ test "a file's name can't forge a line" {
   expect list(Ledger {}, [Stuck { name: "a\nb", reason: :denied }])
     == "Left in the inbox:\n  inbox/a b may not be read.\n"
 }
+
+const hand_feeding = "If a sheet has to be fed by hand, set --pause to longer than that takes."
+
+test "it says what to do about a plan that's fed by hand" {
+  expect list_after("A 1 _ | 3 | 4 _ | 2 A'").ends_with(" {hand_feeding}\n")
+}
