@@ -601,3 +601,20 @@ test "sheets with another deed's total end up as strays, whatever else happens t
     }
   }
 }
+
+test "a deed that's held for stops in both passes, and no other, has the advice about --pause" {
+  numbered = Paper { style: each(Style.numbered, Style.unnumbered), sheets: 2 }.sides("A")
+  at = each(0..=2) * 2
+  sides = numbered[..at] + ["_.plan", "_.plan-back"] + numbered[at..]
+  var advised = 0
+  for words in with_two_mishaps(both_passes([("A", sides)])) {
+    var trial = Trial {}
+    trial.scan(words)
+    line = problems.outcome(trial.office.ledger.held.get("A") else continue)
+    has_advice = line.ends_with("set --pause to longer than that takes.")
+    expect (words, has_advice) == (words, line.contains("both passes stopped among unnumbered"))
+    if has_advice { advised += 1 }
+  }
+
+  expect advised > 0
+}
