@@ -5,7 +5,6 @@
 - **May a clerk overrule what earlier scans showed?** Two mishaps at a separator can look just like a longer deed, and so can a misread number. We hold the deed rather than risk a missing page, and the problem list says to scan it `afresh` if it's really shorter. That trusts the clerk to have all of its paper. A part of a deed under a mark that counts is published as all of it, and only the strays that it leaves show that.
 - **Does the scanner's counter ever skip when nothing is lost?** We take it that it may at a jam or a new job, so a skip during a long stop is ignored. If both sides of a stack's last sheet are lost around the turn, its deed can be published without them. If it never skips, we could hold that deed.
 - **How often are printed numbers misread?** We believe a number when nothing contradicts it. So one that's misread as another page's replaces that page if it comes straight after a stop, in a rescan with unequal passes, or in a rescan of a published deed with blank backs. And a highest number on the wrong side of its sheet is taken for a misread, so `1, 2, 4, blank` is published without page 4 once sheet 2 is rescanned as `3, blank`. The alternative is to ask for whole deeds in those cases.
-- **Are plans fed by hand?** If an unnumbered sheet stops both passes for longer than `--pause`, its deed is asked for each time, until it goes through without a stop or the pause is made longer.
 
 ## Rules that always hold
 1. Fronts and backs are never paired by position when their counts differ.
@@ -32,6 +31,7 @@ Deeds
 - A deed with no number on any back is one-sided, so only the second way will do, up to any printed total. Otherwise all of it is asked for, and its numbered fronts stay placed meanwhile. A two-sided deed whose backs' numbers aren't read needs `unnumbered`. This doesn't apply while a back is still wanted, or if no placed page has a number. A deed that's already published stays so until it's scanned again.
 - In the bottom deed of a stack, the turn is found from odd and even numbers, or from a stop. If neither shows it, or the numbers rise all the way to the only stop and may all be fronts, as in `1, 3, 4`, a stop and a blank, the whole deed is asked for.
 - A scan just before a stop is replaced if its number comes again straight after, or if it has no number and its neighbors leave no room for it. But if both passes have such a scan between the same two sheets, it may be a sheet of its own, and nothing is placed.
+- So a plan that's fed by hand holds its deed for as long as it stops both passes. Wherever the reason is that both passes stopped among unnumbered pages, the line ends by suggesting a longer `--pause`.
 - If both passes of a deed stopped and have unnumbered pages, or a numbered deed stopped just after an unnumbered page, or any deed just after a torn one, or an unnumbered sheet was fed again with a numbered one, or files were lost, or a sheet with others under it has no readable companion on either side, only numbered pages are placed.
 - If a side of a separator is missed, the deeds on both sides of it are asked for in full. Of the pages that run together, only the numbered ones that lead on from a deed's own separator count as its own.
 - Fronts wait for their backs without a time limit, until a later stack shows that they aren't coming.

@@ -607,7 +607,9 @@ test "a deed that's held for stops in both passes, and no other, has the advice 
   at = each(0..=2) * 2
   sides = numbered[..at] + ["_.plan", "_.plan-back"] + numbered[at..]
   var advised = 0
-  for words in with_two_mishaps(both_passes([("A", sides)])) {
+
+  // Under it is another deed, or else the stops would hide the turn of one with no numbers.
+  for words in with_two_mishaps(both_passes([("A", sides), ("B", ["1.B0", "2.B1"])])) {
     var trial = Trial {}
     trial.scan(words)
     line = problems.outcome(trial.office.ledger.held.get("A") else continue)

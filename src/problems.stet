@@ -33,6 +33,7 @@ pub fn outcome(changed: Deed) -> Text {
 fn request(held: Deed) -> Text {
   "{title(held.code)}: scan {what_to_scan(held)} again{which_separator(held)}, because {held.trouble.message}."
     + " Its scans are in held/{held.code}.{if_shorter(held)}{if_misnumbered(held)}"
+    + if_fed_by_hand(held)
 }
 
 // Under the marked one that's likely still on the deed, a few sheets would be taken for all of it.
@@ -52,6 +53,12 @@ fn if_shorter(held: Deed) -> Text {
 fn if_misnumbered(held: Deed) -> Str {
   if held.trouble is not :numbers_disagree { return "" }
   " If no sheet is missing and its numbers mislead, scan all of it under a separator marked unnumbered."
+}
+
+// A sheet that's fed by hand stops both passes every time.
+fn if_fed_by_hand(held: Deed) -> Str {
+  if held.trouble is not :jammed_twice { return "" }
+  " If a sheet has to be fed by hand, set --pause to longer than that takes."
 }
 
 fn what_to_scan(held: Deed) -> Text {
