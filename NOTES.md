@@ -1,10 +1,7 @@
 # Notes
 ## Open questions
-- **What do separator sheets look like?** The spec only says that a page may have a separator code. We take it that each deed lies under a sheet of its own, with the deed's code on the front and the code and the word `back` on the back. With blank backs, one lost page would leave every back in the stack without a deed, so they aren't supported.
-- **Whose counts have to agree?** We compare the fronts and backs of one deed, since its separators mark it off in both passes, after leaving out what printed numbers show was fed twice. So a miscount in one deed doesn't hold up the rest of its stack.
-- **May a clerk overrule what earlier scans showed?** Two mishaps at a separator can look just like a longer deed, and so can a misread number. We hold the deed rather than risk a missing page, and the problem list says to scan it `afresh` if it's really shorter. That trusts the clerk to have all of its paper. A part of a deed under a mark that counts is published as all of it, and only the strays that it leaves show that.
-- **Does the scanner's counter ever skip when nothing is lost?** We take it that it may at a jam or a new job, so a skip during a long stop is ignored. If both sides of a stack's last sheet are lost around the turn, its deed can be published without them. If it never skips, we could hold that deed.
-- **How often are printed numbers misread?** We believe a number when nothing contradicts it. So one that's misread as another page's replaces that page if it comes straight after a stop, in a rescan with unequal passes, or in a rescan of a published deed with blank backs. And a highest number on the wrong side of its sheet is taken for a misread, so `1, 2, 4, blank` is published without page 4 once sheet 2 is rescanned as `3, blank`. The alternative is to ask for whole deeds in those cases.
+- **May a clerk overrule what earlier scans showed?** Two mishaps at a separator can look just like a longer deed, and so can a misread number or another deed's higher total. We hold the deed rather than risk a missing page, and the problem list says to scan it `afresh` if it's really shorter. That trusts the clerk to have all of its paper. A part of a deed under a mark that counts is published as all of it, and only the strays that it leaves show that.
+- **Is a deed longer if it has a higher total, but no more sheets?** We go by sheets, so a published `1 of 3` to `3 of 3` on two sheets isn't replaced by `1 of 4` to `4 of 4`. Those scans become strays, since they may be another deed's.
 
 ## Rules that always hold
 1. Fronts and backs are never paired by position when their counts differ.
@@ -22,11 +19,15 @@ Files
 - A file is taken once it's closed and has stayed the same for 0.4 s. `--once` only checks that it's closed, which Linux won't say of another user's file. While a page's file is open, nothing is assembled.
 - Names that begin with a dot, or end in `~`, `.tmp` or `.part`, are ignored. Folders, links and unreadable files stay in the inbox, and are listed.
 - An image is known by its extension (bmp, gif, jp2, jpeg, jpg, pbm, pdf, pgm, png, pnm, ppm, tif, tiff, webp), and isn't looked into. Its companion may be `a.txt` or `a.tif.txt`.
-- Up to nine digits at the end of a name are the counter. If it skips while the scanner keeps running, those pages count as lost. A skip of up to nine pages is allowed one more pause for each before the scanner counts as having stopped. Names mustn't end in a time of day.
+- Up to nine digits at the end of a name are the counter. If it skips while the scanner keeps running, those pages count as lost. A skip during a long stop is ignored. A skip of up to nine pages is allowed one more pause for each before the scanner counts as having stopped. Names mustn't end in a time of day.
 - A scan is spoiled if its image is empty or missing, or its companion is missing, over 64 KiB, not UTF-8, gives two marks or has a line with no colon. Other keys are ignored, and a `page:` that isn't from 1 to 99,999 counts as unnumbered.
 - A code is one word, and is percent-encoded in folder names, where it has to fit in 255 bytes.
 
 Deeds
+- Each deed lies under a separator sheet of its own, which is coded on both sides. Blank backs aren't supported, since one lost page would then leave every back in the stack without a deed.
+- Counts of fronts and backs are compared for each deed, after leaving out what printed numbers show was fed twice. So a miscount in one deed doesn't hold up the rest of its stack.
+- A printed number that nothing contradicts is believed.
+- While a deed is published, a separator with the same mark as its last marked one counts as unmarked. A first mark, a different mark, and any mark on a held deed start it afresh.
 - Printed numbers have to count every side from 1, or else run 1, 2, 3 over the numbered pages with none missing. Blank backs are published too.
 - A deed with no number on any back is one-sided, so only the second way will do, up to any printed total. Otherwise all of it is asked for, and its numbered fronts stay placed meanwhile. A two-sided deed whose backs' numbers aren't read needs `unnumbered`. This doesn't apply while a back is still wanted, or if no placed page has a number. A deed that's already published stays so until it's scanned again.
 - In the bottom deed of a stack, the turn is found from odd and even numbers, or from a stop. If neither shows it, or the numbers rise all the way to the only stop and may all be fronts, as in `1, 3, 4`, a stop and a blank, the whole deed is asked for.
