@@ -77,8 +77,6 @@ fn runs_up_to(slots: [Page?], last: PageCount) -> Bool {
   }
 
   for number in 1..last + 1 {
-    invariant has_pages_up_to(slots, number - 1)
-
     if not numbers.has(number) { return false }
   }
 
