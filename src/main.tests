@@ -84,6 +84,24 @@ fn expect_run(words: Str, exit_code: Int, logged: Str) {
   expect result.exit_code == exit_code and result.stdout == "" and result.stderr.contains(logged)
 }
 
+test "a one-sided deed is held until it's scanned with every page" with scenarios {
+  with_tool(() => {
+    expect_run("A 1/3 3/3 | _ _ A'", 3, "A: scan all of it")
+    expect_run("A 1/3 2/3 3/3 | _ _ _ A'", 0, "A: published, with 3 sheets.")
+    expect images_in("deeds/A") == "1/3 _ 2/3 _ 3/3 _"
+  })
+}
+
+test "a later run knows which marked separator a published deed has" with scenarios {
+  with_tool(() => {
+    published = "A: published, with 3 sheets."
+    expect_run("A:unnumbered 101 103 105 B:afresh 1 3 | 4 2 B' 106 104 102 A'", 0, published)
+    expect_run("A:unnumbered 103.new B:afresh 1.new | 2.new B' 104.new A'", 3, published)
+    expect images_in("deeds/A") == "101 102 103 104 105 106"
+    expect images_in("deeds/B") == "1.new 2.new 3 4" and images_in("strays") == "103.new 104.new"
+  })
+}
+
 test "another deed's sheet waits in held/, and is a stray once the deed is published"
     with scenarios {
   with_tool(() => {
