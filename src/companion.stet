@@ -73,9 +73,13 @@ fn parse_separator(words: [Str]) -> Separator? {
     else => return none
   }
 
-  code = folder_name(words[0])
-  if code.size > max_file_name_bytes { return none }
-  Separator { code, face }
+  Separator { code: try parse_code(words[0]), face }
+}
+
+// Takes a deed's code as it's printed on the separator.
+pub fn parse_code(word: Str) -> Text? {
+  code = folder_name(word)
+  if 0 < code.size <= max_file_name_bytes { code } else { none }
 }
 
 // Title numbers often have slashes, and a name that begins with a dot would be hidden.

@@ -151,7 +151,8 @@ test "a damaged ledger stops the program, and isn't overwritten" with scenarios 
 
 test "a wrong command line" with scenarios {
   with_tool(() => {
-    expect run_command(each("", "top --pause 0s")).exit_code == 2
+    expect run_command(each("", "top --pause 0s", "top --show", "top --once --show A")).exit_code
+      == 2
   })
 }
 
@@ -291,5 +292,36 @@ test "whatever is scanned, each image can be found in exactly one place" (batche
       expect run_once() == if problem_list().is_empty() { 0 } else { 3 }
       expect findable_images().sorted() == images.sorted()
     }
+  })
+}
+
+fn shown(code: Str) -> Text {
+  result = run_command("top --show {code}")
+  expect result.exit_code == 0 and result.stderr == ""
+  result.stdout
+}
+
+test "--show says where to open each scan, while a watcher runs" with scenarios {
+  with_tool(() => {
+    watching = start_command("top")
+    scan("T/9 1 | 1.new 3 | _ T/9'")
+    wait(1m)
+    comments = shown("T/9").lines().filter(line => line.starts_with("#")).map(line => copy line)
+    expect comments.map(line => text_of(line.words().list()[2])) == ["1", "1.new", "3", "_"]
+    watching.signal(:term)
+  })
+}
+
+test "--show exits with 1 for an unknown code, and changes nothing" with scenarios {
+  with_tool(() => {
+    expect run_command("top --show A").exit_code == 1
+    expect not main_host().run_function(() => io.exists("top") catch e { panic("{e}") })
+
+    expect_run("A 1 | 2 A'", 0, "A: published")
+    scan("B 1 | 2 B'")
+    code = each("B", "a", "..", "../ledger.json", "x".repeat(300))
+    result = run_command("top --show {code}")
+    expect result.exit_code == 1 and result.stdout == "" and result.stderr.contains("no deed")
+    expect images_in("inbox") == "B 1 2 B'"
   })
 }

@@ -45,6 +45,13 @@ fn load<T: Json + Owned>(top: io.Folder, path: Str) -> T? {
   json.decode_saved<T>(saved) catch cause { fail Damaged { path: top.name_of(path), cause } }
 }
 
+// Needs no lock, since each record is saved whole. The ledger comes first, as it may have a change
+// that's committed but isn't in the deed's own record yet.
+pub fn find_deed(top: io.Folder, code: Str) -> Deed? {
+  state = try load<Ledger>(top, ledger_path)
+  state.changed.get(code) else load<Deed>(top, "{records}/{code}")
+}
+
 pub fn Office.receive(edit self, name: Str) {
   archive.take_from_inbox(@top, name, @next_serial)
   @next_serial += 1

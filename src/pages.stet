@@ -24,6 +24,9 @@ type Files = List<File> where it.size > 0
 
 pub fn Page.name(self) -> Str { @files[0].name }
 
+// The number that clerks know this scan by.
+pub fn Page.serial(self) -> Size { @files[0].serial }
+
 pub fn Page.is_spoiled(self) -> Bool { not @has_image or @label is :unreadable }
 
 pub fn Page.printed(self) -> Printed? {

@@ -108,12 +108,15 @@ fn waiting_lines(state: Ledger) -> List<Text> {
 }
 
 // A deed's code as it's printed on the separator.
-fn title(code: Str) -> Text {
+pub fn title(code: Str) -> Text {
   code.percent_decode() else panic("a code was percent-encoded")
 }
 
 fn section(heading: Str, lines: [Text]) -> Text {
   if lines.is_empty() { return "" }
-  body = lines.map(line => "  {printf.replace_control_chars(line.replace("\n", " "))}\n")
+  body = lines.map(line => "  {one_line(line)}\n")
   "{heading}:\n{body.join("")}"
 }
+
+// A file's name may have anything in it.
+pub fn one_line(text: Str) -> Text { printf.replace_control_chars(text.replace("\n", " ")) }

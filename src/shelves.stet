@@ -37,11 +37,10 @@ pub fn shelve_strays(top: io.Folder, files: [File]) { link_as_scanned(top, files
 fn install(top: io.Folder, shown: Deed, target: Str) {
   top.remove_tree(staging)
   top.make_folders(staging)
-  digits = max(4, "{shown.slots.size}".size)
   for slot, filled in shown.slots {
     page = filled else continue
     for file in page.files {
-      link(top, file, "{staging}/{(slot + 1).zero_pad(digits)}.{scans.extension(file.name)}")
+      link(top, file, "{staging}/{placed_name(shown, slot, file)}")
     }
   }
 
@@ -52,6 +51,25 @@ fn install(top: io.Folder, shown: Deed, target: Str) {
   if top.exists(target) and top.swap(staging, target) { return top.remove_tree(staging) }
   withdraw(top, target)  // for a disk that can't swap
   top.rename_new(staging, target)
+}
+
+fn placed_name(shown: Deed, slot: Size, file: File) -> Text {
+  digits = max(4, "{shown.slots.size}".size)
+  "{(slot + 1).zero_pad(digits)}.{scans.extension(file.name)}"
+}
+
+// Each placed, set-aside or replaced scan, and where it can be opened once the deed is shelved.
+pub fn locate(shown: Deed) -> List<(Page, Text)> {
+  folder = "{if shown.is_complete() { "deeds" } else { "held" }}/{shown.code}"
+  var found = List<(Page, Text)>()
+  for slot, filled in shown.slots {
+    page = filled else continue
+    found.push((page, "{folder}/{placed_name(shown, slot, page.files[0])}"))
+  }
+
+  found
+    + shown.set_aside.map(page => (page, "{folder}/unplaced/{page.files[0].unique_name()}"))
+    + shown.replaced.map(page => (page, "replaced/{shown.code}/{page.files[0].unique_name()}"))
 }
 
 // Renames the folder first, so that it's never seen half removed.

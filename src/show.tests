@@ -1,0 +1,51 @@
+import ./helpers { Office, delivered }
+
+fn shown_after(words: Str) -> Text {
+  var office = Office {}
+  office.receive(delivered(words))
+  layout_of(office.deeds.values()[0])
+}
+
+test "a held deed shows its wanted sides, and its scans that were set aside" {
+  expect shown_after("A 1/4 3 | 4! 2 A' | A _ | A'") == """
+    deed: A
+    fronts: 2 4
+    backs: 8 ?
+    unused: 6 14
+    # 2 held/A/0001.tif page 1 of 4
+    # 4 held/A/0003.tif page 3
+    # 6 held/A/unplaced/000000006-1.tif spoiled
+    # 8 held/A/0002.tif page 2
+    # 14 held/A/unplaced/000000014-2.tif no number
+
+    """
+}
+
+test "a published deed shows its replaced scans, and its code as it's printed" {
+  expect shown_after("T/9 1 | 1 | 2 T/9'") == """
+    deed: T/9
+    fronts: 4
+    backs: 6
+    # 2 replaced/T%2F9/000000002-2.tif page 1
+    # 4 deeds/T%2F9/0001.tif page 1
+    # 6 deeds/T%2F9/0002.tif page 2
+
+    """
+}
+
+test "a rescan that was refused for its total isn't shown" {
+  first = "A 1/4 3/4 | 2/4 A'"
+  expect shown_after("{first} | A 1/2 | 2/2 A'") == shown_after(first)
+}
+
+test "a deed with no pages has empty lists" {
+  expect shown_after("A | A'") == "deed: A\nfronts:\nbacks:\n"
+}
+
+test "a scan with no image goes by its companion, and a file's name can't forge a line" {
+  var files = delivered("A 1 | 2 A'"), office = Office {}
+  files[3].file.name = "x\nunused: 7.txt"
+  office.receive(files[..2] + files[3..])
+  expect layout_of(office.deeds.values()[0])
+    .contains("\n# 3 held/A/unplaced/000000003-x unused: 7.txt spoiled\n")
+}
