@@ -45,7 +45,7 @@ pub fn is_short(slots: [Page?], highest_page: PageCount) -> Bool {
 }
 
 // A back that's still wanted may turn out to have a number.
-fn has_blank_backs(slots: [Page?]) -> Bool {
+pub fn has_blank_backs(slots: [Page?]) -> Bool {
   for at, slot in slots {
     if at % 2 == 1 and (slot is none or slot?.number() is not none) { return false }
   }
@@ -83,7 +83,7 @@ fn runs_up_to(slots: [Page?], last: PageCount) -> Bool {
   true
 }
 
-fn highest_placed(slots: [Page?]) -> PageCount {
+pub fn highest_placed(slots: [Page?]) -> PageCount {
   claim every slot in slots { (slot?.least_pages() else 0) <= result }
   claim result == 0 or any slot in slots { slot?.least_pages() == result }
 

@@ -1,0 +1,73 @@
+import ./helpers { Office, delivered, scanned }
+
+// Each word is a side, and "-" is one that's wanted.
+fn slots_of(words: [Text]) -> List<Page?> {
+  words.map(word => if word == "-" { none } else { some(scanned(word)[0]) })
+}
+
+fn verdict(sides: Str, highest_page: PageCount = 0) -> Text {
+  match misfit(slots_of(sides.words().map(word => copy word)), highest_page) else return "fits" {
+    :out_of_place(page) => page.name()
+    :no_room_for(number) => "no room for {number}"
+  }
+}
+
+test "numbers may count every side, or skip covers and blank backs" {
+  expect verdict(each("1 2 _ 4", "1 - 3 _", "_ _ 1 2", "1 _ - _ 3 _", "_ _", "- -")) == "fits"
+}
+
+test "the page at fault is named" {
+  expect verdict("1 _ 2 _ 4 _") == "4" and verdict("1 _ 3 _") == "3"
+  expect verdict("1 _ 3 4 6 5") == "6" and verdict("1 _ 1.again -") == "1.again"
+  expect verdict("1/3 _ 2/3 _") == "no room for 3" and verdict("1 _ 3 4", 6) == "no room for 6"
+}
+
+// Whether a clean scan of these sides is published, after a spoiled one that told of a page.
+fn is_published(sides: [Text], highest_page: PageCount) -> Bool {
+  earlier = if highest_page > 0 { "A {highest_page}! | A' |" } else { "" }
+  fronts = sides.chunks(2).map(sheet => copy sheet[0]).join(" ")
+  backs = sides.chunks(2).map(sheet => copy sheet[1]).reversed().join(" ")
+  var office = Office {}
+  office.receive(delivered("{earlier} A {fronts} | {backs} A'"))
+  office.published() == ["A"]
+}
+
+// Each way to put one of these words on every side.
+fn every_way(words: [Text], sides: Size) -> List<List<Text>> {
+  var ways: List<List<Text>> = [[]]
+  for _ in 0..sides { ways = ways.flat_map(way => words.map(word => way + [word])) }
+  ways
+}
+
+test "numbers fit just if a scan with some pages on the wanted sides would be published" {
+  (marks, sides) =
+    each(("_ 1 2 3 4 5", 2), ("_ 1 2 3 4 5", 4), ("_ 1 2/2 3/3 4/5", 4), ("_ 1 2 3", 6))
+  highest_page = each(0, 1, 2, 3, 5)
+  placed: List<Text> = marks.words().map(word => copy word)
+
+  // A wanted side may get any number that the deed has room for.
+  var fillable = Set<List<Text>>()
+  fills = Set.of(placed + List.filled_by(sides, at => "{at + 1}")).keys()
+  for whole in rising(fills, sides).filter(way => is_published(way, highest_page)) {
+    for holes in every_way(["-", ""], sides) {
+      fillable.add(List.filled_by(sides, at => if holes[at] == "-" { "-" } else { whole[at] }))
+    }
+  }
+
+  for way in every_way(placed + ["-"], sides) {
+    expect (way, misfit(slots_of(way), highest_page) is none) == (way, fillable.has(way))
+  }
+}
+
+// The same, where the numbers rise. No other deed is ever published.
+fn rising(words: [Text], sides: Size) -> List<List<Text>> {
+  var ways: List<List<Text>> = [[]]
+  for _ in 0..sides {
+    ways = ways.flat_map(way => {
+      latest = way.last_where(word => word != "_")?.bytes[0] else '0'
+      words.filter(word => word == "_" or word.bytes[0] > latest).map(word => way + [word])
+    })
+  }
+
+  ways
+}
