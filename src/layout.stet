@@ -1,6 +1,6 @@
 // Reads the text in which a clerk says what goes where in a deed. show.stet writes one.
 import json { Json }
-import ./companion
+import ./companion { PageCount }
 
 pub data Layout {
   code: Text,
@@ -12,7 +12,18 @@ pub data Layout {
 // Scans go by their serials. A span may run downwards.
 pub type Entry = wanted | scan(Size) | span(first: Size, last: Size)
 
-pub type Fault = unreadable_line(Size) | no_deed
+pub type Fault =
+  | unreadable_line(Size)
+  | no_deed
+  | no_sheet
+  | counts_differ(fronts: Size, backs: Size)
+  | named_twice(scan: Size)
+  | not_shown(scan: Size)
+  | left_out(scan: Size)
+  | spoiled(scan: Size)
+  | totals_differ(scan: Size, other: Size)
+  | out_of_place(scan: Size)
+  | no_room_for(page: PageCount, told_by: Size?)  // The scan that told of it may be a stray by now.
 
 pub Fault is Json
 
