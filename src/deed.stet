@@ -1,11 +1,15 @@
 // All that has been scanned of one deed. Each page is in one of its five lists.
 import json { Json }
+import ./arrangement
 import ./companion { Mode, PageCount }
 import ./extent
+import ./layout { Fault, Layout }
+import ./numbering
 import ./one_sided { has_every_number, has_no_numbered_back, shows_a_gap }
 import ./pages { Page }
 import ./passes { Pass }
 import ./placement { Known, Move, Plan, Scanned }
+import ./scans { File }
 import ./stack { Passes, Reading }
 import ./trouble { Trouble }
 
@@ -20,6 +24,7 @@ pub type Deed {
   is_irregular: Bool = false,
   pub readonly highest_page: PageCount = 0,  // that any of its scans has told of, placed or not
   sheets_fed: Size = 0,  // the most that went through under its separator, whoever's they were
+  pub readonly layouts: List<File> = [],  // every one that was accepted
 }
   claim @slots.size % 2 == 0
   claim every slot in @slots {
@@ -57,6 +62,8 @@ pub fn Deed.all_pages(self) -> List<Page> {
   @placed() + @separators + @replaced + @set_aside + @refused
 }
 
+pub fn Deed.all_files(self) -> List<File> { pages.files_of(@all_pages()) + @layouts }
+
 pub fn Deed.sheet_count(self) -> Size { @slots.size / 2 }
 
 // Whether a sheet can be found by the page numbers that its place implies.
@@ -83,7 +90,7 @@ pub fn Deed.ignores(self, mark: Mode) -> Bool { @is_complete() and mark == @last
 // Whether it may be shorter than it's thought to be, as when a separator's scan or another deed's
 // page was counted with it, or a number was misread.
 pub fn Deed.has_doubtful_length(self) -> Bool {
-  is_vouched_for = extent.of_pages(@placed()) >= @slots.size - 1
+  is_vouched_for = @trouble is :layout_has_a_gap or extent.of_pages(@placed()) >= @slots.size - 1
   @sheet_count() > 1 and (not is_vouched_for or @trouble is :numbers_disagree)
 }
 
@@ -270,6 +277,28 @@ pub fn Deed.add(edit self, reading: Reading) -> List<Page> {
     @trouble = :numbers_disagree
   }
 
+  @settle(left_over)
+}
+
+// Gives the deed just the sheets that a clerk asked for, in `file`. Returns the pages that have no
+// place in a complete deed, or fails with a Fault.
+pub fn Deed.lay_out(edit self, asked: Layout, file: File) -> List<Page> {
+  if @separators.is_empty() { fail Fault.unknown_deed }
+  sorted = arrangement.arrange(asked, @placed() + @set_aside, @replaced)
+  arrangement.check_numbers(sorted.slots, @highest_page, @all_pages())
+
+  @highest_page = max(@highest_page, one_sided.highest_placed(sorted.slots))
+  @is_irregular = numbering.is_irregular(sorted.slots)
+  @slots = sorted.slots
+  @set_aside = sorted.unused
+  @replaced = sorted.replaced
+  @trouble = :layout_has_a_gap
+  @layouts.push(file)
+  @settle([])
+}
+
+// Once the deed is complete, nothing waits any longer. Returns the pages that are then strays.
+fn Deed.settle(edit self, left_over: [Page]) -> List<Page> {
   if not @is_complete() {
     @set_aside.extend(left_over)
     return []

@@ -78,6 +78,21 @@ pub fn Office.receive(edit self, arrived: [Scan]) {
   @ledger.mark_shelved()
 }
 
+// Scans these words after all that has come so far.
+pub fn Office.scan(edit self, words: Str) {
+  var files = delivered(words)
+  for edit scan in files { scan.file.serial += @ledger.next_serial }
+  @receive(files)
+}
+
+pub fn layout_file(serial: Size, text: Str) -> Scan {
+  file = File { serial, name: "mine.layout" }
+  Scan { file, written: Moment.epoch(), content: :layout(text.replace("; ", "\n")) }
+}
+
+// "; " begins a new line.
+pub fn Office.lay_out(edit self, text: Str) { @receive([layout_file(@ledger.next_serial, text)]) }
+
 pub fn Office.published(self) -> List<Text> {
   @deeds.keys().filter(code => not @ledger.held.has(code)).sorted()
 }

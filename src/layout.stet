@@ -15,6 +15,7 @@ pub type Entry = wanted | scan(Size) | span(first: Size, last: Size)
 pub type Fault =
   | unreadable_line(Size)
   | no_deed
+  | unknown_deed
   | no_sheet
   | counts_differ(fronts: Size, backs: Size)
   | named_twice(scan: Size)

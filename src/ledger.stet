@@ -2,6 +2,7 @@
 // files always lead to the same deeds, even when a crash makes the watcher do the work again.
 import json { Json }
 import ./deed { Deed }
+import ./layout { Refusal }
 import ./pages { Page }
 import ./scans { File, Scan }
 import ./stack { Finished, Reading, Stack }
@@ -9,7 +10,11 @@ import ./stack { Finished, Reading, Stack }
 // A file that belongs to no deed.
 pub data Stray is Json { file: File, reason: StrayReason }
 
-pub type StrayReason = not_a_page | outside_any_deed | unplaced_rescan(code: Text)
+pub type StrayReason =
+  | not_a_page
+  | outside_any_deed
+  | unplaced_rescan(code: Text)
+  | refused_layout(Refusal)
 
 pub StrayReason is Json
 
@@ -28,6 +33,8 @@ pub data Ledger {
 
 pub Ledger is Json { is_saved = true }
 
+data LayoutFile { file: File, text: Text }
+
 // `load` returns what's on record for a code, or a new deed.
 pub fn Ledger.take_in<E>(
   edit self,
@@ -36,33 +43,45 @@ pub fn Ledger.take_in<E>(
   load: fn(Str) -> Deed fails E,
 ) {
   var owed = @unshelved_files() + arrived.map(scan => scan.file)
+  var layouts = Deque<LayoutFile>()
   for scan in arrived {
     @next_serial = scan.file.serial + 1
-    if scan.content is :other {
-      @new_strays.push(Stray { file: scan.file, reason: :not_a_page })
-    } else {
-      @loose.push(scan)
+    match scan.content {
+      :other => @new_strays.push(Stray { file: scan.file, reason: :not_a_page })
+      :layout(text) => layouts.push_back(LayoutFile { file: scan.file, text })
+      :image | :empty_image | :companion(_) => @loose.push(scan)
     }
   }
 
-  owed.append(@follow_stack(pause, load))
+  owed.append(@follow_stack(layouts, pause, load))
   if serials(owed) != serials(@unshelved_files()) { panic("a scan was lost or counted twice") }
 }
 
 // Takes the loose pages up to the last separator. The rest mean nothing until the next one comes.
+// The layouts take their turns among the separators, so they don't affect how files make pages.
 // Returns the files that were on record for the deeds that it changed.
-fn Ledger.follow_stack<E>(edit self, pause: Duration, load: fn(Str) -> Deed fails E) -> List<File> {
+fn Ledger.follow_stack<E>(
+  edit self,
+  take layouts: Deque<LayoutFile>,
+  pause: Duration,
+  load: fn(Str) -> Deed fails E,
+) -> List<File> {
   loose_pages = pages.from_scans(@loose, @last_page, pause)
   var on_record = List<File>(), unplaced = List<(Text, List<Page>)>(), used = 0
   for at, page in loose_pages {
     :separator(separator) = page.label else continue
     if at == loose_pages.size - 1 and page.files.size == 1 { break }  // Its image may still come.
+    while layouts.first() is some(next) and page.files.any(file => file.serial > next.file.serial) {
+      on_record.append(@apply_layout(next, load))
+      layouts.pop_front()
+    }
+
     Finished { readings, strays } = @stack.add(loose_pages[used..at], page, separator)
     @add_strays(strays, :outside_any_deed)
     for reading in readings {
       if not @changed.has(reading.code) {
         known = load(reading.code)
-        on_record.append(pages.files_of(known.all_pages()))
+        on_record.append(known.all_files())
         @changed[reading.code] = known
       }
 
@@ -70,8 +89,10 @@ fn Ledger.follow_stack<E>(edit self, pause: Duration, load: fn(Str) -> Deed fail
     }
 
     // The stack has to know, since it doesn't look at numbers under `unnumbered` to find the turn.
-    if separator.face is :front(:unnumbered)
-        and (@changed.get(separator.code) else load(separator.code)).ignores(:unnumbered) {
+    // And a layout may hold the deed before the backs come, which mustn't make the mark count.
+    if separator.face is :front(mark)
+        and mark is not :usual
+        and (@changed.get(separator.code) else load(separator.code)).ignores(mark) {
       @stack.ignore_last_mark()
     }
 
@@ -79,6 +100,7 @@ fn Ledger.follow_stack<E>(edit self, pause: Duration, load: fn(Str) -> Deed fail
     used = at + 1
   }
 
+  for next in layouts { on_record.append(@apply_layout(next, load)) }
   for (code, left_over) in unplaced { @add_strays(left_over, :unplaced_rescan(code)) }
   still_loose = Set.of(serials(pages.files_of(loose_pages[used..])))
   @loose.retain(scan => still_loose.has(scan.file.serial))
@@ -90,6 +112,30 @@ fn Ledger.add_reading(edit self, reading: Reading) -> List<Page> {
   edit changing = @changed.get(reading.code) else panic("its deed was just loaded")
   numbers_mislead = reading.mode is :usual and changing.last_start() is :unnumbered
   changing.add(if numbers_mislead { reading.without_numbers() } else { reading })
+}
+
+// Returns the files that were on record for its deed, if it's the first change to that.
+fn Ledger.apply_layout<E>(
+  edit self,
+  sent: LayoutFile,
+  load: fn(Str) -> Deed fails E,
+) -> List<File> {
+  asked = layout.parse(sent.text) catch refusal {
+    @new_strays.push(Stray { file: sent.file, reason: :refused_layout(refusal) })
+    return []
+  }
+
+  var changing = copy (@changed.get(asked.code) else load(asked.code))
+  on_record: List<File> = if @changed.has(asked.code) { [] } else { changing.all_files() }
+  left_over = changing.lay_out(asked, sent.file) catch fault {
+    refusal = Refusal { code: asked.code, fault }
+    @new_strays.push(Stray { file: sent.file, reason: :refused_layout(refusal) })
+    return []
+  }
+
+  @changed[asked.code] = changing
+  @add_strays(left_over, :unplaced_rescan(asked.code))
+  on_record
 }
 
 fn Ledger.add_strays(edit self, stray_pages: [Page], reason: StrayReason) {
@@ -113,7 +159,7 @@ pub fn Ledger.waiting_files(self) -> List<File> {
 
 fn Ledger.unshelved_files(self) -> List<File> {
   var files = @waiting_files() + @new_strays.map(stray => stray.file)
-  for _, changing in @changed { files.append(pages.files_of(changing.all_pages())) }
+  for _, changing in @changed { files.append(changing.all_files()) }
   files
 }
 

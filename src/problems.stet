@@ -1,7 +1,9 @@
 // The problem list, which clerks read.
 import printf
 import ./deed { Deed }
+import ./layout { Fault, Refusal }
 import ./ledger { Ledger, Stray }
+import ./scans { File }
 
 // A file that can't be taken from the inbox.
 pub data Stuck { name: Text, reason: StuckReason }
@@ -97,9 +99,37 @@ fn stray_line(stray: Stray) -> Text {
     :not_a_page => "isn't an image or a companion"
     :outside_any_deed => "wasn't under a separator"
     :unplaced_rescan(code) => "was scanned for {title(code)}, which is complete without it"
+    :refused_layout(refused) => "wasn't used. {refusal(stray.file, refused)}"
   }
 
   "strays/{stray.file.unique_name()} {reason}."
+}
+
+// For the log too.
+pub fn refusal(file: File, refused: Refusal) -> Text {
+  name = if refused.code is some(code) { title(code) } else { file.name }
+  "{name}: layout refused, because {explain(refused.fault)}"
+}
+
+fn explain(fault: Fault) -> Text {
+  match fault {
+    :unreadable_line(number) => "line {number} can't be read"
+    :no_deed => "it has no deed line"
+    :unknown_deed => "its deed line names an unknown deed"
+    :no_sheet => "its fronts and backs lines have no sheet"
+    :counts_differ(fronts, backs) =>
+      "its fronts line has {fronts.with_noun("side", "sides")}, and its backs line has {backs}"
+    :named_twice(scan) => "it names scan {scan} twice"
+    :not_shown(scan) => "scan {scan} isn't one that --show lists"
+    :left_out(scan) => "it doesn't name scan {scan}"
+    :spoiled(scan) => "it places scan {scan}, which is spoiled"
+    :totals_differ(scan, other) => "scan {scan} and scan {other} have different totals"
+    :out_of_place(scan) => "the number on scan {scan} doesn't fit where it's placed"
+    :no_room_for(page, told_by) => {
+      teller = if told_by is some(scan) { "scan {scan}" } else { "an earlier scan" }
+      "it leaves no room for page {page}, which {teller} tells of"
+    }
+  }
 }
 
 fn waiting_lines(state: Ledger) -> List<Text> {

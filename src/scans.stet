@@ -12,7 +12,7 @@ pub fn File.from_unique_name(unique_name: Str) -> File? {
   File { serial: try Size.of(try serial.parse_digits(10)), name: try name }
 }
 
-pub type Content = image | empty_image | companion(Label) | other
+pub type Content = image | empty_image | companion(Label) | layout(Text) | other
 
 pub data Scan is Json { file: File, written: Moment, content: Content }
 

@@ -12,6 +12,7 @@ pub table Trouble  | message: Str {
   jammed_twice     | "both passes stopped among unnumbered pages"
   numbers_disagree | "the pages don't fit the printed numbers"
   no_pages         | "there was nothing under its separator"
+  layout_has_a_gap | "its layout lacks a side"
 }
 
 pub Trouble is Json

@@ -1,0 +1,134 @@
+// A clerk lays out deeds. A page's image and its companion each take a serial, so in `A 1 3 | 2 A'`
+// the scans are 2, 4 and 6.
+import ./deed { Deed }
+import ./helpers { Office, delivered, layout_file }
+import ./pages { Page }
+import ./problems
+import ./scans { Scan }
+
+// Each step is a layout of deed A if it has a colon and a space in it, and otherwise a scan.
+fn after(steps: [Str]) -> Office {
+  var office = Office {}
+  for step in steps {
+    if step.contains(": ") { office.lay_out("deed: A; {step}") } else { office.scan(step) }
+  }
+
+  office
+}
+
+fn Office.record(self) -> Deed { @deeds.get("A") else panic("A was never scanned") }
+
+fn Office.sides(self) -> Text {
+  @record().slots.map(slot => if slot is some(page) { "{page.serial()}" } else { "?" }).join(" ")
+}
+
+fn Office.listed(self) -> Text { problems.list(@ledger, []) }
+
+fn Office.stray_images(self) -> List<Size> {
+  @ledger.strays.filter(stray => stray.file.name.ends_with(".tif")).map(stray => stray.file.serial)
+}
+
+fn serials(list: [Page]) -> List<Size> { list.map(page => page.serial()) }
+
+test "a layout with no wanted side publishes the deed, and its unused scans are replaced" {
+  office = after(["A _ _ | _ | _ _ A'", "fronts: 2 4; backs: 10 8; unused: 6"])
+  expect office.sides() == "2 10 4 8" and serials(office.record().replaced) == [6]
+  expect office.listed() == "" and office.record().layouts.size == 1
+}
+
+test "one with a wanted side holds even a published deed, and asks for just that sheet" {
+  office = after(["A 1 3 5 | 6 4 2 A'", "fronts: 2-6; backs: 12 ? 8; unused: 10"])
+  expect office.listed()
+    == "To scan again:\n"
+      + "  A: scan sheet 2 (pages 3-4) again, because its layout lacks a side. Its scans are in held/A.\n"
+  expect after(["A 1 | _ A'", "fronts: 2 ?; backs: 4 ?"]).listed().contains("scan sheet 2 ")
+  expect after(["A 1 | _ _ A'", "fronts: 2 ?; backs: 6 4"]).listed().contains("sheet 2 again")
+}
+
+test "a deed has just the layout's sheets, and what's left of a longer scan is listed" {
+  office = after(["A _ _ _ | _ _ _ A'", "fronts: 2 4; backs: 12 10; unused: 6 8"])
+  expect office.published() == ["A"] and office.sides() == "2 12 4 10"
+  expect office.stray_images() == [6, 8]
+}
+
+test "a rescan that was refused for its total can't be named, and ends up as a stray" {
+  scans = ["A 1/4 3/4 | 2/4 A'", "A 1/2 | 2/2 A'", "A _ | A'"]
+  expect after(scans[..] + ["fronts: 2 4; backs: 6 14; unused: 20"])
+    .listed()
+    .contains("A: layout refused, because scan 14 isn't one that --show lists.")
+
+  office = after(scans[..] + ["fronts: 2 4; backs: 6 20"])
+  expect office.published() == ["A"] and office.stray_images() == [12, 14]
+}
+
+test "a refused layout changes no deed, and is listed with the reason" {
+  (text, line) = each(
+    ("fronts 2", "mine.layout: layout refused, because line 1 can't be read"),
+    ("fronts: 2", "mine.layout: layout refused, because it has no deed line"),
+    ("deed: T/9", "T/9: layout refused, because its deed line names an unknown deed"),
+    ("deed: A; unused: 0-9", "A: layout refused, because its fronts and backs lines have no sheet"),
+    ("deed: A; fronts: 2 4; backs: 6", "its fronts line has 2 sides, and its backs line has 1"),
+    ("deed: A; fronts: 2 4; backs: 8 4", "it names scan 4 twice"),
+    ("deed: A; fronts: 2 4; backs: 8 0", "scan 0 isn't one that --show lists"),
+    ("deed: A; fronts: 2 4; backs: 8 ?", "it doesn't name scan 6"),
+    ("deed: A; fronts: 2 4; backs: 8 6", "it places scan 6, which is spoiled"),
+    (
+      "deed: A; fronts: 4 2; backs: 8 ?; unused: 6",
+      "the number on scan 4 doesn't fit where it's placed",
+    ),
+    (
+      "deed: A; fronts: 2; backs: 8; unused: 4 6",
+      "it leaves no room for page 4, which scan 6 tells of",
+    ),
+  )
+
+  var office = after(["A 1 3 | 4! 2 A'"])
+  before = copy office.deeds
+  office.ledger.take_in([layout_file(12, text)], 5s, code => before.get(code) else Deed(code))
+  expect office.ledger.changed.is_empty()
+  office.ledger.mark_shelved()
+  expect office.listed().contains("strays/000000012-mine.layout wasn't used. ")
+  expect office.listed().ends_with("{line}.\n")
+}
+
+test "a number that was taken for a misread counts once a layout places it" {
+  first = "A 1 _ | 2 4 _ A'"
+  expect after([first]).record().highest_page == 2
+  expect after([first, "fronts: 2 4; backs: 6 8; unused: 10"]).record().highest_page == 4
+}
+
+// The files of these words, with a layout of deed A before the one at `at`.
+fn with_layout(words: Str, at: Size, text: Str) -> List<Scan> {
+  var files = delivered(words)
+  for edit later in files[at..] { later.file.serial += 1 }
+  files.insert(at, layout_file(at, "deed: A; {text}"))
+  files
+}
+
+test "a layout takes effect in order of arrival, however often the watcher looks" {
+  at = each(8..=16)
+  files = with_layout("A _ | _ A' | A _ | _ A'", at, "fronts: 4; backs: 2")
+  var office = Office {}
+  for batch in files.chunks(each(1, 2, 5, 99)) { office.receive(batch) }
+
+  // Until its separator's back has come, the rescan isn't among the scans that have to be named.
+  expect office.listed().contains("it doesn't name scan 10") == (at == 16)
+  expect office.record().layouts.size == if at == 16 { 0 } else { 1 }
+  expect office.published() == ["A"] and office.record().replaced.size == 2
+}
+
+test "it doesn't part a slow upload from its stack" {
+  var files = with_layout("A _ | _ A' | B 1 2 B'", 16, "fronts: 4; backs: 2"), office = Office {}
+  var late = files.remove(13)
+  late.file.serial = 17
+  office.receive(files + [late])
+  expect office.published() == ["A", "B"] and office.listed() == "" and office.sides() == "4 2"
+}
+
+test "nor does it make a mark count that didn't when the fronts were scanned" {
+  mark = each("afresh", "unnumbered")
+  words = "A:{mark} _ _ | _ _ A' | A:{mark} _ | _ A'"
+  var office = Office {}
+  office.receive(with_layout(words, 16, "fronts: 2 4; backs: 8 ?; unused: 6"))
+  expect office.published() == ["A"] and office.sides() == "2 8 14 17"
+}
