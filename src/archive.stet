@@ -62,6 +62,7 @@ pub fn examine(top: io.Folder, file: File) -> Scan {
   content: Content = match if stat.kind is :file { scans.kind_of(file.name) } else { :other } {
     :image => if stat.size == 0 { :empty_image } else { :image }
     :companion => :companion(read_label(top, file))
+    :other if stat.kind is :file and scans.is_layout(file.name) => :layout(read_layout(top, file))
     :other => :other
   }
 
@@ -77,4 +78,17 @@ fn read_label(top: io.Folder, file: File) -> Label {
   }
 
   companion.parse(contents)
+}
+
+type NotText {}
+
+// A layout with a zero byte is refused, so there's no need to read on through a misnamed video.
+fn read_layout(top: io.Folder, file: File) -> Text {
+  var contents = List<u8>()
+  top.open(path_of(file)).read_with(chunk => {
+    contents.extend(chunk)
+    if chunk.has(0) { fail NotText {} }
+  }) catch NotText(_) {}
+
+  contents.utf8_lossy()
 }

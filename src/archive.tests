@@ -43,3 +43,13 @@ test "a file that a power cut left in both folders isn't taken twice" {
   finish_taking(top, newest)
   expect top.exists("inbox/a.tif")
 }
+
+test "a layout may be of any size, but isn't read to its end unless it's text" {
+  text = "# note\n".repeat(100_000)
+  top = arrive("a.LAYOUT", text, 0)
+  _ = arrive("b.layout", "\0".repeat(5_000_000), 1)
+  [long, binary] =
+    files_since(top, 0).map(file => examine(top, file).content) else panic("two came")
+  expect long == :layout(text)
+  expect binary is :layout(start) and start.has('\0') and start.size < 5_000_000
+}

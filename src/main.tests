@@ -325,3 +325,92 @@ test "--show exits with 1 for an unknown code, and changes nothing" with scenari
     expect images_in("inbox") == "B 1 2 B'"
   })
 }
+
+fn names_in(folder: Str) -> List<Text> {
+  main_host()
+    .run_function(
+      () => {
+        top = io.Folder.open_to_read("top")
+        if top.exists(folder) { top.list_names(folder) } else { [] }
+      } catch e {
+        panic("{e}")
+      }
+    )
+}
+
+test "a layout moves a published deed to held/ and back, and each one is kept" with scenarios {
+  with_tool(() => {
+    expect_run("A 1 | 1.new | 2 A'", 0, "A: published")
+    write_file("top/replaced/A/4-notes.doc", "notes")
+    write_file("top/inbox/first.layout", "deed: A\nfronts: 2\nbacks: ?\nunused: 4 6\n")
+    expect_run("", 3, "A: scan all of it again, because its layout lacks a side.")
+    expect names_in("deeds") == [] and names_in("held/A/layouts") == ["000000010-first.layout"]
+    expect images_in("held/A") == "1" and images_in("held/A/unplaced") == "1.new 2"
+    expect names_in("replaced/A") == ["4-notes.doc"]
+
+    write_file("top/inbox/second.layout", shown("A").replace("?", "6").replace("4 6", "4"))
+    expect_run("", 0, "A: published, with 1 sheet.")
+    expect images_in("deeds/A") == "1 2" and images_in("replaced/A") == "1.new"
+    expect names_in("held") == [] and names_in("deeds/A/layouts").size == 2
+  })
+}
+
+test "a refused layout is logged and listed, and its deed's folder isn't touched" with scenarios {
+  with_tool(() => {
+    write_file("top/inbox/short.layout", "deed: C\nfronts: 2-6\nbacks: 10-8\n")
+    expect_run("", 3, "C: layout refused, because its deed line names an unknown deed.\n")
+    expect_run("C _ | _ C'", 3, "C: published")
+
+    write_file("top/deeds/C/note.txt", "mine")
+    write_file("top/inbox/a.layout", "deed: C\nfronts: 3\nbacks: ?\n")
+    write_file("top/inbox/b.layout", [0xff, 0xfe, 'd', 0])
+    expect run_command("top --once").stderr
+      == "C: layout refused, because it doesn't name scan 5.\n"
+        + "b.layout: layout refused, because line 1 can't be read.\n"
+    expect names_in("strays").size == 3 and text_of("deeds/C/note.txt") == "mine"
+    expect problem_list().contains("strays/000000009-a.layout wasn't used. C: layout refused")
+  })
+}
+
+test "a watcher takes a layout between a stack's two passes" with scenarios {
+  with_tool(() => {
+    expect_run("A _.a _.c | _.b A'", 3, "A: scan all of it")
+    watching = start_command("top")
+    scan("B _.front")
+    wait(1m)
+    write_file("top/inbox/mine.layout", "deed: A\nfronts: 2\nbacks: 6\nunused: 4\n")
+    wait(1m)
+    expect images_in("deeds/A") == "_.a _.b"
+
+    scan("_.back B'")
+    wait(1m)
+    expect images_in("deeds/B") == "_.front _.back"
+    watching.signal(:term)
+  })
+}
+
+test "whatever fails, a layout takes effect once and whole" with scenarios {
+  set_time_limit(300s)
+  with_tool(() => {
+    expect_run("A 1 | 1.new | 2 A'", 0, "A: published")
+    before = shown("A")
+
+    // This brings a scan back from replaced/. Taken twice, it would be in layouts/ twice.
+    is_whole = each(true, false)
+    lines = if is_whole { "backs: 6\nunused: 4" } else { "backs: ?\nunused: 4 6" }
+    write_file("top/inbox/mine.layout", "deed: A\nfronts: 2\n{lines}\n")
+    _ = simulate(() => run_once())
+    if each(false, true) { main_host().power_loss() }
+    expect images_in("deeds/A") == "1.new 2"
+      or images_in("deeds/A") == if is_whole { "1 2" } else { "" }
+    expect shown("A") == before or shown("A").starts_with("deed: A\nfronts: 2\n")
+
+    expect run_once() == if is_whole { 0 } else { 3 }
+    main_host().power_loss()
+    folders = ["deeds/A", "held/A", "held/A/unplaced", "replaced/A"]
+    expect folders.map(folder => images_in(folder)).join(", ")
+      == if is_whole { "1 2, , , 1.new" } else { ", 1, 1.new 2, " }
+    expect names_in("deeds/A/layouts") + names_in("held/A/layouts") == ["000000010-mine.layout"]
+    expect names_in("strays") == [] and names_in("inbox") == []
+  })
+}

@@ -78,6 +78,11 @@ fn Office.save(edit self) {
   }
 
   shelves.shelve_strays(@top, @state.new_strays.map(stray => stray.file))
+  for stray in @state.new_strays {
+    :refused_layout(refused) = stray.reason else continue
+    Log.line("{system.unquoted_line(problems.refusal(stray.file, refused))}.")
+  }
+
   @state.mark_shelved()
   @top.save(ledger_path, json.encode(@state))
 }

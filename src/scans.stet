@@ -18,6 +18,9 @@ pub data Scan is Json { file: File, written: Moment, content: Content }
 
 pub Content is Json
 
+pub fn is_layout(name: Str) -> Bool { extension(name) == "layout" }
+
+// What part of a page a file is, if any.
 pub type Kind = image | companion | other
 
 // A name such as scan_0042 is in the series "scan_".

@@ -27,6 +27,24 @@ pub fn shelve(top: io.Folder, changed: Deed) {
   }
 
   link_as_scanned(top, pages.files_of(changed.replaced), "replaced/{changed.code}")
+  if not changed.layouts.is_empty() { unlink_restored(top, changed) }
+}
+
+// A layout may have brought scans back from replaced/. What people have put there is left alone.
+fn unlink_restored(top: io.Folder, changed: Deed) {
+  folder = "replaced/{changed.code}"
+  if not top.exists(folder) { return }
+  still_replaced = Set.of(pages.files_of(changed.replaced).map(file => file.serial))
+  for name in top.list_names(folder) {
+    file = File.from_unique_name(name) else continue
+    if not still_replaced.has(file.serial)
+        and name == file.unique_name()
+        and top.exists(archive.path_of(file)) {
+      top.remove("{folder}/{name}", durable: false)
+    }
+  }
+
+  top.sync(folder)
 }
 
 fn publish(top: io.Folder, complete: Deed) { install(top, complete, "deeds/{complete.code}") }
@@ -46,6 +64,7 @@ fn install(top: io.Folder, shown: Deed, target: Str) {
 
   link_as_scanned(top, pages.files_of(shown.separators), "{staging}/separators")
   link_as_scanned(top, pages.files_of(shown.set_aside + shown.refused), "{staging}/unplaced")
+  link_as_scanned(top, shown.layouts, "{staging}/layouts")
   top.sync(staging)
 
   if top.exists(target) and top.swap(staging, target) { return top.remove_tree(staging) }
