@@ -93,7 +93,7 @@ pub fn check_numbers(slots: [Page?], highest_page: PageCount, scans: [Page]) {
   match numbering.misfit(slots, highest_page) else return {
     :out_of_place(page) => fail Fault.out_of_place(page.serial())
     :no_room_for(number) => {
-      teller = scans.first_where(page => page.least_pages() == number)
+      teller = scans.first_where(page => page.as_printed().least_pages() == number)
       fail Fault.no_room_for(number, teller?.serial())
     }
   }

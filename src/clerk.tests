@@ -132,3 +132,40 @@ test "nor does it make a mark count that didn't when the fronts were scanned" {
   office.receive(with_layout(words, 16, "fronts: 2 4; backs: 8 ?; unused: 6"))
   expect office.published() == ["A"] and office.sides() == "2 8 14 17"
 }
+
+test "a layout may say that the numbers mislead, which drops only the check of them" {
+  misread = "A 1 3/4 9/9 | 6 4 2! A'"
+  expect after([misread, "fronts: 4 6; backs: 10 8; unused: 2 12"]).published() == []
+  expect after([misread, "fronts: 2-6; backs: 12-8; numbers: mislead"]).published() == []
+
+  office = after([misread, "fronts: 4 6; backs: 10 8; unused: 2 12; numbers: mislead"])
+  expect office.published() == ["A"] and office.sides() == "4 10 6 8"
+}
+
+const misleading: List<Text> = [
+  "A:afresh 101 103 | 104 102 A'",
+  "fronts: 2 4; backs: 8 6; numbers: mislead",
+]
+
+fn after_misleading(steps: [Str]) -> Office { after(misleading.map(step => step[..]) + steps) }
+
+test "they're then ignored in later layouts and rescans, even under a mark that doesn't count" {
+  expect after_misleading(["fronts: 4 2; backs: 6 8"]).sides() == "4 6 2 8"
+  office = after_misleading(["{each("A", "A:afresh")} 101 103 | 104 102 A'"])
+  expect office.published() == ["A"] and office.sides() == "15 21 17 19"
+  expect after_misleading(["A:afresh 101 | 102 A'"]).sides() == "2 8 4 6"
+}
+
+test "and so are those of a deed that's marked unnumbered" {
+  office = after(["A 101 | 102 A'", "A:unnumbered 101 | A'", "fronts: 10; backs: 4; unused: 2"])
+  expect office.published() == ["A"]
+}
+
+test "after an afresh that counts they're believed again, even on the earlier scans" {
+  held = "fronts: 2 4; backs: 8 ?; unused: 6"
+  expect after_misleading([held, "A:afresh 101 | 102 A'"]).published() == []
+
+  office =
+    after_misleading([held, "A:afresh _ _ | _ _ A'", "fronts: 2 4; backs: 8 6; unused: 14-99"])
+  expect office.listed().contains("refused, because the number on scan 2")
+}

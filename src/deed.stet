@@ -25,6 +25,7 @@ pub type Deed {
   pub readonly highest_page: PageCount = 0,  // that any of its scans has told of, placed or not
   sheets_fed: Size = 0,  // the most that went through under its separator, whoever's they were
   pub readonly layouts: List<File> = [],  // every one that was accepted
+  numbers_mislead: Bool = false,  // as a layout has said, since the last mark that counted
 }
   claim @slots.size % 2 == 0
   claim every slot in @slots {
@@ -86,6 +87,10 @@ pub fn Deed.last_start(self) -> Mode {
 
 // A marked separator stays with the paper, so its mark says nothing new once the deed is published.
 pub fn Deed.ignores(self, mark: Mode) -> Bool { @is_complete() and mark == @last_start() }
+
+pub fn Deed.starts_afresh(self, mode: Mode) -> Bool { mode is not :usual and not @ignores(mode) }
+
+pub fn Deed.ignores_numbers(self) -> Bool { @numbers_mislead or @last_start() is :unnumbered }
 
 // Whether it may be shorter than it's thought to be, as when a separator's scan or another deed's
 // page was counted with it, or a number was misread.
@@ -255,10 +260,11 @@ pub fn Deed.add(edit self, reading: Reading) -> List<Page> {
       == (old self).times_held(page) + times_read(reading, page)
   }
 
-  if reading.mode is not :usual and not @ignores(reading.mode) {
+  if @starts_afresh(reading.mode) {
     @set_aside_placed()
     @slots.clear()
     @highest_page = 0
+    @numbers_mislead = false
   }
 
   @separators.extend(reading.separators)
@@ -285,11 +291,23 @@ pub fn Deed.add(edit self, reading: Reading) -> List<Page> {
 pub fn Deed.lay_out(edit self, asked: Layout, file: File) -> List<Page> {
   if @separators.is_empty() { fail Fault.unknown_deed }
   sorted = arrangement.arrange(asked, @placed() + @set_aside, @replaced)
-  arrangement.check_numbers(sorted.slots, @highest_page, @all_pages())
 
-  @highest_page = max(@highest_page, one_sided.highest_placed(sorted.slots))
-  @is_irregular = numbering.is_irregular(sorted.slots)
-  @slots = sorted.slots
+  // A scan may date from before the deed's numbers were ignored, or from while they were.
+  is_believed = not asked.numbers_mislead and not @ignores_numbers()
+  slots = sorted.slots.map(slot => slot.map(page => if is_believed {
+    page.as_printed()
+  } else {
+    page.without_number()
+  }))
+
+  if is_believed {
+    arrangement.check_numbers(slots, @highest_page, @all_pages())
+  }
+
+  @highest_page = if is_believed { max(@highest_page, one_sided.highest_placed(slots)) } else { 0 }
+  @numbers_mislead = @numbers_mislead or asked.numbers_mislead
+  @is_irregular = numbering.is_irregular(slots)
+  @slots = slots
   @set_aside = sorted.unused
   @replaced = sorted.replaced
   @trouble = :layout_has_a_gap

@@ -7,6 +7,7 @@ pub data Layout {
   fronts: List<Entry> = [],
   backs: List<Entry> = [],
   unused: List<Entry> = [],
+  numbers_mislead: Bool = false,
 }
 
 // Scans go by their serials. A span may run downwards.
@@ -65,6 +66,7 @@ fn Layout.add_line(edit self, line: Str, edit keys: Set<Text>) -> Bool {
     "fronts" => @fronts = parse_entries(words) else return false
     "backs" => @backs = parse_entries(words) else return false
     "unused" if not words.has("?") => @unused = parse_entries(words) else return false
+    "numbers" if words == ["mislead"] => @numbers_mislead = true
     else => return false
   }
 

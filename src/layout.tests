@@ -27,6 +27,8 @@ test "the first line that can't be read is named, with the deed wherever that's 
     "fronts: 99999999999999999999",
     "unused: ?",
     "backs: 6",
+    "numbers:",
+    "numbers: fine",
     "# \0",
   )
 

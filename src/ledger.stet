@@ -110,7 +110,7 @@ fn Ledger.follow_stack<E>(
 // Returns the pages that have no place in a complete deed.
 fn Ledger.add_reading(edit self, reading: Reading) -> List<Page> {
   edit changing = @changed.get(reading.code) else panic("its deed was just loaded")
-  numbers_mislead = reading.mode is :usual and changing.last_start() is :unnumbered
+  numbers_mislead = not changing.starts_afresh(reading.mode) and changing.ignores_numbers()
   changing.add(if numbers_mislead { reading.without_numbers() } else { reading })
 }
 

@@ -17,6 +17,7 @@ pub data Page is Json {
   label: Label,
   has_image: Bool,
   gap: Gap = :unbroken,
+  ignored: Printed? = none,  // what the label said, if its deed's numbers weren't believed
 }
 
 // The image comes first, if there is one.
@@ -45,13 +46,15 @@ pub fn Page.least_pages(self) -> PageCount {
 
 pub fn files_of(pages: [Page]) -> List<File> { pages.flat_map(page => page.files) }
 
-pub fn without_numbers(pages: [Page]) -> List<Page> {
-  pages.map(page => if page.label is :numbered(_) {
-    Page { ..page, label: :unmarked }
-  } else {
-    page
-  })
+pub fn Page.without_number(self) -> Page {
+  Page { ..self, label: :unmarked, ignored: @printed() else return self }
 }
+
+pub fn Page.as_printed(self) -> Page {
+  Page { ..self, label: :numbered(@ignored else return self), ignored: none }
+}
+
+pub fn without_numbers(pages: [Page]) -> List<Page> { pages.map(page => page.without_number()) }
 
 // `arrived` has only images and companions. `previous` is the last page before these.
 pub fn from_scans(arrived: [Scan], previous: Page?, pause: Duration) -> List<Page> {

@@ -18,7 +18,7 @@ pub fn layout_of(shown: Deed) -> Text {
   }
 
   for (page, path) in shelves.locate(shown).sorted_by(((page, _)) => page.serial()) {
-    text.add("# {page.serial()} {one_line(path)} {describe(page)}\n")
+    text.add("# {page.serial()} {one_line(path)} {describe(page.as_printed())}\n")
   }
 
   text

@@ -49,3 +49,7 @@ test "a scan with no image goes by its companion, and a file's name can't forge 
   expect layout_of(office.deeds.values()[0])
     .contains("\n# 3 held/A/unplaced/000000003-x unused: 7.txt spoiled\n")
 }
+
+test "a number is shown even if it's ignored" {
+  expect shown_after("A:unnumbered 101 | 102 A'").ends_with("0002.tif page 102\n")
+}
