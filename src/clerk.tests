@@ -169,3 +169,57 @@ test "after an afresh that counts they're believed again, even on the earlier sc
     after_misleading([held, "A:afresh _ _ | _ _ A'", "fronts: 2 4; backs: 8 6; unused: 14-99"])
   expect office.listed().contains("refused, because the number on scan 2")
 }
+
+// Each deed lacks a side of its middle sheet, whose two sides come last.
+const lacking_a_side: List<(Text, Text, Text)> = [
+  ("A 1 3 | _ _ _ A'", "fronts: 2 ? 4; backs: 10-6", "2 | _"),
+  ("A 1/3 2/3 3/3 | _ _ A'", "fronts: 2-6; backs: 10 ? 8", "2/3 | _"),
+  ("A _ 3 | 4 2 _ A'", "fronts: 2 ? 4; backs: 10-6", "1 | 2"),
+  ("A _ 2 4 | _ 1 A'", "fronts: 2-6; backs: 10 ? 8", "2 | 3"),
+  ("A _ _ | _ _ _ A'", "fronts: 2 ? 4; backs: 10-6", "_ | _"),
+  ("A 1 5 | 6 4 2 A'", "fronts: 2 ? 4; backs: 10-6", "3 | 4"),
+  ("A 9 7 | 3 5 8 A'", "fronts: 2 ? 4; backs: 10-6; numbers: mislead", "2 | 2"),
+]
+
+test "a clean rescan of just the wanted sheet fills it, however the deed is numbered" {
+  (first, text, rescan) = each(lacking_a_side)
+  office = after([first, text, "A {rescan} A'"])
+  expect office.published() == ["A"] and office.listed() == ""
+  expect office.sides() == "2 10 17 19 {if text.contains("2-6") { "6 8" } else { "4 6" }}"
+}
+
+test "it still does after a rescan that was spoiled" {
+  (first, text, rescan) = each(lacking_a_side)
+  var office = after([first, text, "A {rescan.replace(" |", "! |")}! A'"])
+  expect office.listed().contains("A: scan sheet 2 ") and office.listed().contains("was spoiled")
+  office.scan("A {rescan} A'")
+  expect office.published() == ["A"] and office.listed() == ""
+}
+
+test "a rescan whose numbers wouldn't fit follows the usual rules" {
+  (first, text, _) = copy lacking_a_side[0]
+  expect after([first, text, "A {each("4 | _", "_ | _")} A'"])
+    .listed()
+    .contains("A: scan all of it")
+  expect after([first, text, "A 1 | _ A'"]).sides() == "2 10 ? 8 4 6"
+  expect after([first, text, "A 1 2 3 | _ _ _ A'"]).sides() == "17 27 19 25 21 23"
+}
+
+test "another sheet's back doesn't fill a wanted one, nor does another deed's" {
+  (first, text, _) = copy lacking_a_side[1]
+  expect after([first, text, "A {each("3/3 | _", "2/4 | _")} A'"]).published() == []
+}
+
+test "a side whose number wasn't read stays, and the other is filled" {
+  (first, text, _) = copy lacking_a_side[1]
+  office = after([first, text, "A _ | _ A'"])
+  expect office.sides() == "2 10 4 19 6 8" and office.stray_images() == [17]
+}
+
+test "once all of the deed has been asked for, its layout has no more say" {
+  (first, text, _) = copy lacking_a_side[0]
+  var office = after([first, text, "A 2 B 1 | 2 B' A'"])
+  expect office.listed().contains("A: scan all of it")
+  office.scan("A 1 2 ? | _ _ _ A' | A 3 | _ A'")
+  expect office.published() == ["B"]
+}

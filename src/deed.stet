@@ -26,6 +26,7 @@ pub type Deed {
   sheets_fed: Size = 0,  // the most that went through under its separator, whoever's they were
   pub readonly layouts: List<File> = [],  // every one that was accepted
   numbers_mislead: Bool = false,  // as a layout has said, since the last mark that counted
+  is_laid_out: Bool = false,  // It's held, with its pages where a layout put them.
 }
   claim @slots.size % 2 == 0
   claim every slot in @slots {
@@ -310,6 +311,7 @@ pub fn Deed.lay_out(edit self, asked: Layout, file: File) -> List<Page> {
   @slots = slots
   @set_aside = sorted.unused
   @replaced = sorted.replaced
+  @is_laid_out = true
   @trouble = :layout_has_a_gap
   @layouts.push(file)
   @settle([])
@@ -321,6 +323,8 @@ fn Deed.settle(edit self, left_over: [Page]) -> List<Page> {
     @set_aside.extend(left_over)
     return []
   }
+
+  @is_laid_out = false
 
   // A shorter deed can't have replaced them all. Some may be those of a deed that nobody knows of.
   earlier = replace(edit @set_aside, [])
@@ -392,6 +396,7 @@ fn Deed.known(self) -> Known {
     wanted_sheets: @wanted_sheets(),
     is_irregular: @is_irregular,
     highest_page: @highest_page,
+    is_laid_out: @is_laid_out,
   }
 }
 
@@ -517,6 +522,7 @@ fn Deed.set_aside_placed(edit self) {
 
   @set_aside.append(@placed())
   @slots = List.filled(@slots.size, none)
+  @is_laid_out = false
 }
 
 // Every sheet is then wanted, and the fronts still say what the deed's numbers and totals are.
@@ -535,6 +541,8 @@ fn Deed.set_aside_backs(edit self) {
   for sheet in 0..@sheet_count() {
     if @slots[sheet * 2 + 1].take() is some(back) { @set_aside.push(back) }
   }
+
+  @is_laid_out = false
 }
 
 fn Deed.grow_to(edit self, sheets: Size) {

@@ -1,6 +1,8 @@
 // Decides where the pages of one reading go. A deed has two slots for each sheet: slot 0 is the
 // first sheet's front, and slot 1 is its back.
+import ./companion { PageCount }
 import ./extent
+import ./numbering
 import ./pages { Page }
 import ./passes { Pass, Side }
 
@@ -23,7 +25,8 @@ pub data Known {
   slots: [Page?],
   wanted_sheets: List<Size>,
   is_irregular: Bool,
-  highest_page: Size,  // This counts the new reading too.
+  highest_page: PageCount,  // This counts the new reading too.
+  is_laid_out: Bool,
 }
 
 pub spec fn times_moved(moves: [Move], page: Page) -> Int { moves.count(move => move.page == page) }
@@ -67,6 +70,7 @@ pub fn plan(known: Known, scanned: Scanned) -> Plan {
   claim every page: Page { times_moved(result.moves, page) == scanned.times_kept(page) }
 
   if scanned.may_have_dropped_a_sheet() { return as_unusable(known, scanned) }
+  if known.is_laid_out and as_wanted_sheets(known, scanned) is some(filling) { return filling }
 
   if scanned.can_pair_by_position()
       and could_be_whole(known, scanned)
@@ -180,11 +184,39 @@ fn as_unusable(known: Known, scanned: Scanned) -> Plan {
   claim every page: Page { times_moved(result.moves, page) == scanned.times_kept(page) }
 
   Plan {
-    moves: (scanned.fronts.pages + scanned.backs.pages).map(page => Move { page, slot: none }),
+    moves: nowhere(scanned.fronts.pages + scanned.backs.pages),
     least_sheets: if known.is_empty() { scanned.least_sheets } else { 0 },
     is_irregular: known.is_irregular,
   }
 }
+
+// A clerk has said where the wanted sheets go, so a clean scan of just those needs no number to
+// find them by. Returns none unless the deed's numbers then fit.
+fn as_wanted_sheets(known: Known, scanned: Scanned) -> Plan? {
+  if scanned.fronts.pages.size != known.wanted_sheets.size
+      or not scanned.can_pair_by_position()
+      or scanned.has_spoiled() {
+    return none
+  }
+
+  sheets = known.wanted_sheets.map(sheet => some(sheet))
+  moves = on_sheets(nowhere(scanned.fronts.pages), sheets, 0)
+    + on_sheets(nowhere(scanned.backs.pages), sheets, 1)
+  var filled = copy known.slots
+  for move in moves {
+    slot = move.slot else panic("each page has a sheet")
+    if not move.covers_a_number(known.slots) {
+      filled[slot] = move.page
+    } else if move.page.number() is not none {
+      return none  // It's another sheet.
+    }
+  }
+
+  if numbering.misfit(filled, known.highest_page) is not none { return none }
+  Plan { moves, least_sheets: 0, is_irregular: numbering.is_irregular(filled) }
+}
+
+fn nowhere(pass: [Page]) -> List<Move> { pass.map(page => Move { page, slot: none }) }
 
 fn as_whole_deed(scanned: Scanned) -> Plan? {
   require scanned.fronts.pages.size == scanned.backs.pages.size
