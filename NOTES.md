@@ -60,7 +60,7 @@ Layouts
 - A replaced scan that's named as unused is set aside like the others.
 - Pages with no total don't differ in total from any. A layout that places no numbered page only needs as many sides as the highest page that was told of.
 - A rescan is clean if nothing in it is spoiled, and its fronts and backs could be paired by position. It replaces both sides of each sheet that a layout asked for, but a numbered page only with the same number.
-- A clean rescan still fills a layout after other rescans, unless one of them led to the whole deed's being asked for. No rescan fills a `?` so that the numbers could no longer fit.
+- A clean rescan still fills a layout after other rescans, unless one of them set all of its pages aside. No rescan fills a `?` so that the numbers could no longer fit.
 
 Folders
 - A deed's folder is rebuilt whenever the deed is scanned again, and may be after a crash, even if it was taken away. Anything that was added to it is then removed.

@@ -216,10 +216,24 @@ test "a side whose number wasn't read stays, and the other is filled" {
   expect office.sides() == "2 10 4 19 6 8" and office.stray_images() == [17]
 }
 
-test "once all of the deed has been asked for, its layout has no more say" {
+test "once all of its pages have been set aside, its layout has no more say" {
   (first, text, _) = copy lacking_a_side[0]
   var office = after([first, text, "A 2 B 1 | 2 B' A'"])
   expect office.listed().contains("A: scan all of it")
   office.scan("A 1 2 ? | _ _ _ A' | A 3 | _ A'")
   expect office.published() == ["B"]
+}
+
+test "the usual rules don't publish a laid-out deed with a hole in its numbers" {
+  var office =
+    after(["A _ 3 | 4 2 _ A'", "fronts: 2 ? 4; backs: 10-6", "A _ | {each("2", "2!")} A'"])
+  expect office.published() == [] and office.record().slots[2] is none
+  office.scan("A 1 | 2 A'")
+  expect office.published() == ["A"] and office.listed() == ""
+}
+
+test "nor one whose backs were set aside, when a whole scan has lower numbers" {
+  steps = ["A 1 2 5 | _ _ _ A'", "fronts: 2 4 ? 6; backs: 12 10 ? 8", "A _ | _ A'"]
+  expect after(steps).listed().contains("A: scan all of it")
+  expect after(steps[..] + ["A 1 2 _ _ | _ _ 3 _ A'"]).published() == []
 }

@@ -272,6 +272,7 @@ pub fn Deed.add(edit self, reading: Reading) -> List<Page> {
   told_before = @highest_page
   @highest_page = max(told_before, highest_page_in(reading))
   @sheets_fed = max(@sheets_fed, sheets_fed_in(reading))
+  was_wanted = @slots.map(slot => slot is none)
   left_over = @place_or_refuse(reading, told_before)
   @grow_to(@highest_page.ceil_div(2))
   if @is_complete() and @lacks_highest_page() {
@@ -283,6 +284,9 @@ pub fn Deed.add(edit self, reading: Reading) -> List<Page> {
     @set_aside_backs()
     @trouble = :numbers_disagree
   }
+
+  // Only a layout leaves holes inside a run of numbers, and an unnumbered page mustn't close one.
+  if @is_laid_out and numbering.misfit(@slots, @highest_page) is not none { @reopen(was_wanted) }
 
   @settle(left_over)
 }
@@ -541,8 +545,15 @@ fn Deed.set_aside_backs(edit self) {
   for sheet in 0..@sheet_count() {
     if @slots[sheet * 2 + 1].take() is some(back) { @set_aside.push(back) }
   }
+}
 
-  @is_laid_out = false
+fn Deed.reopen(edit self, was_wanted: [Bool]) {
+  for at, is_reopened in was_wanted {
+    if is_reopened and @slots[at].take() is some(page) {
+      @set_aside.push(page)
+      @trouble = :numbers_disagree
+    }
+  }
 }
 
 fn Deed.grow_to(edit self, sheets: Size) {
