@@ -1,7 +1,7 @@
 // A clerk lays out deeds. A page's image and its companion each take a serial, so in `A 1 3 | 2 A'`
 // the scans are 2, 4 and 6.
 import ./deed { Deed }
-import ./helpers { Office, delivered, layout_file }
+import ./helpers { Office, Word, delivered, layout_file }
 import ./pages { Page }
 import ./problems
 import ./scans { Scan }
@@ -236,4 +236,72 @@ test "nor one whose backs were set aside, when a whole scan has lower numbers" {
   steps = ["A 1 2 5 | _ _ _ A'", "fronts: 2 4 ? 6; backs: 12 10 ? 8", "A _ | _ A'"]
   expect after(steps).listed().contains("A: scan all of it")
   expect after(steps[..] + ["A 1 2 _ _ | _ _ 3 _ A'"]).published() == []
+}
+
+// A layout of deed A is made from picks among the scans that are shown, with the rest unused.
+type Step = scan(fronts: Words, backs: Words) | lay_out(sheets: Picks, numbers_mislead: Bool)
+type Words = List<Word> where it.size <= 4
+type Picks = List<(u8?, u8?)> where it.size <= 3
+type Steps = List<Step> where it.size <= 8
+
+fn Office.take_step(edit self, step: Step) {
+  match step {
+    :scan(fronts, backs) => @scan(
+      "A {fronts.map(word => word.text).join(" ")} | {backs.map(word => word.text).join(" ")} A'"
+    )
+    :lay_out(sheets, numbers_mislead) => {
+      record = copy @record()
+      var left = serials(record.placed() + record.set_aside + record.replaced)
+      var fronts = "", backs = ""
+      for (front, back) in sheets {
+        fronts.add(pick(edit left, front))
+        backs.add(pick(edit left, back))
+      }
+
+      unused = left.map(serial => "{serial}-{serial}").join(" ")
+      last = if numbers_mislead { "numbers: mislead" } else { "" }
+      @lay_out("deed: A; fronts:{fronts}; backs:{backs}; unused: {unused}; {last}")
+    }
+  }
+}
+
+fn pick(edit left: List<Size>, choice: u8?) -> Text {
+  if choice is some(at) and not left.is_empty() {
+    " {left.remove(Int(at) % left.size)}"
+  } else {
+    " ?"
+  }
+}
+
+// As a reader would judge it, from what's printed on the published pages.
+fn shows_a_missing_page(sides: [Page]) -> Bool {
+  printed = sides.filter_map(page => page.as_printed().printed())
+  last = printed.map(mark => max(mark.number, mark.total else 0)).max() else 0
+  if printed.map(mark => Int(mark.number)) == List.filled_by(last, at => at + 1) { return false }
+  last > sides.size
+    or sides.chunks(2).all(sheet => sheet[1].number() is none)
+    or List.filled_by(sides.size, at => (sides[at].number() else at + 1) != at + 1).has(true)
+}
+
+test "whatever is scanned and laid out, each file is in one place, and no gap is published" (
+  steps: Steps,
+) {
+  var office = after(["A 1 2 3 | _ _ A'"])
+  for step in steps {
+    before = copy office.deeds
+    office.take_step(step)
+    found = office.ledger.waiting_files()
+      + office.ledger.strays.map(stray => stray.file)
+      + office.deeds.values().flat_map(known => known.all_files())
+    expect found.map(file => file.serial).sorted()
+      == List.filled_by(office.ledger.next_serial, serial => serial)
+
+    if step is :lay_out(_, _) and office.record().layouts == before.get("A")?.layouts {
+      expect office.deeds == before
+    }
+
+    if office.record().is_complete() and not office.record().ignores_numbers() {
+      expect not shows_a_missing_page(office.record().placed())
+    }
+  }
 }

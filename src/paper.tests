@@ -101,9 +101,13 @@ fn Trial.scan(edit self, words: [Text]) {
 
 fn Trial.published(self, code: Str) -> List<Text>? {
   if not @office.published().has(code) { return none }
+  @words_of((try @office.deeds.get(code)).placed())
+}
+
+fn Trial.words_of(self, scans: [pages.Page]) -> List<Text> {
   images = delivered(@words.join(" ")).filter(scan => scan.content is not :companion(_))
   shown = @words.filter(word => word is not "|" | "~")
-  (try @office.deeds.get(code)).placed().map(page => {
+  scans.map(page => {
     shown[images.find_where(scan => scan.file == page.files[0]) else panic("it isn't an image")]
   })
 }
@@ -619,4 +623,58 @@ test "a deed that's held for stops in both passes, and no other, has the advice 
   }
 
   expect advised > 0
+}
+
+// The clerk looks at each of A's scans, and places the first good one of each side.
+fn Trial.lay_out_by_eye(edit self, sides: [Text]) {
+  record = copy (@office.deeds.get("A") else panic("it was scanned"))
+  scans = record.placed() + record.set_aside + record.replaced
+  seen = @words_of(scans)
+  named = sides.map(side => if seen.find(side) is some(at) { "{scans[at].serial()}" } else { "?" })
+  fronts = named.chunks(2).map(sheet => copy sheet[0]).join(" ")
+  backs = named.chunks(2).map(sheet => copy sheet[1]).join(" ")
+  unused = scans.map(page => "{page.serial()}").filter(name => not named.has(name)).join(" ")
+  @office.lay_out("deed: A; fronts: {fronts}; backs: {backs}; unused: {unused}")
+  @words.extend(["?", "|"])  // A layout takes one serial, as a page with no companion does.
+}
+
+test "after any two mishaps, a layout by eye and a rescan of what it lacks give the paper's deed" {
+  set_time_limit(120s)
+  sides = Paper { style: each(Style.all), sheets: each(1, 2, 3) }.sides("A")
+  for words in with_two_mishaps(both_passes([("A", sides)]), spares_separators: true) {
+    var trial = Trial {}
+    trial.scan(words)
+    trial.lay_out_by_eye(sides)
+    if trial.published("A") is none {
+      asked = asked_for(trial.office, "A", sides)
+      expect (words, asked)
+        == (
+          words,
+          sides.chunks(2)
+            .filter(sheet => not sheet.all(side => words.has(side)))
+            .flat_map(sheet => copy sheet),
+        )
+      trial.scan(both_passes([("A", asked)]))
+    }
+
+    expect (words, trial.published("A"), problems.list(trial.office.ledger, []))
+      == (words, sides, "")
+  }
+}
+
+test "that rescan may have a mishap too" {
+  set_time_limit(120s)
+  sides = Paper { style: each(Style.all), sheets: each(1, 2, 3) }.sides("A")
+  for first in with_a_mishap(both_passes([("A", sides)]), spares_separators: true) {
+    var held = Trial {}
+    held.scan(first)
+    held.lay_out_by_eye(sides)
+    if held.published("A") is not none { continue }
+    for second in with_a_mishap(both_passes([("A", asked_for(held.office, "A", sides))])) {
+      var trial = copy held
+      trial.scan(second)
+      _ = trial.finish("A", sides)
+      expect (first, second, trial.published("A")) == (first, second, sides)
+    }
+  }
 }
