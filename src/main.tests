@@ -414,3 +414,82 @@ test "whatever fails, a layout takes effect once and whole" with scenarios {
     expect names_in("strays") == [] and names_in("inbox") == []
   })
 }
+
+test "a one-sided deed's missed front is laid out, rescanned, and laid out again" with scenarios {
+  with_tool(() => {
+    expect_run("A 1 2 3 5 | _ _.old _ _ _ A'", 3, "A: scan all of it")
+    expect shown("A") == """
+      deed: A
+      fronts: ? ? ? ? ?
+      backs: ? ? ? ? ?
+      unused: 2 4 6 8 10 12 14 16 18
+      # 2 held/A/unplaced/000000002-a2.tif page 1
+      # 4 held/A/unplaced/000000004-a3.tif page 2
+      # 6 held/A/unplaced/000000006-a4.tif page 3
+      # 8 held/A/unplaced/000000008-a5.tif page 5
+      # 10 held/A/unplaced/000000010-b1.tif no number
+      # 12 held/A/unplaced/000000012-b2.tif no number
+      # 14 held/A/unplaced/000000014-b3.tif no number
+      # 16 held/A/unplaced/000000016-b4.tif no number
+      # 18 held/A/unplaced/000000018-b5.tif no number
+
+      """
+
+    write_file(
+      "top/inbox/mine.layout",
+      "deed: A\n\n# The front of page 4 was missed.\nfronts: 2-6 ? 8\nbacks: 18-10\n",
+    )
+    expect_run("", 3, "A: scan sheet 4 again, because its layout lacks a side")
+    expect_run("A 4 | _.new A'", 0, "A: published, with 5 sheets.")
+    expect images_in("replaced/A") == "_.old"
+
+    write_file(
+      "top/inbox/first.layout",
+      "deed: A\nfronts: 2-6 25 8\nbacks: 18-14 12 10\nunused: 27\n",
+    )
+    write_file("top/inbox/second.layout", "deed: A\nfronts: 2-6 25\nbacks: 18-12\nunused: 8 10\n")
+    expect_run(
+      "",
+      3,
+      "A: layout refused, because it leaves no room for page 5, which scan 8 tells of.",
+    )
+    expect shown("A") == """
+      deed: A
+      fronts: 2 4 6 25 8
+      backs: 18 16 14 12 10
+      # 2 deeds/A/0001.tif page 1
+      # 4 deeds/A/0003.tif page 2
+      # 6 deeds/A/0005.tif page 3
+      # 8 deeds/A/0009.tif page 5
+      # 10 deeds/A/0010.tif no number
+      # 12 deeds/A/0008.tif no number
+      # 14 deeds/A/0006.tif no number
+      # 16 deeds/A/0004.tif no number
+      # 18 deeds/A/0002.tif no number
+      # 25 deeds/A/0007.tif page 4
+      # 27 replaced/A/000000027-b1.tif no number
+
+      """
+
+    expect names_in("deeds/A/layouts").size == 2 and images_in("replaced/A") == "_.new"
+    expect names_in("strays") == ["000000032-second.layout"]
+  })
+}
+
+test "a layout may come in the same backlog as its deed" with scenarios {
+  with_tool(() => {
+    scan("T/9 101 103 | 104 102 T/9'")
+    write_file("top/inbox/title.layout", "deed: T/9\nfronts: 2 4\nbacks: 8 6\nnumbers: mislead\n")
+    expect_run("", 0, "T/9: published, with 2 sheets.")
+    expect images_in("deeds/T%2F9") == "101 102 103 104"
+  })
+}
+
+test "a layout doesn't pair fronts and backs whose counts differ" with scenarios {
+  with_tool(() => {
+    scan("C _ _ _ | _ _ C'")
+    write_file("top/inbox/short.layout", "deed: C\nfronts: 2-6\nbacks: 10-8\n")
+    expect_run("", 3, "C: layout refused, because its fronts line has 3 sides")
+    expect names_in("deeds") == []
+  })
+}

@@ -44,3 +44,19 @@ cat top/deeds/LONG/*.tif | cmp - expected
 # Every file is shown in exactly one place.
 test "$(find top/deeds top/replaced -type f | wc -l)" = $((count * 2))
 test "$(find top/.store/scans -type f -links 2 | wc -l)" = $((count * 2))
+
+# A layout takes away every back of the long deed, and another puts them back.
+"$PROGRAM" top --show LONG > whole
+awk '/^backs:/ { wanted = $0; gsub(/[0-9]+/, "?", wanted); print wanted; sub(/^backs/, "unused") } 1' \
+  whole > top/inbox/fronts.layout
+status=0
+"$PROGRAM" top --once 2> log || status=$?
+test $status = 3
+grep -qF 'because its layout lacks a side' top/problems.txt
+test ! -e top/deeds/LONG
+
+cp whole top/inbox/whole.layout
+"$PROGRAM" top --once
+cat top/deeds/LONG/*.tif | cmp - expected
+"$PROGRAM" top --show LONG | cmp - whole
+test "$(find top/.store/scans -type f -links 2 | wc -l)" = $((count * 2 + 2))
