@@ -3,11 +3,37 @@ import ./companion { PageCount }
 import ./layout { Entry, Fault, Layout }
 import ./numbering
 import ./pages { Page }
+import ./scans { File }
 
 pub data Arrangement { slots: List<Page?>, unused: List<Page> = [], replaced: List<Page> = [] }
 
+// A scan is known by its files here, since its number may be ignored or believed again.
+pub spec fn times_among(scans: [Page], files: List<File>) -> Int {
+  scans.count(page => page.files == files)
+}
+
+pub spec fn times_placed(slots: [Page?], files: List<File>) -> Int {
+  slots.count(slot => slot is some(page) and page.files == files)
+}
+
+pub spec fn Arrangement.times_filed(self, files: List<File>) -> Int {
+  times_placed(@slots, files) + times_among(@unused, files) + times_among(@replaced, files)
+}
+
 // `current` has the deed's placed and set-aside scans.
 pub fn arrange(asked: Layout, current: [Page], replaced: [Page]) -> Arrangement {
+  claim if succeeds {
+    result.slots.size % 2 == 0 and every slot in result.slots {
+      if slot is some(page) { not page.is_spoiled() }
+    }
+  }
+
+  claim if succeeds {
+    every files: List<File> {
+      result.times_filed(files) == times_among(current, files) + times_among(replaced, files)
+    }
+  }
+
   shown = current + replaced
   var names = Names {
     current: current.map(page => page.serial()).sorted(),
@@ -30,7 +56,11 @@ pub fn arrange(asked: Layout, current: [Page], replaced: [Page]) -> Arrangement 
   }
 
   var sorted = Arrangement { slots: List.filled(fronts.size * 2, none) }
-  for page in shown {
+  for at, page in shown {
+    invariant every files: List<File> {
+      sorted.times_filed(files) == times_among(shown[..at], files)
+    }
+
     if places.get(page.serial()) is some(slot) {
       if page.is_spoiled() { fail Fault.spoiled(page.serial()) }
       if sorted.slots[slot] is not none { panic("two scans have one serial") }
@@ -84,6 +114,8 @@ fn Names.span(self, first: Size, last: Size) -> List<Size> {
 // `highest_page` is the highest that the deed's scans have told of, and `scans` are all that it
 // has.
 pub fn check_numbers(slots: [Page?], highest_page: PageCount, scans: [Page]) {
+  claim if succeeds { numbering.misfit(slots, highest_page) is none }
+
   with_totals = slots.filter_map(slot => slot).filter(page => page.total() is not none)
   if with_totals.first() is some(first)
       and with_totals.first_where(page => page.total() != first.total()) is some(other) {

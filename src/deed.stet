@@ -1,6 +1,6 @@
 // All that has been scanned of one deed. Each page is in one of its five lists.
 import json { Json }
-import ./arrangement
+import ./arrangement { times_among, times_placed }
 import ./companion { Mode, PageCount }
 import ./extent
 import ./layout { Fault, Layout }
@@ -56,6 +56,7 @@ pub fn Deed.is_complete(self) -> Bool {
 
 pub fn Deed.placed(self) -> List<Page> {
   claim every page: Page { result.count_of(page) == @slots.count_of(some(page)) }
+  claim every files: List<File> { times_among(result, files) == times_placed(@slots, files) }
 
   @slots.filter_map(slot => slot)
 }
@@ -283,17 +284,42 @@ pub fn Deed.add(edit self, reading: Reading) -> List<Page> {
   if one_sided.is_short(@slots, @highest_page) {
     @set_aside_backs()
     @trouble = :numbers_disagree
+  } else if @is_laid_out and numbering.misfit(@slots, @highest_page) is not none {
+    // Only a layout leaves holes inside a run of numbers, and an unnumbered page mustn't close one.
+    @reopen(was_wanted)
   }
 
-  // Only a layout leaves holes inside a run of numbers, and an unnumbered page mustn't close one.
-  if @is_laid_out and numbering.misfit(@slots, @highest_page) is not none { @reopen(was_wanted) }
-
   @settle(left_over)
+}
+
+spec fn Deed.times_filed(self, files: List<File>) -> Int {
+  times_placed(@slots, files)
+    + times_among(@separators, files)
+    + times_among(@replaced, files)
+    + times_among(@set_aside, files)
+    + times_among(@refused, files)
 }
 
 // Gives the deed just the sheets that a clerk asked for, in `file`. Returns the pages that have no
 // place in a complete deed, or fails with a Fault.
 pub fn Deed.lay_out(edit self, asked: Layout, file: File) -> List<Page> {
+  // A layout that's refused changes nothing, and one that's accepted is kept.
+  claim if fails { identical(self, old self) } else { @layouts == old @layouts + [file] }
+
+  // No scan is lost, and none is in two places.
+  claim if succeeds {
+    every files: List<File> {
+      @times_filed(files) + times_among(result, files) == (old self).times_filed(files)
+    }
+  }
+
+  // Unless the numbers are ignored, none is forgotten, and the deed isn't complete with a gap in
+  // them.
+  claim if succeeds and not asked.numbers_mislead and not (old self).ignores_numbers() {
+    @highest_page >= old @highest_page
+      and (not @is_complete() or numbering.has_no_gap(@slots, @highest_page))
+  }
+
   if @separators.is_empty() { fail Fault.unknown_deed }
   sorted = arrangement.arrange(asked, @placed() + @set_aside, @replaced)
 
@@ -323,6 +349,16 @@ pub fn Deed.lay_out(edit self, asked: Layout, file: File) -> List<Page> {
 
 // Once the deed is complete, nothing waits any longer. Returns the pages that are then strays.
 fn Deed.settle(edit self, left_over: [Page]) -> List<Page> {
+  claim every page: Page {
+    @times_held(page) + result.count_of(page)
+      == (old self).times_held(page) + left_over.count_of(page)
+  }
+
+  claim every files: List<File> {
+    @times_filed(files) + times_among(result, files)
+      == (old self).times_filed(files) + times_among(left_over, files)
+  }
+
   if not @is_complete() {
     @set_aside.extend(left_over)
     return []
@@ -548,6 +584,14 @@ fn Deed.set_aside_backs(edit self) {
 }
 
 fn Deed.reopen(edit self, was_wanted: [Bool]) {
+  require was_wanted.size <= @slots.size
+  claim @slots.size == old @slots.size and every at, slot in @slots {
+    slot == if at < was_wanted.size and was_wanted[at] { none } else { (old @slots)[at] }
+  }
+
+  claim if @is_complete() { @slots == old @slots }
+  claim every page: Page { @times_held(page) == (old self).times_held(page) }
+
   for at, is_reopened in was_wanted {
     if is_reopened and @slots[at].take() is some(page) {
       @set_aside.push(page)

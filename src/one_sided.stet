@@ -16,7 +16,7 @@ pub spec fn has_every_number(slots: [Page?], highest_page: Int) -> Bool {
   }
 }
 
-spec fn has_pages_up_to(slots: [Page?], last: Int) -> Bool {
+pub spec fn has_pages_up_to(slots: [Page?], last: Int) -> Bool {
   every number in 1..=last {
     any slot in slots { slot?.number() == number }
   }
