@@ -234,6 +234,11 @@ pub fn Deed.add(edit self, reading: Reading) -> List<Page> {
     has_every_number(@slots, @highest_page)
   }
 
+  // Nor is one that's held on its layout, unless none of the earlier pages stay.
+  claim if is_rescan and old @is_laid_out and (old @slots).has(none) and @is_complete() {
+    numbering.has_no_gap(@slots, @highest_page) or has_only(@slots, reading)
+  }
+
   // If the counts differ, or it isn't clear which are fronts, only its number can place a page.
   claim if not has_equal_counts(reading) { is_placed_by_number(old @slots, @slots) }
 
@@ -274,6 +279,7 @@ pub fn Deed.add(edit self, reading: Reading) -> List<Page> {
   @highest_page = max(told_before, highest_page_in(reading))
   @sheets_fed = max(@sheets_fed, sheets_fed_in(reading))
   was_wanted = @slots.map(slot => slot is none)
+  prove if is_rescan and (old @slots).has(none) { was_wanted.has(true) }
   left_over = @place_or_refuse(reading, told_before)
   @grow_to(@highest_page.ceil_div(2))
   if @is_complete() and @lacks_highest_page() {
@@ -377,6 +383,7 @@ fn Deed.settle(edit self, left_over: [Page]) -> List<Page> {
 
 // Returns the pages that were neither placed nor refused.
 fn Deed.place_or_refuse(edit self, reading: Reading, told_before: PageCount) -> List<Page> {
+  claim @is_laid_out == old @is_laid_out or has_only(@slots, reading)
   claim if any page in reading.pages() { has_other_total(old @slots, page) } {
     is_kept_apart(reading, old @slots, @slots)
   }
@@ -464,6 +471,10 @@ fn Deed.lacks_highest_page(self) -> Bool {
 
 fn Deed.add_passes(edit self, sides: Passes) -> List<Page> {
   claim @slots.size >= old @slots.size
+  claim @is_laid_out == old @is_laid_out or every slot in @slots {
+    if slot is some(page) { is_among(sides, page) }
+  }
+
   claim every slot in @slots {
     if slot is some(page) { (old @slots).has(slot) or is_among(sides, page) }
   }
@@ -530,6 +541,12 @@ fn Deed.follow(edit self, plan: Plan) -> List<Page> {
   claim @slots.size >= max(old @slots.size, plan.least_sheets * 2)
   claim if not plan.starts_over { keeps_good_scans(old @slots, @slots) }
   claim follows(plan.moves, old @slots, @slots)
+  claim if plan.starts_over {
+    follows(plan.moves, [], @slots)
+  } else {
+    @is_laid_out == old @is_laid_out
+  }
+
   claim every page: Page {
     @times_held(page) + result.count_of(page)
       == (old self).times_held(page) + placement.times_moved(plan.moves, page)
@@ -589,7 +606,7 @@ fn Deed.reopen(edit self, was_wanted: [Bool]) {
     slot == if at < was_wanted.size and was_wanted[at] { none } else { (old @slots)[at] }
   }
 
-  claim if @is_complete() { @slots == old @slots }
+  claim if @is_complete() { @slots == old @slots and not was_wanted.has(true) }
   claim every page: Page { @times_held(page) == (old self).times_held(page) }
 
   for at, is_reopened in was_wanted {
