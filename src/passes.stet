@@ -32,6 +32,7 @@ pub fn Pass.new(scanned: [Page], side: Side, ends_in_jam: Bool = false) -> Pass 
   var has_suspect = false, left_out_before = List<Int>()
   var before_stop = 0  // how many of `kept` the clerk may be feeding again
   for at, page in scanned {
+    // A second feed only takes the place of a first if it's good itself.
     invariant every done in scanned[..at] {
       if not done.is_spoiled() and done.number() is not none { has_good_scan(kept, done) }
     }
