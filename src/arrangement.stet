@@ -23,7 +23,7 @@ pub spec fn Arrangement.times_filed(self, files: List<File>) -> Int {
 // `current` has the deed's placed and set-aside scans.
 pub fn arrange(asked: Layout, current: [Page], replaced: [Page]) -> Arrangement {
   claim if succeeds {
-    result.slots.size % 2 == 0 and every slot in result.slots {
+    result.slots.size > 0 and result.slots.size % 2 == 0 and every slot in result.slots {
       if slot is some(page) { not page.is_spoiled() }
     }
   }

@@ -239,6 +239,10 @@ pub fn Deed.add(edit self, reading: Reading) -> List<Page> {
     numbering.has_no_gap(@slots, @highest_page) or has_only(@slots, reading)
   }
 
+  claim if is_rescan and old @is_laid_out and not @is_complete() {
+    @is_laid_out or has_only(@slots, reading)
+  }
+
   // If the counts differ, or it isn't clear which are fronts, only its number can place a page.
   claim if not has_equal_counts(reading) { is_placed_by_number(old @slots, @slots) }
 
@@ -295,6 +299,7 @@ pub fn Deed.add(edit self, reading: Reading) -> List<Page> {
     @reopen(was_wanted)
   }
 
+  prove if @is_complete() { @reaches(@highest_page) }
   @settle(left_over)
 }
 
@@ -311,6 +316,7 @@ spec fn Deed.times_filed(self, files: List<File>) -> Int {
 pub fn Deed.lay_out(edit self, asked: Layout, file: File) -> List<Page> {
   // A layout that's refused changes nothing, and one that's accepted is kept.
   claim if fails { identical(self, old self) } else { @layouts == old @layouts + [file] }
+  claim if succeeds { @is_complete() or (@is_laid_out and @slots.has(none)) }
 
   // No scan is lost, and none is in two places.
   claim if succeeds {
@@ -355,6 +361,7 @@ pub fn Deed.lay_out(edit self, asked: Layout, file: File) -> List<Page> {
 
 // Once the deed is complete, nothing waits any longer. Returns the pages that are then strays.
 fn Deed.settle(edit self, left_over: [Page]) -> List<Page> {
+  claim @slots == old @slots and (@is_complete() or @is_laid_out == old @is_laid_out)
   claim every page: Page {
     @times_held(page) + result.count_of(page)
       == (old self).times_held(page) + left_over.count_of(page)
