@@ -4,6 +4,7 @@ A watcher that turns a scanner's page files into one ordered folder for each dee
     stet build                # writes tmp/main
     tmp/main registry         # watches registry/inbox until it's stopped
     tmp/main registry --once  # deals with what's there, and exits with 3 if problems.txt isn't empty
+    tmp/main registry --show D-17  # prints a deed's layout, or exits with 1 if there's no such deed
 
 It exits with 1 if it can't go on, as on a full disk. It may be killed at any time, and the next run carries on.
 
@@ -12,7 +13,7 @@ Put each deed under its own separator sheet. Scan the whole stack's fronts, turn
 
 A marked separator can stay with the paper. While a deed is published, a separator with the same mark as its last marked one counts as unmarked. So to shorten such a deed on purpose, scan all of it under the other mark: `unnumbered` if it was last marked `afresh`, and `afresh` if it was last marked `unnumbered`. Then scan all of it once more under its own mark, so that its numbers are believed or ignored as they were before.
 
-A deed with no number on any back is taken to be one-sided, so its numbers have to run 1, 2, 3, up to any printed total. A two-sided deed whose backs' numbers aren't read needs `unnumbered`.
+A deed with no number on any back is taken to be one-sided, so its numbers have to run 1, 2, 3, up to any printed total. A two-sided deed whose backs' numbers aren't read needs `unnumbered`, or a layout with `numbers: mislead`.
 
 The scanner writes each image, such as `scan_0007.tif`, to `inbox/`, with a companion `scan_0007.txt`:
 
@@ -29,11 +30,11 @@ The scanner counts as having stopped when its counter restarts, its names change
 
 | In the folder | What it has |
 |-|-|
-| `deeds/CODE/` | A complete deed: `0001.tif`, `0001.txt`, `0002.tif` and so on, and its `separators/` |
+| `deeds/CODE/` | A complete deed: `0001.tif`, `0001.txt`, `0002.tif` and so on, its `separators/` and any `layouts/` |
 | `problems.txt` | What to scan again and why, strays, and any stack that isn't finished |
 | `held/CODE/` | The scans of a deed that isn't complete |
 | `replaced/CODE/` | Scans that later ones have replaced |
-| `strays/` | Files that belong to no deed, or may be another deed's, such as a rescan with a different printed total. Remove one to take it off the list |
+| `strays/` | Files that belong to no deed, or may be another deed's, such as a rescan with a different printed total, and refused layouts. Remove one to take it off the list |
 | `.store/` | Every file that has arrived, and the watcher's records. The folders above link to it |
 
 ## Try it
@@ -52,18 +53,73 @@ The back of the second sheet is missed, and then rescanned.
     tmp/main registry --once  # D-17: published, with 2 sheets.
     ls registry/deeds/D-17 registry/replaced/D-17
 
+## Laying out a deed by eye
+When the watcher can't tell what goes where, you can look at the scans and tell it, and rescan only what's really missing. This works for a held deed or a published one, and the watcher may keep running.
+
+Say that a one-sided deed has three sheets, and the front of the second was missed. The watcher takes page 3 for the second sheet's front, and asks for all of the deed.
+
+1. **Print its layout** to a file outside the inbox, with `tmp/main registry --show D-17 > D-17.layout`. Write the code as it's printed on the separator.
+
+       deed: D-17
+       fronts: 2 4 ?
+       backs: ? ? ?
+       unused: 6 8 10
+       # 2 held/D-17/0001.tif page 1
+       # 4 held/D-17/0003.tif page 3
+       # 6 held/D-17/unplaced/000000006-back1.tif no number
+       # 8 held/D-17/unplaced/000000008-back2.tif no number
+       # 10 held/D-17/unplaced/000000010-back3.tif no number
+
+   Each scan has a number of its own, which isn't its page number. `fronts` and `backs` both run from the top sheet, `?` is a side that's wanted, and `unused` has the scans that are set aside. The `#` lines say where to open each scan, and what was read on it.
+
+2. **Look at the scans, and edit the file.** Name each placed or unused scan once, and keep `unused` for those that don't belong. You may also name one from `replaced/`, to bring it back.
+
+       deed: D-17
+       fronts: 2 ? 4
+       backs: 10-6
+
+   `6-10` stands for the deed's placed and unused scans in that span, and `10-6` for the same downwards, which suits backs. Blank and `#` lines are skipped.
+
+3. **Move it to the inbox,** under any name that ends in `.layout`. The deed then has just those sheets. With no `?` it's published. With any it's held, even if it was published: `D-17: scan sheet 2 again, because its layout lacks a side.`
+
+4. **Scan just the sheets that are asked for,** in order, under an unmarked separator. If the scan is clean and the numbers then fit, the deed is published. Any other rescan is treated as usual, and may lead to all of the deed's being asked for. Then lay it out again.
+
+Unused scans go to `replaced/` once the deed is published. But if more sheets were scanned for it than it now has, they go to `strays/`, since they may be another deed's. Each accepted layout is kept in the deed's `layouts/`.
+
+A refused layout changes nothing. It goes to `strays/`, and the log and the problem list name the line or scan at fault. Hand in a mended one, and remove the stray.
+
+| It's refused if | What to do |
+|-|-|
+| A line can't be read, it has no sheet, or the deed is unknown | Start again from `--show` |
+| Its fronts and backs differ in count | Write `?` for each side that was missed |
+| It names a scan twice, or one that `--show` doesn't list | A stray, or a rescan that was refused for its total, can't be used |
+| It leaves out a placed or unused scan | A rescan may have come since, so run `--show` again |
+| It places a spoiled scan | Put that under `unused`, and write `?` |
+| Its pages differ in total, or their numbers couldn't fit however each `?` was filled | Check the order, and look for a missing sheet. Numbers and totals on earlier scans count too |
+
+If nothing is missing and the numbers themselves are wrong, as when the last one was misread, add the line `numbers: mislead`. That drops the last check. The deed's numbers are then ignored, in rescans too, until it's scanned under an `afresh` that counts.
+
 ## What's proved
-The proofs are about adding one scan of a deed to its record. Making pages from files, telling deeds apart, telling fronts from backs, and all work on the disk are only tested.
+The proofs are about adding one scan of a deed, or one layout, to its record. Making pages from files, telling deeds apart, telling fronts from backs, reading a layout, and all work on the disk are only tested.
+
+For a scan:
 
 - **Counts.** If a deed's fronts and backs differ in count, or it isn't clear which are which, a page is placed only by its own printed number. Second feeds aren't counted, and spotting them is only tested.
 - **No lost pages.** No page is lost or doubled: each is placed, kept as a separator, replaced, set aside, refused, or handed back as a stray.
 - **Missing pages.** A deed is handed to the code that publishes it only if both sides of each of its known sheets have a scan that isn't spoiled. A known sheet is never forgotten unless a separator says so, and the mark that a published deed had last doesn't. Counting unnumbered sheets, and their order, is only tested.
-- **Printed numbers.** Nor is a number or total on one of the deed's own pages forgotten, even if that scan is spoiled, replaced or set aside. The deed isn't complete until it has that many sides, and where its numbers were found to skip sides, a page with a number that high. The exception is one number in each scan that looks misread: the highest, on one page alone, and out of order or on the wrong side. A deed that was marked `unnumbered` has its numbers ignored. Which pages are its own is only tested if a number repeats, a separator is missed or repeated, or the turn isn't found.
+- **Printed numbers.** Nor is a number or total on one of the deed's own pages forgotten, even if that scan is spoiled, replaced or set aside. The deed isn't complete until it has that many sides, and where its numbers were found to skip sides, a page with a number that high. The exception is one number in each scan that looks misread: the highest, on one page alone, and out of order or on the wrong side. A deed that was marked `unnumbered`, or laid out with `numbers: mislead`, has its numbers ignored. Which pages are its own is only tested if a number repeats, a separator is missed or repeated, or the turn isn't found.
 - **One-sided deeds.** After a scan, a deed that has numbers on its placed pages, but on none of the backs, is complete only if it has every number from 1 up to the highest number or total that it knows of. That they're in order, and that all of it is asked for otherwise, is only tested.
 - **Other deeds' totals.** If the placed pages have totals and a rescan has one that none of them has, either nothing from it is placed, or it has as many backs as fronts and none of the earlier pages stay. That the second happens only for a longer scan of the whole deed, and that refused scans become strays, is only tested. A mark that starts the deed afresh isn't covered.
 - **Spoiled scans.** A spoiled scan is never placed, and a spoiled second feed never drives out a good numbered page. After a rescan that's spoiled, or whose sides are in doubt, each side that had a good scan still has one, with the same number. That doesn't cover a separator that starts the deed afresh, or a rescan that shows more sheets or a page number that the deed doesn't have. A one-sided deed whose numbers show a gap is only sure to keep its fronts.
+- **A deed that's held on its layout** isn't completed by a rescan with a gap in its numbers, unless none of the earlier pages stay. That a clean rescan does fill it is only tested.
 
-A watcher that placed nothing would keep all of those, so that deeds do get published is only tested. So is that a page goes in the right place, and that a scan which is filed as replaced really was.
+For a layout:
+
+- **All or nothing.** One that's refused leaves the record as it was, and one that's accepted is kept in it. That it takes effect just once, even across a crash, is only tested.
+- **No lost scans.** No scan is lost or doubled: each stays in the record once, or is handed back as a stray. None that's spoiled is placed.
+- **No gap.** Unless the deed's numbers are ignored, the highest page that its scans have told of isn't forgotten, and it's complete only if it has a side for that page and for each placed number and total. If any placed page has a number, then either every number up to those is there, or a back has a number and each numbered page is on the side that its number says. When the numbers are ignored, that the totals agree, that numbers which skip sides are in order, and that a layout with a `?` could still fit are only tested.
+
+A watcher that placed nothing, and refused every layout, would keep all of those, so that deeds do get published is only tested. So is that a page goes in the right place, and that a scan which is filed as replaced really was.
 
 ## What's checked as it runs
 Before each batch is saved, the watcher checks that every file in it is in exactly one place, and stops if it isn't.
@@ -86,11 +142,17 @@ src/paper.tests compares the results with a model of the paper, in eight styles 
 | One mishap in a rescan of any sheets of a published deed, under its last mark | It stays published, with the same result as under an unmarked separator |
 | One mishap in a rescan of sheets with another deed's total | None is placed, and they all end up as strays |
 | Any numbering, with no mishap | Doing what the list suggests publishes the deed |
+| Two mishaps among a deed's own sheets, and then a layout by eye | Only the sheets that lack a good scan are asked for, and it's published as it is on paper |
+| One such mishap, a layout, and one mishap in the rescan | It's published as it is on paper |
 
-src/main.tests tries a kill, a power cut and a failing disk while deeds are published, replaced and withdrawn. It also checks that each image of a generated scan can be found in exactly one place. The scripts in test/ use real files and signals.
+src/numbering.tests checks, for layouts of up to three sheets, that their numbers are accepted just if a clean scan with the wanted sides filled would be published. src/clerk.tests mixes generated scans and layouts, and checks that each file stays in one place and that no gap is published.
+
+src/main.tests tries a kill, a power cut and a failing disk while deeds are published, replaced, withdrawn and laid out. It also checks that each image of a generated scan can be found in exactly one place. The scripts in test/ use real files and signals.
 
 ## Limits
 No program can see a fault that leaves no trace, such as a last or unnumbered sheet that's missed in both passes, a deed that loses one sheet's front and another's back with no number to show it, a blurred scan that arrives as a sound unnumbered page, or a separator that's missed in both passes where no number shows it. Nor can it tell another deed's sheet by its total if they have the same one, or either has none.
+
+A layout is taken on trust wherever no number contradicts it, so it can leave out an unnumbered sheet or put one in the wrong place.
 
 Two kinds of fault leave a trace that the watcher doesn't act on:
 - **A skip in the counter during a long stop is ignored,** since a scanner may skip at a jam or a new job. If both sides of a stack's last sheet are lost around the turn, its deed can be published without them.
