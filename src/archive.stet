@@ -32,6 +32,9 @@ pub fn finish_taking(top: io.Folder, newest: File) {
       top.remove("inbox/{entry.name}")
     }
   }
+
+  // If the last run was killed in that rename, a power cut could still bring the name back.
+  top.sync("inbox")
 }
 
 // Keeps the counter, and cuts an image's name and its companion's at the same place.
