@@ -403,7 +403,8 @@ test "whatever fails, a layout takes effect once and whole" with scenarios {
     if each(false, true) { main_host().power_loss() }
     expect images_in("deeds/A") == "1.new 2"
       or images_in("deeds/A") == if is_whole { "1 2" } else { "" }
-    expect shown("A") == before or shown("A").starts_with("deed: A\nfronts: 2\n")
+    meanwhile = shown("A")
+    expect meanwhile == before or meanwhile.starts_with("deed: A\nfronts: 2\n")
 
     expect run_once() == if is_whole { 0 } else { 3 }
     main_host().power_loss()
