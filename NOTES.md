@@ -1,6 +1,6 @@
 # Notes
 ## Open questions
-- **Should a layout outlast a faulty rescan?** Other rescans follow the usual rules, and some of those ask for the whole deed, as when a one-sided deed's missing page comes again without its back. The clerk then has to lay the deed out again.
+- **Should a blank side be left out even where the deed's numbers count it as a page?** That's a side with `page: 2` as well as `blank: yes`, or the blank in `1, blank, 3, 4` or `1 of 4, 2 of 4, 3 of 4, blank`. It may be a faint page, and without it the published numbers would show a page missing. So rules 3, 6 and 11 outrank leaving it out, and it stays in the deed.
 
 ## Rules that always hold
 1. Fronts and backs are never paired by position when their counts differ.
@@ -9,11 +9,13 @@
 4. A spoiled scan never takes the place of a good one.
 5. A crash or a power cut loses no scan, and nobody ever sees half a deed's folder.
 6. A one-sided deed isn't published while a number or total shows that a page is missing, unless its numbers are ignored.
-7. Using its marked separator again never makes a published deed shorter.
+7. Using its marked separator again never makes a published deed shorter, counting in sheets.
 8. A rescanned page with another deed's total never goes in among this deed's pages.
 9. A layout takes effect once and whole, even across a crash, or changes no deed.
 10. After any layout, every scan is still in exactly one place.
 11. Unless a deed's numbers are ignored, no layout publishes it while a number or total shows a missing page.
+12. The pages that are published keep their order.
+13. A deed with no blank side is published with every side.
 
 ## Other rules
 Files
@@ -23,6 +25,7 @@ Files
 - An image is known by its extension (bmp, gif, jp2, jpeg, jpg, pbm, pdf, pgm, png, pnm, ppm, tif, tiff, webp), and isn't looked into. Its companion may be `a.txt` or `a.tif.txt`.
 - Up to nine digits at the end of a name are the counter. If it skips while the scanner keeps running, those pages count as lost. A skip during a long stop is ignored. A skip of up to nine pages is allowed one more pause for each before the scanner counts as having stopped. Names mustn't end in a time of day.
 - A scan is spoiled if its image is empty or missing, or its companion is missing, over 64 KiB, not UTF-8, gives two marks or has a line with no colon. Other keys are ignored, and a `page:` that isn't from 1 to 99,999 counts as unnumbered.
+- `blank: yes` isn't a mark, so it can go with a `page:` or be repeated. Its key may be in capitals, but its value may not. A scan that a version without blank sides took in isn't blank, even if its stack wasn't finished.
 - A code is one word, and is percent-encoded in folder names, where it has to fit in 255 bytes.
 
 Deeds
@@ -31,7 +34,7 @@ Deeds
 - A printed number that nothing contradicts is believed.
 - A clerk may overrule earlier scans, by a mark or a layout. That trusts the clerk to have all of the deed's paper.
 - While a deed is published, a separator with the same mark as its last marked one counts as unmarked. A first mark, a different mark, and any mark on a held deed start it afresh.
-- Printed numbers have to count every side from 1, or else run 1, 2, 3 over the numbered pages with none missing. Blank backs are published too.
+- Printed numbers have to count every side from 1, or else run 1, 2, 3 over the numbered pages with none missing.
 - A deed with no number on any back is one-sided, so only the second way will do, up to any printed total. Otherwise all of it is asked for, and its numbered fronts stay placed meanwhile. A two-sided deed whose backs' numbers aren't read needs `unnumbered` or `numbers: mislead`. This doesn't apply while a back is still wanted, or if no placed page has a number. A deed that's already published stays so until it's scanned again.
 - In the bottom deed of a stack, the turn is found from odd and even numbers, or from a stop. If neither shows it, or the numbers rise all the way to the only stop and may all be fronts, as in `1, 3, 4`, a stop and a blank, the whole deed is asked for.
 - A scan just before a stop is replaced if its number comes again straight after, or if it has no number and its neighbors leave no room for it. But if both passes have such a scan between the same two sheets, it may be a sheet of its own, and nothing is placed.
@@ -53,6 +56,12 @@ Deeds
 - A stray scan or a misread number can make a deed look longer than it is. So unless placed pages or a new layout vouch for its length, the problem list says to scan it `afresh` if it's shorter.
 - Scans that were set aside count as replaced once the deed is complete. But if more sheets went through under its separator without a stop than it turns out to have, they all become strays, since some may be another deed's.
 
+Blank sides
+- A published deed leaves its blank sides out, and files them in `replaced/`, unless all of its sides are blank. They're scanned, counted, paired, replaced, asked for and laid out like any others.
+- A blank side with a page number stays. And unless the placed pages bear every number up to the highest page that was told of, that many sides stay, from the first. Neither applies while the deed's numbers are ignored.
+- A blank side leaves `replaced/` again when its deed is held, or it's published or becomes a stray.
+- `--show` says `blank` only of a scan that isn't spoiled and has no number.
+
 Layouts
 - `--show` prints the deed as it was last assembled. It gives a scan's printed number even while the deed's numbers are ignored, unless a version without layouts ignored it.
 - A layout takes effect after each deed's scan whose separator's back came before it, and before the others. A mark that counted as unmarked when its separator's front was scanned still does.
@@ -61,6 +70,7 @@ Layouts
 - Pages with no total don't differ in total from any. A layout that places no numbered page only needs as many sides as the highest page that was told of.
 - A rescan is clean if nothing in it is spoiled, and its fronts and backs could be paired by position. It replaces both sides of each sheet that a layout asked for, but a numbered page only with the same number.
 - A clean rescan still fills a layout after other rescans, unless one of them set all of its pages aside. No rescan fills a `?` so that the numbers could no longer fit.
+- A layout needn't outlast a faulty rescan. If that asks for the whole deed, the clerk lays it out again.
 
 Folders
 - A deed's folder is rebuilt whenever the deed is scanned again, and may be after a crash, even if it was taken away. Anything that was added to it is then removed.
