@@ -1,7 +1,6 @@
 // Every file that has ever arrived. A file gets here by one rename and is never changed or removed,
 // so a crash can't lose it, and a restarted counter can't overwrite it.
 import io
-import ./companion { Label }
 import ./scans { Content, File, Scan }
 
 const files_per_folder = 1000
@@ -62,25 +61,26 @@ pub fn files_since(top: io.Folder, first: Size) -> List<File> {
 
 pub fn examine(top: io.Folder, file: File) -> Scan {
   stat = top.stat(path_of(file)) else fail top.error(path_of(file), :missing)
+  written = stat.modified.moment()
   content: Content = match if stat.kind is :file { scans.kind_of(file.name) } else { :other } {
     :image => if stat.size == 0 { :empty_image } else { :image }
-    :companion => :companion(read_label(top, file))
+    :companion => return read_companion(top, file, written)
     :other if stat.kind is :file and scans.is_layout(file.name) => :layout(read_layout(top, file))
     :other => :other
   }
 
-  Scan { file, written: stat.modified.moment(), content }
+  Scan { file, written, content }
 }
 
-fn read_label(top: io.Folder, file: File) -> Label {
+fn read_companion(top: io.Folder, file: File, written: Moment) -> Scan {
   contents = top.read(
     path_of(file),
     max_companion_bytes,
   ) catch io.Error { reason: :too_large, .. } {
-    return :unreadable
+    return Scan { file, written, content: :companion(:unreadable) }
   }
 
-  companion.parse(contents)
+  Scan.of_companion(file, written, contents)
 }
 
 type NotText {}

@@ -1,5 +1,6 @@
 import file_details
 import system { FakeDisk }
+import ./companion
 
 with Fs, Disk, FileInfo, FileControl = FakeDisk.new()
 

@@ -1,5 +1,5 @@
 // Reads the text file that comes with each image. Its lines look like `page: 3`, `page: 3 of 8`,
-// `separator: D-17` or `separator: D-17 back`.
+// `separator: D-17`, `separator: D-17 back` or `blank: yes`.
 import json { Json }
 
 // A deed has a place for every page up to its highest number, so a misread one has to be bounded.
@@ -28,7 +28,7 @@ const max_file_name_bytes = 255
 pub fn parse(contents: [u8]) -> Label {
   text = contents.utf8() else return :unreadable
   var label = Label.unmarked
-  for line in text.trim_prefix("\u{feff}").lines() {
+  for line in lines_of(text) {
     found = parse_line(line)
     if found is :unmarked { continue }
     if label is not :unmarked { return :unreadable }
@@ -38,12 +38,24 @@ pub fn parse(contents: [u8]) -> Label {
   label
 }
 
+// This is apart from the label, since it has no say in where a page goes.
+pub fn says_blank(contents: [u8]) -> Bool {
+  text = contents.utf8() else return false
+  lines_of(text).any(line => key_and_words(line) is some((key, ["yes"])) and key == "blank")
+}
+
+fn lines_of(text: Str) -> List<Str> { text.trim_prefix("\u{feff}").lines() }
+
+fn key_and_words(line: Str) -> (Text, List<Str>)? {
+  (key, value) = line.cut(':')
+  (key.trim().lower_ascii(), (try value).words().list())
+}
+
 fn parse_line(line: Str) -> Label {
   if line.is_blank() { return :unmarked }
-  (key, some(value)) = line.cut(':') else return :unreadable
-  words: List<Str> = value.words().list()
+  (key, words) = key_and_words(line) else return :unreadable
   if words.is_empty() { return :unmarked }
-  match key.trim().lower_ascii() {
+  match key {
     "page" => if parse_printed(words) is some(printed) { :numbered(printed) } else { :unmarked }
     "separator" => :separator(parse_separator(words) else return :unreadable)
     else => :unmarked

@@ -35,3 +35,15 @@ test "a code can't leave its folder" (code: Text) {
     expect not name.is_empty() and not name.starts_with(".") and not name.contains("/")
   }
 }
+
+test "a side is blank if any line says so, and that isn't a second mark" {
+  text = each("blank: yes", "\u{feff} BLANK :yes \r\n", "blank: no\nblank: yes\nblank: yes\n")
+  expect says_blank(text) and parse(text) == :unmarked
+  expect says_blank("{text}\npage: 3") and parse("{text}\npage: 3") == parse("page: 3")
+  expect parse("{text}\nseparator: D back") == parse("separator: D back")
+}
+
+test "any other value is ignored" {
+  text = each("", "blank:", "blank: no", "blank: YES", "blank: yes please", "blanks: yes")
+  expect not says_blank(text) and parse(text) == :unmarked
+}

@@ -5,6 +5,7 @@
 //   A:mode   a front with a word after its code          3!  a page whose image is empty
 //   |        a stop                                      ~   a page that the counter shows was lost
 //
+// A - after any of them, as in _- or 3-, adds `blank: yes` to the companion.
 // A word can end in a tag, such as 3.new, to tell two scans apart.
 import ./companion
 import ./deed { Deed }
@@ -14,6 +15,7 @@ import ./scans { File, Scan }
 
 pub fn companion_text(word: Str) -> Text? {
   mark = word.cut('.').0.trim_chars("!")
+  if mark.strip_suffix("-") is some(rest) { return "{try companion_text(rest)}blank: yes\n" }
   if mark == "?" { return none }
   if mark == "_" { return "" }
   if mark.bytes[0].is_digit() { return "page: {mark.replace("/", " of ")}\n" }
@@ -35,6 +37,7 @@ pub fn scanned(words: Str, first_serial: Size = 0) -> List<Page> {
       label: if companion_text(word) is some(text) { companion.parse(text) } else { :unreadable },
       has_image: not word.contains("!"),
       gap,
+      is_blank: companion.says_blank(companion_text(word) else ""),
     })
 
     gap = :unbroken
@@ -62,7 +65,7 @@ pub fn delivered(words: Str, per_page: Duration = 1s) -> List<Scan> {
 
     text = companion_text(word) else continue
     file = File { serial: files.size, name: "{counter}.txt" }
-    files.push(Scan { file, written: now, content: :companion(companion.parse(text)) })
+    files.push(Scan.of_companion(file, now, text))
   }
 
   files

@@ -18,6 +18,7 @@ pub data Page is Json {
   has_image: Bool,
   gap: Gap = :unbroken,
   ignored: Printed? = none,  // what the label said, if its deed's numbers weren't believed
+  is_blank: Bool = false,
 }
 
 // The image comes first, if there is one.
@@ -112,6 +113,7 @@ fn page_of(parts: [Scan]) -> Page {
     written: parts[0].written,
     label: if parts.last()?.content is some(:companion(label)) { label } else { :unreadable },
     has_image: parts[0].content is :image,
+    is_blank: parts.any(part => part.says_blank),
   }
 }
 

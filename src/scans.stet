@@ -14,7 +14,17 @@ pub fn File.from_unique_name(unique_name: Str) -> File? {
 
 pub type Content = image | empty_image | companion(Label) | layout(Text) | other
 
-pub data Scan is Json { file: File, written: Moment, content: Content }
+pub data Scan is Json {
+  file: File,
+  written: Moment,
+  content: Content,
+  says_blank: Bool = false,  // It's a companion, and calls its side blank.
+}
+
+pub fn Scan.of_companion(file: File, written: Moment, contents: [u8]) -> Scan {
+  content: Content = :companion(companion.parse(contents))
+  Scan { file, written, content, says_blank: companion.says_blank(contents) }
+}
 
 pub Content is Json
 

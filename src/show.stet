@@ -26,7 +26,7 @@ pub fn layout_of(shown: Deed) -> Text {
 
 fn describe(page: Page) -> Text {
   if page.is_spoiled() { return "spoiled" }
-  printed = page.printed() else return "no number"
+  printed = page.printed() else return if page.is_blank { "blank" } else { "no number" }
   if printed.total is some(total) {
     "page {printed.number} of {total}"
   } else {

@@ -53,3 +53,19 @@ test "a scan with no image goes by its companion, and a file's name can't forge 
 test "a number is shown even if it's ignored" {
   expect shown_after("A:unnumbered 101 | 102 A'").ends_with("0002.tif page 102\n")
 }
+
+test "a blank side is listed like any other, and called blank unless there's more to say" {
+  expect shown_after("A 1 3- 5 | _- _-! 2 A'") == """
+    deed: A
+    fronts: 2 4 6
+    backs: 12 ? 8
+    unused: 10
+    # 2 held/A/0001.tif page 1
+    # 4 held/A/0003.tif page 3
+    # 6 held/A/0005.tif page 5
+    # 8 held/A/0006.tif blank
+    # 10 held/A/unplaced/000000010-2.tif spoiled
+    # 12 held/A/0002.tif page 2
+
+    """
+}
