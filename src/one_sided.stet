@@ -64,7 +64,7 @@ fn has_too_few_sheets(slots: [Page?], highest_page: PageCount) -> Bool {
   highest_page > slots.size / 2
 }
 
-fn runs_up_to(slots: [Page?], last: PageCount) -> Bool {
+pub fn runs_up_to(slots: [Page?], last: PageCount) -> Bool {
   claim result == has_pages_up_to(slots, last)
 
   var numbers = Set<Int>()
