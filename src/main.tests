@@ -494,3 +494,113 @@ test "a layout doesn't pair fronts and backs whose counts differ" with scenarios
     expect names_in("deeds") == []
   })
 }
+
+test "blank backs are filed in replaced/, and one that's rescanned takes its place" with scenarios {
+  with_tool(() => {
+    expect_run("A 1 2 3 | _-.c _-.b _-.a A'", 0, "A: published, with 3 sheets.")
+    expect names_in("deeds/A").join(" ")
+      == "0001.tif 0001.txt 0002.tif 0002.txt 0003.tif 0003.txt separators"
+    expect images_in("deeds/A") == "1 2 3" and text_of("deeds/A/0002.txt") == "page: 2\n"
+    expect images_in("replaced/A") == "_-.c _-.b _-.a" and names_in("replaced/A").size == 6
+    expect shown("A") == """
+      deed: A
+      fronts: 2 4 6
+      backs: 12 10 8
+      # 2 deeds/A/0001.tif page 1
+      # 4 deeds/A/0002.tif page 2
+      # 6 deeds/A/0003.tif page 3
+      # 8 replaced/A/000000008-b1.tif blank
+      # 10 replaced/A/000000010-b2.tif blank
+      # 12 replaced/A/000000012-b3.tif blank
+
+      """
+
+    expect_run("A 2.new | _ A'", 0, "A: published, with 3 sheets.")
+    expect images_in("deeds/A") == "1 2.new _ 3" and images_in("replaced/A") == "2 _-.c _-.b _-.a"
+    expect shown("A") == """
+      deed: A
+      fronts: 2 18 6
+      backs: 12 20 8
+      # 2 deeds/A/0001.tif page 1
+      # 4 replaced/A/000000004-a3.tif page 2
+      # 6 deeds/A/0004.tif page 3
+      # 8 replaced/A/000000008-b1.tif blank
+      # 10 replaced/A/000000010-b2.tif blank
+      # 12 replaced/A/000000012-b3.tif blank
+      # 18 deeds/A/0002.tif page 2
+      # 20 deeds/A/0003.tif no number
+
+      """
+  })
+}
+
+test "a deed that's held or all blank shows every side, and a separator is never blank"
+    with scenarios {
+  with_tool(() => {
+    scan("B _")
+    write_file("top/inbox/a2.txt", "blank: no\n")
+    scan("~ ~ 1/3 3/3 C _- D 1 3 | _- 2! D' _- C' _- 2/3 _- B'-")  // This goes on from a3.
+    expect_run("", 3, "D: scan sheet 1 (pages 1-2) again")
+    expect images_in("deeds/B") == "_ 1/3 2/3 3/3" and images_in("deeds/B/separators") == "B B'-"
+    expect shown("B") == """
+      deed: B
+      fronts: 2 4 6
+      backs: 32 30 28
+      # 2 deeds/B/0001.tif no number
+      # 4 deeds/B/0002.tif page 1 of 3
+      # 6 deeds/B/0004.tif page 3 of 3
+      # 28 replaced/B/000000028-b6.tif blank
+      # 30 deeds/B/0003.tif page 2 of 3
+      # 32 replaced/B/000000032-b8.tif blank
+
+      """
+
+    expect images_in("deeds/C") == "_- _-" and names_in("replaced") == ["B"]
+    expect shown("C")
+      == "deed: C\nfronts: 10\nbacks: 24\n# 10 deeds/C/0001.tif blank\n# 24 deeds/C/0002.tif blank\n"
+
+    expect images_in("held/D") == "1 3 _-"
+    expect shown("D") == """
+      deed: D
+      fronts: 14 16
+      backs: ? 18
+      unused: 20
+      # 14 held/D/0001.tif page 1
+      # 16 held/D/0003.tif page 3
+      # 18 held/D/0004.tif blank
+      # 20 held/D/unplaced/000000020-b2.tif spoiled
+
+      """
+  })
+}
+
+test "a blank side leaves replaced/ when its deed is held, it's published or it's a stray"
+    with scenarios {
+  with_tool(() => {
+    expect_run("A 1 3 | _- 2 A'", 0, "A: published")
+    expect images_in("replaced/A") == "_-"
+    (rescan, exit_code, folder, images) = each(
+      ("A 5 | A'", 3, "held/A", "1 2 3 _- 5"),
+      ("A 5 | 6 A'", 0, "deeds/A", "1 2 3 _- 5 6"),
+      ("A:afresh _ | A'", 3, "held/A/unplaced", "1 3 _- 2 _"),
+      ("A:afresh _ | _ A'", 3, "strays", "1 3 _- 2"),
+    )
+
+    expect_run(rescan, exit_code, "A: ")
+    expect images_in(folder) == images and names_in("replaced/A") == []
+  })
+}
+
+test "a stray that someone has moved to replaced/ stays there" with scenarios {
+  with_tool(() => {
+    expect_run("_.stray A 1 | _- A'", 3, "A: published")
+    main_host()
+      .run_function(
+        () => io.rename("top/strays/000000000-a1.tif", "top/replaced/A/000000000-a1.tif") catch e {
+          panic("{e}")
+        }
+      )
+    expect_run("A 1.new | _ A'", 3, "A: published")
+    expect images_in("replaced/A") == "_.stray 1 _-"
+  })
+}

@@ -71,13 +71,15 @@ fn Office.save(edit self) {
   shelves.create(@top)
   if @state.changed.is_empty() and @state.new_strays.is_empty() { return }
 
+  strays = @state.new_strays.map(stray => stray.file)
+  stray_names = shelves.unique_names(strays)
   for code, changed in @state.changed {
     @top.save("{records}/{code}", json.encode(changed))
-    shelves.shelve(@top, changed)
+    shelves.shelve(@top, changed, stray_names)
     Log.line("{system.unquoted_line(problems.outcome(changed))}")
   }
 
-  shelves.shelve_strays(@top, @state.new_strays.map(stray => stray.file))
+  shelves.shelve_strays(@top, strays)
   for stray in @state.new_strays {
     :refused_layout(refused) = stray.reason else continue
     Log.line("{system.unquoted_line(problems.refusal(stray.file, refused))}.")

@@ -3,6 +3,7 @@
 import file_details
 import io
 import ./archive
+import ./blanks
 import ./deed { Deed }
 import ./pages { Page }
 import ./scans { File }
@@ -14,32 +15,34 @@ pub fn create(top: io.Folder) {
   for name in ["deeds", "held", "replaced", "strays"] { top.make_folders(name) }
 }
 
-pub fn shelve(top: io.Folder, changed: Deed) {
+// `new_strays` has the unique names of the files that are about to go to strays/.
+pub fn shelve(top: io.Folder, changed: Deed, new_strays: Set<Text>) {
   // Nothing goes into deeds/ unless it's complete.
-  claim before publish(_, published) { published.is_complete() }
+  claim before publish(_, published, _) { published.is_complete() }
 
+  sides = blanks.part_sides(changed)
   if changed.is_complete() {
-    publish(top, changed)
+    publish(top, changed, sides.kept)
     withdraw(top, "held/{changed.code}")
   } else {
     withdraw(top, "deeds/{changed.code}")
-    install(top, changed, "held/{changed.code}")
+    install(top, changed, sides.kept, "held/{changed.code}")
   }
 
-  link_as_scanned(top, pages.files_of(changed.replaced), "replaced/{changed.code}")
-  if not changed.layouts.is_empty() { unlink_restored(top, changed) }
+  filed = pages.files_of(changed.replaced + sides.left_out)
+  link_as_scanned(top, filed, "replaced/{changed.code}")
+  unlink_restored(top, changed, filed, new_strays)
 }
 
-// A layout may have brought scans back from replaced/. What people have put there is left alone.
-fn unlink_restored(top: io.Folder, changed: Deed) {
+// A scan leaves replaced/ if a layout brings it back, or it's a blank side that's no longer left
+// out. Either may have become a stray since. What people have put there is left alone.
+fn unlink_restored(top: io.Folder, changed: Deed, filed: [File], new_strays: Set<Text>) {
   folder = "replaced/{changed.code}"
   if not top.exists(folder) { return }
-  still_replaced = Set.of(pages.files_of(changed.replaced).map(file => file.serial))
+  own = unique_names(changed.all_files())
+  staying = unique_names(filed)
   for name in top.list_names(folder) {
-    file = File.from_unique_name(name) else continue
-    if not still_replaced.has(file.serial)
-        and name == file.unique_name()
-        and top.exists(archive.path_of(file)) {
+    if not staying.has(name) and (own.has(name) or new_strays.has(name)) {
       top.remove("{folder}/{name}", durable: false)
     }
   }
@@ -47,19 +50,21 @@ fn unlink_restored(top: io.Folder, changed: Deed) {
   top.sync(folder)
 }
 
-fn publish(top: io.Folder, complete: Deed) { install(top, complete, "deeds/{complete.code}") }
+pub fn unique_names(files: [File]) -> Set<Text> { Set.of(files.map(file => file.unique_name())) }
+
+fn publish(top: io.Folder, complete: Deed, sides: [Page?]) {
+  install(top, complete, sides, "deeds/{complete.code}")
+}
 
 pub fn shelve_strays(top: io.Folder, files: [File]) { link_as_scanned(top, files, "strays") }
 
 // Builds the folder out of sight, and puts it in place in one step.
-fn install(top: io.Folder, shown: Deed, target: Str) {
+fn install(top: io.Folder, shown: Deed, sides: [Page?], target: Str) {
   top.remove_tree(staging)
   top.make_folders(staging)
-  for slot, filled in shown.slots {
-    page = filled else continue
-    for file in page.files {
-      link(top, file, "{staging}/{placed_name(shown, slot, file)}")
-    }
+  for at, side in sides {
+    page = side else continue
+    for file in page.files { link(top, file, "{staging}/{placed_name(sides, at, file)}") }
   }
 
   link_as_scanned(top, pages.files_of(shown.separators), "{staging}/separators")
@@ -72,23 +77,25 @@ fn install(top: io.Folder, shown: Deed, target: Str) {
   top.rename_new(staging, target)
 }
 
-fn placed_name(shown: Deed, slot: Size, file: File) -> Text {
-  digits = max(4, "{shown.slots.size}".size)
-  "{(slot + 1).zero_pad(digits)}.{scans.extension(file.name)}"
+fn placed_name(sides: [Page?], at: Size, file: File) -> Text {
+  digits = max(4, "{sides.size}".size)
+  "{(at + 1).zero_pad(digits)}.{scans.extension(file.name)}"
 }
 
 // Each placed, set-aside or replaced scan, and where it can be opened once the deed is shelved.
 pub fn locate(shown: Deed) -> List<(Page, Text)> {
   folder = "{if shown.is_complete() { "deeds" } else { "held" }}/{shown.code}"
+  sides = blanks.part_sides(shown)
   var found = List<(Page, Text)>()
-  for slot, filled in shown.slots {
-    page = filled else continue
-    found.push((page, "{folder}/{placed_name(shown, slot, page.files[0])}"))
+  for at, side in sides.kept {
+    page = side else continue
+    found.push((page, "{folder}/{placed_name(sides.kept, at, page.files[0])}"))
   }
 
+  filed = shown.replaced + sides.left_out
   found
     + shown.set_aside.map(page => (page, "{folder}/unplaced/{page.files[0].unique_name()}"))
-    + shown.replaced.map(page => (page, "replaced/{shown.code}/{page.files[0].unique_name()}"))
+    + filed.map(page => (page, "replaced/{shown.code}/{page.files[0].unique_name()}"))
 }
 
 // Renames the folder first, so that it's never seen half removed.

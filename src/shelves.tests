@@ -18,7 +18,7 @@ fn shelved_after(words: Str) -> Text {
   }
 
   create(top)
-  for _, changed in state.changed { shelve(top, changed) }
+  for _, changed in state.changed { shelve(top, changed, Set()) }
   images = top.walk("", folder => folder != ".store").filter(entry => entry.name.ends_with(".tif"))
   images.map(entry => "{entry.name.cut_last('/').0}={top.read_text(entry.name)}").join(" ")
 }
