@@ -1,5 +1,6 @@
 // A clerk lays out deeds. A page's image and its companion each take a serial, so in `A 1 3 | 2 A'`
 // the scans are 2, 4 and 6.
+import ./blanks
 import ./deed { Deed }
 import ./helpers { Office, Word, delivered, layout_file }
 import ./pages { Page }
@@ -283,10 +284,19 @@ fn shows_a_missing_page(sides: [Page]) -> Bool {
     or List.filled_by(sides.size, at => (sides[at].number() else at + 1) != at + 1).has(true)
 }
 
+// The same for a folder without its blank sides, where nothing shows which pages are backs.
+fn folder_shows_a_missing_page(folder: [Page]) -> Bool {
+  last = folder.map(page => page.least_pages()).max() else 0
+  List.filled_by(last, at => at + 1).any(number => {
+    not folder.any(page => page.number() == number)
+      and (number > folder.size or folder[number - 1].number() is not none)
+  })
+}
+
 test "whatever is scanned and laid out, each file is in one place, and no gap is published" (
   steps: Steps,
 ) {
-  var office = after(["A 1 2 3 | _ _ A'"])
+  var office = after([each("A 1 2 3 | _ _ A'", "A 1 2 | _- _- A'", "A 1 3 | _- 2 A'")])
   for step in steps {
     before = copy office.deeds
     office.take_step(step)
@@ -302,6 +312,8 @@ test "whatever is scanned and laid out, each file is in one place, and no gap is
 
     if office.record().is_complete() and not office.record().ignores_numbers() {
       expect not shows_a_missing_page(office.record().placed())
+      folder = blanks.part_sides(office.record()).kept.filter_map(side => side)
+      expect not folder_shows_a_missing_page(folder)
     }
   }
 }

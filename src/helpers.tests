@@ -114,6 +114,8 @@ pub table Word | text: Str {
   four         | "4/6"
   other_total  | "1/2"
   blank        | "_"
+  called_blank | "_-"
+  faint        | "2-"
   torn         | "?"
   empty        | "3!"
   stop         | "|"

@@ -604,3 +604,29 @@ test "a stray that someone has moved to replaced/ stays there" with scenarios {
     expect images_in("replaced/A") == "_.stray 1 _-"
   })
 }
+
+test "whatever fails as blank sides come and go, the next run leaves each in one place"
+    with scenarios {
+  set_time_limit(300s)
+  with_tool(() => {
+    expect_run("A _.a | _-.b A'", 0, "A: published")
+
+    // The layout takes the blank side out of replaced/, and the rescan puts another there.
+    is_held = each(true, false)
+    if is_held {
+      write_file("top/inbox/mine.layout", "deed: A\nfronts: 4\nbacks: ?\nunused: 2\n")
+    } else {
+      scan("A _-.c | _.d A'")
+    }
+
+    _ = simulate(() => run_once())
+    if each(false, true) { main_host().power_loss() }
+    expect images_in("deeds/A") == "_.a" or images_in("deeds/A") == if is_held { "" } else { "_.d" }
+
+    expect run_once() == if is_held { 3 } else { 0 }
+    main_host().power_loss()
+    folders = ["deeds/A", "held/A", "held/A/unplaced", "replaced/A"]
+    expect folders.map(folder => images_in(folder)).join(", ")
+      == if is_held { ", _-.b, _.a, " } else { "_.d, , , _.a _-.b _-.c" }
+  })
+}

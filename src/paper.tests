@@ -1,5 +1,6 @@
 // A model of the paper: real deeds go through a scanner that has mishaps, and what's published is
 // compared with the paper. Each page's tag says what it really is.
+import ./blanks
 import ./deed { Deed }
 import ./helpers { Office, delivered }
 import ./pages
@@ -677,4 +678,50 @@ test "that rescan may have a mishap too" {
       expect (first, second, trial.published("A")) == (first, second, sides)
     }
   }
+}
+
+// The sides whose bits are set in `mask` are called blank, whatever is printed on them.
+fn called_blank(sides: [Text], mask: Int) -> List<Text> {
+  List.filled_by(sides.size, at => {
+    if ((mask >> at) & 1) == 1 { sides[at].replace(".", "-.") } else { sides[at] }
+  })
+}
+
+// No number in these styles counts an unnumbered side, so only a side's own number keeps it.
+fn without_blanks(sides: [Text]) -> List<Text> {
+  if sides.all(side => side.contains("-")) { return sides }
+  sides.filter(side => not side.starts_with("_-"))
+}
+
+fn Trial.in_folder(self, code: Str) -> List<Text> {
+  record = @office.deeds.get(code) else panic("it was scanned")
+  @words_of(blanks.part_sides(record).kept.filter_map(side => side))
+}
+
+test "whichever sides are called blank, the others are published as they are on paper" {
+  paper = Paper { style: each(Style.all), sheets: each(1, 2, 3) }
+  for mask in 0..1 << (paper.sheets * 2) {
+    sides = called_blank(paper.sides("A"), mask)
+    var trial = Trial {}
+    trial.scan(both_passes([("A", sides)]))
+    expect trial.published("A") == sides and trial.in_folder("A") == without_blanks(sides)
+  }
+}
+
+test "calling sides blank changes nothing that's asked for or logged, whatever the mishap" (
+  paper: Paper,
+  mask: u8,
+  mishap: Mishap,
+  place: u8,
+) {
+  sides = called_blank(paper.sides("A"), mask)
+  var words = both_passes([("A", sides)]), trial = Trial {}, plain = Trial {}
+  suffer(edit words, mishap, place)
+  trial.scan(words)
+  plain.scan(words.map(word => word.replace("-", "")))
+  expect trial.office.deeds.values().map(known => problems.outcome(known))
+    == plain.office.deeds.values().map(known => problems.outcome(known))
+
+  _ = trial.finish("A", sides)
+  expect trial.published("A") == sides and trial.in_folder("A") == without_blanks(sides)
 }

@@ -1,16 +1,17 @@
 #!/bin/sh
-# Gives the built program, $PROGRAM, a large backlog: one stack of small deeds, and then one long
-# deed that lacks a back. DEEDS and SHEETS make it larger.
+# Gives the built program, $PROGRAM, a large backlog: one stack of small deeds, one long deed that
+# lacks a back, and one whose backs are blank. DEEDS and SHEETS make it larger.
 set -eu
 deeds=${DEEDS:-100}
 sheets=${SHEETS:-500}
 
 count=0
+series=
 # page COMPANION IMAGE
 page() {
   count=$((count + 1))
-  echo "$2" > "top/inbox/$count.tif"
-  echo "$1" > "top/inbox/$count.txt"
+  echo "$2" > "top/inbox/$series$count.tif"
+  echo "$1" > "top/inbox/$series$count.txt"
 }
 
 mkdir -p top/inbox
@@ -59,4 +60,17 @@ cp whole top/inbox/whole.layout
 "$PROGRAM" top --once
 cat top/deeds/LONG/*.tif | cmp - expected
 "$PROGRAM" top --show LONG | cmp - whole
+test "$(find top/.store/scans -type f -links 2 | wc -l)" = $((count * 2 + 2))
+
+# A long one-sided deed is published without its backs.
+page 'separator: ONE' separator
+for number in $(seq "$sheets"); do page "page: $number" "$number"; done
+series=back  # New names show the turn.
+for number in $(seq "$sheets"); do page 'blank: yes' blank; done
+page 'separator: ONE back' separator
+"$PROGRAM" top --once --pause 1h
+seq "$sheets" > expected
+cat top/deeds/ONE/*.tif | cmp - expected
+test "$(cat "top/deeds/ONE/$(printf %04d "$sheets").tif")" = "$sheets"
+test "$("$PROGRAM" top --show ONE | grep -c ' replaced/ONE/.* blank$')" = "$sheets"
 test "$(find top/.store/scans -type f -links 2 | wc -l)" = $((count * 2 + 2))
