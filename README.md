@@ -20,7 +20,8 @@ The scanner writes each image, such as `scan_0007.tif`, to `inbox/`, with a comp
 | The page | Its companion |
 |-|-|
 | a numbered page | `page: 3` or `page: 3 of 8` |
-| an unnumbered or blank page | empty |
+| an unnumbered page | empty |
+| a side that the scanner finds blank | `blank: yes` |
 | a separator's front | `separator: D-17` |
 | a separator's back | `separator: D-17 back` |
 | a front that says to forget the deed's earlier scans | `separator: D-17 afresh` |
@@ -30,12 +31,23 @@ The scanner counts as having stopped when its counter restarts, its names change
 
 | In the folder | What it has |
 |-|-|
-| `deeds/CODE/` | A complete deed: `0001.tif`, `0001.txt`, `0002.tif` and so on, its `separators/` and any `layouts/` |
+| `deeds/CODE/` | A complete deed without its blank sides: `0001.tif`, `0001.txt`, `0002.tif` and so on, its `separators/` and any `layouts/` |
 | `problems.txt` | What to scan again and why, strays, and any stack that isn't finished |
 | `held/CODE/` | The scans of a deed that isn't complete |
-| `replaced/CODE/` | Scans that later ones have replaced |
+| `replaced/CODE/` | Scans that later ones have replaced, and the blank sides that a published deed leaves out |
 | `strays/` | Files that belong to no deed, or may be another deed's, such as a rescan with a different printed total, and refused layouts. Remove one to take it off the list |
 | `.store/` | Every file that has arrived, and the watcher's records. The folders above link to it |
+
+## Blank sides
+A published deed leaves out each side whose companion says `blank: yes`. Its other pages are named `0001`, `0002` and so on with no gaps, and the blank ones are filed in `replaced/CODE/` under their stored names. Any other value is ignored, and so is the line on a separator.
+
+Blank sides are still scanned, counted and asked for. A held deed's folder shows them, and `--show` lists them among the fronts and backs, with `blank` in place of `no number`. If one is rescanned and is no longer called blank, it takes its place in the deed, and the later pages move up a number.
+
+A blank side stays in the published deed in two cases:
+- **Every side is blank,** so the folder would be empty.
+- **The deed's numbers count it as a page,** so they'd show a page missing without it. That's a side with a page number of its own, or the blank in `1, blank, 3, 4` or `1 of 4, 2 of 4, 3 of 4, blank`. It may be a faint page, so look at it. This doesn't apply while the deed's numbers are ignored.
+
+A deed that was published before blank sides were read stays as it is, and only its new scans can count as blank.
 
 ## Try it
 The back of the second sheet is missed, and then rescanned.
@@ -100,7 +112,7 @@ A refused layout changes nothing. It goes to `strays/`, and the log and the prob
 If nothing is missing and the numbers themselves are wrong, as when the last one was misread, add the line `numbers: mislead`. That drops the last check. The deed's numbers are then ignored, in rescans too, until it's scanned under an `afresh` that counts.
 
 ## What's proved
-The proofs are about adding one scan of a deed, or one layout, to its record. Making pages from files, telling deeds apart, telling fronts from backs, reading a layout, and all work on the disk are only tested.
+The proofs are about adding one scan of a deed, or one layout, to its record, and about choosing the sides that its folder shows. Making pages from files, telling deeds apart, telling fronts from backs, reading a layout, and all work on the disk are only tested.
 
 For a scan:
 
@@ -119,7 +131,14 @@ For a layout:
 - **No lost scans.** No scan is lost or doubled: each stays in the record once, or is handed back as a stray. None that's spoiled is placed.
 - **No gap.** Unless the deed's numbers are ignored, the highest page that its scans have told of isn't forgotten, and it's complete only if it has a side for that page and for each placed number and total. If any placed page has a number, then either every number up to those is there, or a back has a number and each numbered page is on the side that its number says. When the numbers are ignored, that the totals agree, that numbers which skip sides are in order, and that a layout with a `?` could still fit are only tested.
 
-A watcher that placed nothing, and refused every layout, would keep all of those, so that deeds do get published is only tested. So is that a page goes in the right place, and that a scan which is filed as replaced really was.
+For blank sides:
+
+- **Order.** Each placed side either stays or is left out, once, and those that stay keep their order.
+- **Only blanks.** A side is left out only if it's called blank and has no number that's believed. A deed keeps every side if it's held, has no blank side or has nothing else, and a complete one always keeps a page.
+- **No new gap.** For each page up to the highest that the deed knows of and has room for, either a page with that number stays, or every side up to that one does.
+- **They do go.** If a complete deed bears every number up to the highest that it knows of, or knows of none, and isn't all blank, no unnumbered blank side stays. That those after the highest page go in other deeds is only tested, and so are reading the line, and naming and filing the pages.
+
+A watcher that placed nothing, and refused every layout, would keep all of these rules, so that deeds do get published is only tested. So is that a page goes in the right place, and that a scan which is filed as replaced really was.
 
 ## What's checked as it runs
 Before each batch is saved, the watcher checks that every file in it is in exactly one place, and stops if it isn't.
@@ -144,13 +163,18 @@ src/paper.tests compares the results with a model of the paper, in eight styles 
 | Any numbering, with no mishap | Doing what the list suggests publishes the deed |
 | Two mishaps among a deed's own sheets, and then a layout by eye | Only the sheets that lack a good scan are asked for, and it's published as it is on paper |
 | One such mishap, a layout, and one mishap in the rescan | It's published as it is on paper |
+| Any sides called blank, in a deed of up to three sheets | It's published as it is on paper, without its unnumbered blank sides unless all are blank |
+
+It also tries generated blank sides with one mishap, and expects the same requests as if none were called blank.
 
 src/numbering.tests checks, for layouts of up to three sheets, that their numbers are accepted just if a clean scan with the wanted sides filled would be published. src/clerk.tests mixes generated scans and layouts, and checks that each file stays in one place and that no gap is published.
 
-src/main.tests tries a kill, a power cut and a failing disk while deeds are published, replaced, withdrawn and laid out. It also checks that each image of a generated scan can be found in exactly one place. The scripts in test/ use real files and signals.
+src/main.tests tries a kill, a power cut and a failing disk while deeds are published, replaced, withdrawn and laid out, and while blank sides go in and out of `replaced/`. It also checks that each image of a generated scan can be found in exactly one place. The scripts in test/ use real files and signals.
 
 ## Limits
 No program can see a fault that leaves no trace, such as a last or unnumbered sheet that's missed in both passes, a deed that loses one sheet's front and another's back with no number to show it, a blurred scan that arrives as a sound unnumbered page, or a separator that's missed in both passes where no number shows it. Nor can it tell another deed's sheet by its total if they have the same one, or either has none.
+
+The scanner is trusted about blank sides, so a faint page that no number tells of is left out if it's called blank. It's still in `replaced/`.
 
 A layout is taken on trust wherever no number contradicts it, so it can leave out an unnumbered sheet or put one in the wrong place.
 
