@@ -112,33 +112,38 @@ A refused layout changes nothing. It goes to `strays/`, and the log and the prob
 If nothing is missing and the numbers themselves are wrong, as when the last one was misread, add the line `numbers: mislead`. That drops the last check. The deed's numbers are then ignored, in rescans too, until it's scanned under an `afresh` that counts.
 
 ## What's proved
-The proofs are about adding one scan of a deed, or one layout, to its record, and about choosing the sides that its folder shows. Making pages from files, telling deeds apart, telling fronts from backs, reading a layout, and all work on the disk are only tested.
+The proofs are about adding one scan of a deed, or one layout, to its record, and about choosing the sides that its folder shows. A scan here is one trip through the scanner, so feeding a deed's separator again begins another.
+
+What comes before and after is only tested: matching each image with its companion, telling deeds apart, telling fronts from backs, reading a layout, and all work on the disk. So the rules below take a page's number, and whether it's spoiled or blank, on trust. REVIEWS.md has a case where those come from another page's companion.
 
 For a scan:
 
-- **Counts.** If a deed's fronts and backs differ in count, or it isn't clear which are which, a page is placed only by its own printed number. Second feeds aren't counted, and spotting them is only tested.
+- **Counts.** If a deed's fronts and backs differ in count, or it isn't clear which are which, a page is placed only by its own printed number. Pages that are taken for a jam's or for a second feed aren't counted, and picking them out is only tested.
 - **No lost pages.** No page is lost or doubled: each is placed, kept as a separator, replaced, set aside, refused, or handed back as a stray.
-- **Missing pages.** A deed is handed to the code that publishes it only if both sides of each of its known sheets have a scan that isn't spoiled. A known sheet is never forgotten unless a separator says so, and the mark that a published deed had last doesn't. Counting unnumbered sheets, and their order, is only tested.
-- **Printed numbers.** Nor is a number or total on one of the deed's own pages forgotten, even if that scan is spoiled, replaced or set aside. The deed isn't complete until it has that many sides, and where its numbers were found to skip sides, a page with a number that high. The exception is one number in each scan that looks misread: the highest, on one page alone, and out of order or on the wrong side. A deed that was marked `unnumbered`, or laid out with `numbers: mislead`, has its numbers ignored. Which pages are its own is only tested if a number repeats, a separator is missed or repeated, or the turn isn't found.
-- **One-sided deeds.** After a scan, a deed that has numbers on its placed pages, but on none of the backs, is complete only if it has every number from 1 up to the highest number or total that it knows of. That they're in order, and that all of it is asked for otherwise, is only tested.
-- **Other deeds' totals.** If the placed pages have totals and a rescan has one that none of them has, either nothing from it is placed, or it has as many backs as fronts and none of the earlier pages stay. That the second happens only for a longer scan of the whole deed, and that refused scans become strays, is only tested. A mark that starts the deed afresh isn't covered.
-- **Spoiled scans.** A spoiled scan is never placed, and a spoiled second feed never drives out a good numbered page. After a rescan that's spoiled, or whose sides are in doubt, each side that had a good scan still has one, with the same number. That doesn't cover a separator that starts the deed afresh, or a rescan that shows more sheets or a page number that the deed doesn't have. A one-sided deed whose numbers show a gap is only sure to keep its fronts.
-- **A deed that's held on its layout** isn't completed by a rescan with a gap in its numbers, unless none of the earlier pages stay. That a clean rescan does fill it is only tested.
+- **Missing pages.** A deed is handed to the code that publishes it only if both sides of each known sheet have a scan that isn't spoiled. Counting unnumbered sheets, and their order, is only tested.
+- **Known sheets.** A sheet is never forgotten, unless a mark starts the deed afresh. A deed's last mark doesn't do that while the deed is published. But it can as soon as the deed is held, even by an earlier feed in the same stack (see REVIEWS.md).
+- **Printed numbers.** Unless a deed's numbers are ignored or it's started afresh, the highest number or total on its own pages is remembered, even from a scan that's spoiled, replaced or set aside. The deed isn't complete until it has that many sides. If its numbers were found to skip sides, it also needs a page with a number that high. Two things aren't covered:
+  - A scan's highest number may be dropped as a misread, if only one page has it and it's out of order or on the wrong side. Any even number on a front, or odd one on a back, counts as on the wrong side. So the proof leaves out the last page of a one-sided deed numbered 1 to 4 with no total.
+  - Which pages are the deed's own is only tested if a number repeats, a separator is missed or repeated, or the turn isn't found.
+- **One-sided deeds.** If a deed's placed pages have numbers, but none on a back, it's complete only if it has every number from 1 up to the highest number or total that it remembers. It's only tested that they're in order, and that the whole deed is asked for if one is missing.
+- **Other deeds' totals.** If the placed pages have totals and a rescan has one that none of them has, the two aren't mixed. Either nothing from the rescan is placed, or it has as many backs as fronts and none of the earlier pages stay. It's only tested that the second needs a longer scan of the whole deed, and that refused scans become strays. A mark that starts the deed afresh isn't covered.
+- **Spoiled scans.** A spoiled scan is never placed, and a spoiled second feed never drives out a good numbered page. After a rescan that's spoiled, or whose sides are in doubt, each side that had a good scan still has one, with the same number. That doesn't cover a mark that starts the deed afresh, a rescan that shows more sheets, or a page number that this scan or an earlier one tells of and the deed doesn't have. A one-sided deed whose numbers show a gap is only sure to keep its fronts.
+- **A deed that's held on its layout** isn't completed with a gap in its numbers, unless the rescan takes the place of all its pages. That a clean rescan does fill it is only tested.
 
 For a layout:
 
 - **All or nothing.** One that's refused leaves the record as it was, and one that's accepted is kept in it. That it takes effect just once, even across a crash, is only tested.
 - **No lost scans.** No scan is lost or doubled: each stays in the record once, or is handed back as a stray. None that's spoiled is placed.
-- **No gap.** Unless the deed's numbers are ignored, the highest page that its scans have told of isn't forgotten, and it's complete only if it has a side for that page and for each placed number and total. If any placed page has a number, then either every number up to those is there, or a back has a number and each numbered page is on the side that its number says. When the numbers are ignored, that the totals agree, that numbers which skip sides are in order, and that a layout with a `?` could still fit are only tested.
+- **No gap.** Unless its numbers are ignored, the deed still remembers its highest page. It's complete only if it has enough sides for that page, and for each placed number and total. If any placed page has a number, then either every number up to the highest is there, or the deed is two-sided and each numbered page is on the side that its number says. It's only tested that the totals agree, that numbers which skip sides are in order, that a layout with a `?` could still fit, and that numbers are ignored just when they should be.
 
 For blank sides:
 
 - **Order.** Each placed side either stays or is left out, once, and those that stay keep their order.
-- **Only blanks.** A side is left out only if it's called blank and has no number that's believed. A deed keeps every side if it's held, has no blank side or has nothing else, and a complete one always keeps a page.
-- **No new gap.** For each page up to the highest that the deed knows of and has room for, either a page with that number stays, or every side up to that one does.
-- **They do go.** If a complete deed bears every number up to the highest that it knows of, or knows of none, and isn't all blank, no unnumbered blank side stays. That those after the highest page go in other deeds is only tested, and so are reading the line, and naming and filing the pages.
+- **Only blanks.** A side is left out only if it's called blank and has no number that's believed. A deed keeps every side if it's held, has no blank side or is all blank, and a complete one always keeps a page.
+- **No new gap.** For each page number up to the highest that the deed remembers and has room for, either a page with that number stays, or every side up to that one does.
+- **They do go.** A complete deed that isn't all blank keeps no unnumbered blank side, if it has every number up to its highest or remembers none. Where a number is lacking, it's only tested that the blank sides after the highest page go.
 
-A watcher that placed nothing, and refused every layout, would keep all of these rules, so that deeds do get published is only tested. So is that a page goes in the right place, and that a scan which is filed as replaced really was.
+A watcher that placed nothing, and refused every layout, would keep all of these rules. So it's only tested that deeds do get published, that a page goes in the right place, and that a scan which is filed as replaced really was.
 
 ## What's checked as it runs
 Before each batch is saved, the watcher checks that every file in it is in exactly one place, and stops if it isn't.
