@@ -630,3 +630,35 @@ test "whatever fails as blank sides come and go, the next run leaves each in one
       == if is_held { ", _-.b, _.a, " } else { "_.d, , , _.a _-.b _-.c" }
   })
 }
+
+test "a longer rescan with two totals doesn't bring another deed's pages in" with scenarios {
+  with_tool(() => {
+    expect_run(
+      "A 1/4 3/4 | 4/4 2/4 A' | A 1/4.new 3/6 5/6 | 6/6 4/6 2/4.new A'",
+      3,
+      "A: scan sheet 3 (pages 5-6) again, because the pages don't fit the printed numbers.",
+    )
+    expect shown("A") == """
+      deed: A
+      fronts: 2 4 ?
+      backs: 8 6 ?
+      # 2 held/A/0001.tif page 1 of 4
+      # 4 held/A/0003.tif page 3 of 4
+      # 6 held/A/0004.tif page 4 of 4
+      # 8 held/A/0002.tif page 2 of 4
+
+      """
+  })
+}
+
+test "nor does one of a deed that has nothing placed" with scenarios {
+  with_tool(() => {
+    expect_run(
+      "B 1/3 2/3 3/3 | _- _- B' | B 1/3.new 2/2 3/3.new | _- _- _- B'",
+      3,
+      "B: scan all of it (at least 3 sheets) again, because the pages don't fit the printed numbers.",
+    )
+    expect_run("B 1/3 2/3 3/3 | _- _- _- B'", 3, "B: published, with 3 sheets.")
+    expect images_in("strays") == "1/3.new 2/2 3/3.new _- _- _-"
+  })
+}
