@@ -186,6 +186,21 @@ spec fn has_other_total(slots: [Page?], page: Page) -> Bool {
     and every slot in slots { slot?.total() != page.total() }
 }
 
+spec fn has_total(slots: [Page?], total: Int) -> Bool {
+  any slot in slots { slot?.total() == total }
+}
+
+// Any two totals that are side by side afterwards were so before.
+spec fn joins_no_totals(before: [Page?], after: [Page?]) -> Bool {
+  every one in after {
+    every other in after {
+      if one?.total() is some(first) and other?.total() is some(second) and first != second {
+        has_total(before, first) and has_total(before, second)
+      }
+    }
+  }
+}
+
 spec fn has_nothing_new(before: [Page?], after: [Page?]) -> Bool {
   every at, slot in after { slot is none or (at < before.size and before[at] == slot) }
 }
@@ -264,6 +279,9 @@ pub fn Deed.add(edit self, reading: Reading) -> List<Page> {
   claim if is_rescan and any page in reading.pages() { has_other_total(old @slots, page) } {
     is_kept_apart(reading, old @slots, @slots)
   }
+
+  // However long a rescan is, and whatever was placed, it never brings two totals together.
+  claim if is_rescan and not (old @separators).is_empty() { joins_no_totals(old @slots, @slots) }
 
   // No page is lost, and none is in two places.
   claim every page: Page {

@@ -607,6 +607,22 @@ test "sheets with another deed's total end up as strays, whatever else happens t
   }
 }
 
+test "and so do a deed's own sheets that run on into another's, whatever was placed before" {
+  set_time_limit(120s)
+  sides = Paper { style: each(styles_with_totals), sheets: 2 }.sides("A")
+  other = Paper { style: each(styles_with_totals), sheets: each(1, 2, 3) }.sides("B")
+  if total_of(other) == total_of(sides) { return }
+
+  // The deed is published, or held with some of its pages placed, or with none.
+  var trial = Trial {}
+  trial.scan(both_passes([("A", sides[..each(4, 3, 0)])]))
+  for own in some_sheets(sides) {
+    for picked in some_sheets(other) {
+      check_wrong_sheets(trial, sides, both_passes([("A", own + picked)]))
+    }
+  }
+}
+
 test "a deed that's held for stops in both passes, and no other, has the advice about --pause" {
   numbered = Paper { style: each(Style.numbered, Style.unnumbered), sheets: 2 }.sides("A")
   at = each(0..=2) * 2
