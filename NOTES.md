@@ -46,7 +46,8 @@ Deeds
 - A rescanned sheet is found by the number on either side. One with no number is placed only if the rescan is just the sheets that were asked for, or the whole deed.
 - A rescan with as many backs as fronts isn't placed if a number may be misread: a front and its back name different sheets, or the fronts are out of order and no back has a number. Nor is it if a sheet with a number on just one side wasn't asked for, unless the deed has a sheet like it and all that was asked for is there too.
 - If a deed's placed pages have totals, and a rescan has one that none of them has, even on a spoiled scan or a second feed, nothing from the rescan is placed. A published deed stays as it is, and a held one asks for the same sheets. The refused scans become strays as soon as the deed is published, and wait in `held/` until then. A higher total still counts as telling of a page. Where a separator was missed, only the totals on the deed's own pages count.
-- The exception is a scan of the whole deed with more sheets than the deed had, and as high a page. That takes the place of all its pages. If a higher total has added the sheets already, it mustn't have a spoiled page. A higher total on as many sheets doesn't make a deed longer.
+- The exception is a scan of the whole deed with just one total, more sheets than the deed had, and as high a page. That takes the place of all its pages. If a higher total has added the sheets already, it mustn't have a spoiled page. A higher total on as many sheets doesn't make a deed longer.
+- A rescan with two different totals is refused in the same way, unless the deed's placed pages have both. That holds however long it is, and if nothing is placed yet. A first scan may have two, and so may one under a mark that counts.
 - A numbered page is replaced only by a scan with the same number, since another may be a blur or another sheet's. That doesn't hold when a scan of the whole deed shows it to be longer, or a held deed to be numbered differently.
 - If a rescan with nothing spoiled shows that a held deed's numbering was misjudged, the whole deed is asked for.
 - A code that comes again is always a rescan. If that shows the deed to have more sheets or numbered pages, it goes back from `deeds/` to `held/`. Otherwise, if its pages may be mixed with another deed's, or can't be placed, a complete deed stays published and they become strays.

@@ -126,7 +126,7 @@ For a scan:
   - A scan's highest number may be dropped as a misread, if only one page has it and it's out of order or on the wrong side. Any even number on a front, or odd one on a back, counts as on the wrong side. So the proof leaves out the last page of a one-sided deed numbered 1 to 4 with no total.
   - Which pages are the deed's own is only tested if a number repeats, a separator is missed or repeated, or the turn isn't found.
 - **One-sided deeds.** If a deed's placed pages have numbers, but none on a back, it's complete only if it has every number from 1 up to the highest number or total that it remembers. It's only tested that they're in order, and that the whole deed is asked for if one is missing.
-- **Other deeds' totals.** If the placed pages have totals and a rescan has one that none of them has, the two aren't mixed. Either nothing from the rescan is placed, or it has as many backs as fronts and none of the earlier pages stay. It's only tested that the second needs a longer scan of the whole deed, and that refused scans become strays. A mark that starts the deed afresh isn't covered.
+- **Other deeds' totals.** A rescan never brings two totals together: any two among the placed pages afterwards were both there before. And if the placed pages have totals and a rescan has one that none of them has, the two aren't mixed. Either nothing from the rescan is placed, or it has as many backs as fronts and none of the earlier pages stay. It's only tested that the second needs a longer scan of the whole deed, and that refused scans become strays. A mark that starts the deed afresh isn't covered.
 - **Spoiled scans.** A spoiled scan is never placed, and a spoiled second feed never drives out a good numbered page. After a rescan that's spoiled, or whose sides are in doubt, each side that had a good scan still has one, with the same number. That doesn't cover a mark that starts the deed afresh, a rescan that shows more sheets, or a page number that this scan or an earlier one tells of and the deed doesn't have. A one-sided deed whose numbers show a gap is only sure to keep its fronts.
 - **A deed that's held on its layout** isn't completed with a gap in its numbers, unless the rescan takes the place of all its pages. That a clean rescan does fill it is only tested.
 
@@ -165,6 +165,7 @@ src/paper.tests compares the results with a model of the paper, in eight styles 
 | Any sheets of a one-sided deed left out of both passes, with one mishap besides | It's published as it is on paper, unless it has no total and only its last sheets were left out |
 | One mishap in a rescan of any sheets of a published deed, under its last mark | It stays published, with the same result as under an unmarked separator |
 | One mishap in a rescan of sheets with another deed's total | None is placed, and they all end up as strays |
+| A rescan of any of a deed's sheets that runs on into any with another total | The same, whether the deed was published, held in part or held with nothing placed |
 | Any numbering, with no mishap | Doing what the list suggests publishes the deed |
 | Two mishaps among a deed's own sheets, and then a layout by eye | Only the sheets that lack a good scan are asked for, and it's published as it is on paper |
 | One such mishap, a layout, and one mishap in the rescan | It's published as it is on paper |

@@ -1,7 +1,7 @@
 // All that has been scanned of one deed. Each page is in one of its five lists.
 import json { Json }
 import ./arrangement { times_among, times_placed }
-import ./companion { Mode, PageCount }
+import ./companion { Mode, PageCount, PageNumber }
 import ./extent
 import ./layout { Fault, Layout }
 import ./numbering
@@ -186,18 +186,19 @@ spec fn has_other_total(slots: [Page?], page: Page) -> Bool {
     and every slot in slots { slot?.total() != page.total() }
 }
 
-spec fn has_total(slots: [Page?], total: Int) -> Bool {
-  any slot in slots { slot?.total() == total }
+// If these are two different totals, the slots have both.
+spec fn has_both(slots: [Page?], one: PageNumber?, other: PageNumber?) -> Bool {
+  one is none
+    or other is none
+    or one == other
+    or ((any slot in slots { slot?.total() == one })
+      and any slot in slots { slot?.total() == other })
 }
 
 // Any two totals that are side by side afterwards were so before.
 spec fn joins_no_totals(before: [Page?], after: [Page?]) -> Bool {
   every one in after {
-    every other in after {
-      if one?.total() is some(first) and other?.total() is some(second) and first != second {
-        has_total(before, first) and has_total(before, second)
-      }
-    }
+    every other in after { has_both(before, one?.total(), other?.total()) }
   }
 }
 
@@ -289,6 +290,7 @@ pub fn Deed.add(edit self, reading: Reading) -> List<Page> {
       == (old self).times_held(page) + times_read(reading, page)
   }
 
+  is_first = @separators.is_empty() or @starts_afresh(reading.mode)
   if @starts_afresh(reading.mode) {
     @set_aside_placed()
     @slots.clear()
@@ -302,7 +304,7 @@ pub fn Deed.add(edit self, reading: Reading) -> List<Page> {
   @sheets_fed = max(@sheets_fed, sheets_fed_in(reading))
   was_wanted = @slots.map(slot => slot is none)
   prove if is_rescan and (old @slots).has(none) { was_wanted.has(true) }
-  left_over = @place_or_refuse(reading, told_before)
+  left_over = @place_or_refuse(reading, told_before, is_first)
   @grow_to(@highest_page.ceil_div(2))
   if @is_complete() and @lacks_highest_page() {
     @set_aside_placed()
@@ -406,22 +408,36 @@ fn Deed.settle(edit self, left_over: [Page]) -> List<Page> {
   strays
 }
 
-// Returns the pages that were neither placed nor refused.
-fn Deed.place_or_refuse(edit self, reading: Reading, told_before: PageCount) -> List<Page> {
+// Returns the pages that were neither placed nor refused. `is_first` says that it isn't a rescan.
+fn Deed.place_or_refuse(
+  edit self,
+  reading: Reading,
+  told_before: PageCount,
+  is_first: Bool,
+) -> List<Page> {
+  claim if not is_first { joins_no_totals(old @slots, @slots) }
   claim @is_laid_out == old @is_laid_out or has_only(@slots, reading)
   claim if any page in reading.pages() { has_other_total(old @slots, page) } {
     is_kept_apart(reading, old @slots, @slots)
   }
 
+  if not is_first and @would_join_totals(reading) { return @refuse(reading) }
   if @meets_another_total(reading) {
-    sheets = @longer_length_in(reading, told_before) else {
-      @refused.extend(reading.pages())
-      @trouble = :numbers_disagree
-      return []
-    }
-
+    sheets = @longer_length_in(reading, told_before) else return @refuse(reading)
     @set_aside_placed()
     @grow_to(sheets)
+  }
+
+  spec kept = @slots
+  prove if not is_first and reading.sides is :clear(sides) {
+    every page: Page {
+      if is_among(sides, page) {
+        (every slot in kept { has_both(old @slots, page.total(), slot?.total()) })
+          and every other: Page {
+            if is_among(sides, other) { has_both(old @slots, page.total(), other.total()) }
+          }
+      }
+    }
   }
 
   match reading.sides {
@@ -435,6 +451,26 @@ fn Deed.place_or_refuse(edit self, reading: Reading, told_before: PageCount) -> 
   }
 }
 
+// Returns the pages that are left over, which is none.
+fn Deed.refuse(edit self, reading: Reading) -> List<Page> {
+  @refused.extend(reading.pages())
+  @trouble = :numbers_disagree
+  []
+}
+
+// Whether the reading has two totals, and the placed pages don't have both.
+fn Deed.would_join_totals(self, reading: Reading) -> Bool {
+  claim if not result and reading.sides is :clear(_) {
+    every one in reading.pages() {
+      every other in reading.pages() { has_both(@slots, one.total(), other.total()) }
+    }
+  }
+
+  totals = totals_in(reading)
+  placed = @placed_totals()
+  totals.any(total => total != totals[0]) and totals.any(total => not placed.has(total))
+}
+
 // Whether the placed pages have totals, and the reading has one that none of them has.
 fn Deed.meets_another_total(self, reading: Reading) -> Bool {
   claim if reading.sides is :clear(_)
@@ -442,9 +478,21 @@ fn Deed.meets_another_total(self, reading: Reading) -> Bool {
     result
   }
 
-  totals = Set.of(@slots.filter_map(slot => slot?.total()))
+  placed = @placed_totals()
+  not placed.is_empty() and totals_in(reading).any(total => not placed.has(total))
+}
+
+fn Deed.placed_totals(self) -> Set<PageNumber> {
+  claim every total: PageNumber {
+    result.has(total) == any slot in @slots { slot?.total() == total }
+  }
+
+  Set.of(@slots.filter_map(slot => slot?.total()))
+}
+
+fn totals_in(reading: Reading) -> List<PageNumber> {
   own = if reading.sides is :doubtful(doubt) { doubt.own } else { reading.pages() }
-  not totals.is_empty() and own.any(page => page.total() is some(total) and not totals.has(total))
+  own.filter_map(page => page.total())
 }
 
 // How many sheets the reading has, if it's all of the deed and shows it to be longer.

@@ -25,11 +25,18 @@ test "the page at fault is named" {
 // Whether a clean scan of these sides is published, after a spoiled one that told of a page.
 fn is_published(sides: [Text], highest_page: PageCount) -> Bool {
   earlier = if highest_page > 0 { "A {highest_page}! | A' |" } else { "" }
-  fronts = sides.chunks(2).map(sheet => copy sheet[0]).join(" ")
-  backs = sides.chunks(2).map(sheet => copy sheet[1]).reversed().join(" ")
+  fed = if highest_page > 0 { with_one_total(sides) } else { copy sides }
+  fronts = fed.chunks(2).map(sheet => copy sheet[0]).join(" ")
+  backs = fed.chunks(2).map(sheet => copy sheet[1]).reversed().join(" ")
   var office = Office {}
   office.receive(delivered("{earlier} A {fronts} | {backs} A'"))
   office.published() == ["A"]
+}
+
+// A rescan with two totals is refused whatever its numbers, so each total becomes the highest.
+fn with_one_total(sides: [Text]) -> List<Text> {
+  highest = sides.filter_map(side => side.cut('/').1?.to_int()).max() else return sides
+  sides.map(side => if side.has('/') { "{side.cut('/').0}/{highest}" } else { side })
 }
 
 // Each way to put one of these words on every side.
