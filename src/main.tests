@@ -662,3 +662,15 @@ test "nor does one of a deed that has nothing placed" with scenarios {
     expect images_in("strays") == "1/3.new 2/2 3/3.new _- _- _-"
   })
 }
+
+test "a false start under its marked separator doesn't cut a published deed short" with scenarios {
+  with_tool(() => {
+    expect_run("A:afresh 1 3 5 B 1.b 3.b 5.b 7.b | 8.b 6.b 4.b 2.b B' 6 4 2 A'", 0, "A: published")
+    expect_run(
+      "A:afresh 1.false 7.false | A:afresh 1.new B 7.new | 8.new B' 2.new A'",
+      3,
+      "A: scan sheet 4 (pages 7-8) again",
+    )
+    expect images_in("held/A") == "1.new 2.new 3 4 5 6"
+  })
+}
