@@ -559,6 +559,37 @@ test "a published deed's marked separator then does just what an unmarked one do
   }
 }
 
+// A stack with A's first sheet in it, and B's last. The clerk may forget B's separator.
+fn stack_of_rescans(sides: [Text], is_on_top: Bool, forgets: Bool) -> List<Text> {
+  above: List<(Text, List<Text>)> = if is_on_top { [] } else { [("C", ["1.C0", "2.C1"])] }
+  words = both_passes(above + [("A", sides[..2]), ("B", ["7.B6", "8.B7"])])
+  words.filter(word => not forgets or word is not "B" | "B'")
+}
+
+test "and so it does wherever its stack is given up and started again, even twice" {
+  set_time_limit(120s)
+  mark = each("afresh", "unnumbered")
+  sides = Paper { style: each(Style.all), sheets: 3 }.sides("A")
+  is_on_top = each(true, false)
+  var published = Trial {}
+  published.scan(marked_passes("A", mark, sides))
+  mistaken = stack_of_rescans(sides, is_on_top, forgets: true)
+  for stop in 1..mistaken.size {
+    for first in with_a_mishap(mistaken[..stop]) {
+      if first.has("A'") and not first.has("C") { continue }  // That looks like a finished stack.
+      var marked = copy published, unmarked = copy published
+      tries = [first, mistaken[..stop], stack_of_rescans(sides, is_on_top, forgets: false)]
+      for words in tries {
+        marked.scan(words.map(word => if word == "A" { "A:{mark}" } else { word }))
+        unmarked.scan(words)
+      }
+
+      expect (tries, (marked.office.deeds.get("A")?.sheet_count() else 0) >= 3) == (tries, true)
+      expect (tries, marked.shelved("A")) == (tries, unmarked.shelved("A"))
+    }
+  }
+}
+
 const styles_with_totals: List<Style> = [
   :with_totals,
   :last_back_blank_with_totals,
