@@ -9,7 +9,7 @@
 4. A spoiled scan never takes the place of a good one.
 5. A crash or a power cut loses no scan, and nobody ever sees half a deed's folder.
 6. A one-sided deed isn't published while a number or total shows that a page is missing, unless its numbers are ignored.
-7. Using its marked separator again never makes a published deed shorter, counting in sheets.
+7. Using its marked separator again never makes a published deed shorter, counting in sheets, even after a false start.
 8. A rescanned page with another deed's total never goes in among this deed's pages.
 9. A layout takes effect once and whole, even across a crash, or changes no deed.
 10. After any layout, every scan is still in exactly one place.
@@ -34,6 +34,7 @@ Deeds
 - A printed number that nothing contradicts is believed.
 - A clerk may overrule earlier scans, by a mark or a layout. That trusts the clerk to have all of the deed's paper.
 - While a deed is published, a separator with the same mark as its last marked one counts as unmarked. A first mark, a different mark, and any mark on a held deed start it afresh.
+- A deed that was published before a false start keeps ignoring its last mark, even if that start held it, until any stack is finished or a different mark starts it afresh. A stack is finished once no separator is waiting for its back.
 - Printed numbers have to count every side from 1, or else run 1, 2, 3 over the numbered pages with none missing.
 - A deed with no number on any back is one-sided, so only the second way will do, up to any printed total. Otherwise all of it is asked for, and its numbered fronts stay placed meanwhile. A two-sided deed whose backs' numbers aren't read needs `unnumbered` or `numbers: mislead`. This doesn't apply while a back is still wanted, or if no placed page has a number. A deed that's already published stays so until it's scanned again.
 - In the bottom deed of a stack, the turn is found from odd and even numbers, or from a stop. If neither shows it, or the numbers rise all the way to the only stop and may all be fronts, as in `1, 3, 4`, a stop and a blank, the whole deed is asked for.

@@ -11,7 +11,7 @@ It exits with 1 if it can't go on, as on a full disk. It may be killed at any ti
 ## Scanning
 Put each deed under its own separator sheet. Scan the whole stack's fronts, turn it over, and scan the backs. After a jam, feed the sheet again and carry on. To rescan, put just the sheets that are needed under the deed's separator, in order, and scan both passes as usual. If the deed is shorter than the problem list thinks, scan all of it under a separator marked `afresh`, or `unnumbered` if its printed numbers mislead. What's under a marked separator is taken for the whole deed, so use an unmarked one to rescan a part of a held deed.
 
-A marked separator can stay with the paper. While a deed is published, a separator with the same mark as its last marked one counts as unmarked. So to shorten such a deed on purpose, scan all of it under the other mark: `unnumbered` if it was last marked `afresh`, and `afresh` if it was last marked `unnumbered`. Then scan all of it once more under its own mark, so that its numbers are believed or ignored as they were before.
+A marked separator can stay with the paper. While a deed is published, a separator with the same mark as its last marked one counts as unmarked. It still does if a false start holds the deed and you start the stack again, until a stack has been finished. So to shorten such a deed on purpose, scan all of it under the other mark: `unnumbered` if it was last marked `afresh`, and `afresh` if it was last marked `unnumbered`. Then scan all of it once more under its own mark, so that its numbers are believed or ignored as they were before.
 
 A deed with no number on any back is taken to be one-sided, so its numbers have to run 1, 2, 3, up to any printed total. A two-sided deed whose backs' numbers aren't read needs `unnumbered`, or a layout with `numbers: mislead`.
 
@@ -121,7 +121,7 @@ For a scan:
 - **Counts.** If a deed's fronts and backs differ in count, or it isn't clear which are which, a page is placed only by its own printed number. Pages that are taken for a jam's or for a second feed aren't counted, and picking them out is only tested.
 - **No lost pages.** No page is lost or doubled: each is placed, kept as a separator, replaced, set aside, refused, or handed back as a stray.
 - **Missing pages.** A deed is handed to the code that publishes it only if both sides of each known sheet have a scan that isn't spoiled. Counting unnumbered sheets, and their order, is only tested.
-- **Known sheets.** A sheet is never forgotten, unless a mark starts the deed afresh. A deed's last mark doesn't do that while the deed is published. But it can as soon as the deed is held, even by an earlier feed in the same stack (see REVIEWS.md).
+- **Known sheets.** A sheet is never forgotten, unless a mark starts the deed afresh. A deed's last mark doesn't do that while the deed is published. That it doesn't after a false start either is only tested.
 - **Printed numbers.** Unless a deed's numbers are ignored or it's started afresh, the highest number or total on its own pages is remembered, even from a scan that's spoiled, replaced or set aside. The deed isn't complete until it has that many sides. If its numbers were found to skip sides, it also needs a page with a number that high. Two things aren't covered:
   - A scan's highest number may be dropped as a misread, if only one page has it and it's out of order or on the wrong side. Any even number on a front, or odd one on a back, counts as on the wrong side. So the proof leaves out the last page of a one-sided deed numbered 1 to 4 with no total.
   - Which pages are the deed's own is only tested if a number repeats, a separator is missed or repeated, or the turn isn't found.
@@ -164,6 +164,7 @@ src/paper.tests compares the results with a model of the paper, in eight styles 
 | A mishap at a separator in each pass | Scanning the deed above again doesn't publish the other's pages in it. The problem list isn't empty while a sheet is in no published deed |
 | Any sheets of a one-sided deed left out of both passes, with one mishap besides | It's published as it is on paper, unless it has no total and only its last sheets were left out |
 | One mishap in a rescan of any sheets of a published deed, under its last mark | It stays published, with the same result as under an unmarked separator |
+| Two false starts of a stack with such a rescan in it, one with a mishap | The deed keeps its sheets, with the same result as under an unmarked separator |
 | One mishap in a rescan of sheets with another deed's total | None is placed, and they all end up as strays |
 | A rescan of any of a deed's sheets that runs on into any with another total | The same, whether the deed was published, held in part or held with nothing placed |
 | Any numbering, with no mishap | Doing what the list suggests publishes the deed |

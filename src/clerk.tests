@@ -134,6 +134,17 @@ test "nor does it make a mark count that didn't when the fronts were scanned" {
   expect office.published() == ["A"] and office.sides() == "2 8 14 17"
 }
 
+test "even if the stack is then started again" {
+  office = after([
+    "A:afresh _ _ | _ _ A'",
+    "A:afresh _",
+    "fronts: 2 4; backs: 8 ?; unused: 6",
+    "A:afresh _ | _ A'",
+  ])
+
+  expect office.published() == ["A"] and office.sides() == "2 8 19 21"
+}
+
 test "a layout may say that the numbers mislead, which drops only the check of them" {
   misread = "A 1 3/4 9/9 | 6 4 2! A'"
   expect after([misread, "fronts: 4 6; backs: 10 8; unused: 2 12"]).published() == []

@@ -1,6 +1,7 @@
 // The watcher's whole state, apart from the deeds that are complete. It uses no ports, so the same
 // files always lead to the same deeds, even when a crash makes the watcher do the work again.
 import json { Json }
+import ./companion { Mode }
 import ./deed { Deed }
 import ./layout { Refusal }
 import ./pages { Page }
@@ -23,6 +24,9 @@ pub data Ledger {
   loose: List<Scan> = [],   // what has come since the last separator
   last_page: Page? = none,  // that separator
   stack: Stack = Stack {},
+
+  // The deeds that were published when this stack came to them, though a false start may hold them.
+  were_published: Set<Text> = Set(),
   held: Map<Text, Deed> = Map(),
   strays: List<Stray> = [],
 
@@ -92,10 +96,11 @@ fn Ledger.follow_stack<E>(
     // And a layout may hold the deed before the backs come, which mustn't make the mark count.
     if separator.face is :front(mark)
         and mark is not :usual
-        and (@changed.get(separator.code) else load(separator.code)).ignores(mark) {
+        and @ignores(@changed.get(separator.code) else load(separator.code), mark) {
       @stack.ignore_last_mark()
     }
 
+    if @stack.is_finished() { @were_published.clear() }
     @last_page = page
     used = at + 1
   }
@@ -107,10 +112,21 @@ fn Ledger.follow_stack<E>(
   on_record
 }
 
+fn Ledger.ignores(self, known: Deed, mark: Mode) -> Bool {
+  known.ignores(mark) or (@were_published.has(known.code) and mark == known.last_start())
+}
+
 // Returns the pages that have no place in a complete deed.
 fn Ledger.add_reading(edit self, reading: Reading) -> List<Page> {
   edit changing = @changed.get(reading.code) else panic("its deed was just loaded")
-  numbers_mislead = not changing.starts_afresh(reading.mode) and changing.ignores_numbers()
+  starts_afresh = changing.starts_afresh(reading.mode)
+  if starts_afresh {
+    @were_published.swap_remove(reading.code)
+  } else if changing.is_complete() {
+    @were_published.add(reading.code)
+  }
+
+  numbers_mislead = not starts_afresh and changing.ignores_numbers()
   changing.add(if numbers_mislead { reading.without_numbers() } else { reading })
 }
 
@@ -127,6 +143,7 @@ fn Ledger.apply_layout<E>(
 
   var changing = copy (@changed.get(asked.code) else load(asked.code))
   on_record: List<File> = if @changed.has(asked.code) { [] } else { changing.all_files() }
+  if changing.is_complete() and @stack.has(asked.code) { @were_published.add(asked.code) }
   left_over = changing.lay_out(asked, sent.file) catch fault {
     refusal = Refusal { code: asked.code, fault }
     @new_strays.push(Stray { file: sent.file, reason: :refused_layout(refusal) })

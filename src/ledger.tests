@@ -177,3 +177,25 @@ test "another deed's sheet neither completes a held deed nor overwrites a publis
   published = office_after("A 1/4 3/4 | 4/4 2/4 A' | A 1/2 | 2/2 A'")
   expect published.published() == ["A"] and published.ledger.strays.size == 4
 }
+
+const marked_deed = "A:afresh 1 3 5 | 6 4 2 A'"
+
+fn sheets_after(words: Str) -> Size? {
+  office_after("{marked_deed} | {words} 1 | 2 A'").deeds.get("A")?.sheet_count()
+}
+
+test "a false start doesn't make the last mark count, whichever separator it had" {
+  expect sheets_after("{each("A", "A:afresh")} 1 7 | A:afresh") == 4
+  expect sheets_after("A:afresh 1 7 B 1 | 2 B' | C 1 A:afresh") == 4
+}
+
+test "but it counts once any stack has been finished with the deed held" {
+  finished = each("A:afresh 1 B 7 | 8 B' 2 A'", "B 1 | 2 B' | C 1 | 2 C'")
+  expect sheets_after("A:afresh 1 7 | {finished} | A:afresh") == 1
+}
+
+test "and a different mark counts all along, as does any mark on a deed that was held before" {
+  expect sheets_after("A:{each("afresh", "unnumbered")} 1 7 | A:unnumbered") == 1
+  expect sheets_after("A:afresh 1 7 | A:unnumbered 1 7 | A:unnumbered") == 1
+  expect sheets_after("A 7 | A' | A:afresh 1 7 | A:afresh") == 1
+}

@@ -84,6 +84,11 @@ pub fn Stack.add(edit self, between: [Page], page: Page, separator: Separator) -
 // Takes the front separator that has just been added as an unmarked one.
 pub fn Stack.ignore_last_mark(edit self) { @open[@open.size - 1].mode = :usual }
 
+// Whether the back of each separator has come, or been given up on.
+pub fn Stack.is_finished(self) -> Bool { @open.is_empty() }
+
+pub fn Stack.has(self, code: Str) -> Bool { @position(code) is not none }
+
 fn Stack.is_in_fronts(self) -> Bool { @last is some(last) and last.face is :front(_) }
 
 // What may follow the last open deed's own pages, before the next separator.
