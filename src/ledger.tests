@@ -199,3 +199,10 @@ test "and a different mark counts all along, as does any mark on a deed that was
   expect sheets_after("A:afresh 1 7 | A:unnumbered 1 7 | A:unnumbered") == 1
   expect sheets_after("A 7 | A' | A:afresh 1 7 | A:afresh") == 1
 }
+
+test "a false start doesn't ask for a sheet, so an unnumbered one isn't published twice" {
+  office =
+    office_after("A 1 _ B 1/6 3/6 5/6 | 6/6 4/6 2/6 B' _ 2 A' | A _ 1/6 | A _ B 1/6 | 2/6 B' _ A'")
+
+  expect office.published() == ["B"] and office.deeds.get("A")?.placed().size == 4
+}
