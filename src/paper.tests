@@ -590,6 +590,20 @@ test "and so it does wherever its stack is given up and started again, even twic
   }
 }
 
+test "whatever a false start told of, the rescan after it puts no page in another's place" {
+  numbered = Paper { style: :numbered, sheets: 2 }.sides("A")
+  at = each(0..=2) * 2
+  sides = numbered[..at] + ["_.plan", "_.plan-back"] + numbered[at..]
+  for rescanned in some_sheets(sides) {
+    for number in 1..=11 {
+      var trial = published_trial(sides)
+      trial.scan(["A", "{number}.B"])
+      trial.scan(both_passes([("A", rescanned)]))
+      expect (rescanned, number, trial.published("A") else sides) == (rescanned, number, sides)
+    }
+  }
+}
+
 const styles_with_totals: List<Style> = [
   :with_totals,
   :last_back_blank_with_totals,
