@@ -44,7 +44,7 @@ Deeds
 - If a side of a separator is missed, the deeds on both sides of it are asked for in full. Of the pages that run together, only the numbered ones that lead on from a deed's own separator count as its own.
 - Fronts wait for their backs without a time limit, until a later stack shows that they aren't coming.
 - If a scan lacks a sheet that's known to be needed, only its numbered pages are placed, since each pass may have missed a different sheet.
-- A rescanned sheet is found by the number on either side. One with no number is placed only if the rescan is just the sheets that were asked for, or the whole deed.
+- A rescanned sheet is found by the number on either side. One with no number is placed only if the rescan is just the sheets that were asked for, or the whole deed. What a published deed comes to lack through a false start doesn't count as asked for until a stack is finished.
 - A rescan with as many backs as fronts isn't placed if a number may be misread: a front and its back name different sheets, or the fronts are out of order and no back has a number. Nor is it if a sheet with a number on just one side wasn't asked for, unless the deed has a sheet like it and all that was asked for is there too.
 - If a deed's placed pages have totals, and a rescan has one that none of them has, even on a spoiled scan or a second feed, nothing from the rescan is placed. A published deed stays as it is, and a held one asks for the same sheets. The refused scans become strays as soon as the deed is published, and wait in `held/` until then. A higher total still counts as telling of a page. Where a separator was missed, only the totals on the deed's own pages count.
 - The exception is a scan of the whole deed with just one total, more sheets than the deed had, and as high a page. That takes the place of all its pages. If a higher total has added the sheets already, it mustn't have a spoiled page. A higher total on as many sheets doesn't make a deed longer.

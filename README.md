@@ -165,6 +165,7 @@ src/paper.tests compares the results with a model of the paper, in eight styles 
 | Any sheets of a one-sided deed left out of both passes, with one mishap besides | It's published as it is on paper, unless it has no total and only its last sheets were left out |
 | One mishap in a rescan of any sheets of a published deed, under its last mark | It stays published, with the same result as under an unmarked separator |
 | Two false starts of a stack with such a rescan in it, one with a mishap | The deed keeps its sheets, with the same result as under an unmarked separator |
+| A false start with any number in it, and then a rescan of any sheets | The deed is held, or published as it is on paper |
 | One mishap in a rescan of sheets with another deed's total | None is placed, and they all end up as strays |
 | A rescan of any of a deed's sheets that runs on into any with another total | The same, whether the deed was published, held in part or held with nothing placed |
 | Any numbering, with no mishap | Doing what the list suggests publishes the deed |

@@ -584,6 +584,7 @@ fn without_refeeds(sides: Passes) -> Scanned {
     lost: sides.lost,
     least_sheets: sides.least_sheets,
     ends_in_jam: sides.fronts_end_in_jam or sides.backs_end_in_jam,
+    is_unasked: sides.is_unasked,
   }
 }
 

@@ -117,7 +117,7 @@ fn Ledger.ignores(self, known: Deed, mark: Mode) -> Bool {
 }
 
 // Returns the pages that have no place in a complete deed.
-fn Ledger.add_reading(edit self, reading: Reading) -> List<Page> {
+fn Ledger.add_reading(edit self, take reading: Reading) -> List<Page> {
   edit changing = @changed.get(reading.code) else panic("its deed was just loaded")
   starts_afresh = changing.starts_afresh(reading.mode)
   if starts_afresh {
@@ -126,6 +126,7 @@ fn Ledger.add_reading(edit self, reading: Reading) -> List<Page> {
     @were_published.add(reading.code)
   }
 
+  if edit reading.sides is :clear(sides) { sides.is_unasked = @were_published.has(reading.code) }
   numbers_mislead = not starts_afresh and changing.ignores_numbers()
   changing.add(if numbers_mislead { reading.without_numbers() } else { reading })
 }

@@ -18,7 +18,14 @@ pub data Plan {
 }
 
 // Both passes of a deed, and how many of its files never arrived.
-pub data Scanned { fronts: Pass, backs: Pass, lost: Size, least_sheets: Size, ends_in_jam: Bool }
+pub data Scanned {
+  fronts: Pass,
+  backs: Pass,
+  lost: Size,
+  least_sheets: Size,
+  ends_in_jam: Bool,
+  is_unasked: Bool,
+}
 
 // What earlier readings have left in the deed.
 pub data Known {
@@ -170,8 +177,11 @@ fn Scanned.may_hide_a_separator(self) -> Bool {
 
 // Whether an unnumbered scan, where numbers are to be expected, may be what a jam left behind.
 pub fn Scanned.has_suspect(self) -> Bool {
-  is_numbered = (@fronts.pages + @backs.pages).any(page => page.number() is not none)
-  @fronts.has_suspect or @backs.has_suspect or (@ends_in_jam and is_numbered)
+  @fronts.has_suspect or @backs.has_suspect or (@ends_in_jam and @is_numbered())
+}
+
+fn Scanned.is_numbered(self) -> Bool {
+  (@fronts.pages + @backs.pages).any(page => page.number() is not none)
 }
 
 // Two jams at the same place look just like an unnumbered sheet that's fed by hand in both passes.
@@ -326,7 +336,9 @@ fn as_rescan(known: Known, scanned: Scanned) -> Plan {
     return Plan { moves: unplaced(moves), least_sheets, is_irregular: known.is_irregular }
   }
 
-  if scanned.can_pair_by_position()
+  // With no number, only having been asked for says which sheets these are.
+  if (scanned.is_numbered() or not scanned.is_unasked)
+      and scanned.can_pair_by_position()
       and find_sheets(fronts, backs, known.lacking_sheets()) is some(sheets) {
     moves = on_sheets(fronts, sheets, 0) + on_sheets(backs, sheets, 1)
   }

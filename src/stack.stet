@@ -23,6 +23,7 @@ pub data Passes {
   sheets_fed: Size,  // at least, counting those of any deed whose separator was forgotten
   fronts_end_in_jam: Bool,
   backs_end_in_jam: Bool,
+  is_unasked: Bool = false,  // The deed was published when this stack began, so it wanted no sheet.
 }
 
 pub data Doubt {
