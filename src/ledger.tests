@@ -206,3 +206,13 @@ test "a false start doesn't ask for a sheet, so an unnumbered one isn't publishe
 
   expect office.published() == ["B"] and office.deeds.get("A")?.placed().size == 4
 }
+
+test "an unnumbered page that's fed twice doesn't stand in for a numbered deed's missed one" {
+  (words, asked) = each(
+    ("A 1/5 3/5 5/5 B 1 | 2 B' _- | _- 2/5 A'", "A: scan sheets 2-3 (pages 3-6) again"),
+    ("A _ | _ B 1 | 2 B' 4 2 A'", "A: scan all of it"),
+  )
+
+  office = office_after(words)
+  expect office.published() == ["B"] and problems.list(office.ledger, []).contains(asked)
+}
