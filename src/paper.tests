@@ -466,6 +466,55 @@ test "after any two mishaps, a deed with an unnumbered sheet anywhere in it is a
   }
 }
 
+const plans: List<Text> = ["_.plan", "_.plan-back", "_.map", "_.map-back"]
+
+// Each way that one of A's sides can jam and be fed again, while another is missed.
+fn with_a_jam_and_a_miss(sides: [Text]) -> List<List<Text>> {
+  // Under it is another deed, or else the stop would hide the turn.
+  clean = both_passes([("A", sides), ("B", ["1.B0", "2.B1"])])
+  sides.flat_map(jammed => {
+    sides.filter(side => side != jammed).map(missed => {
+      clean.flat_map(word => {
+        fed: List<Text> = if word == jammed {
+          [word, "|", word]
+        } else if word == missed {
+          []
+        } else {
+          [word]
+        }
+
+        fed
+      })
+    })
+  })
+}
+
+test "in a numbered deed, a side that's fed twice is never published in a missed one's place" {
+  numbered =
+    Paper { style: each(Style.all.filter(style => style is not :unnumbered)), sheets: 3 }.sides("A")
+  at = each(0..=3) * 2
+  sides = numbered[..at] + plans[..each(0, 2, 4)] + numbered[at..]
+  for words in with_a_jam_and_a_miss(sides) {
+    var trial = Trial {}
+    trial.scan(words)
+    expect (words, trial.published("A")) == (words, none)
+  }
+}
+
+test "nor is it in a rescan of such a deed's unnumbered sheets" {
+  numbered = Paper { style: :numbered, sheets: 1 }.sides("A")
+  var held = Trial {}
+  held.scan(["A", "1.A0", "_!.plan", "_!.map", "|", "_.map-back", "_.plan-back", "2.A1", "A'"])
+  if each(false, true) { held.lay_out_by_eye(numbered + plans) }
+  for words in with_a_jam_and_a_miss(plans) {
+    var trial = copy held
+    trial.scan(words)
+    expect (words, trial.published("A")) == (words, none)
+    _ = trial.finish("A", numbered + plans)
+    expect (words, trial.published("A")) == (words, numbered + plans)
+  }
+}
+
 // Two deeds, and each way that the lower one's separator can have a mishap in both passes.
 fn with_a_bad_separator(upper: [Text], lower: [Text]) -> List<List<Text>> {
   clean = both_passes([("A", upper), ("B", lower)])
