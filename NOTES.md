@@ -1,6 +1,6 @@
 # Notes
 ## Open questions
-- **Should a blank side be left out even where the deed's numbers count it as a page?** That's a side with `page: 2` as well as `blank: yes`, or the blank in `1, blank, 3, 4` or `1 of 4, 2 of 4, 3 of 4, blank`. It may be a faint page, and without it the published numbers would show a page missing. So rules 3, 6 and 11 outrank leaving it out, and it stays in the deed.
+- **Should a jam's scan that's known for one still count as a stop after an unnumbered page?** In `1, no number, stop, 3` the numbers leave no room for it, so it's replaced and can't stand in for anything. It doesn't count, and the deed's unnumbered sides are still paired. Counting it would hold every one-sided deed whose fronts jammed. But a real plan is lost that way if the scanner stops after it and a back is missed too.
 
 ## Rules that always hold
 1. Fronts and backs are never paired by position when their counts differ.
@@ -41,6 +41,7 @@ Deeds
 - A scan just before a stop is replaced if its number comes again straight after, or if it has no number and its neighbors leave no room for it. But if both passes have such a scan between the same two sheets, it may be a sheet of its own, and nothing is placed.
 - So a plan that's fed by hand holds its deed for as long as it stops both passes. Wherever the reason is that both passes stopped among unnumbered pages, the line ends by suggesting a longer `--pause`.
 - If both passes of a deed stopped and have unnumbered pages, or a numbered deed stopped just after an unnumbered page, or any deed just after a torn one, or an unnumbered sheet was fed again with a numbered one, or files were lost, or a sheet with others under it has no readable companion on either side, only numbered pages are placed.
+- That stop counts whether or not the next page has a number, but the turn of the stack doesn't. A deed is numbered if the scan, or a page that's already placed, has a number.
 - If a side of a separator is missed, the deeds on both sides of it are asked for in full. Of the pages that run together, only the numbered ones that lead on from a deed's own separator count as its own.
 - Fronts wait for their backs without a time limit, until a later stack shows that they aren't coming.
 - If a scan lacks a sheet that's known to be needed, only its numbered pages are placed, since each pass may have missed a different sheet.
@@ -60,7 +61,7 @@ Deeds
 
 Blank sides
 - A published deed leaves its blank sides out, and files them in `replaced/`, unless all of its sides are blank. They're scanned, counted, paired, replaced, asked for and laid out like any others.
-- A blank side with a page number stays. And unless the placed pages bear every number up to the highest page that was told of, that many sides stay, from the first. Neither applies while the deed's numbers are ignored.
+- A blank side that the deed's numbers count as a page stays, so one with a page number does. And unless the placed pages bear every number up to the highest page that was told of, that many sides stay, from the first. Neither applies while the deed's numbers are ignored.
 - A blank side leaves `replaced/` again when its deed is held, or it's published or becomes a stray.
 - `--show` says `blank` only of a scan that isn't spoiled and has no number.
 

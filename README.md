@@ -27,7 +27,7 @@ The scanner writes each image, such as `scan_0007.tif`, to `inbox/`, with a comp
 | a front that says to forget the deed's earlier scans | `separator: D-17 afresh` |
 | the same, for a deed whose printed numbers mislead | `separator: D-17 unnumbered` |
 
-The scanner counts as having stopped when its counter restarts, its names change, or 5 seconds pass between two pages. That's how jams and the turn of the stack are recognized, so set `--pause` to more than a page takes, and less than it takes to turn a stack over. A sheet that's fed by hand counts as a page. Deeds are assembled whenever the inbox has been quiet for that long.
+The scanner counts as having stopped when its counter restarts, its names change, or 5 seconds pass between two pages. That's how jams and the turn of the stack are recognized, so set `--pause` to more than a page takes, and less than it takes to turn a stack over. A sheet that's fed by hand counts as a page. If the scanner stops just after an unnumbered page of a numbered deed, other than at the turn, that deed's unnumbered sides are asked for again. Deeds are assembled whenever the inbox has been quiet for that long.
 
 | In the folder | What it has |
 |-|-|
@@ -160,6 +160,7 @@ src/paper.tests compares the results with a model of the paper, in eight styles 
 | Two mishaps in such a rescan | It keeps its numbered pages. It's held again only if a mishap was at a separator, and doing what's asked then publishes it |
 | One misread number in a rescan | Each page ends up in its place, unless the files are just those of a rescan of a published deed's other sheets |
 | Two mishaps, with an unnumbered sheet among numbered ones | It's published as it is on paper, with the same exception as for any two mishaps. The clerk may need `unnumbered` |
+| One side fed twice and another missed, in a numbered deed or a rescan of its unnumbered sheets | It isn't published |
 | One mishap in a sheet under a marked separator | It's published as it is on paper |
 | A mishap at a separator in each pass | Scanning the deed above again doesn't publish the other's pages in it. The problem list isn't empty while a sheet is in no published deed |
 | Any sheets of a one-sided deed left out of both passes, with one mishap besides | It's published as it is on paper, unless it has no total and only its last sheets were left out |

@@ -569,7 +569,8 @@ fn Deed.add_passes(edit self, sides: Passes) -> List<Page> {
       == (old self).times_held(page) + sides.fronts.count_of(page) + sides.backs.count_of(page)
   }
 
-  scanned = without_refeeds(sides)
+  has_placed_numbers = @slots.any(slot => slot?.number() is not none)
+  scanned = Scanned { ..without_refeeds(sides), has_placed_numbers }
   plan = placement.plan(@known(), scanned)
   @replaced.extend(scanned.fronts.fed_again + scanned.backs.fed_again)
   @trouble = trouble_with(scanned)
@@ -583,7 +584,6 @@ fn without_refeeds(sides: Passes) -> Scanned {
     backs: Pass(sides.backs, :back, sides.backs_end_in_jam),
     lost: sides.lost,
     least_sheets: sides.least_sheets,
-    ends_in_jam: sides.fronts_end_in_jam or sides.backs_end_in_jam,
     is_unasked: sides.is_unasked,
   }
 }

@@ -12,6 +12,8 @@ pub data Pass {
   fed_again: List<Page>,  // scans of a sheet that's also in `pages`
   is_shaky: Bool,         // The scanner stopped, and an unnumbered sheet could have been fed twice.
   has_suspect: Bool,      // A jammed scan may be standing in for a sheet that was missed.
+  // The scanner stopped just after one of `pages` that has no number.
+  stops_after_unnumbered: Bool,
 
   // For each sound scan that was left out as a jam's, the number on this side of the next sheet.
   left_out_before: List<Int>,
@@ -29,7 +31,7 @@ pub fn Pass.new(scanned: [Page], side: Side, ends_in_jam: Bool = false) -> Pass 
   }
 
   var kept = List<Page>(), fed_again = List<Page>()
-  var has_suspect = false, left_out_before = List<Int>()
+  var has_suspect = false, stops_after_unnumbered = ends_in_jam, left_out_before = List<Int>()
   var before_stop = 0  // how many of `kept` the clerk may be feeding again
   for at, page in scanned {
     // A second feed only takes the place of a first if it's good itself.
@@ -51,8 +53,9 @@ pub fn Pass.new(scanned: [Page], side: Side, ends_in_jam: Bool = false) -> Pass 
       fed_again.push(if page.is_spoiled() { page } else { replace(edit kept[earlier], page) })
     } else {
       if page.number() is not none { before_stop = 0 }
-      if number_after_jam(scanned[at..]) is not none or is_torn(scanned[at..]) {
-        has_suspect = true
+      if page.number() is none and scanned.get(at + 1)?.gap is some(:stop) {
+        stops_after_unnumbered = true
+        if page.is_spoiled() { has_suspect = true }
       }
 
       kept.push(page)
@@ -63,7 +66,7 @@ pub fn Pass.new(scanned: [Page], side: Side, ends_in_jam: Bool = false) -> Pass 
   has_stopped = ends_in_jam or stops(scanned).any(at => at > 0)
   is_shaky = has_stopped and kept.any(page => page.number() is none)
   if ends_in_jam and scanned.last() is some(last) and last.is_spoiled() { has_suspect = true }
-  Pass { pages: kept, fed_again, is_shaky, has_suspect, left_out_before }
+  Pass { pages: kept, fed_again, is_shaky, has_suspect, stops_after_unnumbered, left_out_before }
 }
 
 spec fn has_good_scan(kept: [Page], page: Page) -> Bool {
@@ -75,12 +78,6 @@ spec fn has_good_scan(kept: [Page], page: Page) -> Bool {
 fn number_after_jam(rest: [Page]) -> Int? {
   [page, next, ..] = rest else return none
   if page.number() is none and next.gap is :stop { try next.number() } else { none }
-}
-
-// Whether `rest` begins with a spoiled scan that has no number, and then a stop.
-fn is_torn(rest: [Page]) -> Bool {
-  [page, next, ..] = rest else return false
-  page.is_spoiled() and page.number() is none and next.gap is :stop
 }
 
 // It's known to have been fed again if the numbers on both sides leave no room for another sheet.

@@ -23,8 +23,8 @@ pub data Scanned {
   backs: Pass,
   lost: Size,
   least_sheets: Size,
-  ends_in_jam: Bool,
   is_unasked: Bool,
+  has_placed_numbers: Bool = false,  // Earlier scans show that the deed is numbered.
 }
 
 // What earlier readings have left in the deed.
@@ -177,7 +177,10 @@ fn Scanned.may_hide_a_separator(self) -> Bool {
 
 // Whether an unnumbered scan, where numbers are to be expected, may be what a jam left behind.
 pub fn Scanned.has_suspect(self) -> Bool {
-  @fronts.has_suspect or @backs.has_suspect or (@ends_in_jam and @is_numbered())
+  has_stopped = @fronts.stops_after_unnumbered or @backs.stops_after_unnumbered
+  @fronts.has_suspect
+    or @backs.has_suspect
+    or (has_stopped and (@is_numbered() or @has_placed_numbers))
 }
 
 fn Scanned.is_numbered(self) -> Bool {
