@@ -216,3 +216,13 @@ test "an unnumbered page that's fed twice doesn't stand in for a numbered deed's
   office = office_after(words)
   expect office.published() == ["B"] and problems.list(office.ledger, []).contains(asked)
 }
+
+test "losses that are stacks apart don't give the deeds between them other pages' companions" {
+  var files = delivered("A _ _ | _- _- A' | B _ _ | _- _- B' | C _ _ | _- _- C'")
+  var office = Office {}
+  _ = files.remove(26)  // C's first image
+  _ = files.remove(3)   // A's first companion
+  office.receive(files)
+  expect office.published() == ["B"]
+  expect office.deeds.get("B")?.placed().map(page => page.is_blank) == [false, true, false, true]
+}

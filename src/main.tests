@@ -674,3 +674,16 @@ test "a false start under its marked separator doesn't cut a published deed shor
     expect images_in("held/A") == "1.new 2.new 3 4 5 6"
   })
 }
+
+test "an image doesn't get the companion of its namesake in the other pass" with scenarios {
+  with_tool(() => {
+    expect_run("A _.a1 _.a2 B ?.b1 _.b2 _.b3", 3, "")
+
+    // The counter restarts, and the image of a2's back is lost.
+    scan("_- _- _- B' ~ _- A'")
+    write_file("top/inbox/a5.txt", "blank: yes\n")
+    expect_run("", 3, "B: scan sheet 1 again, because a scan was spoiled.")
+    expect problem_list().contains("A: scan sheet 2 again, because a scan was spoiled.")
+    expect names_in("deeds") == []
+  })
+}
