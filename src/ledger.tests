@@ -226,3 +226,37 @@ test "losses that are stacks apart don't give the deeds between them other pages
   expect office.published() == ["B"]
   expect office.deeds.get("B")?.placed().map(page => page.is_blank) == [false, true, false, true]
 }
+
+test "whichever two files are lost, and however often the watcher looks, no page mixes two scans" {
+  set_time_limit(120s)
+  all = delivered("A _ _ B _ _ _ | _ _ _ B' _ _ A' | C _ | _ C'")
+  batch = each(1, 3, 14, 99)
+  for second in 0..all.size {
+    for first in 0..second {
+      var files = copy all, office = Office {}
+      _ = files.remove(second)
+      _ = files.remove(first)
+
+      // If a batch ends with a pass's first companion and no image, it's just like a late one.
+      if all[second].file.name == "1.tif" and second % batch == 0 { continue }
+      for some_files in files.chunks(batch) { office.receive(some_files) }
+      for page in office.deeds.values().flat_map(known => known.all_pages()) {
+        expect (first, second, page.files.all(file => all[file.serial].written == page.written))
+          == (first, second, true)
+      }
+    }
+  }
+}
+
+test "a companion that comes after its page has gone to its deed isn't given to the next pass" {
+  var files = delivered("A _ B _ | _ B' _ A'"), office = Office {}
+  _ = files.remove(11)  // The companion of the backs' 2.tif is lost, and the fronts' is late.
+  var late = files.remove(3)
+  for edit scan in files[7..] { scan.file.serial += 1 }
+  late.file.serial = 8
+  office.receive(files[..7])
+  office.receive([late] + files[7..])
+  expect office.deeds.values().all(known => {
+    known.all_pages().all(page => page.files.size == 1 or not page.files.has(late.file))
+  })
+}
