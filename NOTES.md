@@ -16,6 +16,7 @@
 11. Unless a deed's numbers are ignored, no layout publishes it while a number or total shows a missing page.
 12. The pages that are published keep their order.
 13. A deed with no blank side is published with every side.
+14. An image goes only with a companion from its own pass. Where that's in doubt, its scan is spoiled.
 
 ## Other rules
 Files

@@ -114,7 +114,7 @@ If nothing is missing and the numbers themselves are wrong, as when the last one
 ## What's proved
 The proofs are about adding one scan of a deed, or one layout, to its record, and about choosing the sides that its folder shows. A scan here is one trip through the scanner, so feeding a deed's separator again begins another.
 
-What comes before and after is only tested: matching each image with its companion, telling deeds apart, telling fronts from backs, reading a layout, and all work on the disk. So the rules below take a page's number, and whether it's spoiled or blank, on trust. REVIEWS.md has a case where those come from another page's companion.
+What comes before and after is only tested: matching each image with its companion, telling deeds apart, telling fronts from backs, reading a layout, and all work on the disk. So the rules below take a page's number, and whether it's spoiled or blank, on trust.
 
 For a scan:
 
@@ -176,6 +176,8 @@ src/paper.tests compares the results with a model of the paper, in eight styles 
 
 It also tries generated blank sides with one mishap, and expects the same requests as if none were called blank.
 
+src/pages.tests loses every two files of three passes, in six orders of delivery, and checks that no image gets another page's companion. With none lost, it checks that each companion is paired if they keep their order, or if one is early or late by less than a pass.
+
 src/numbering.tests checks, for layouts of up to three sheets, that their numbers are accepted just if a clean scan with the wanted sides filled would be published. src/clerk.tests mixes generated scans and layouts, and checks that each file stays in one place and that no gap is published.
 
 src/main.tests tries a kill, a power cut and a failing disk while deeds are published, replaced, withdrawn and laid out, and while blank sides go in and out of `replaced/`. It also checks that each image of a generated scan can be found in exactly one place. The scripts in test/ use real files and signals.
@@ -184,6 +186,10 @@ src/main.tests tries a kill, a power cut and a failing disk while deeds are publ
 No program can see a fault that leaves no trace, such as a last or unnumbered sheet that's missed in both passes, a deed that loses one sheet's front and another's back with no number to show it, a blurred scan that arrives as a sound unnumbered page, or a separator that's missed in both passes where no number shows it. Nor can it tell another deed's sheet by its total if they have the same one, or either has none.
 
 The scanner is trusted about blank sides, so a faint page that no number tells of is left out if it's called blank. It's still in `replaced/`.
+
+A companion may come before or after its image, even across a restart of the counter, so long as it's there when the next separator is assembled. But once a name has been used in two passes, the watcher has to tell whose it is:
+- **It's in doubt, and the scan counts as spoiled,** if the companion comes in another pass that has no image of its name, and that pass has got as far as the name before, or goes on past it. If another page of that name lacks a file, it's also in doubt unless it comes straight before or after its image, in order with companions that are surely that pass's, or later in that same pass.
+- **It can go to the wrong image** if another file of that name is missing or hasn't come yet, and the companion is so early or late that it lands where the missing one belongs. That takes a delay of most of a pass, or one across a restart. It can also happen if the losses hide the restart itself: a pass has only one page or no image at all, or names have no counter.
 
 A layout is taken on trust wherever no number contradicts it, so it can leave out an unnumbered sheet or put one in the wrong place.
 

@@ -20,9 +20,10 @@ pub type StrayReason =
 pub StrayReason is Json
 
 pub data Ledger {
-  next_serial: Size = 0,    // of the first file that hasn't been taken in
-  loose: List<Scan> = [],   // what has come since the last separator
-  last_page: Page? = none,  // that separator
+  next_serial: Size = 0,        // of the first file that hasn't been taken in
+  loose: List<Scan> = [],       // what has come since the last separator
+  last_page: Page? = none,      // that separator
+  unpaired: Set<Text> = Set(),  // the stems whose latest page up to there lacked a file
   stack: Stack = Stack {},
 
   // The deeds that were published when this stack came to them, though a false start may hold them.
@@ -70,7 +71,7 @@ fn Ledger.follow_stack<E>(
   pause: Duration,
   load: fn(Str) -> Deed fails E,
 ) -> List<File> {
-  loose_pages = pages.from_scans(@loose, @last_page, pause)
+  loose_pages = pages.from_scans(@loose, @last_page, pause, @unpaired)
   var on_record = List<File>(), unplaced = List<(Text, List<Page>)>(), used = 0
   for at, page in loose_pages {
     :separator(separator) = page.label else continue
@@ -107,6 +108,11 @@ fn Ledger.follow_stack<E>(
 
   for next in layouts { on_record.append(@apply_layout(next, load)) }
   for (code, left_over) in unplaced { @add_strays(left_over, :unplaced_rescan(code)) }
+  for page in loose_pages[..used] {
+    stem = scans.stem(page.name())
+    if page.files.size == 1 { @unpaired.add(stem) } else { @unpaired.swap_remove(stem) }
+  }
+
   still_loose = Set.of(serials(pages.files_of(loose_pages[used..])))
   @loose.retain(scan => still_loose.has(scan.file.serial))
   on_record

@@ -1,7 +1,8 @@
 // Turns files into pages: each image with its companion, in the order that they were scanned.
 import json { Json }
 import ./companion { Label, PageCount, PageNumber, Printed }
-import ./scans { File, Scan }
+import ./pairing
+import ./scans { File, Scan, apart }
 
 // What happened between the previous page and this one.
 pub type Gap =
@@ -57,13 +58,15 @@ pub fn Page.as_printed(self) -> Page {
 
 pub fn without_numbers(pages: [Page]) -> List<Page> { pages.map(page => page.without_number()) }
 
-// `arrived` has only images and companions. `previous` is the last page before these.
-pub fn from_scans(arrived: [Scan], previous: Page?, pause: Duration) -> List<Page> {
-  var pages = List<Page>()
-  for _, namesakes in arrived.group_by(scan => copy scans.stem(scan.file.name)) {
-    pages.append(pair_up(namesakes))
-  }
-
+// `arrived` has only images and companions. `previous` is the last page before these, and
+// `unpaired` has the stems whose latest page up to there lacked a file.
+pub fn from_scans(
+  arrived: [Scan],
+  previous: Page?,
+  pause: Duration,
+  unpaired: Set<Text> = Set(),
+) -> List<Page> {
+  var pages = pairing.pair_up(arrived, previous?.files[0], unpaired).map(parts => page_of(parts))
   pages.sort_by(page => page.files[0].serial)
   pages = restore_order(pages, pause)
   for at in 0..pages.size {
@@ -72,39 +75,6 @@ pub fn from_scans(arrived: [Scan], previous: Page?, pause: Duration) -> List<Pag
   }
 
   pages
-}
-
-// A restarted counter gives several pages the same name. If one of those lacks a file, position
-// can't say which, so the files that were written closest together are paired first.
-fn pair_up(namesakes: [Scan]) -> List<Page> {
-  var images = namesakes.filter(scan => scan.content is not :companion(_))
-  var companions = namesakes.filter(scan => scan.content is :companion(_))
-  var pages = List<Page>()
-  if images.size == companions.size {
-    for at, image in images { pages.push(page_of([image, companions[at]])) }
-    return pages
-  }
-
-  while closest_pair(images, companions) is some((image, companion)) {
-    pages.push(page_of([images.remove(image), companions.remove(companion)]))
-  }
-
-  pages + (images + companions).map(alone => page_of([alone]))
-}
-
-fn closest_pair(images: [Scan], companions: [Scan]) -> (Size, Size)? {
-  var pairs = List<(Duration, Size, Size)>()
-  for at, image in images {
-    nearest = try companions.find_min_by(companion => apart(image.written, companion.written))
-    pairs.push((apart(image.written, companions[nearest].written), at, nearest))
-  }
-
-  (_, image, companion) = try pairs.min_by(pair => pair.0)
-  (image, companion)
-}
-
-fn apart(a: Moment, b: Moment) -> Duration {
-  if a < b { b - a } else { a - b }
 }
 
 fn page_of(parts: [Scan]) -> Page {

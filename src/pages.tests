@@ -190,3 +190,8 @@ test "and so is one that's early or late, by anything less than a pass" {
     }
   }
 }
+
+test "a companion from before the restart is paired, unless it comes just where its name is due" {
+  expect pages_of("3.tif + 1.tif 1.txt 3.txt 2.tif 2.txt").starts_with("1+4 ")
+  expect pages_of("3.tif + 1.tif 1.txt 2.tif 2.txt 3.txt") == "1? | 2+3 4+5 6?"
+}

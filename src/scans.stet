@@ -28,6 +28,10 @@ pub fn Scan.of_companion(file: File, written: Moment, contents: [u8]) -> Scan {
 
 pub Content is Json
 
+pub fn apart(a: Moment, b: Moment) -> Duration {
+  if a < b { b - a } else { a - b }
+}
+
 pub fn is_layout(name: Str) -> Bool { extension(name) == "layout" }
 
 // What part of a page a file is, if any.
