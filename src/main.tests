@@ -687,3 +687,29 @@ test "an image doesn't get the companion of its namesake in the other pass" with
     expect names_in("deeds") == []
   })
 }
+
+// Keeps the file itself, as `mv` does, and as an editor that writes in place does.
+fn hand_back(path: Str, name: Str, added: Str = "") {
+  main_host()
+    .run_function(
+      () => {
+        top = io.Folder.open_to_edit("top")
+        top.open_to_write(path).add(added)
+        top.rename(path, "inbox/{name}")
+      } catch e {
+        panic("{e}")
+      }
+    )
+}
+
+test "a layout that's mended in strays/ is read when it's moved back under its first name"
+    with scenarios {
+  with_tool(() => {
+    expect_run("A _.a1 _.a2 | _.b2 _.b1 A'", 0, "A: published")
+    write_file("top/inbox/A.layout", "deed: A\nfronts: 4 2\nbacks: 6")
+    expect_run("", 3, "A: layout refused")
+    hand_back("strays/000000012-A.layout", "A.layout", added: " 8\n")
+    expect_run("", 0, "A: published")
+    expect images_in("deeds/A") == "_.a2 _.b2 _.a1 _.b1"
+  })
+}
