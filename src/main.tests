@@ -713,3 +713,28 @@ test "a layout that's mended in strays/ is read when it's moved back under its f
     expect images_in("deeds/A") == "_.a2 _.b2 _.a1 _.b1"
   })
 }
+
+test "whatever fails, any file that's handed back under its first name is taken exactly once"
+    with scenarios {
+  set_time_limit(300s)
+  with_tool(() => {
+    (folder, name, contents) = each(
+      ("strays", "A.layout", "deed: A\n"),
+      ("strays", "notes.doc", "notes"),
+      ("deeds/A/layouts", "A.layout", "deed: A\nfronts: 2\nbacks: 4\n"),
+      ("deeds/A/separators", "b2.txt", "separator: A back\n"),
+    )
+
+    scan("A _ | _ A'")
+    write_file("top/inbox/{name}", contents)
+    _ = run_once()
+    stored = names_in(".store/scans/000000")
+    hand_back("{folder}/{stored[stored.size - 1]}", name)
+
+    _ = simulate(() => run_once())
+    if each(false, true) { main_host().power_loss() }
+    _ = run_once()
+    expect names_in(".store/scans/000000") == stored + ["{stored.size.zero_pad(9)}-{name}"]
+    expect names_in("inbox") == []
+  })
+}
