@@ -17,6 +17,7 @@
 12. The pages that are published keep their order.
 13. A deed with no blank side is published with every side.
 14. An image goes only with a companion from its own pass. Where that's in doubt, its scan is spoiled.
+15. Each file that's handed in is taken exactly once.
 
 ## Other rules
 Files

@@ -98,7 +98,7 @@ Say that a one-sided deed has three sheets, and the front of the second was miss
 
 Unused scans go to `replaced/` once the deed is published. But if more sheets were scanned for it than it now has, they go to `strays/`, since they may be another deed's. Each accepted layout is kept in the deed's `layouts/`.
 
-A refused layout changes nothing. It goes to `strays/`, and the log and the problem list name the line or scan at fault. Hand in a mended one, and remove the stray.
+A refused layout changes nothing. It goes to `strays/`, and the log and the problem list name the line or scan at fault. Mend it there and move it back to the inbox, or hand in a new one and remove the stray.
 
 | It's refused if | What to do |
 |-|-|
@@ -180,7 +180,7 @@ src/pages.tests loses every two files of three passes, in six orders of delivery
 
 src/numbering.tests checks, for layouts of up to three sheets, that their numbers are accepted just if a clean scan with the wanted sides filled would be published. src/clerk.tests mixes generated scans and layouts, and checks that each file stays in one place and that no gap is published.
 
-src/main.tests tries a kill, a power cut and a failing disk while deeds are published, replaced, withdrawn and laid out, and while blank sides go in and out of `replaced/`. It also checks that each image of a generated scan can be found in exactly one place. The scripts in test/ use real files and signals.
+src/main.tests tries a kill, a power cut and a failing disk while deeds are published, replaced, withdrawn and laid out, and while blank sides go in and out of `replaced/`. Under the same faults, a file that's moved back to the inbox is taken exactly once. It also checks that each image of a generated scan can be found in exactly one place. The scripts in test/ use real files and signals.
 
 ## Limits
 No program can see a fault that leaves no trace, such as a last or unnumbered sheet that's missed in both passes, a deed that loses one sheet's front and another's back with no number to show it, a blurred scan that arrives as a sound unnumbered page, or a separator that's missed in both passes where no number shows it. Nor can it tell another deed's sheet by its total if they have the same one, or either has none.

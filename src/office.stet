@@ -30,7 +30,9 @@ pub fn Office.open(take top: io.Folder, pause: Duration) -> Office {
   for folder in ["inbox", records] { top.make_folders(folder) }
   state = load<Ledger>(top, ledger_path) else Ledger {}
   var next_serial = state.next_serial
-  if archive.files_since(top, max(next_serial - 1, 0)).last() is some(newest) {
+
+  // A file that's in the ledger was wholly taken, so if it's in the inbox, it was handed in again.
+  if archive.files_since(top, next_serial).last() is some(newest) {
     archive.finish_taking(top, newest)
     next_serial = newest.serial + 1
   }
