@@ -738,3 +738,74 @@ test "whatever fails, any file that's handed back under its first name is taken 
     expect names_in("inbox") == []
   })
 }
+
+test "a jam's scan that the numbers leave no room for doesn't hold its deed" with scenarios {
+  with_tool(() => {
+    expect_run(
+      "A 1 _.jammed | 3 5 B 1.b | 2.b B' _-.6 _-.4 2 A'",
+      0,
+      "A: published, with 3 sheets.",
+    )
+    expect shown("A") == """
+      deed: A
+      fronts: 2 6 8
+      backs: 22 20 18
+      # 2 deeds/A/0001.tif page 1
+      # 4 replaced/A/000000004-a3.tif no number
+      # 6 deeds/A/0003.tif page 3
+      # 8 deeds/A/0005.tif page 5
+      # 18 replaced/A/000000018-c3.tif blank
+      # 20 deeds/A/0004.tif blank
+      # 22 deeds/A/0002.tif page 2
+
+      """
+
+    result = run_command("top --show Z")
+    expect result.exit_code == 1 and result.stdout == ""
+    expect result.stderr.contains("there's no deed Z")
+  })
+}
+
+test "the log says when a separator was missed, files were lost or the turn wasn't found"
+    with scenarios {
+  with_tool(() => {
+    all_of_it = "A: scan all of it (at least 2 sheets) again"
+    (words, logged) = each(
+      ("A 1 3 B 1.b | 2.b 4 2 A'", "{all_of_it}, because a side of a separator was missed"),
+      (
+        "A 1 ~ 5 | 6 4 2 A'",
+        "A: scan sheet 2 (pages 3-4) again, because the scanner's counter shows that files were lost.",
+      ),
+      (
+        "A _.1 _.3 _.4 _.2 A'",
+        "{all_of_it}, because nothing shows where the stack was turned over.",
+      ),
+    )
+
+    expect_run(words, 3, logged)
+  })
+}
+
+test "an unnumbered rescan doesn't fill the sheet that only a false start told of" with scenarios {
+  with_tool(() => {
+    expect_run(
+      "A 1 _.plan B 1/6 3/6 5/6 | 6/6 4/6 2/6 B' _.back 2 A'"
+        + " | A _.plan-false 1/6.false"
+        + " | A _.plan-again B 1/6.again | 2/6.again B' _.back-again A'",
+      3,
+      "A: scan sheet 3 (pages 5-6) again",
+    )
+  })
+}
+
+test "a deed that's scanned under the other mark, and then its own, is published shorter"
+    with scenarios {
+  with_tool(() => {
+    expect_run(
+      "A:afresh 1 3 | 4 2 A' | A:unnumbered 1.second | 2.second A' | A:afresh 1.third | 2.third A'",
+      3,
+      "A: published, with 1 sheet.",
+    )
+    expect images_in("deeds/A") == "1.third 2.third"
+  })
+}
