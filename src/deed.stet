@@ -4,6 +4,7 @@ import ./arrangement { times_among, times_placed }
 import ./companion { Mode, PageCount, PageNumber }
 import ./extent
 import ./layout { Fault, Layout }
+import ./marks
 import ./numbering
 import ./one_sided { has_every_number, has_no_numbered_back, shows_a_gap }
 import ./pages { Page }
@@ -75,7 +76,7 @@ pub fn Deed.numbers_every_side(self) -> Bool {
 }
 
 // The mode of the last separator that started the deed afresh, or `usual` if none has.
-pub fn Deed.last_start(self) -> Mode {
+pub fn Deed.last_mark(self) -> Mode {
   for page in reverse @separators {
     if page.label is :separator(separator)
         and separator.face is :front(mode)
@@ -87,12 +88,7 @@ pub fn Deed.last_start(self) -> Mode {
   :usual
 }
 
-// A marked separator stays with the paper, so its mark says nothing new once the deed is published.
-pub fn Deed.ignores(self, mark: Mode) -> Bool { @is_complete() and mark == @last_start() }
-
-pub fn Deed.starts_afresh(self, mode: Mode) -> Bool { mode is not :usual and not @ignores(mode) }
-
-pub fn Deed.ignores_numbers(self) -> Bool { @numbers_mislead or @last_start() is :unnumbered }
+pub fn Deed.ignores_numbers(self) -> Bool { @numbers_mislead or @last_mark() is :unnumbered }
 
 // Whether it may be shorter than it's thought to be, as when a separator's scan or another deed's
 // page was counted with it, or a number was misread.
@@ -222,11 +218,12 @@ spec fn is_kept_apart(reading: Reading, before: [Page?], after: [Page?]) -> Bool
   has_nothing_new(before, after) or (has_equal_counts(reading) and has_only(after, reading))
 }
 
-// Returns the pages that have no place in a complete deed.
-pub fn Deed.add(edit self, reading: Reading) -> List<Page> {
+// Returns the pages that have no place in a complete deed. `was_published` says that the clerk
+// takes the deed to be published, and so hasn't been asked for any sheet.
+pub fn Deed.add(edit self, reading: Reading, was_published: Bool = false) -> List<Page> {
   // Using its last marked separator again is no way to start a published deed afresh.
   spec is_rescan =
-    reading.mode is :usual or ((old self).is_complete() and reading.mode == (old self).last_start())
+    reading.mode is :usual or ((old self).is_complete() and reading.mode == (old self).last_mark())
 
   // A sheet that was once known of is never forgotten, unless the separator asks for that.
   claim if is_rescan { @slots.size >= old @slots.size }
@@ -290,8 +287,9 @@ pub fn Deed.add(edit self, reading: Reading) -> List<Page> {
       == (old self).times_held(page) + times_read(reading, page)
   }
 
-  is_first = @separators.is_empty() or @starts_afresh(reading.mode)
-  if @starts_afresh(reading.mode) {
+  starts_afresh = marks.starts_afresh(self, reading.mode)
+  is_first = @separators.is_empty() or starts_afresh
+  if starts_afresh {
     @set_aside_placed()
     @slots.clear()
     @highest_page = 0
@@ -304,7 +302,7 @@ pub fn Deed.add(edit self, reading: Reading) -> List<Page> {
   @sheets_fed = max(@sheets_fed, sheets_fed_in(reading))
   was_wanted = @slots.map(slot => slot is none)
   prove if is_rescan and (old @slots).has(none) { was_wanted.has(true) }
-  left_over = @place_or_refuse(reading, told_before, is_first)
+  left_over = @place_or_refuse(reading, told_before, is_first, was_published)
   @grow_to(@highest_page.ceil_div(2))
   if @is_complete() and @lacks_highest_page() {
     @set_aside_placed()
@@ -414,6 +412,7 @@ fn Deed.place_or_refuse(
   reading: Reading,
   told_before: PageCount,
   is_first: Bool,
+  was_published: Bool,
 ) -> List<Page> {
   claim if not is_first { joins_no_totals(old @slots, @slots) }
   claim @is_laid_out == old @is_laid_out or has_only(@slots, reading)
@@ -441,7 +440,7 @@ fn Deed.place_or_refuse(
   }
 
   match reading.sides {
-    :clear(sides) => @add_passes(sides)
+    :clear(sides) => @add_passes(sides, was_published)
     :doubtful(doubt) => {
       // A reading that may have another deed's pages can't overrule one that was clear.
       if @slots.all(slot => slot is none) { @grow_to(doubt.least_sheets) }
@@ -542,7 +541,7 @@ fn Deed.lacks_highest_page(self) -> Bool {
     and not @slots.any(slot => (slot?.number() else 0) >= @highest_page)
 }
 
-fn Deed.add_passes(edit self, sides: Passes) -> List<Page> {
+fn Deed.add_passes(edit self, sides: Passes, was_published: Bool) -> List<Page> {
   claim @slots.size >= old @slots.size
   claim @is_laid_out == old @is_laid_out or every slot in @slots {
     if slot is some(page) { is_among(sides, page) }
@@ -571,7 +570,7 @@ fn Deed.add_passes(edit self, sides: Passes) -> List<Page> {
 
   has_placed_numbers = @slots.any(slot => slot?.number() is not none)
   scanned = Scanned { ..without_refeeds(sides), has_placed_numbers }
-  plan = placement.plan(@known(), scanned)
+  plan = placement.plan(@known(), scanned, was_published)
   @replaced.extend(scanned.fronts.fed_again + scanned.backs.fed_again)
   @trouble = trouble_with(scanned)
   @is_irregular = plan.is_irregular
@@ -584,7 +583,6 @@ fn without_refeeds(sides: Passes) -> Scanned {
     backs: Pass(sides.backs, :back, sides.backs_end_in_jam),
     lost: sides.lost,
     least_sheets: sides.least_sheets,
-    is_unasked: sides.is_unasked,
   }
 }
 

@@ -1,20 +1,12 @@
-import ./helpers { scanned, shown }
-import ./stack { Stack }
+import ./helpers { finished_by, scanned, shown }
 
 // Scans each of these between deed A's separators. One may begin with a front of its own. Returns
 // the pages that the deed had no place for, too.
 fn scan_trips(trips: [Str]) -> (Deed, Text) {
-  var deed = Deed("A"), stack = Stack {}, between = List<Page>(), strays = List<Page>()
+  var deed = Deed("A"), strays = List<Page>()
   stacks = trips.map(trip => "{if trip.starts_with("A") { "" } else { "A" }} {trip} A'")
-  for page in scanned(stacks.join(" ")) {
-    :separator(separator) = page.label else {
-      between.push(page)
-      continue
-    }
-
-    for reading in stack.add(replace(edit between, []), page, separator).readings {
-      strays.append(deed.add(reading))
-    }
+  for finished in finished_by(stacks.join(" ")) {
+    for reading in finished.readings { strays.append(deed.add(reading)) }
   }
 
   (deed, shown(strays))

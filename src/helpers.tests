@@ -12,6 +12,7 @@ import ./deed { Deed }
 import ./ledger { Ledger }
 import ./pages { Gap, Page }
 import ./scans { File, Scan }
+import ./stack { Finished, Stack }
 
 pub fn companion_text(word: Str) -> Text? {
   mark = word.cut('.').0.trim_chars("!")
@@ -44,6 +45,22 @@ pub fn scanned(words: Str, first_serial: Size = 0) -> List<Page> {
   }
 
   found
+}
+
+// What each separator among these words finishes, if every mark is taken to count.
+pub fn finished_by(words: Str) -> List<Finished> {
+  var stack = Stack {}, between = List<Page>(), finished = List<Finished>()
+  for page in scanned(words) {
+    :separator(separator) = page.label else {
+      between.push(page)
+      continue
+    }
+
+    finished.push(stack.reach(replace(edit between, []), page, separator))
+    if separator.face is :front(mark) { stack.begin_deed(separator.code, mark, page) }
+  }
+
+  finished
 }
 
 pub fn shown(list: [Page]) -> Text { list.map(page => copy page.name()).join(" ") }

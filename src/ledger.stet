@@ -4,6 +4,7 @@ import json { Json }
 import ./companion { Mode }
 import ./deed { Deed }
 import ./layout { Refusal }
+import ./marks { WerePublished }
 import ./pages { Page }
 import ./scans { File, Scan }
 import ./stack { Finished, Reading, Stack }
@@ -25,9 +26,7 @@ pub data Ledger {
   last_page: Page? = none,      // that separator
   unpaired: Set<Text> = Set(),  // the stems whose latest page up to there lacked a file
   stack: Stack = Stack {},
-
-  // The deeds that were published when this stack came to them, though a false start may hold them.
-  were_published: Set<Text> = Set(),
+  were_published: WerePublished = Set(),
   held: Map<Text, Deed> = Map(),
   strays: List<Stray> = [],
 
@@ -81,7 +80,7 @@ fn Ledger.follow_stack<E>(
       layouts.pop_front()
     }
 
-    Finished { readings, strays } = @stack.add(loose_pages[used..at], page, separator)
+    Finished { readings, strays } = @stack.reach(loose_pages[used..at], page, separator)
     @add_strays(strays, :outside_any_deed)
     for reading in readings {
       if not @changed.has(reading.code) {
@@ -93,15 +92,21 @@ fn Ledger.follow_stack<E>(
       unplaced.push((reading.code, @add_reading(reading)))
     }
 
-    // The stack has to know, since it doesn't look at numbers under `unnumbered` to find the turn.
-    // And a layout may hold the deed before the backs come, which mustn't make the mark count.
-    if separator.face is :front(mark)
-        and mark is not :usual
-        and @ignores(@changed.get(separator.code) else load(separator.code), mark) {
-      @stack.ignore_last_mark()
+    if separator.face is :front(mark) {
+      mode: Mode = if mark is :usual {
+        :usual
+      } else {
+        marks.mode_for(
+          mark,
+          @changed.get(separator.code) else load(separator.code),
+          @were_published,
+        )
+      }
+
+      @stack.begin_deed(separator.code, mode, page)
     }
 
-    if @stack.is_finished() { @were_published.clear() }
+    marks.after_separator(edit @were_published, @stack)
     @last_page = page
     used = at + 1
   }
@@ -118,23 +123,12 @@ fn Ledger.follow_stack<E>(
   on_record
 }
 
-fn Ledger.ignores(self, known: Deed, mark: Mode) -> Bool {
-  known.ignores(mark) or (@were_published.has(known.code) and mark == known.last_start())
-}
-
 // Returns the pages that have no place in a complete deed.
 fn Ledger.add_reading(edit self, take reading: Reading) -> List<Page> {
   edit changing = @changed.get(reading.code) else panic("its deed was just loaded")
-  starts_afresh = changing.starts_afresh(reading.mode)
-  if starts_afresh {
-    @were_published.swap_remove(reading.code)
-  } else if changing.is_complete() {
-    @were_published.add(reading.code)
-  }
-
-  if edit reading.sides is :clear(sides) { sides.is_unasked = @were_published.has(reading.code) }
-  numbers_mislead = not starts_afresh and changing.ignores_numbers()
-  changing.add(if numbers_mislead { reading.without_numbers() } else { reading })
+  marks.before_reading(edit @were_published, changing, reading.mode)
+  was_published = @were_published.has(reading.code)
+  changing.add(marks.as_believed(reading, changing), was_published)
 }
 
 // Returns the files that were on record for its deed, if it's the first change to that.
@@ -150,7 +144,7 @@ fn Ledger.apply_layout<E>(
 
   var changing = copy (@changed.get(asked.code) else load(asked.code))
   on_record: List<File> = if @changed.has(asked.code) { [] } else { changing.all_files() }
-  if changing.is_complete() and @stack.has(asked.code) { @were_published.add(asked.code) }
+  marks.before_layout(edit @were_published, changing, @stack)
   left_over = changing.lay_out(asked, sent.file) catch fault {
     refusal = Refusal { code: asked.code, fault }
     @new_strays.push(Stray { file: sent.file, reason: :refused_layout(refusal) })

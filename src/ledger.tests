@@ -161,7 +161,7 @@ test "a published deed is shortened on purpose under the other mark, and then it
 
   office = office_after("A:{own} 1 3 | 4 2 A' | A:{other} {shorter} A' | A:{own} {shorter} A'")
   record = office.deeds.get("A") else panic("it was scanned")
-  expect record.is_complete() and record.sheet_count() == 1 and record.last_start().name == own
+  expect record.is_complete() and record.sheet_count() == 1 and record.last_mark().name == own
 }
 
 test "an unmarked rescan doesn't change which mark was the last" {

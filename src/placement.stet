@@ -23,7 +23,6 @@ pub data Scanned {
   backs: Pass,
   lost: Size,
   least_sheets: Size,
-  is_unasked: Bool,
   has_placed_numbers: Bool = false,  // Earlier scans show that the deed is numbered.
 }
 
@@ -62,7 +61,8 @@ spec fn is_spoiled_rescan(known: Known, scanned: Scanned) -> Bool {
     })
 }
 
-pub fn plan(known: Known, scanned: Scanned) -> Plan {
+// `was_published` says that the clerk takes the deed to be published, so no sheet was asked for.
+pub fn plan(known: Known, scanned: Scanned, was_published: Bool) -> Plan {
   // Fronts and backs are never paired by position when their counts differ.
   claim if scanned.fronts.pages.size != scanned.backs.pages.size {
     every move in result.moves { is_placed_by_number(known, move) }
@@ -94,7 +94,7 @@ pub fn plan(known: Known, scanned: Scanned) -> Plan {
   }
 
   if known.is_empty() { return as_first_reading(scanned) }
-  as_rescan(known, scanned)
+  as_rescan(known, scanned, was_published)
 }
 
 // Whether it's a scan of the whole deed, with more sheets than the deed had. `told_before` is the
@@ -299,7 +299,7 @@ fn as_first_reading(scanned: Scanned) -> Plan {
   Plan { moves: if fits { moves } else { unplaced(moves) }, least_sheets }
 }
 
-fn as_rescan(known: Known, scanned: Scanned) -> Plan {
+fn as_rescan(known: Known, scanned: Scanned, was_published: Bool) -> Plan {
   claim if is_spoiled_rescan(known, scanned) and result.least_sheets * 2 <= known.slots.size {
     not result.starts_over and result.is_irregular == known.is_irregular
   }
@@ -340,7 +340,7 @@ fn as_rescan(known: Known, scanned: Scanned) -> Plan {
   }
 
   // With no number, only having been asked for says which sheets these are.
-  if (scanned.is_numbered() or not scanned.is_unasked)
+  if (scanned.is_numbered() or not was_published)
       and scanned.can_pair_by_position()
       and find_sheets(fronts, backs, known.lacking_sheets()) is some(sheets) {
     moves = on_sheets(fronts, sheets, 0) + on_sheets(backs, sheets, 1)

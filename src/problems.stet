@@ -41,7 +41,7 @@ fn request(held: Deed) -> Text {
 // Under the marked one that's likely still on the deed, a few sheets would be taken for all of it.
 fn which_separator(held: Deed) -> Str {
   is_part = held.wanted_sheets().size < held.sheet_count()
-  if is_part and held.last_start() is not :usual { " under an unmarked separator" } else { "" }
+  if is_part and held.last_mark() is not :usual { " under an unmarked separator" } else { "" }
 }
 
 // No usual scan makes a deed shorter, so without this a clerk could be asked forever.

@@ -23,7 +23,6 @@ pub data Passes {
   sheets_fed: Size,  // at least, counting those of any deed whose separator was forgotten
   fronts_end_in_jam: Bool,
   backs_end_in_jam: Bool,
-  is_unasked: Bool = false,  // The deed was published when this stack began, so it wanted no sheet.
 }
 
 pub data Doubt {
@@ -70,20 +69,23 @@ pub data Stack is Json { open: List<OpenDeed> = [], last: Separator? = none }
 
 pub data Finished { readings: List<Reading> = [], strays: List<Page> = [] }
 
-// Takes a separator's page, with the pages between it and the previous separator.
-pub fn Stack.add(edit self, between: [Page], page: Page, separator: Separator) -> Finished {
+// Takes a separator's page, with the pages between it and the previous separator. After a front,
+// call `begin_deed`. That's a step of its own, since the readings that this one finishes can change
+// whether the front's mark counts.
+pub fn Stack.reach(edit self, between: [Page], page: Page, separator: Separator) -> Finished {
   stretch = Stretch { pages: between, last_gap: page.gap }
   finished = match separator.face {
-    :front(mode) => @add_front(stretch, OpenDeed { code: separator.code, mode, separator: page })
-    :back => @add_back(stretch, page, separator.code)
+    :front(_) => @reach_front(stretch, separator.code)
+    :back => @reach_back(stretch, page, separator.code)
   }
 
   @last = separator
   finished
 }
 
-// Takes the front separator that has just been added as an unmarked one.
-pub fn Stack.ignore_last_mark(edit self) { @open[@open.size - 1].mode = :usual }
+pub fn Stack.begin_deed(edit self, code: Str, mode: Mode, separator: Page) {
+  @open.push(OpenDeed { code, mode, separator })
+}
 
 // Whether the back of each separator has come, or been given up on.
 pub fn Stack.is_finished(self) -> Bool { @open.is_empty() }
@@ -105,15 +107,15 @@ fn Stack.overrun(self) -> Overrun {
   if is_due { :nothing } else { :other_deed }
 }
 
-fn Stack.add_front(edit self, between: Stretch, deed: OpenDeed) -> Finished {
+fn Stack.reach_front(edit self, between: Stretch, code: Str) -> Finished {
   var finished = Finished {}
   if @is_in_fronts() {
     edit top = @open[@open.size - 1]
     top.fronts = between
-    top.next = deed.code
+    top.next = code
 
     // The clerk has gone back to this separator, and is feeding what's under it again.
-    if @position(deed.code) is some(at) {
+    if @position(code) is some(at) {
       finished.readings = @abandon_from(at, :no_backs, if at > 0 { :refeed } else { :nothing })
     }
   } else {
@@ -131,11 +133,10 @@ fn Stack.add_front(edit self, between: Stretch, deed: OpenDeed) -> Finished {
     }
   }
 
-  @open.push(deed)
   finished
 }
 
-fn Stack.add_back(edit self, between: Stretch, page: Page, code: Str) -> Finished {
+fn Stack.reach_back(edit self, between: Stretch, page: Page, code: Str) -> Finished {
   previous = copy @last?.code
   if @is_in_fronts() and previous == code {
     bottom = @open.pop() else panic("a front separator opens a deed")

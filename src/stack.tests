@@ -1,4 +1,4 @@
-import ./helpers { scanned, shown }
+import ./helpers { finished_by, shown }
 
 fn describe(reading: Reading) -> Text {
   match reading.sides {
@@ -9,14 +9,8 @@ fn describe(reading: Reading) -> Text {
 }
 
 fn follow(words: Str) -> Text {
-  var stack = Stack {}, between = List<Page>(), lines = List<Text>()
-  for page in scanned(words) {
-    :separator(separator) = page.label else {
-      between.push(page)
-      continue
-    }
-
-    finished = stack.add(replace(edit between, []), page, separator)
+  var lines = List<Text>()
+  for finished in finished_by(words) {
     lines.append(finished.readings.map(reading => describe(reading)))
     if not finished.strays.is_empty() { lines.push("strays: {shown(finished.strays)}") }
   }
