@@ -1,7 +1,7 @@
 // The watcher's whole state, apart from the deeds that are complete. It uses no ports, so the same
 // files always lead to the same deeds, even when a crash makes the watcher do the work again.
 import json { Json }
-import ./companion { Mode }
+import ./companion { Mode, Separator }
 import ./deed { Deed }
 import ./layout { Refusal }
 import ./marks { WerePublished }
@@ -39,6 +39,16 @@ pub Ledger is Json { is_saved = true }
 
 data LayoutFile { file: File, text: Text }
 
+// What can change a deed. A separator is the loose page at `at`, and the pages since the one before
+// it begin at `first`.
+type Event = separator(first: Size, at: Size, label: Separator) | layout(LayoutFile)
+
+// What `take_in` keeps until it has gone through all of its events.
+data Batch {
+  owed: List<File>,             // Each of these has to be in exactly one place at the end.
+  left_over: List<Stray> = [],  // from readings, and listed after the other strays
+}
+
 // `load` returns what's on record for a code, or a new deed.
 pub fn Ledger.take_in<E>(
   edit self,
@@ -46,7 +56,27 @@ pub fn Ledger.take_in<E>(
   pause: Duration,
   load: fn(Str) -> Deed fails E,
 ) {
-  var owed = @unshelved_files() + arrived.map(scan => scan.file)
+  var batch = Batch { owed: @unshelved_files() + arrived.map(scan => scan.file) }
+  layouts = @sort_in(arrived)
+  loose_pages = pages.from_scans(@loose, @last_page, pause, @unpaired)
+  ready = count_ready(loose_pages)
+  for event in events_of(loose_pages[..ready], layouts) {
+    match event {
+      :separator(first, at, label) =>
+        @follow_stack(loose_pages[first..at], loose_pages[at], label, edit batch, load)
+      :layout(sent) => @apply_layout(sent, edit batch, load)
+    }
+  }
+
+  @new_strays.extend(batch.left_over)
+  @release_loose(loose_pages[..ready], loose_pages[ready..])
+  if serials(batch.owed) != serials(@unshelved_files()) {
+    panic("a scan was lost or counted twice")
+  }
+}
+
+// Puts each file among the loose ones or the strays, apart from the layouts, which it returns.
+fn Ledger.sort_in(edit self, arrived: [Scan]) -> Deque<LayoutFile> {
   var layouts = Deque<LayoutFile>()
   for scan in arrived {
     @next_serial = scan.file.serial + 1
@@ -57,107 +87,117 @@ pub fn Ledger.take_in<E>(
     }
   }
 
-  owed.append(@follow_stack(layouts, pause, load))
-  if serials(owed) != serials(@unshelved_files()) { panic("a scan was lost or counted twice") }
+  layouts
 }
 
-// Takes the loose pages up to the last separator. The rest mean nothing until the next one comes.
+// Counts the pages up to the last separator. The rest mean nothing until the next one comes.
+fn count_ready(loose_pages: [Page]) -> Size {
+  may_get_its_image = loose_pages.last()?.files.size == 1
+  settled = if may_get_its_image { loose_pages[..loose_pages.size - 1] } else { loose_pages }
+  if settled.find_last_where(page => page.label is :separator(_)) is some(at) { at + 1 } else { 0 }
+}
+
 // The layouts take their turns among the separators, so they don't affect how files make pages.
-// Returns the files that were on record for the deeds that it changed.
-fn Ledger.follow_stack<E>(
-  edit self,
-  take layouts: Deque<LayoutFile>,
-  pause: Duration,
-  load: fn(Str) -> Deed fails E,
-) -> List<File> {
-  loose_pages = pages.from_scans(@loose, @last_page, pause, @unpaired)
-  var on_record = List<File>(), unplaced = List<(Text, List<Page>)>(), used = 0
-  for at, page in loose_pages {
-    :separator(separator) = page.label else continue
-    if at == loose_pages.size - 1 and page.files.size == 1 { break }  // Its image may still come.
+fn events_of(ready: [Page], take layouts: Deque<LayoutFile>) -> List<Event> {
+  var events = List<Event>(), first: Size = 0
+  for at, page in ready {
+    :separator(label) = page.label else continue
     while layouts.first() is some(next) and page.files.any(file => file.serial > next.file.serial) {
-      on_record.append(@apply_layout(next, load))
+      events.push(:layout(next))
       layouts.pop_front()
     }
 
-    Finished { readings, strays } = @stack.reach(loose_pages[used..at], page, separator)
-    @add_strays(strays, :outside_any_deed)
-    for reading in readings {
-      if not @changed.has(reading.code) {
-        known = load(reading.code)
-        on_record.append(known.all_files())
-        @changed[reading.code] = known
-      }
-
-      unplaced.push((reading.code, @add_reading(reading)))
-    }
-
-    if separator.face is :front(mark) {
-      mode: Mode = if mark is :usual {
-        :usual
-      } else {
-        marks.mode_for(
-          mark,
-          @changed.get(separator.code) else load(separator.code),
-          @were_published,
-        )
-      }
-
-      @stack.begin_deed(separator.code, mode, page)
-    }
-
-    marks.after_separator(edit @were_published, @stack)
-    @last_page = page
-    used = at + 1
+    events.push(:separator(first, at, label))
+    first = at + 1
   }
 
-  for next in layouts { on_record.append(@apply_layout(next, load)) }
-  for (code, left_over) in unplaced { @add_strays(left_over, :unplaced_rescan(code)) }
-  for page in loose_pages[..used] {
+  for next in layouts { events.push(:layout(next)) }
+  events
+}
+
+// Leaves only the waiting pages' files loose, and keeps what the next pages need to know of the
+// ones that were used.
+fn Ledger.release_loose(edit self, used: [Page], waiting: [Page]) {
+  if used.last() is some(separator) { @last_page = separator }
+  for page in used {
     stem = scans.stem(page.name())
     if page.files.size == 1 { @unpaired.add(stem) } else { @unpaired.swap_remove(stem) }
   }
 
-  still_loose = Set.of(serials(pages.files_of(loose_pages[used..])))
+  still_loose = Set.of(serials(pages.files_of(waiting)))
   @loose.retain(scan => still_loose.has(scan.file.serial))
-  on_record
 }
 
-// Returns the pages that have no place in a complete deed.
-fn Ledger.add_reading(edit self, take reading: Reading) -> List<Page> {
-  edit changing = @changed.get(reading.code) else panic("its deed was just loaded")
+// Takes a separator's page, with the pages between it and the previous separator.
+fn Ledger.follow_stack<E>(
+  edit self,
+  between: [Page],
+  page: Page,
+  separator: Separator,
+  edit batch: Batch,
+  load: fn(Str) -> Deed fails E,
+) {
+  Finished { readings, strays } = @stack.reach(between, page, separator)
+  @new_strays.append(strays_of(strays, :outside_any_deed))
+  for reading in take readings { @add_reading(reading, edit batch, load) }
+  if separator.face is :front(mark) {
+    @stack.begin_deed(separator.code, @mode_for(separator.code, mark, load), page)
+  }
+
+  marks.after_separator(edit @were_published, @stack)
+}
+
+// Most separators have no mark, and then there's no need to load the deed.
+fn Ledger.mode_for<E>(self, code: Str, mark: Mode, load: fn(Str) -> Deed fails E) -> Mode {
+  if mark is :usual { return :usual }
+  marks.mode_for(mark, @changed.get(code) else load(code), @were_published)
+}
+
+fn Ledger.add_reading<E>(
+  edit self,
+  take reading: Reading,
+  edit batch: Batch,
+  load: fn(Str) -> Deed fails E,
+) {
+  code = copy reading.code
+  if not @changed.has(code) {
+    known = load(code)
+    batch.owed.append(known.all_files())
+    @changed[code] = known
+  }
+
+  edit changing = @changed.get(code) else panic("it was just loaded")
   marks.before_reading(edit @were_published, changing, reading.mode)
-  was_published = @were_published.has(reading.code)
-  changing.add(marks.as_believed(reading, changing), was_published)
+  left_over = changing.add(marks.as_believed(reading, changing), @were_published.has(code))
+  batch.left_over.append(strays_of(left_over, :unplaced_rescan(code)))
 }
 
-// Returns the files that were on record for its deed, if it's the first change to that.
+// The deed only counts as changed if the layout is accepted.
 fn Ledger.apply_layout<E>(
   edit self,
   sent: LayoutFile,
+  edit batch: Batch,
   load: fn(Str) -> Deed fails E,
-) -> List<File> {
-  asked = layout.parse(sent.text) catch refusal {
-    @new_strays.push(Stray { file: sent.file, reason: :refused_layout(refusal) })
-    return []
-  }
-
+) {
+  asked = layout.parse(sent.text) catch refusal { return @refuse_layout(sent, refusal) }
   var changing = copy (@changed.get(asked.code) else load(asked.code))
   on_record: List<File> = if @changed.has(asked.code) { [] } else { changing.all_files() }
   marks.before_layout(edit @were_published, changing, @stack)
   left_over = changing.lay_out(asked, sent.file) catch fault {
-    refusal = Refusal { code: asked.code, fault }
-    @new_strays.push(Stray { file: sent.file, reason: :refused_layout(refusal) })
-    return []
+    return @refuse_layout(sent, Refusal { code: asked.code, fault })
   }
 
+  batch.owed.append(on_record)
   @changed[asked.code] = changing
-  @add_strays(left_over, :unplaced_rescan(asked.code))
-  on_record
+  @new_strays.append(strays_of(left_over, :unplaced_rescan(asked.code)))
 }
 
-fn Ledger.add_strays(edit self, stray_pages: [Page], reason: StrayReason) {
-  for file in pages.files_of(stray_pages) { @new_strays.push(Stray { file, reason }) }
+fn Ledger.refuse_layout(edit self, sent: LayoutFile, refusal: Refusal) {
+  @new_strays.push(Stray { file: sent.file, reason: :refused_layout(refusal) })
+}
+
+fn strays_of(stray_pages: [Page], reason: StrayReason) -> List<Stray> {
+  pages.files_of(stray_pages).map(file => Stray { file, reason })
 }
 
 // Call this once the folders show `changed` and `new_strays`.
