@@ -5,6 +5,7 @@ import ./extent
 import ./numbering
 import ./pages { Page }
 import ./passes { Pass, Side }
+import ./trouble { Trouble }
 
 pub data Move { page: Page, slot: Size? }
 
@@ -176,7 +177,7 @@ fn Scanned.may_hide_a_separator(self) -> Bool {
 }
 
 // Whether an unnumbered scan, where numbers are to be expected, may be what a jam left behind.
-pub fn Scanned.has_suspect(self) -> Bool {
+fn Scanned.has_suspect(self) -> Bool {
   has_stopped = @fronts.stops_after_unnumbered or @backs.stops_after_unnumbered
   @fronts.has_suspect
     or @backs.has_suspect
@@ -188,8 +189,20 @@ fn Scanned.is_numbered(self) -> Bool {
 }
 
 // Two jams at the same place look just like an unnumbered sheet that's fed by hand in both passes.
-pub fn Scanned.may_have_dropped_a_sheet(self) -> Bool {
+fn Scanned.may_have_dropped_a_sheet(self) -> Bool {
   @fronts.left_out_before.any(front => @backs.left_out_before.has(front + 1))
+}
+
+// What to tell the clerk, if these passes leave the deed incomplete.
+pub fn Scanned.trouble(self) -> Trouble {
+  Scanned { fronts, backs, lost, .. } = self
+  if lost > 0 { return :files_lost }
+  if fronts.pages.size != backs.pages.size { return :counts_differ }
+  if fronts.pages.is_empty() { return :no_pages }
+  if @has_spoiled() { return :spoiled }
+  if (fronts.is_shaky and backs.is_shaky) or @may_have_dropped_a_sheet() { return :jammed_twice }
+
+  if @has_suspect() { :jammed } else { :numbers_disagree }
 }
 
 // Places nothing, and leaves what's placed as it is.
