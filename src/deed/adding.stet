@@ -140,11 +140,16 @@ fn Deed.place_or_refuse(
     is_kept_apart(reading, old @slots, @slots)
   }
 
-  if not is_first and @would_join_totals(reading) { return @refuse(reading) }
-  if @meets_another_total(reading) {
-    sheets = @longer_length_in(reading, told_before) else return @refuse(reading)
-    @set_aside_placed()
-    @grow_to(sheets)
+  match @judge_totals(reading, told_before, is_first) {
+    :same_deed => {}
+    :longer_deed(sheets) => {
+      @set_aside_placed()
+      @grow_to(sheets)
+    }
+    :other_deed => {
+      @refuse(reading)
+      return []
+    }
   }
 
   spec kept = @slots

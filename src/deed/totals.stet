@@ -1,35 +1,37 @@
 // Keeps another deed's sheets out of a rescan, by their printed totals.
 part of deed
 
-// Returns the pages that are left over, which is none.
-fn Deed.refuse(edit self, reading: Reading) -> List<Page> {
-  @refused.extend(reading.pages())
-  @trouble = :numbers_disagree
-  []
-}
+type Verdict =
+  | same_deed
+  | longer_deed(sheets: Size)  // The reading is all of the deed, and takes the place of its pages.
+  | other_deed
 
-// Whether the reading has two totals, and the placed pages don't have both.
-fn Deed.would_join_totals(self, reading: Reading) -> Bool {
-  claim if not result and reading.sides is :clear(_) {
+// `told_before` is the highest page that earlier readings told of, and `is_first` says that this
+// one isn't a rescan.
+fn Deed.judge_totals(self, reading: Reading, told_before: PageCount, is_first: Bool) -> Verdict {
+  // A rescan with two totals is another deed's, unless the placed pages have both.
+  claim if not is_first and result is not :other_deed and reading.sides is :clear(_) {
     every one in reading.pages() {
       every other in reading.pages() { has_both(@slots, one.total(), other.total()) }
     }
   }
 
-  totals = totals_in(reading)
-  placed = @placed_totals()
-  totals.any(total => total != totals[0]) and totals.any(total => not placed.has(total))
-}
-
-// Whether the placed pages have totals, and the reading has one that none of them has.
-fn Deed.meets_another_total(self, reading: Reading) -> Bool {
   claim if reading.sides is :clear(_)
       and any page in reading.pages() { has_other_total(@slots, page) } {
-    result
+    result is not :same_deed
   }
 
+  totals = totals_in(reading)
   placed = @placed_totals()
-  not placed.is_empty() and totals_in(reading).any(total => not placed.has(total))
+  if totals.all(total => placed.has(total)) { return :same_deed }
+  if not is_first and totals.any(total => total != totals[0]) { return :other_deed }
+  if placed.is_empty() { return :same_deed }
+  :longer_deed(@longer_length_in(reading, told_before) else return :other_deed)
+}
+
+fn Deed.refuse(edit self, reading: Reading) {
+  @refused.extend(reading.pages())
+  @trouble = :numbers_disagree
 }
 
 fn Deed.placed_totals(self) -> Set<PageNumber> {
