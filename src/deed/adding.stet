@@ -72,43 +72,30 @@ pub fn Deed.add(edit self, reading: Reading, was_published: Bool = false) -> Lis
 
   starts_afresh = marks.starts_afresh(self, reading.mode)
   is_first = @separators.is_empty() or starts_afresh
-  if starts_afresh {
-    @set_aside_placed()
-    @slots.clear()
-    @highest_page = 0
-    @numbers_mislead = false
-  }
+  if starts_afresh { @start_afresh() }
 
-  @separators.extend(reading.separators)
   told_before = @highest_page
-  @highest_page = max(told_before, highest_page_in(reading))
-  @sheets_fed = max(@sheets_fed, sheets_fed_in(reading))
   was_wanted = @slots.map(slot => slot is none)
   prove if is_rescan and (old @slots).has(none) { was_wanted.has(true) }
+  @record_facts(reading)
   left_over = @place_or_refuse(reading, told_before, is_first, was_published)
-  @grow_to(@highest_page.ceil_div(2))
-  if @is_complete() and @lacks_highest_page() {
-    @set_aside_placed()
-    @trouble = :numbers_disagree
-  }
-
-  if one_sided.is_short(@slots, @highest_page) {
-    @set_aside_backs()
-    @trouble = :numbers_disagree
-  } else if @is_laid_out and numbering.misfit(@slots, @highest_page) is not none {
-    // Only a layout leaves holes inside a run of numbers, and an unnumbered page mustn't close one.
-    @reopen(was_wanted)
-  }
-
+  @hold_for_missing_pages(was_wanted)
   prove if @is_complete() { @reaches(@highest_page) }
   @settle(left_over)
 }
 
-fn sheets_fed_in(reading: Reading) -> Size {
-  match reading.sides {
-    :clear(sides) => sides.sheets_fed
-    :doubtful(doubt) => doubt.sheets_fed
-  }
+fn Deed.start_afresh(edit self) {
+  @set_aside_placed()
+  @slots.clear()
+  @highest_page = 0
+  @numbers_mislead = false
+}
+
+// These count whatever becomes of the reading's pages.
+fn Deed.record_facts(edit self, reading: Reading) {
+  @separators.extend(reading.separators)
+  @highest_page = max(@highest_page, highest_page_in(reading))
+  @sheets_fed = max(@sheets_fed, sheets_fed_in(reading))
 }
 
 fn highest_page_in(reading: Reading) -> PageCount {
@@ -119,11 +106,11 @@ fn highest_page_in(reading: Reading) -> PageCount {
   }
 }
 
-// Where the numbers skip sides, a full set of slots doesn't show that every page is there.
-fn Deed.lacks_highest_page(self) -> Bool {
-  @is_irregular
-    and @highest_page > 0
-    and not @slots.any(slot => (slot?.number() else 0) >= @highest_page)
+fn sheets_fed_in(reading: Reading) -> Size {
+  match reading.sides {
+    :clear(sides) => sides.sheets_fed
+    :doubtful(doubt) => doubt.sheets_fed
+  }
 }
 
 // Returns the pages that were neither placed nor refused. `is_first` says that it isn't a rescan.
@@ -173,6 +160,32 @@ fn Deed.place_or_refuse(
       copy doubt.pages
     }
   }
+}
+
+// Leaves a hole wherever the numbers show that a page is missing, so that the deed is held and the
+// list asks for the right sheets. `was_wanted` says which slots were empty before this reading.
+fn Deed.hold_for_missing_pages(edit self, was_wanted: [Bool]) {
+  require was_wanted.size <= @slots.size
+
+  @grow_to(@highest_page.ceil_div(2))
+  if @is_complete() and @lacks_highest_page() {
+    // Nothing says where that page goes, so every side is wanted.
+    @set_aside_placed()
+    @trouble = :numbers_disagree
+  } else if one_sided.is_short(@slots, @highest_page) {
+    @set_aside_backs()
+    @trouble = :numbers_disagree
+  } else if @is_laid_out and numbering.misfit(@slots, @highest_page) is not none {
+    // Only a layout leaves holes inside a run of numbers, and an unnumbered page mustn't close one.
+    @reopen(was_wanted)
+  }
+}
+
+// Where the numbers skip sides, a full set of slots doesn't show that every page is there.
+fn Deed.lacks_highest_page(self) -> Bool {
+  @is_irregular
+    and @highest_page > 0
+    and not @slots.any(slot => (slot?.number() else 0) >= @highest_page)
 }
 
 // Every sheet is then wanted, and the fronts still say what the deed's numbers and totals are.
