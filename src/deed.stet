@@ -8,13 +8,13 @@ import json { Json }
 import ./arrangement { times_among, times_placed }
 import ./companion { Mode, PageCount, PageNumber }
 import ./extent
+import ./interleaving { without_refeeds }
 import ./layout { Fault, Layout }
 import ./marks
 import ./numbering
 import ./one_sided { has_every_number, has_no_numbered_back, shows_a_gap }
 import ./pages { Page }
-import ./passes { Pass }
-import ./placement { Known, Move, Plan, Scanned }
+import ./placement { Known, Move, Plan }
 import ./scans { File }
 import ./stack { Passes, Reading }
 import ./trouble { Trouble }
@@ -75,10 +75,10 @@ pub fn Deed.all_files(self) -> List<File> { pages.files_of(@all_pages()) + @layo
 
 pub fn Deed.sheet_count(self) -> Size { @slots.size / 2 }
 
+fn Deed.is_numbered(self) -> Bool { @slots.any(slot => slot?.number() is not none) }
+
 // Whether a sheet can be found by the page numbers that its place implies.
-pub fn Deed.numbers_every_side(self) -> Bool {
-  not @is_irregular and @slots.any(slot => slot?.number() is not none)
-}
+pub fn Deed.numbers_every_side(self) -> Bool { not @is_irregular and @is_numbered() }
 
 // The mode of the last separator that started the deed afresh, or `usual` if none has.
 pub fn Deed.last_mark(self) -> Mode {

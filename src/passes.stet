@@ -6,17 +6,27 @@ pub table Side | step: Int {
   back         | -2
 }
 
+// The risk that a stop has left a pass with a scan too many, from least to most. Only an unnumbered
+// scan can be one, since a number that comes again shows a second feed.
+pub type StopRisk =
+  | steady            // The scanner didn't stop, or every page has a number.
+  | among_unnumbered  // It stopped, and any unnumbered sheet could have been fed twice.
+  | after_unnumbered  // It stopped just after an unnumbered scan, which may be the jam's.
+  | likely_extra      // That scan is spoiled, or an unnumbered sheet came with a second feed.
+
+fn StopRisk.raise_to(edit self, least: StopRisk) {
+  if Int(self) < Int(least) { self = least }
+}
+
 // `pages` are in the order of the sheets, so a pass of backs has been turned around.
 pub data Pass {
   pages: List<Page>,
   fed_again: List<Page>,  // scans of a sheet that's also in `pages`
-  is_shaky: Bool,         // The scanner stopped, and an unnumbered sheet could have been fed twice.
-  has_suspect: Bool,      // A jammed scan may be standing in for a sheet that was missed.
-  // The scanner stopped just after one of `pages` that has no number.
-  stops_after_unnumbered: Bool,
+  risk: StopRisk,
 
   // For each sound scan that was left out as a jam's, the number on this side of the next sheet.
-  left_out_before: List<Int>,
+  // That's no risk by itself, but it is if the other pass has one in the same place.
+  jams_before: List<Int>,
 }
 
 // `ends_in_jam` says that the last page has no number, and that the scanner stopped after it.
@@ -31,7 +41,7 @@ pub fn Pass.new(scanned: [Page], side: Side, ends_in_jam: Bool = false) -> Pass 
   }
 
   var kept = List<Page>(), fed_again = List<Page>()
-  var has_suspect = false, stops_after_unnumbered = ends_in_jam, left_out_before = List<Int>()
+  var risk = StopRisk.steady, jams_before = List<Int>()
   var before_stop = 0  // how many of `kept` the clerk may be feeding again
   for at, page in scanned {
     // A second feed only takes the place of a first if it's good itself.
@@ -43,30 +53,30 @@ pub fn Pass.new(scanned: [Page], side: Side, ends_in_jam: Bool = false) -> Pass 
     if is_jam_victim(kept, scanned[at..], side) {
       fed_again.push(page)
       next_sheet = if side is :front { scanned.get(at + 1) } else { kept.last() }
-      if not page.is_spoiled() and next_sheet?.number() is some(number) {
-        left_out_before.push(number)
-      }
+      if not page.is_spoiled() and next_sheet?.number() is some(number) { jams_before.push(number) }
     } else if page.number() is some(number)
         and kept[..before_stop].find_where(other => other.number() == number) is some(earlier) {
       // An unnumbered sheet that came since the stop was fed again too, or it wouldn't be here.
-      if kept.size > before_stop { has_suspect = true }
+      if kept.size > before_stop { risk.raise_to(:likely_extra) }
       fed_again.push(if page.is_spoiled() { page } else { replace(edit kept[earlier], page) })
     } else {
-      if page.number() is not none { before_stop = 0 }
-      if page.number() is none and scanned.get(at + 1)?.gap is some(:stop) {
-        stops_after_unnumbered = true
-        if page.is_spoiled() { has_suspect = true }
+      stops_next = if scanned.get(at + 1) is some(next) { next.gap is :stop } else { ends_in_jam }
+      if page.number() is not none {
+        before_stop = 0
+      } else if stops_next {
+        risk.raise_to(if page.is_spoiled() { :likely_extra } else { :after_unnumbered })
       }
 
       kept.push(page)
     }
   }
 
+  if stops(scanned).any(at => at > 0) and kept.any(page => page.number() is none) {
+    risk.raise_to(:among_unnumbered)
+  }
+
   if side is :back { kept.reverse() }
-  has_stopped = ends_in_jam or stops(scanned).any(at => at > 0)
-  is_shaky = has_stopped and kept.any(page => page.number() is none)
-  if ends_in_jam and scanned.last() is some(last) and last.is_spoiled() { has_suspect = true }
-  Pass { pages: kept, fed_again, is_shaky, has_suspect, stops_after_unnumbered, left_out_before }
+  Pass { pages: kept, fed_again, risk, jams_before }
 }
 
 spec fn has_good_scan(kept: [Page], page: Page) -> Bool {

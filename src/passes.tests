@@ -31,9 +31,23 @@ test "a jam's unnumbered scan is left out only if there's no room for it" {
   expect cleaned("1 _ 3", :front) == ("1 _ 3", "")
 }
 
-test "a stop among unnumbered pages makes a pass shaky" {
-  expect Pass(scanned("_ | _"), :front).is_shaky
-  expect not Pass(scanned(each("| _ _", "1 | 3", "1 ? | 3")), :front).is_shaky
+fn risk_of(words: Str, ends_in_jam: Bool = false) -> StopRisk {
+  Pass(scanned(words), :front, ends_in_jam).risk
+}
+
+test "a pass is steady unless it stops and has an unnumbered page" {
+  expect risk_of(each("| _ _", "1 | 3", "1 ? | 3")) == :steady
+  expect risk_of("_ 3 | 5") == :among_unnumbered
+}
+
+test "a stop just after an unnumbered page is as risky at the end of a pass as inside it" {
+  expect risk_of("_ | _") == :after_unnumbered and risk_of("1 _", true) == :after_unnumbered
+  expect risk_of("? | _") == :likely_extra and risk_of("1 ?", true) == :likely_extra
+}
+
+test "an unnumbered sheet that's fed again with a numbered one is likely a scan too many" {
+  expect risk_of("_ 3 | _ 3") == :likely_extra
+  expect risk_of("_ 3 | _ 3 _ | _") == :likely_extra
 }
 
 test "the turn is found by page numbers, or by the only stop that they allow" {

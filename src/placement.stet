@@ -2,10 +2,10 @@
 // first sheet's front, and slot 1 is its back.
 import ./companion { PageCount }
 import ./extent
+import ./interleaving { Scanned }
 import ./numbering
 import ./pages { Page }
-import ./passes { Pass, Side }
-import ./trouble { Trouble }
+import ./passes { Side }
 
 pub data Move { page: Page, slot: Size? }
 
@@ -18,29 +18,17 @@ pub data Plan {
   starts_over: Bool = false,   // The pages that were placed before may be in the wrong slots.
 }
 
-// Both passes of a deed, and how many of its files never arrived.
-pub data Scanned {
-  fronts: Pass,
-  backs: Pass,
-  lost: Size,
-  least_sheets: Size,
-  has_placed_numbers: Bool = false,  // Earlier scans show that the deed is numbered.
-}
-
 // What earlier readings have left in the deed.
 pub data Known {
   slots: [Page?],
   wanted_sheets: List<Size>,
+  is_numbered: Bool,  // A page with a number is placed.
   is_irregular: Bool,
   highest_page: PageCount,  // This counts the new reading too.
   is_laid_out: Bool,
 }
 
 pub spec fn times_moved(moves: [Move], page: Page) -> Int { moves.count(move => move.page == page) }
-
-pub spec fn Scanned.times_kept(self, page: Page) -> Int {
-  @fronts.pages.count_of(page) + @backs.pages.count_of(page)
-}
 
 // The page's own printed number puts it there: it's the slot's number, or that of the page in it.
 spec fn is_placed_by_number(known: Known, move: Move) -> Bool {
@@ -80,7 +68,7 @@ pub fn plan(known: Known, scanned: Scanned, was_published: Bool) -> Plan {
   if scanned.may_have_dropped_a_sheet() { return as_unusable(known, scanned) }
   if known.is_laid_out and as_wanted_sheets(known, scanned) is some(filling) { return filling }
 
-  if scanned.can_pair_by_position()
+  if scanned.can_pair_by_position(known.is_numbered)
       and could_be_whole(known, scanned)
       and as_whole_deed(scanned) is some(whole) {
     is_reshaped = whole.moves.size != known.slots.size
@@ -106,8 +94,7 @@ pub fn shows_longer(known: Known, scanned: Scanned, told_before: Size) -> Bool {
       and (scanned.fronts.pages.size > known.slots.size / 2 or not scanned.has_spoiled())
   }
 
-  if scanned.may_have_dropped_a_sheet()
-      or not scanned.can_pair_by_position()
+  if not scanned.can_pair_by_position(known.is_numbered)
       or not could_be_whole(known, scanned)
       or as_whole_deed(scanned) is none {
     return false
@@ -142,67 +129,10 @@ pub fn Move.covers_a_number(self, slots: [Page?]) -> Bool {
     and @page.number() != number
 }
 
-pub fn Scanned.has_spoiled(self) -> Bool {
-  @fronts.pages.any(page => page.is_spoiled()) or @backs.pages.any(page => page.is_spoiled())
-}
-
 // If a sheet is missing, each pass may lack a different one, so equal counts prove nothing.
 fn could_be_whole(known: Known, scanned: Scanned) -> Bool {
-  both = scanned.fronts.pages + scanned.backs.pages
-  was_numbered = known.slots.any(slot => slot?.number() is not none)
-  both.size >= max(known.slots.size, known.highest_page)
-    and (not was_numbered or both.any(page => page.number() is not none))
-}
-
-// A pass that isn't shaky vouches for the other's count.
-fn Scanned.can_pair_by_position(self) -> Bool {
-  @fronts.pages.size == @backs.pages.size
-    and @lost == 0
-    and not @has_suspect()
-    and not (@fronts.is_shaky and @backs.is_shaky)
-    and not @may_hide_a_separator()
-}
-
-// A sheet that can't be read on either side may be a separator, with another deed under it.
-fn Scanned.may_hide_a_separator(self) -> Bool {
-  require @fronts.pages.size == @backs.pages.size
-
-  for sheet in 0..@fronts.pages.size - 1 {
-    if @fronts.pages[sheet].label is :unreadable and @backs.pages[sheet].label is :unreadable {
-      return true
-    }
-  }
-
-  false
-}
-
-// Whether an unnumbered scan, where numbers are to be expected, may be what a jam left behind.
-fn Scanned.has_suspect(self) -> Bool {
-  has_stopped = @fronts.stops_after_unnumbered or @backs.stops_after_unnumbered
-  @fronts.has_suspect
-    or @backs.has_suspect
-    or (has_stopped and (@is_numbered() or @has_placed_numbers))
-}
-
-fn Scanned.is_numbered(self) -> Bool {
-  (@fronts.pages + @backs.pages).any(page => page.number() is not none)
-}
-
-// Two jams at the same place look just like an unnumbered sheet that's fed by hand in both passes.
-fn Scanned.may_have_dropped_a_sheet(self) -> Bool {
-  @fronts.left_out_before.any(front => @backs.left_out_before.has(front + 1))
-}
-
-// What to tell the clerk, if these passes leave the deed incomplete.
-pub fn Scanned.trouble(self) -> Trouble {
-  Scanned { fronts, backs, lost, .. } = self
-  if lost > 0 { return :files_lost }
-  if fronts.pages.size != backs.pages.size { return :counts_differ }
-  if fronts.pages.is_empty() { return :no_pages }
-  if @has_spoiled() { return :spoiled }
-  if (fronts.is_shaky and backs.is_shaky) or @may_have_dropped_a_sheet() { return :jammed_twice }
-
-  if @has_suspect() { :jammed } else { :numbers_disagree }
+  scanned.fronts.pages.size + scanned.backs.pages.size >= max(known.slots.size, known.highest_page)
+    and (not known.is_numbered or scanned.has_numbers())
 }
 
 // Places nothing, and leaves what's placed as it is.
@@ -220,7 +150,7 @@ fn as_unusable(known: Known, scanned: Scanned) -> Plan {
 // find them by. Returns none unless the deed's numbers then fit.
 fn as_wanted_sheets(known: Known, scanned: Scanned) -> Plan? {
   if scanned.fronts.pages.size != known.wanted_sheets.size
-      or not scanned.can_pair_by_position()
+      or not scanned.can_pair_by_position(known.is_numbered)
       or scanned.has_spoiled() {
     return none
   }
@@ -269,9 +199,8 @@ fn as_whole_deed(scanned: Scanned) -> Plan? {
   }
 
   // Numbers that skip sides say less about a miscount, so they need two steady passes.
-  if scanned.fronts.is_shaky or scanned.backs.is_shaky or not has_every_number(moves) {
-    return none
-  }
+  is_steady = scanned.fronts.risk is :steady and scanned.backs.risk is :steady
+  if not is_steady or not has_every_number(moves) { return none }
 
   Plan { moves, least_sheets, is_irregular: true }
 }
@@ -353,8 +282,8 @@ fn as_rescan(known: Known, scanned: Scanned, was_published: Bool) -> Plan {
   }
 
   // With no number, only having been asked for says which sheets these are.
-  if (scanned.is_numbered() or not was_published)
-      and scanned.can_pair_by_position()
+  if (scanned.has_numbers() or not was_published)
+      and scanned.can_pair_by_position(known.is_numbered)
       and find_sheets(fronts, backs, known.lacking_sheets()) is some(sheets) {
     moves = on_sheets(fronts, sheets, 0) + on_sheets(backs, sheets, 1)
   }
@@ -365,7 +294,7 @@ fn as_rescan(known: Known, scanned: Scanned, was_published: Bool) -> Plan {
 // Whether the first numbers to be seen point at a sheet that wasn't asked for, as when that sheet
 // is a cover.
 fn Known.is_astray(self, moves: [Move]) -> Bool {
-  @slots.all(slot => slot?.number() is none)
+  not @is_numbered
     and moves.any(
       move => move.slot is some(slot) and slot < @slots.size and not @wanted_sheets.has(slot / 2)
     )

@@ -28,28 +28,19 @@ fn Deed.add_passes(edit self, sides: Passes, was_published: Bool) -> List<Page> 
       == (old self).times_held(page) + sides.fronts.count_of(page) + sides.backs.count_of(page)
   }
 
-  has_placed_numbers = @slots.any(slot => slot?.number() is not none)
-  scanned = Scanned { ..without_refeeds(sides), has_placed_numbers }
+  scanned = without_refeeds(sides)
   plan = placement.plan(@known(), scanned, was_published)
   @replaced.extend(scanned.fronts.fed_again + scanned.backs.fed_again)
-  @trouble = scanned.trouble()
+  @trouble = scanned.trouble(@is_numbered())
   @is_irregular = plan.is_irregular
   @follow(plan)
-}
-
-fn without_refeeds(sides: Passes) -> Scanned {
-  Scanned {
-    fronts: Pass(sides.fronts, :front, sides.fronts_end_in_jam),
-    backs: Pass(sides.backs, :back, sides.backs_end_in_jam),
-    lost: sides.lost,
-    least_sheets: sides.least_sheets,
-  }
 }
 
 fn Deed.known(self) -> Known {
   Known {
     slots: @slots,
     wanted_sheets: @wanted_sheets(),
+    is_numbered: @is_numbered(),
     is_irregular: @is_irregular,
     highest_page: @highest_page,
     is_laid_out: @is_laid_out,
