@@ -88,6 +88,41 @@ pub fn delivered(words: Str, per_page: Duration = 1s) -> List<Scan> {
   files
 }
 
+// Each word is a file's name, and "+" is a minute's wait. A companion's page number is its serial.
+pub fn arrive(names: Str) -> List<Scan> {
+  var arrived = List<Scan>(), now = Moment.epoch()
+  for name in names.words() {
+    now = now + if name == "+" { 1m } else { 100ms }
+    if name == "+" { continue }
+    serial = arrived.size + 1
+    content: scans.Content = if name.ends_with(".txt") {
+      :companion(companion.parse("page: {serial}"))
+    } else {
+      :image
+    }
+
+    arrived.push(Scan { file: File { serial, name }, written: now, content })
+  }
+
+  arrived
+}
+
+// Shows each page as its files' serials, with "?" if it's spoiled.
+pub fn pages_of(names: Str) -> Text {
+  pages.from_scans(arrive(names), none, 5s)
+    .map(page => {
+      gap = match page.gap {
+        :unbroken => ""
+        :stop => "| "
+        :lost(count) => "lost {count} "
+      }
+
+      serials = page.files.map(file => "{file.serial}").join("+")
+      "{gap}{serials}{if page.is_spoiled() { "?" } else { "" }}"
+    })
+    .join(" ")
+}
+
 // A ledger with the deeds that it has shelved.
 pub data Office { ledger: Ledger = Ledger {}, deeds: Map<Text, Deed> = Map() }
 

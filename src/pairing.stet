@@ -1,24 +1,32 @@
-// Matches each image with its companion. A restarted counter gives several pages the same name, so
-// this works out which lap of the counter each file is from. A file that's in doubt stays alone.
+// Matches each image with its companion. A restarted counter gives several pages the same name,
+// companions can come early or late, and either file can be lost. So each name is paired in one of
+// two ways:
+//
+// - By order, the first image with the first companion and so on, if the name has as many of each
+//   and nothing suggests that it lost one of each.
+// - Otherwise by evidence, one pair at a time.
+//
+// A file that neither way is sure of stays alone, which spoils its scan. series.stet says what a
+// pass and a sequence are. The examples are files in the order of their arrival, with a + where
+// the counter restarts, and pairing.tests has each of them.
 import ./scans { File, Scan }
+import ./series { PageFile, Sequence, Series }
 
 // Returns the files of each page, with the image first. `arrived` has only images and companions.
 // Of the pages that have already gone to their deeds, `previous` is a file of the last, and
 // `unpaired` has the stems whose latest page lacked a file.
 pub fn pair_up(arrived: [Scan], previous: File?, unpaired: Set<Text>) -> List<List<Scan>> {
   var pages = List<List<Scan>>()
-  for name, files in arrived.group_by(scan => series_of(scan.file)) {
-    counted = if previous is some(last) and series_of(last) == name {
+  for name, group in arrived.group_by(scan => series_of(scan.file)) {
+    assembled_up_to = if previous is some(last) and series_of(last) == name {
       scans.counter(last.name)?.value
     } else {
       none
     }
 
-    var series = Series(files, counted)
-    series.pair_in_order()
-    series.part_doubtful(unpaired)
-    series.pair_where_sure()
-    pages.append(series.pages())
+    files = Series(group, assembled_up_to)
+    by_order = pairs_by_order(files, unpaired)
+    pages.append(pages_from(files, by_order + pairs_by_evidence(files, by_order)))
   }
 
   pages
@@ -27,248 +35,184 @@ pub fn pair_up(arrived: [Scan], previous: File?, unpaired: Set<Text>) -> List<Li
 // Names with no counter make up one series.
 fn series_of(file: File) -> Text? { copy (try scans.counter(file.name)).series }
 
-// The files whose names share a counter, each kind in the order of arrival.
-type Series { images: List<Arrival>, companions: List<Arrival>, laps: List<Lap> }
+// Positions among a series's images and among its companions.
+data Pair { image: Size, companion: Size }
 
-data Arrival {
-  scan: Scan,
-  stem: Text,
-  counter: Int,
-  is_prompt: Bool,     // It came straight before or after a namesake of the other kind.
-  lap: Size = 0,       // the one that it came in, which for a companion may not be its own
-  mate: Size? = none,  // among the other kind
+// For each companion, the pass of the image that it's paired with.
+fn image_passes(files: Series, pairs: [Pair]) -> List<Size?> {
+  var passes: List<Size?> = List.filled(files.companions.size, none)
+  for pair in pairs { passes[pair.companion] = files.images[pair.image].pass }
+  passes
 }
 
-fn Arrival.came_before(self, other: Arrival) -> Bool { @scan.file.serial < other.scan.file.serial }
-
-fn Arrival.wait_for(self, other: Arrival) -> Duration {
-  scans.apart(@scan.written, other.scan.written)
-}
-
-fn is_companion(scan: Scan) -> Bool { scan.content is :companion(_) }
-
-fn came_together(one: Scan, other: Scan) -> Bool {
-  (one.file.serial - other.file.serial).abs() == 1
-    and is_companion(one) != is_companion(other)
-    and scans.stem(one.file.name) == scans.stem(other.file.name)
-}
-
-// The images from one restart of the counter to the next.
-data Lap {
-  stems: Set<Text> = Set(),
-  highest: Int = 0,
-  counted: Int? = none,  // The pages up to this one have already gone to their deeds.
-}
-
-fn is_counted(file: Arrival, counted: Int?) -> Bool {
-  counted is some(last) and file.counter <= last
-}
-
-// Whether the counter came to this name, or was about to, and no image of it did.
-fn Lap.has_room_for(self, companion: Arrival) -> Bool {
-  companion.counter <= @highest + 1
-    and not @stems.has(companion.stem)
-    and not is_counted(companion, @counted)
-}
-
-// `counted` is where the counter was before these files.
-fn Series.new(files: [Scan], counted: Int?) -> Series {
-  var images = List<Arrival>(), companions = List<Arrival>()
-  for at, scan in files {
-    neighbors = files[max(at - 1, 0)..min(at + 2, files.size)]
-    edit kind = if is_companion(scan) { companions } else { images }
-    kind.push(Arrival {
-      scan,
-      stem: scans.stem(scan.file.name),
-      counter: scans.counter(scan.file.name)?.value else 0,
-      is_prompt: neighbors.any(other => came_together(scan, other)),
-    })
-  }
-
-  var laps: List<Lap> = [Lap { highest: counted else 0, counted }]
-  starts = restarts(images, counted)
-  for at, edit image in images {
-    if starts.has(at) { laps.push(Lap {}) }
-    image.lap = laps.size - 1
-    edit lap = laps[image.lap]
-    lap.stems.add(image.stem)
-    lap.highest = max(lap.highest, image.counter)
-  }
-
-  // Between two laps, a companion is in the second if its name leads on to that one's first image.
-  for edit companion in companions {
-    next = images.partition_point(image => image.came_before(companion))
-    companion.lap = if images.get(next) is some(image) and companion.counter < image.counter {
-      image.lap
-    } else {
-      images[..next].last()?.lap else 0
-    }
-  }
-
-  Series { images, companions, laps }
-}
-
-// Where the counter turns back and then repeats. If it doesn't repeat, an upload was just slow.
-fn restarts(images: [Arrival], counted: Int?) -> Set<Size> {
-  var found = Set<Size>(), start = 0, turned_back = 0, latest = Map<Text, Size>()
-  var began_at = counted else images.first()?.counter else return found
-  for at, image in images {
-    if image.counter <= (images[..at].last()?.counter else began_at) { turned_back = at }
-    is_repeat = if latest.get(image.stem) is some(before) {
-      before >= start
-    } else {
-      found.is_empty() and is_counted(image, counted)
-    }
-
-    // After the last image, the repeat may be yet to come.
-    if is_repeat or (at == images.size - 1 and image.counter < began_at) {
-      start = turned_back
-      began_at = images[start].counter
-      found.add(start)
-    }
-
-    latest[image.stem] = at
-  }
-
-  found
-}
-
-fn by_stem(files: [Arrival]) -> Map<Text, List<Size>> {
+fn by_stem(files: [PageFile]) -> Map<Text, List<Size>> {
   var found = Map<Text, List<Size>>()
   for at, file in files { found.get_or_insert(file.stem, []).push(at) }
   found
 }
 
-fn Series.pair(edit self, image: Size, companion: Size) {
-  @images[image].mate = companion
-  @companions[companion].mate = image
-}
-
 // A name with as many companions as images has most likely lost none, however late they came.
-fn Series.pair_in_order(edit self) {
-  images = by_stem(@images)
-  for stem, companions in by_stem(@companions) {
+fn pairs_by_order(files: Series, unpaired: Set<Text>) -> List<Pair> {
+  images = by_stem(files.images)
+  var proposed = List<Pair>()
+  for stem, companions in by_stem(files.companions) {
     if images.get(stem) is some(namesakes) and namesakes.size == companions.size {
-      for at, image in namesakes { @pair(image, companions[at]) }
+      for at, image in namesakes { proposed.push(Pair { image, companion: companions[at] }) }
     }
   }
+
+  var doubted = stems_that_may_have_lost_both(files, proposed)
+  for pair in proposed {
+    // One that seems early may be late, for a page that has gone to its deed without it.
+    companion = files.companions[pair.companion]
+    if unpaired.has(companion.stem) and companion.came_before(files.images[pair.image]) {
+      doubted.add(companion.stem)
+    }
+  }
+
+  proposed.filter(pair => not doubted.has(files.companions[pair.companion].stem))
 }
 
-// But it may have lost one of each, if a companion came where another lap has room for it. And one
-// that seems early may be late for a page that has gone to its deed without it.
-fn Series.part_doubtful(edit self, unpaired: Set<Text>) {
-  var doubtful = Set<Text>()
-  for (first, end) in @runs() {
-    paired = @companions[first..end].filter(companion => companion.mate is not none)
-    laps = if paired is [only] { Set.of([only.lap]) } else { @laps_of(paired) }
-    for companion in paired {
-      image = @images[companion.mate else panic("it's paired")]
-      may_be_another_laps = laps.any(lap => @laps[lap].has_room_for(companion))
-        and not (end - first == 1 and @is_ahead_of_its_lap(companion))
-      if may_be_another_laps or (unpaired.has(companion.stem) and companion.came_before(image)) {
-        doubtful.add(companion.stem)
+// A name's counts also agree if one page lost its companion and another its image. That shows as a
+// companion in a pass that lacks an image of its name, as 1.txt is in `1.txt 2.tif 2.txt + 1.tif`.
+fn stems_that_may_have_lost_both(files: Series, proposed: [Pair]) -> Set<Text> {
+  image_pass = image_passes(files, proposed)
+  var stems = Set<Text>()
+  for sequence in files.sequences() {
+    if is_straggler(files, sequence) { continue }
+    passes = likely_passes(files, sequence, image_pass)
+    for at in sequence.first..sequence.end {
+      companion = files.companions[at]
+      if image_pass[at] is not none and passes.any(pass => files.may_lack_image(pass, companion)) {
+        stems.add(companion.stem)
       }
     }
   }
 
-  for edit file in @images {
-    if doubtful.has(file.stem) { file.mate = none }
-  }
-
-  for edit file in @companions {
-    if doubtful.has(file.stem) { file.mate = none }
-  }
+  stems
 }
 
-// Its lap hasn't passed its name, and still had lower ones to go when it came.
-fn Series.is_ahead_of_its_lap(self, companion: Arrival) -> Bool {
-  next = @images.get(@images.partition_point(image => image.came_before(companion)))
-  next?.lap == companion.lap and @laps[companion.lap].highest < companion.counter
+// A companion that comes out of turn and by itself is from another pass, as 3.txt is in
+// `3.tif + 1.tif 1.txt 3.txt 2.tif 2.txt`. With others in its sequence it may be this pass's, and
+// just as early as they are, as 2.txt is in `1.txt 2.txt 1.tif + 1.tif 2.tif`.
+fn is_straggler(files: Series, sequence: Sequence) -> Bool {
+  [only] = files.companions[sequence.first..sequence.end] else return false
+  files.came_before_it_was_due(only)
+}
+
+// The passes that a sequence may be from. If several of its companions have a proposed image, they
+// bear each other out, wherever they came: `1.tif 2.tif + 1.tif 1.txt 2.txt 1.txt`. A single one
+// can't vouch for itself, so it's taken to be from the pass that it came in: `2.tif + 1.tif 2.txt`.
+fn likely_passes(files: Series, sequence: Sequence, image_pass: [Size?]) -> Set<Size> {
+  var proposed = List<Size>()
+  for at in sequence.first..sequence.end {
+    if image_pass[at] is not none { proposed.push(at) }
+  }
+
+  if proposed is [only] { return Set.of([files.companions[only].pass]) }
+  Set.of(proposed.filter_map(at => image_pass[at]))
 }
 
 // Order can't say which page of a name lost a file, so something else has to vouch for each pair.
-fn Series.pair_where_sure(edit self) {
-  images = by_stem(@images)
-  var pairs = List<(Duration, Size, Size)>()
-  for (first, end) in @runs() {
-    laps = @laps_of(@companions[first..end].filter(companion => not companion.is_prompt)).keys()
-    for at in first..end {
-      companion = @companions[at]
-      if companion.mate is not none { continue }
-      namesakes = images.get(companion.stem) else continue
+// A file may be in several of these, and those that were written closest in time come first.
+fn pairs_by_evidence(files: Series, by_order: [Pair]) -> List<Pair> {
+  images = by_stem(files.images)
+  image_pass = image_passes(files, by_order)
+  var pairs = List<Pair>()
+  for sequence in files.sequences() {
+    shown = passes_shown_by(files, sequence, image_pass)
+    for at in sequence.first..sequence.end {
+      if image_pass[at] is not none { continue }
+      namesakes = images.get(files.companions[at].stem) else continue
       for image in namesakes {
-        is_sure = if companion.is_prompt {
-          @is_beside(image, companion, namesakes)
-        } else if laps is [lap] {
-          @images[image].lap == lap
-        } else {
-          laps.is_empty() and @is_just_late(@images[image], at)
-        }
-
-        if is_sure { pairs.push((@images[image].wait_for(companion), image, at)) }
+        pair = Pair { image, companion: at }
+        if is_vouched_for(files, pair, namesakes, shown, image_pass) { pairs.push(pair) }
       }
     }
   }
 
-  for (_, image, companion) in pairs.sorted_by(pair => pair.0) {
-    if @images[image].mate is none and @companions[companion].mate is none {
-      @pair(image, companion)
+  pairs.sorted_by(pair => time_apart(files, pair))
+}
+
+// `namesakes` has each image of the pair's name, and `shown` the passes of the companion's
+// sequence.
+fn is_vouched_for(
+  files: Series,
+  pair: Pair,
+  namesakes: [Size],
+  shown: [Size],
+  image_pass: [Size?],
+) -> Bool {
+  if files.companions[pair.companion].is_beside_namesake {
+    return came_as_one_page(files, pair, namesakes)
+  }
+
+  match shown {
+    // Its sequence gives no help, as for 1.txt in `1.tif 2.tif 1.txt 3.tif + 1.tif`.
+    [] => is_just_late(files, pair, image_pass)
+
+    // It goes with its sequence, as 2.txt does in `1.tif 2.tif + 1.tif 2.tif 3.tif 2.txt 3.txt`.
+    [pass] => files.images[pair.image].pass == pass
+
+    // Its sequence mixes passes, so it could be from any of them.
+    else => false
+  }
+}
+
+// The passes that order has found for a sequence's companions. One that came beside its image was
+// on time, so it says nothing about those that are early or late, as the last 2.txt says nothing
+// about 1.txt in `1.tif 2.txt 1.txt 2.tif + 1.tif 2.tif 2.txt`.
+fn passes_shown_by(files: Series, sequence: Sequence, image_pass: [Size?]) -> List<Size> {
+  var passes = Set<Size>()
+  for at in sequence.first..sequence.end {
+    if image_pass[at] is some(pass) and not files.companions[at].is_beside_namesake {
+      passes.add(pass)
     }
   }
+
+  passes.keys()
 }
 
-// They came together, and no earlier image of the name was written as close in time.
-fn Series.is_beside(self, image: Size, companion: Arrival, namesakes: [Size]) -> Bool {
-  wait = @images[image].wait_for(companion)
-  came_together(@images[image].scan, companion.scan)
-    and namesakes.all(other => other >= image or @images[other].wait_for(companion) > wait)
+// They came together, as in `1.tif + 1.tif 1.txt`. But a late companion can land beside the next
+// image of its name, as in `1.tif 2.tif 1.txt + 1.tif`. So the image also has to be nearer to it in
+// time than each earlier one.
+fn came_as_one_page(files: Series, pair: Pair, namesakes: [Size]) -> Bool {
+  wait = time_apart(files, pair)
+  series.came_together(files.images[pair.image].scan, files.companions[pair.companion].scan)
+    and namesakes.all(other => {
+      other >= pair.image or time_apart(files, Pair { ..pair, image: other }) > wait
+    })
 }
 
-// It came after an image that had none, while both kinds of file were still in that image's lap.
-fn Series.is_just_late(self, image: Arrival, companion: Size) -> Bool {
-  not image.is_prompt
-    and image.came_before(@companions[companion])
-    and @companions[companion].lap == image.lap
-    and (image.lap == 0 or @laps_of(@companions[..companion].last_items(1)).has(image.lap))
+// It came after an image that had none beside it, and before that image's pass had ended. After a
+// restart it could still be the earlier pass's, as in `1.tif + 1.tif 2.tif 1.txt`, unless the
+// companion before it is already this pass's, as in `1.tif + 1.tif 2.txt 1.txt 2.tif`.
+fn is_just_late(files: Series, pair: Pair, image_pass: [Size?]) -> Bool {
+  image = files.images[pair.image]
+  companion = files.companions[pair.companion]
+  not image.is_beside_namesake
+    and image.came_before(companion)
+    and companion.pass == image.pass
+    and (image.pass == 0 or (pair.companion > 0 and image_pass[pair.companion - 1] == image.pass))
 }
 
-// Where each run of rising companions begins and ends. They're most likely all of one lap.
-fn Series.runs(self) -> List<(Size, Size)> {
-  var runs = List<(Size, Size)>()
-  for at in 0..@companions.size {
-    if edit runs.last() is some(run) and @leads_on(at) {
-      run.1 += 1
-    } else {
-      runs.push((at, at + 1))
+fn time_apart(files: Series, pair: Pair) -> Duration {
+  scans.apart(files.images[pair.image].scan.written, files.companions[pair.companion].scan.written)
+}
+
+// Each file goes with the first of its pairs whose other file is still free, or else stays alone.
+fn pages_from(files: Series, pairs: [Pair]) -> List<List<Scan>> {
+  var pages = files.images.map(image => List.filled(1, image.scan))
+  var is_taken = List.filled(files.companions.size, false)
+  for pair in pairs {
+    if pages[pair.image].size == 1 and not is_taken[pair.companion] {
+      pages[pair.image].push(files.companions[pair.companion].scan)
+      is_taken[pair.companion] = true
     }
   }
 
-  runs
-}
-
-// In `1, 2, 5, 3`, companion 5 has strayed in.
-fn Series.leads_on(self, at: Size) -> Bool {
-  before = @companions[at - 1].counter
-  counter = @companions[at].counter
-  before < counter
-    and not (@companions.get(at + 1) is some(next) and before < next.counter < counter)
-}
-
-// The laps of the images that these companions are paired with.
-fn Series.laps_of(self, companions: [Arrival]) -> Set<Size> {
-  Set.of(companions.filter_map(companion => @images[try companion.mate].lap))
-}
-
-fn Series.pages(self) -> List<List<Scan>> {
-  var pages = List<List<Scan>>()
-  for image in @images {
-    pages.push(
-      if image.mate is some(mate) { [image.scan, @companions[mate].scan] } else { [image.scan] }
-    )
-  }
-
-  for companion in @companions {
-    if companion.mate is none { pages.push([companion.scan]) }
+  for at, companion in files.companions {
+    if not is_taken[at] { pages.push([companion.scan]) }
   }
 
   pages
