@@ -2,63 +2,50 @@
 // the scans are 2, 4 and 6.
 import ./blanks
 import ./deed { Deed }
-import ./helpers { Office, Word, delivered, layout_file }
+import ./helpers { FakeOffice, Word, delivered, layout_file, office_after }
 import ./pages { Page }
-import ./problems
 import ./scans { Scan }
 
-// Each step is a layout of deed A if it has a colon and a space in it, and otherwise a scan.
-fn after(steps: [Str]) -> Office {
-  var office = Office {}
-  for step in steps {
-    if step.contains(": ") { office.lay_out("deed: A; {step}") } else { office.scan(step) }
-  }
-
-  office
-}
-
-fn Office.record(self) -> Deed { @deeds.get("A") else panic("A was never scanned") }
-
-fn Office.sides(self) -> Text {
+fn FakeOffice.sides(self) -> Text {
   @record().slots.map(slot => if slot is some(page) { "{page.serial()}" } else { "?" }).join(" ")
 }
 
-fn Office.listed(self) -> Text { problems.list(@ledger, []) }
-
-fn Office.stray_images(self) -> List<Size> {
+fn FakeOffice.stray_images(self) -> List<Size> {
   @ledger.strays.filter(stray => stray.file.name.ends_with(".tif")).map(stray => stray.file.serial)
 }
 
 fn serials(list: [Page]) -> List<Size> { list.map(page => page.serial()) }
 
 test "a layout with no wanted side publishes the deed, and its unused scans are replaced" {
-  office = after(["A _ _ | _ | _ _ A'", "fronts: 2 4; backs: 10 8; unused: 6"])
+  office = office_after(["A _ _ | _ | _ _ A'", "fronts: 2 4; backs: 10 8; unused: 6"])
   expect office.sides() == "2 10 4 8" and serials(office.record().replaced) == [6]
   expect office.listed() == "" and office.record().layouts.size == 1
 }
 
 test "one with a wanted side holds even a published deed, and asks for just that sheet" {
-  office = after(["A 1 3 5 | 6 4 2 A'", "fronts: 2-6; backs: 12 ? 8; unused: 10"])
+  office = office_after(["A 1 3 5 | 6 4 2 A'", "fronts: 2-6; backs: 12 ? 8; unused: 10"])
   expect office.listed()
     == "To scan again:\n"
       + "  A: scan sheet 2 (pages 3-4) again, because its layout lacks a side. Its scans are in held/A.\n"
-  expect after(["A 1 | _ A'", "fronts: 2 ?; backs: 4 ?"]).listed().contains("scan sheet 2 ")
-  expect after(["A 1 | _ _ A'", "fronts: 2 ?; backs: 6 4"]).listed().contains("sheet 2 again")
+  expect office_after(["A 1 | _ A'", "fronts: 2 ?; backs: 4 ?"]).listed().contains("scan sheet 2 ")
+  expect office_after(["A 1 | _ _ A'", "fronts: 2 ?; backs: 6 4"])
+    .listed()
+    .contains("sheet 2 again")
 }
 
 test "a deed has just the layout's sheets, and what's left of a longer scan is listed" {
-  office = after(["A _ _ _ | _ _ _ A'", "fronts: 2 4; backs: 12 10; unused: 6 8"])
+  office = office_after(["A _ _ _ | _ _ _ A'", "fronts: 2 4; backs: 12 10; unused: 6 8"])
   expect office.published() == ["A"] and office.sides() == "2 12 4 10"
   expect office.stray_images() == [6, 8]
 }
 
 test "a rescan that was refused for its total can't be named, and ends up as a stray" {
   scans = ["A 1/4 3/4 | 2/4 A'", "A 1/2 | 2/2 A'", "A _ | A'"]
-  expect after(scans[..] + ["fronts: 2 4; backs: 6 14; unused: 20"])
+  expect office_after(scans[..] + ["fronts: 2 4; backs: 6 14; unused: 20"])
     .listed()
     .contains("A: layout refused, because scan 14 isn't one that --show lists.")
 
-  office = after(scans[..] + ["fronts: 2 4; backs: 6 20"])
+  office = office_after(scans[..] + ["fronts: 2 4; backs: 6 20"])
   expect office.published() == ["A"] and office.stray_images() == [12, 14]
 }
 
@@ -83,7 +70,7 @@ test "a refused layout changes no deed, and is listed with the reason" {
     ),
   )
 
-  var office = after(["A 1 3 | 4! 2 A'"])
+  var office = office_after(["A 1 3 | 4! 2 A'"])
   before = copy office.deeds
   office.ledger.take_in([layout_file(12, text)], 5s, code => before.get(code) else Deed(code))
   expect office.ledger.changed.is_empty()
@@ -94,8 +81,8 @@ test "a refused layout changes no deed, and is listed with the reason" {
 
 test "a number that was taken for a misread counts once a layout places it" {
   first = "A 1 _ | 2 4 _ A'"
-  expect after([first]).record().highest_page == 2
-  expect after([first, "fronts: 2 4; backs: 6 8; unused: 10"]).record().highest_page == 4
+  expect office_after([first]).record().highest_page == 2
+  expect office_after([first, "fronts: 2 4; backs: 6 8; unused: 10"]).record().highest_page == 4
 }
 
 // The files of these words, with a layout of deed A before the one at `at`.
@@ -109,7 +96,7 @@ fn with_layout(words: Str, at: Size, text: Str) -> List<Scan> {
 test "a layout takes effect in order of arrival, however often the watcher looks" {
   at = each(8..=16)
   files = with_layout("A _ | _ A' | A _ | _ A'", at, "fronts: 4; backs: 2")
-  var office = Office {}
+  var office = FakeOffice {}
   for batch in files.chunks(each(1, 2, 5, 99)) { office.receive(batch) }
 
   // Until its separator's back has come, the rescan isn't among the scans that have to be named.
@@ -119,7 +106,8 @@ test "a layout takes effect in order of arrival, however often the watcher looks
 }
 
 test "it doesn't part a slow upload from its stack" {
-  var files = with_layout("A _ | _ A' | B 1 2 B'", 16, "fronts: 4; backs: 2"), office = Office {}
+  var files = with_layout("A _ | _ A' | B 1 2 B'", 16, "fronts: 4; backs: 2")
+  var office = FakeOffice {}
   var late = files.remove(13)
   late.file.serial = 17
   office.receive(files + [late])
@@ -129,13 +117,13 @@ test "it doesn't part a slow upload from its stack" {
 test "nor does it make a mark count that didn't when the fronts were scanned" {
   mark = each("afresh", "unnumbered")
   words = "A:{mark} _ _ | _ _ A' | A:{mark} _ | _ A'"
-  var office = Office {}
+  var office = FakeOffice {}
   office.receive(with_layout(words, 16, "fronts: 2 4; backs: 8 ?; unused: 6"))
   expect office.published() == ["A"] and office.sides() == "2 8 14 17"
 }
 
 test "even if the stack is then started again" {
-  office = after([
+  office = office_after([
     "A:afresh _ _ | _ _ A'",
     "A:afresh _",
     "fronts: 2 4; backs: 8 ?; unused: 6",
@@ -147,10 +135,10 @@ test "even if the stack is then started again" {
 
 test "a layout may say that the numbers mislead, which drops only the check of them" {
   misread = "A 1 3/4 9/9 | 6 4 2! A'"
-  expect after([misread, "fronts: 4 6; backs: 10 8; unused: 2 12"]).published() == []
-  expect after([misread, "fronts: 2-6; backs: 12-8; numbers: mislead"]).published() == []
+  expect office_after([misread, "fronts: 4 6; backs: 10 8; unused: 2 12"]).published() == []
+  expect office_after([misread, "fronts: 2-6; backs: 12-8; numbers: mislead"]).published() == []
 
-  office = after([misread, "fronts: 4 6; backs: 10 8; unused: 2 12; numbers: mislead"])
+  office = office_after([misread, "fronts: 4 6; backs: 10 8; unused: 2 12; numbers: mislead"])
   expect office.published() == ["A"] and office.sides() == "4 10 6 8"
 }
 
@@ -159,7 +147,9 @@ const misleading: List<Text> = [
   "fronts: 2 4; backs: 8 6; numbers: mislead",
 ]
 
-fn after_misleading(steps: [Str]) -> Office { after(misleading.map(step => step[..]) + steps) }
+fn after_misleading(steps: [Str]) -> FakeOffice {
+  office_after(misleading.map(step => step[..]) + steps)
+}
 
 test "they're then ignored in later layouts and rescans, even under a mark that doesn't count" {
   expect after_misleading(["fronts: 4 2; backs: 6 8"]).sides() == "4 6 2 8"
@@ -169,7 +159,8 @@ test "they're then ignored in later layouts and rescans, even under a mark that 
 }
 
 test "and so are those of a deed that's marked unnumbered" {
-  office = after(["A 101 | 102 A'", "A:unnumbered 101 | A'", "fronts: 10; backs: 4; unused: 2"])
+  office =
+    office_after(["A 101 | 102 A'", "A:unnumbered 101 | A'", "fronts: 10; backs: 4; unused: 2"])
   expect office.published() == ["A"]
 }
 
@@ -195,14 +186,14 @@ const lacking_a_side: List<(Text, Text, Text)> = [
 
 test "a clean rescan of just the wanted sheet fills it, however the deed is numbered" {
   (first, text, rescan) = each(lacking_a_side)
-  office = after([first, text, "A {rescan} A'"])
+  office = office_after([first, text, "A {rescan} A'"])
   expect office.published() == ["A"] and office.listed() == ""
   expect office.sides() == "2 10 17 19 {if text.contains("2-6") { "6 8" } else { "4 6" }}"
 }
 
 test "it still does after a rescan that was spoiled" {
   (first, text, rescan) = each(lacking_a_side)
-  var office = after([first, text, "A {rescan.replace(" |", "! |")}! A'"])
+  var office = office_after([first, text, "A {rescan.replace(" |", "! |")}! A'"])
   expect office.listed().contains("A: scan sheet 2 ") and office.listed().contains("was spoiled")
   office.scan("A {rescan} A'")
   expect office.published() == ["A"] and office.listed() == ""
@@ -210,27 +201,27 @@ test "it still does after a rescan that was spoiled" {
 
 test "a rescan whose numbers wouldn't fit follows the usual rules" {
   (first, text, _) = copy lacking_a_side[0]
-  expect after([first, text, "A {each("4 | _", "_ | _")} A'"])
+  expect office_after([first, text, "A {each("4 | _", "_ | _")} A'"])
     .listed()
     .contains("A: scan all of it")
-  expect after([first, text, "A 1 | _ A'"]).sides() == "2 10 ? 8 4 6"
-  expect after([first, text, "A 1 2 3 | _ _ _ A'"]).sides() == "17 27 19 25 21 23"
+  expect office_after([first, text, "A 1 | _ A'"]).sides() == "2 10 ? 8 4 6"
+  expect office_after([first, text, "A 1 2 3 | _ _ _ A'"]).sides() == "17 27 19 25 21 23"
 }
 
 test "another sheet's back doesn't fill a wanted one, nor does another deed's" {
   (first, text, _) = copy lacking_a_side[1]
-  expect after([first, text, "A {each("3/3 | _", "2/4 | _")} A'"]).published() == []
+  expect office_after([first, text, "A {each("3/3 | _", "2/4 | _")} A'"]).published() == []
 }
 
 test "a side whose number wasn't read stays, and the other is filled" {
   (first, text, _) = copy lacking_a_side[1]
-  office = after([first, text, "A _ | _ A'"])
+  office = office_after([first, text, "A _ | _ A'"])
   expect office.sides() == "2 10 4 19 6 8" and office.stray_images() == [17]
 }
 
 test "once all of its pages have been set aside, its layout has no more say" {
   (first, text, _) = copy lacking_a_side[0]
-  var office = after([first, text, "A 2 B 1 | 2 B' A'"])
+  var office = office_after([first, text, "A 2 B 1 | 2 B' A'"])
   expect office.listed().contains("A: scan all of it")
   office.scan("A 1 2 ? | _ _ _ A' | A 3 | _ A'")
   expect office.published() == ["B"]
@@ -238,7 +229,7 @@ test "once all of its pages have been set aside, its layout has no more say" {
 
 test "the usual rules don't publish a laid-out deed with a hole in its numbers" {
   var office =
-    after(["A _ 3 | 4 2 _ A'", "fronts: 2 ? 4; backs: 10-6", "A _ | {each("2", "2!")} A'"])
+    office_after(["A _ 3 | 4 2 _ A'", "fronts: 2 ? 4; backs: 10-6", "A _ | {each("2", "2!")} A'"])
   expect office.published() == [] and office.record().slots[2] is none
   office.scan("A 1 | 2 A'")
   expect office.published() == ["A"] and office.listed() == ""
@@ -246,8 +237,8 @@ test "the usual rules don't publish a laid-out deed with a hole in its numbers" 
 
 test "nor one whose backs were set aside, when a whole scan has lower numbers" {
   steps = ["A 1 2 5 | _ _ _ A'", "fronts: 2 4 ? 6; backs: 12 10 ? 8", "A _ | _ A'"]
-  expect after(steps).listed().contains("A: scan all of it")
-  expect after(steps[..] + ["A 1 2 _ _ | _ _ 3 _ A'"]).published() == []
+  expect office_after(steps).listed().contains("A: scan all of it")
+  expect office_after(steps[..] + ["A 1 2 _ _ | _ _ 3 _ A'"]).published() == []
 }
 
 // A layout of deed A is made from picks among the scans that are shown, with the rest unused.
@@ -256,7 +247,7 @@ type Words = List<Word> where it.size <= 4
 type Picks = List<(u8?, u8?)> where it.size <= 3
 type Steps = List<Step> where it.size <= 8
 
-fn Office.take_step(edit self, step: Step) {
+fn FakeOffice.take_step(edit self, step: Step) {
   match step {
     :scan(fronts, backs) => @scan(
       "A {fronts.map(word => word.text).join(" ")} | {backs.map(word => word.text).join(" ")} A'"
@@ -307,7 +298,7 @@ fn folder_shows_a_missing_page(folder: [Page]) -> Bool {
 test "whatever is scanned and laid out, each file is in one place, and no gap is published" (
   steps: Steps,
 ) {
-  var office = after([each("A 1 2 3 | _ _ A'", "A 1 2 | _- _- A'", "A 1 3 | _- 2 A'")])
+  var office = office_after([each("A 1 2 3 | _ _ A'", "A 1 2 | _- _- A'", "A 1 3 | _- 2 A'")])
   for step in steps {
     before = copy office.deeds
     office.take_step(step)

@@ -11,6 +11,7 @@ import ./companion
 import ./deed { Deed }
 import ./ledger { Ledger }
 import ./pages { Gap, Page }
+import ./problems
 import ./scans { File, Scan }
 import ./stack { Finished, Stack }
 
@@ -24,7 +25,7 @@ pub fn companion_text(word: Str) -> Text? {
 }
 
 // Each page is named by its word.
-pub fn scanned(words: Str, first_serial: Size = 0) -> List<Page> {
+pub fn scanned(words: Str) -> List<Page> {
   var found = List<Page>(), gap = Gap.unbroken
   for word in words.words() {
     if word == "|" or word == "~" {
@@ -33,7 +34,7 @@ pub fn scanned(words: Str, first_serial: Size = 0) -> List<Page> {
     }
 
     found.push(Page {
-      files: [File { serial: first_serial + found.size, name: word }],
+      files: [File { serial: found.size, name: word }],
       written: Moment.epoch(),
       label: if companion_text(word) is some(text) { companion.parse(text) } else { :unreadable },
       has_image: not word.contains("!"),
@@ -123,20 +124,44 @@ pub fn pages_of(names: Str) -> Text {
     .join(" ")
 }
 
-// A ledger with the deeds that it has shelved.
-pub data Office { ledger: Ledger = Ledger {}, deeds: Map<Text, Deed> = Map() }
+// Stands in for an Office, with no disk: a ledger, and the deeds that it has shelved.
+pub data FakeOffice {
+  ledger: Ledger = Ledger {},
+  deeds: Map<Text, Deed> = Map(),
+  elapsed: Duration = 0s,  // when the scanner can next begin
+}
 
-pub fn Office.receive(edit self, arrived: [Scan]) {
+// Each step is a layout of deed A if it has a colon and a space in it, and otherwise words to scan.
+pub fn office_after(steps: [Str]) -> FakeOffice {
+  var office = FakeOffice {}
+  for step in steps {
+    if step.contains(": ") { office.lay_out("deed: A; {step}") } else { office.scan(step) }
+  }
+
+  office
+}
+
+pub fn FakeOffice.receive(edit self, arrived: [Scan]) {
   deeds = copy @deeds
   @ledger.take_in(arrived, 5s, code => deeds.get(code) else Deed(code))
   for code, shelved in @ledger.changed { @deeds[code] = shelved }
   @ledger.mark_shelved()
 }
 
-// Scans these words after all that has come so far.
-pub fn Office.scan(edit self, words: Str) {
+// The files for these words, if they're scanned after all that has come so far, and a stop.
+pub fn FakeOffice.next_files(edit self, words: Str) -> List<Scan> {
   var files = delivered(words)
-  for edit scan in files { scan.file.serial += @ledger.next_serial }
+  for edit scan in files {
+    scan.file.serial += @ledger.next_serial
+    scan.written = scan.written + @elapsed
+  }
+
+  if files.last() is some(last) { @elapsed = last.written - Moment.epoch() + 1m }
+  files
+}
+
+pub fn FakeOffice.scan(edit self, words: Str) {
+  files = @next_files(words)
   @receive(files)
 }
 
@@ -146,11 +171,19 @@ pub fn layout_file(serial: Size, text: Str) -> Scan {
 }
 
 // "; " begins a new line.
-pub fn Office.lay_out(edit self, text: Str) { @receive([layout_file(@ledger.next_serial, text)]) }
+pub fn FakeOffice.lay_out(edit self, text: Str) {
+  @receive([layout_file(@ledger.next_serial, text)])
+}
 
-pub fn Office.published(self) -> List<Text> {
+pub fn FakeOffice.published(self) -> List<Text> {
   @deeds.keys().filter(code => not @ledger.held.has(code)).sorted()
 }
+
+pub fn FakeOffice.record(self, code: Str = "A") -> read Deed {
+  @deeds.get(code) else panic("{code} was never scanned")
+}
+
+pub fn FakeOffice.listed(self) -> Text { problems.list(@ledger, []) }
 
 // For generated scans.
 pub table Word | text: Str {

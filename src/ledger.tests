@@ -1,20 +1,13 @@
-import ./helpers { Office, Word, delivered }
-import ./problems
-
-fn office_after(words: Str) -> Office {
-  var office = Office {}
-  office.receive(delivered(words))
-  office
-}
+import ./helpers { FakeOffice, Word, delivered, office_after }
 
 test "a miscount holds one deed, and its rescan releases it" {
   first = "A 1 3 B _ | _ B' 2 A'"
-  expect office_after(first).published() == ["B"] and office_after(first).ledger.held.has("A")
-  expect office_after("{first} | A 3 | 4 A'").published() == ["A", "B"]
+  expect office_after([first]).published() == ["B"] and office_after([first]).ledger.held.has("A")
+  expect office_after(["{first} | A 3 | 4 A'"]).published() == ["A", "B"]
 }
 
 test "fronts wait for their backs" {
-  office = office_after("A 1 B 1 | 2 B' 2")
+  office = office_after(["A 1 B 1 | 2 B' 2"])
   expect office.published() == ["B"] and office.ledger.waiting_files().size == 6
 }
 
@@ -30,7 +23,7 @@ test "a deed's numbers are remembered when a side of a separator is missed" {
     "A 1 B 1 | 2 B' 8 _",
   )
 
-  office = office_after("{first} | A 1 3 | 4 2 A'")
+  office = office_after(["{first} | A 1 3 | 4 2 A'"])
   expect office.ledger.held.get("A")?.wanted_sheets() == [2, 3]
 }
 
@@ -46,30 +39,30 @@ test "a missed or repeated separator doesn't give a deed its neighbor's numbers"
     "A:unnumbered 101 | 102",
   )
 
-  expect office_after("{first} | A _ | _ A'").published().has("A")
+  expect office_after(["{first} | A _ | _ A'"]).published().has("A")
 }
 
 test "a rescan that lacks a separator can still show that a published deed has more sheets" {
-  expect office_after("A 1 | 2 A' | A 3 | 4 | B 1 | 2 B' | C").published() == ["B"]
-  expect office_after("A 1 | 2 A' | A 1 1 3 | 4 2 B' 2 A'").published() == ["A"]
+  expect office_after(["A 1 | 2 A' | A 3 | 4 | B 1 | 2 B' | C"]).published() == ["B"]
+  expect office_after(["A 1 | 2 A' | A 1 1 3 | 4 2 B' 2 A'"]).published() == ["A"]
 }
 
 test "numbers that were said to mislead aren't believed in a rescan either" {
   first = "A:unnumbered 101 {each("?", "103")} | 104 102 A'"
-  expect office_after("{first} | A 103 | 104 A'").published() == ["A"]
-  expect office_after("{first} | A:afresh 101 | 102 A'").published() == []
+  expect office_after(["{first} | A 103 | 104 A'"]).published() == ["A"]
+  expect office_after(["{first} | A:afresh 101 | 102 A'"]).published() == []
 }
 
 test "a jam next to a separator unsettles a pass, as any other jam does" {
   for stack in ["A _ _ | B 1 | 2 B' _ | _ A'", "A _ ? | B 1 | 2 B' _ _ A'"] {
-    expect office_after(stack).deeds.get("A")?.placed().size == 0
+    expect office_after([stack]).deeds.get("A")?.placed().size == 0
   }
 }
 
 test "an unnumbered sheet that stops both passes isn't dropped as two jams" {
-  expect office_after("A 1 | _ | 3 B 1 | 2 B' 4 | _ | 2 A'").published() == ["B"]
-  expect office_after("A 1 _ | 3 5 B 1 | 2 B' 6 4 _ | 2 A'").published() == ["B"]
-  expect office_after("A 1 _ | 3 5 B 1 | 2 B' 6 _ | 4 2 A'").published() == ["A", "B"]
+  expect office_after(["A 1 | _ | 3 B 1 | 2 B' 4 | _ | 2 A'"]).published() == ["B"]
+  expect office_after(["A 1 _ | 3 5 B 1 | 2 B' 6 4 _ | 2 A'"]).published() == ["B"]
+  expect office_after(["A 1 _ | 3 5 B 1 | 2 B' 6 _ | 4 2 A'"]).published() == ["A", "B"]
 }
 
 test "if a deed turns out shorter than what was scanned for it, those scans are listed" {
@@ -79,19 +72,19 @@ test "if a deed turns out shorter than what was scanned for it, those scans are 
     ("A _ _ | _ _ A' | A:afresh _ | _ A'", 8),
     ("A _ _ | _ B 1 | 2 B' _ _ | _ A' | A _ _ | _ _ A'", 0),
   ] {
-    office = office_after(words)
+    office = office_after([words])
     expect office.published().has("A") and office.ledger.strays.size == files
   }
 }
 
 test "a slow scanner's lost files hold a deed too" {
-  var office = Office {}
+  var office = FakeOffice {}
   office.receive(delivered("A 1 ~ B 1 | 2 B' ~ 2 A'", per_page: 3s))
   expect office.published() == ["B"]
 }
 
 test "what belongs to no deed is a stray" {
-  var office = office_after("? A 1 | 2 A' | A ? | ? A'")
+  var office = office_after(["? A 1 | 2 A' | A ? | ? A'"])
   thumbs = File { serial: 99, name: "Thumbs.db" }
   office.receive([Scan { file: thumbs, written: Moment.epoch(), content: :other }])
   expect office.ledger.strays.map(stray => stray.reason)
@@ -99,7 +92,7 @@ test "what belongs to no deed is a stray" {
 }
 
 test "a separator whose companion comes first waits for its image" {
-  var files = delivered("A 1 | 2 A'"), office = Office {}
+  var files = delivered("A 1 | 2 A'"), office = FakeOffice {}
   swap(edit files[6].file.name, edit files[7].file.name)
   files[7].content = replace(edit files[6].content, files[7].content)
   office.receive(files[..7])
@@ -109,7 +102,7 @@ test "a separator whose companion comes first waits for its image" {
 
 test "whatever is scanned, each file is in exactly one place" (words: List<Word>, batch: u8) {
   files = delivered(words.map(word => word.text).join(" "))
-  var office = Office {}
+  var office = FakeOffice {}
   for some_files in files.chunks(Int(batch) + 1) { office.receive(some_files) }
   found = office.ledger.waiting_files()
     + office.ledger.strays.map(stray => stray.file)
@@ -119,22 +112,22 @@ test "whatever is scanned, each file is in exactly one place" (words: List<Word>
 
 test "it makes no difference how often the watcher looks" (words: List<Word>, batch: u8) {
   text = words.map(word => word.text).join(" ")
-  var office = Office {}
+  var office = FakeOffice {}
   for some_files in delivered(text).chunks(Int(batch) + 1) { office.receive(some_files) }
-  expect office.deeds == office_after(text).deeds
+  expect office.deeds == office_after([text]).deeds
 }
 
 test "a one-sided deed whose sheets stuck together is asked for in full" {
-  office = office_after(each("A 1/3 3/3 | _ _ A'", "A 1 3 | _ _ A'", "A 1/2 | _ A'"))
+  office = office_after([each("A 1/3 3/3 | _ _ A'", "A 1 3 | _ _ A'", "A 1/2 | _ A'")])
   expect office.published() == []
-  expect problems.list(office.ledger, []).contains("A: scan all of it")
+  expect office.listed().contains("A: scan all of it")
 }
 
 test "rescanning a sheet under the deed's marked separator doesn't cut a published deed short" {
-  office = office_after(
+  office = office_after([
     "A:unnumbered 101 103 105 B:afresh 1 3 | 4 2 B' 106 104 102 A'"
-      + " | A:unnumbered 103 B:afresh {each("1 | 2", "3 | 4")} B' 104 A'"
-  )
+      + " | A:unnumbered 103 B:afresh {each("1 | 2", "3 | 4")} B' 104 A'",
+  ])
 
   expect office.published() == ["A", "B"] and office.ledger.strays.size == 4
   expect office.deeds.get("A")?.sheet_count() == 3 and office.deeds.get("B")?.sheet_count() == 2
@@ -148,7 +141,7 @@ test "a first mark, a different mark and any mark on a held deed still start afr
     "A:afresh 1 3 | 2 A' | A:afresh",
   )
 
-  office = office_after("{words} 1 | 2 A'")
+  office = office_after(["{words} 1 | 2 A'"])
   expect office.published() == ["A"] and office.deeds.get("A")?.sheet_count() == 1
 }
 
@@ -159,29 +152,29 @@ test "a published deed is shortened on purpose under the other mark, and then it
     ("unnumbered", "afresh", "101 | 102"),
   )
 
-  office = office_after("A:{own} 1 3 | 4 2 A' | A:{other} {shorter} A' | A:{own} {shorter} A'")
-  record = office.deeds.get("A") else panic("it was scanned")
+  office = office_after(["A:{own} 1 3 | 4 2 A' | A:{other} {shorter} A' | A:{own} {shorter} A'"])
+  record = office.record()
   expect record.is_complete() and record.sheet_count() == 1 and record.last_mark().name == own
 }
 
 test "an unmarked rescan doesn't change which mark was the last" {
-  office = office_after("A:afresh 1 3 | 4 2 A' | A 3 | 4 A' | A:afresh 1 | 2 A'")
+  office = office_after(["A:afresh 1 3 | 4 2 A' | A 3 | 4 A' | A:afresh 1 | 2 A'"])
   expect office.published() == ["A"] and office.deeds.get("A")?.sheet_count() == 2
 }
 
 test "another deed's sheet neither completes a held deed nor overwrites a published one" {
-  held = office_after("A 1/6 3/6 5/6 | 6/6 2/6 A' | A 3/4 | 4/4 A'")
-  expect problems.list(held.ledger, [])
+  held = office_after(["A 1/6 3/6 5/6 | 6/6 2/6 A' | A 3/4 | 4/4 A'"])
+  expect held.listed()
     .contains("A: scan sheet 2 (pages 3-4) again, because the pages don't fit the printed numbers.")
 
-  published = office_after("A 1/4 3/4 | 4/4 2/4 A' | A 1/2 | 2/2 A'")
+  published = office_after(["A 1/4 3/4 | 4/4 2/4 A' | A 1/2 | 2/2 A'"])
   expect published.published() == ["A"] and published.ledger.strays.size == 4
 }
 
 const marked_deed = "A:afresh 1 3 5 | 6 4 2 A'"
 
 fn sheets_after(words: Str) -> Size? {
-  office_after("{marked_deed} | {words} 1 | 2 A'").deeds.get("A")?.sheet_count()
+  office_after(["{marked_deed} | {words} 1 | 2 A'"]).deeds.get("A")?.sheet_count()
 }
 
 test "a false start doesn't make the last mark count, whichever separator it had" {
@@ -201,8 +194,9 @@ test "and a different mark counts all along, as does any mark on a deed that was
 }
 
 test "a false start doesn't ask for a sheet, so an unnumbered one isn't published twice" {
-  office =
-    office_after("A 1 _ B 1/6 3/6 5/6 | 6/6 4/6 2/6 B' _ 2 A' | A _ 1/6 | A _ B 1/6 | 2/6 B' _ A'")
+  office = office_after([
+    "A 1 _ B 1/6 3/6 5/6 | 6/6 4/6 2/6 B' _ 2 A' | A _ 1/6 | A _ B 1/6 | 2/6 B' _ A'",
+  ])
 
   expect office.published() == ["B"] and office.deeds.get("A")?.placed().size == 4
 }
@@ -213,13 +207,13 @@ test "an unnumbered page that's fed twice doesn't stand in for a numbered deed's
     ("A _ | _ B 1 | 2 B' 4 2 A'", "A: scan all of it"),
   )
 
-  office = office_after(words)
-  expect office.published() == ["B"] and problems.list(office.ledger, []).contains(asked)
+  office = office_after([words])
+  expect office.published() == ["B"] and office.listed().contains(asked)
 }
 
 test "losses that are stacks apart don't give the deeds between them other pages' companions" {
   var files = delivered("A _ _ | _- _- A' | B _ _ | _- _- B' | C _ _ | _- _- C'")
-  var office = Office {}
+  var office = FakeOffice {}
   _ = files.remove(26)  // C's first image
   _ = files.remove(3)   // A's first companion
   office.receive(files)
@@ -233,7 +227,7 @@ test "whichever two files are lost, and however often the watcher looks, no page
   batch = each(1, 3, 14, 99)
   for second in 0..all.size {
     for first in 0..second {
-      var files = copy all, office = Office {}
+      var files = copy all, office = FakeOffice {}
       _ = files.remove(second)
       _ = files.remove(first)
 
@@ -249,7 +243,7 @@ test "whichever two files are lost, and however often the watcher looks, no page
 }
 
 test "a companion that comes after its page has gone to its deed isn't given to the next pass" {
-  var files = delivered("A _ B _ | _ B' _ A'"), office = Office {}
+  var files = delivered("A _ B _ | _ B' _ A'"), office = FakeOffice {}
   _ = files.remove(11)  // The companion of the backs' 2.tif is lost, and the fronts' is late.
   var late = files.remove(3)
   for edit scan in files[7..] { scan.file.serial += 1 }

@@ -1,4 +1,4 @@
-import ./helpers { Office, delivered, scanned }
+import ./helpers { office_after, scanned }
 
 // Each word is a side, and "-" is one that's wanted.
 fn slots_of(words: [Text]) -> List<Page?> {
@@ -28,9 +28,7 @@ fn is_published(sides: [Text], highest_page: PageCount) -> Bool {
   fed = if highest_page > 0 { with_one_total(sides) } else { copy sides }
   fronts = fed.chunks(2).map(sheet => copy sheet[0]).join(" ")
   backs = fed.chunks(2).map(sheet => copy sheet[1]).reversed().join(" ")
-  var office = Office {}
-  office.receive(delivered("{earlier} A {fronts} | {backs} A'"))
-  office.published() == ["A"]
+  office_after(["{earlier} A {fronts} | {backs} A'"]).published() == ["A"]
 }
 
 // A rescan with two totals is refused whatever its numbers, so each total becomes the highest.

@@ -2,7 +2,7 @@
 // compared with the paper. Each page's tag says what it really is.
 import ./blanks
 import ./deed { Deed }
-import ./helpers { Office, delivered }
+import ./helpers { FakeOffice }
 import ./pages
 import ./problems
 
@@ -92,25 +92,26 @@ fn suffer(edit words: List<Text>, mishap: Mishap, place: u8) {
   words = words[..at] + instead.words().map(one => copy one) + words[at + 1..]
 }
 
-// An office, with what each of its images really shows.
-data Trial { office: Office = Office {}, words: List<Text> = [] }
+// An office, with the word that each of its images was scanned from, by its serial.
+data Trial { office: FakeOffice = FakeOffice {}, words: Map<Size, Text> = Map() }
 
 fn Trial.scan(edit self, words: [Text]) {
-  @words.extend(words + ["|"])
-  @office.receive(delivered(@words.join(" "))[@office.ledger.next_serial..])
+  files = @office.next_files(words.join(" "))
+  sides = words.filter(word => word is not "|" | "~")
+  for at, image in files.filter(scan => scan.content is not :companion(_)) {
+    @words[image.file.serial] = sides[at]
+  }
+
+  @office.receive(files)
 }
 
 fn Trial.published(self, code: Str) -> List<Text>? {
   if not @office.published().has(code) { return none }
-  @words_of((try @office.deeds.get(code)).placed())
+  @words_of(@office.record(code).placed())
 }
 
 fn Trial.words_of(self, scans: [pages.Page]) -> List<Text> {
-  images = delivered(@words.join(" ")).filter(scan => scan.content is not :companion(_))
-  shown = @words.filter(word => word is not "|" | "~")
-  scans.map(page => {
-    shown[images.find_where(scan => scan.file == page.files[0]) else panic("it isn't an image")]
-  })
+  scans.map(page => copy (@words.get(page.serial()) else panic("it isn't an image")))
 }
 
 // Scans the papers with these mishaps, and then has a clerk do what's asked, without any.
@@ -132,7 +133,7 @@ fn check_against_paper(papers: [Paper], mishaps: [(Mishap, u8)]) {
 }
 
 // If the list asks for a sheet that the deed doesn't have, the test fails here.
-fn asked_for(office: Office, code: Str, sides: [Text]) -> List<Text> {
+fn asked_for(office: FakeOffice, code: Str, sides: [Text]) -> List<Text> {
   held = office.ledger.held.get(code) else return sides
   wanted = held.wanted_sheets()
   if wanted.size == held.sheet_count() { return sides }
@@ -552,7 +553,7 @@ test "the problem list isn't empty while a sheet that was scanned is in no publi
       if trial.office.ledger.held.has(code) { trial.persist(code, sides) }
     }
 
-    if problems.list(trial.office.ledger, []).is_empty() {
+    if trial.office.listed().is_empty() {
       published = (trial.published("A") else []) + (trial.published("B") else [])
       expect (words, published) == (words, upper + lower)
     }
@@ -565,7 +566,7 @@ test "but jams and misfeeds among a deed's own sheets leave nothing on it" {
     var trial = Trial {}
     trial.scan(words)
     _ = trial.finish("A", sides)
-    expect (words, problems.list(trial.office.ledger, [])) == (words, "")
+    expect (words, trial.office.listed()) == (words, "")
   }
 }
 
@@ -586,9 +587,9 @@ test "whichever sheets of a one-sided deed stick together, it ends up as it is o
 
 // All that people can see of a deed, apart from its separators.
 fn Trial.shelved(self, code: Str) -> (List<Text>?, List<Size>, Text) {
-  record = @office.deeds.get(code) else panic("{code} was never scanned")
+  record = @office.record(code)
   replaced = record.replaced.map(page => page.files[0].serial)
-  (@published(code), replaced, problems.list(@office.ledger, []))
+  (@published(code), replaced, @office.listed())
 }
 
 test "a published deed's marked separator then does just what an unmarked one does" {
@@ -668,7 +669,7 @@ fn check_wrong_sheets(take trial: Trial, sides: [Text], wrong: [Text]) {
   before = trial.office.deeds.get("A")?.placed() else []
   first_serial = trial.office.ledger.next_serial
   trial.scan(wrong)
-  record = copy (trial.office.deeds.get("A") else panic("it was scanned"))
+  record = copy trial.office.record()
   expect (wrong, record.placed().all(page => before.has(page))) == (wrong, true)
 
   separators = pages.files_of(record.separators).map(file => file.serial)
@@ -738,7 +739,7 @@ test "a deed that's held for stops in both passes, and no other, has the advice 
 
 // The clerk looks at each of A's scans, and places the first good one of each side.
 fn Trial.lay_out_by_eye(edit self, sides: [Text]) {
-  record = copy (@office.deeds.get("A") else panic("it was scanned"))
+  record = copy @office.record()
   scans = record.placed() + record.set_aside + record.replaced
   seen = @words_of(scans)
   named = sides.map(side => if seen.find(side) is some(at) { "{scans[at].serial()}" } else { "?" })
@@ -746,7 +747,6 @@ fn Trial.lay_out_by_eye(edit self, sides: [Text]) {
   backs = named.chunks(2).map(sheet => copy sheet[1]).join(" ")
   unused = scans.map(page => "{page.serial()}").filter(name => not named.has(name)).join(" ")
   @office.lay_out("deed: A; fronts: {fronts}; backs: {backs}; unused: {unused}")
-  @words.extend(["?", "|"])  // A layout takes one serial, as a page with no companion does.
 }
 
 test "after any two mishaps, a layout by eye and a rescan of what it lacks give the paper's deed" {
@@ -768,8 +768,7 @@ test "after any two mishaps, a layout by eye and a rescan of what it lacks give 
       trial.scan(both_passes([("A", asked)]))
     }
 
-    expect (words, trial.published("A"), problems.list(trial.office.ledger, []))
-      == (words, sides, "")
+    expect (words, trial.published("A"), trial.office.listed()) == (words, sides, "")
   }
 }
 
@@ -804,7 +803,7 @@ fn without_blanks(sides: [Text]) -> List<Text> {
 }
 
 fn Trial.in_folder(self, code: Str) -> List<Text> {
-  record = @office.deeds.get(code) else panic("it was scanned")
+  record = @office.record(code)
   @words_of(blanks.part_sides(record).kept.filter_map(side => side))
 }
 

@@ -1,13 +1,9 @@
-import ./helpers { Office, delivered }
+import ./helpers { FakeOffice, delivered, office_after }
 
-fn shown_after(words: Str) -> Text {
-  var office = Office {}
-  office.receive(delivered(words))
-  layout_of(office.deeds.values()[0])
-}
+fn FakeOffice.layout(self) -> Text { layout_of(@deeds.values()[0]) }
 
 test "a held deed shows its wanted sides, and its scans that were set aside" {
-  expect shown_after("A 1/4 3 | 4! 2 A' | A _ | A'") == """
+  expect office_after(["A 1/4 3 | 4! 2 A' | A _ | A'"]).layout() == """
     deed: A
     fronts: 2 4
     backs: 8 ?
@@ -22,7 +18,7 @@ test "a held deed shows its wanted sides, and its scans that were set aside" {
 }
 
 test "a published deed shows its replaced scans, and its code as it's printed" {
-  expect shown_after("T/9 1 | 1 | 2 T/9'") == """
+  expect office_after(["T/9 1 | 1 | 2 T/9'"]).layout() == """
     deed: T/9
     fronts: 4
     backs: 6
@@ -35,27 +31,26 @@ test "a published deed shows its replaced scans, and its code as it's printed" {
 
 test "a rescan that was refused for its total isn't shown" {
   first = "A 1/4 3/4 | 2/4 A'"
-  expect shown_after("{first} | A 1/2 | 2/2 A'") == shown_after(first)
+  expect office_after(["{first} | A 1/2 | 2/2 A'"]).layout() == office_after([first]).layout()
 }
 
 test "a deed with no pages has empty lists" {
-  expect shown_after("A | A'") == "deed: A\nfronts:\nbacks:\n"
+  expect office_after(["A | A'"]).layout() == "deed: A\nfronts:\nbacks:\n"
 }
 
 test "a scan with no image goes by its companion, and a file's name can't forge a line" {
-  var files = delivered("A 1 | 2 A'"), office = Office {}
+  var files = delivered("A 1 | 2 A'"), office = FakeOffice {}
   files[3].file.name = "x\nunused: 7.txt"
   office.receive(files[..2] + files[3..])
-  expect layout_of(office.deeds.values()[0])
-    .contains("\n# 3 held/A/unplaced/000000003-x unused: 7.txt spoiled\n")
+  expect office.layout().contains("\n# 3 held/A/unplaced/000000003-x unused: 7.txt spoiled\n")
 }
 
 test "a number is shown even if it's ignored" {
-  expect shown_after("A:unnumbered 101 | 102 A'").ends_with("0002.tif page 102\n")
+  expect office_after(["A:unnumbered 101 | 102 A'"]).layout().ends_with("0002.tif page 102\n")
 }
 
 test "a blank side is listed like any other, and called blank unless there's more to say" {
-  expect shown_after("A 1 3- 5 | _- _-! 2 A'") == """
+  expect office_after(["A 1 3- 5 | _- _-! 2 A'"]).layout() == """
     deed: A
     fronts: 2 4 6
     backs: 12 ? 8
