@@ -9,8 +9,8 @@ fn with_tool(scene: fn()) { scenarios.run(main, autostart: false, scene) }
 
 // Feeds the words of helpers.tests through a scanner. Each image holds its word. At each stop the
 // scanner goes on to the next letter, and restarts its counter.
-fn scan(words: Str, first_series: u8 = 'a') {
-  var series = first_series, counter = 0
+fn scan(words: Str) {
+  var series: u8 = 'a', counter = 0
   for word in words.words() {
     counter += 1
     if word == "|" {
@@ -28,25 +28,25 @@ fn scan(words: Str, first_series: u8 = 'a') {
   }
 }
 
-// What the images directly in a folder hold, in the order of their names.
-fn images_in(folder: Str) -> Text {
-  main_host()
-    .run_function(
-      () => {
-        top = io.Folder.open_to_read("top")
-        if not top.exists(folder) { return "" }
-        names = top.list_names(folder).filter(name => name.ends_with(".tif"))
-        names.map(name => top.read_text("{folder}/{name}")).join(" ")
-      } catch e {
-        panic("{e}")
-      }
-    )
+// Runs this on the simulated machine's disk, where it's expected to succeed.
+fn on_disk<R>(action: fn() -> R fails io.Error) -> R {
+  main_host().run_function(() => action() catch e { panic("{e}") })
+}
+
+fn names_in(folder: Str) -> List<Text> {
+  on_disk(() => {
+    top = io.Folder.open_to_read("top")
+    if top.exists(folder) { top.list_names(folder) } else { [] }
+  })
 }
 
 // `read_file` finds a file by only one of its hard links.
-fn text_of(path: Str) -> Text {
-  main_host()
-    .run_function(() => io.Folder.open_to_read("top").read_text(path) catch e { panic("{e}") })
+fn text_of(path: Str) -> Text { on_disk(() => io.Folder.open_to_read("top").read_text(path)) }
+
+// What the images directly in a folder hold, in the order of their names.
+fn images_in(folder: Str) -> Text {
+  names = names_in(folder).filter(name => name.ends_with(".tif"))
+  names.map(name => text_of("{folder}/{name}")).join(" ")
 }
 
 fn problem_list() -> Text {
@@ -122,8 +122,7 @@ test "a stray is listed until someone removes it" with scenarios {
     write_file("top/inbox/notes.doc", "notes")
     write_file("top/inbox/a1.tif.part", "half")
     expect run_once() == 3 and text_of("strays/000000000-notes.doc") == "notes"
-    main_host()
-      .run_function(() => io.remove("top/strays/000000000-notes.doc") catch e { panic("{e}") })
+    on_disk(() => io.remove("top/strays/000000000-notes.doc"))
     expect run_once() == 0 and read_file("top/inbox/a1.tif.part") == "half"
   })
 }
@@ -132,8 +131,7 @@ test "what can't be taken stays in the inbox, and is listed" with scenarios {
   with_tool(() => {
     write_file("top/inbox/album/a1.tif", "1")
     write_file("top/inbox/secret.tif", "1")
-    main_host()
-      .run_function(() => file_details.chmod("top/inbox/secret.tif", 0) catch e { panic("{e}") })
+    on_disk(() => file_details.chmod("top/inbox/secret.tif", 0))
     expect run_once() == 3
     expect problem_list().contains("inbox/album isn't a plain file.")
     expect problem_list().contains("inbox/secret.tif may not be read.")
@@ -249,14 +247,8 @@ test "whatever fails as a deed goes back to held/, it's whole or gone, and no sc
 // or else the problem list names it or its folder.
 fn findable_images() -> List<Text> {
   list = problem_list()
-  paths = main_host()
-    .run_function(
-      () => io.Folder.open_to_read("top")
-          .walk("", _ => true)
-          .map(entry => copy entry.name) catch e {
-        panic("{e}")
-      }
-    )
+  paths =
+    on_disk(() => io.Folder.open_to_read("top").walk("", _ => true).map(entry => copy entry.name))
   paths
     .filter(path => {
       path.ends_with(".tif") and match path.split('/').list() {
@@ -315,7 +307,7 @@ test "--show says where to open each scan, while a watcher runs" with scenarios 
 test "--show exits with 1 for an unknown code, and changes nothing" with scenarios {
   with_tool(() => {
     expect run_command("top --show A").exit_code == 1
-    expect not main_host().run_function(() => io.exists("top") catch e { panic("{e}") })
+    expect not on_disk(() => io.exists("top"))
 
     expect_run("A 1 | 2 A'", 0, "A: published")
     scan("B 1 | 2 B'")
@@ -324,18 +316,6 @@ test "--show exits with 1 for an unknown code, and changes nothing" with scenari
     expect result.exit_code == 1 and result.stdout == "" and result.stderr.contains("no deed")
     expect images_in("inbox") == "B 1 2 B'"
   })
-}
-
-fn names_in(folder: Str) -> List<Text> {
-  main_host()
-    .run_function(
-      () => {
-        top = io.Folder.open_to_read("top")
-        if top.exists(folder) { top.list_names(folder) } else { [] }
-      } catch e {
-        panic("{e}")
-      }
-    )
 }
 
 test "a layout moves a published deed to held/ and back, and each one is kept" with scenarios {
@@ -594,12 +574,7 @@ test "a blank side leaves replaced/ when its deed is held, it's published or it'
 test "a stray that someone has moved to replaced/ stays there" with scenarios {
   with_tool(() => {
     expect_run("_.stray A 1 | _- A'", 3, "A: published")
-    main_host()
-      .run_function(
-        () => io.rename("top/strays/000000000-a1.tif", "top/replaced/A/000000000-a1.tif") catch e {
-          panic("{e}")
-        }
-      )
+    on_disk(() => io.rename("top/strays/000000000-a1.tif", "top/replaced/A/000000000-a1.tif"))
     expect_run("A 1.new | _ A'", 3, "A: published")
     expect images_in("replaced/A") == "_.stray 1 _-"
   })
@@ -690,16 +665,11 @@ test "an image doesn't get the companion of its namesake in the other pass" with
 
 // Keeps the file itself, as `mv` does, and as an editor that writes in place does.
 fn hand_back(path: Str, name: Str, added: Str = "") {
-  main_host()
-    .run_function(
-      () => {
-        top = io.Folder.open_to_edit("top")
-        top.open_to_write(path).add(added)
-        top.rename(path, "inbox/{name}")
-      } catch e {
-        panic("{e}")
-      }
-    )
+  on_disk(() => {
+    top = io.Folder.open_to_edit("top")
+    top.open_to_write(path).add(added)
+    top.rename(path, "inbox/{name}")
+  })
 }
 
 test "a layout that's mended in strays/ is read when it's moved back under its first name"
