@@ -1,118 +1,14 @@
-// A model of the paper: real deeds go through a scanner that has mishaps, and what's published is
-// compared with the paper. Each page's tag says what it really is.
-import ./blanks
-import ./deed { Deed }
-import ./helpers { FakeOffice }
+// Deeds from paper_model.tests go through a scanner that has mishaps, and what's published is
+// compared with the paper.
 import ./pages
+import ./paper_model {
+  Mishap, Numbering, Paper, Papers, Style, as_seen, both_passes, called_blank, code_at, could_be,
+  marked_passes, numbered_only, plans, sides_marked, some_sheets, stack_of_rescans,
+  styles_with_totals, suffer, tags, total_of, with_a_bad_separator, with_a_jam_and_a_miss,
+  with_a_mishap, with_a_misread, with_two_mishaps, without_blanks,
+}
 import ./problems
-
-type Style =
-  | with_totals
-  | numbered
-  | last_back_blank
-  | last_back_blank_with_totals
-  | unnumbered
-  | backs_blank
-  | backs_blank_with_totals
-  | cover_sheet
-
-type Sheets = Int where 1 <= it <= 4
-data Paper { style: Style, sheets: Sheets }
-type Papers = List<Paper> where 1 <= it.size <= 3
-
-type Mishap =
-  | double_feed
-  | file_lost
-  | no_companion
-  | empty_image
-  | pause
-  | fed_again
-  | two_fed_again
-  | torn_and_fed_again
-  | blurred_and_fed_again
-
-fn Paper.sides(self, code: Str) -> List<Text> {
-  List.filled_by(@sheets * 2, at => {
-    mark = match @style {
-      :with_totals => "{at + 1}/{@sheets * 2}"
-      :numbered => "{at + 1}"
-      :last_back_blank => if at + 1 == @sheets * 2 { "_" } else { "{at + 1}" }
-      :last_back_blank_with_totals => if at + 1 == @sheets * 2 {
-        "_"
-      } else {
-        "{at + 1}/{@sheets * 2 - 1}"
-      }
-      :unnumbered => "_"
-      :backs_blank => if at % 2 == 1 { "_" } else { "{at / 2 + 1}" }
-      :backs_blank_with_totals => if at % 2 == 1 { "_" } else { "{at / 2 + 1}/{@sheets}" }
-      :cover_sheet => if at < 2 { "_" } else { "{at - 1}" }
-    }
-
-    "{mark}.{code}{at}"
-  })
-}
-
-fn code_at(position: Size) -> Text { "{Char(u8(position + 'A'))}" }
-
-// Each deed is its code and the sides of the sheets under its separator.
-fn both_passes(deeds: [(Text, List<Text>)]) -> List<Text> {
-  var fronts = List<Text>(), backs = List<Text>()
-  for (code, sides) in deeds {
-    fronts.push(code)
-    backs.push("{code}'")
-    for at, side in sides {
-      if at % 2 == 0 { fronts.push(side) } else { backs.push(side) }
-    }
-  }
-
-  fronts + ["|"] + backs.reversed()
-}
-
-fn marked_passes(code: Str, mark: Str, sides: [Text]) -> List<Text> {
-  ["{code}:{mark}"] + both_passes([(code, sides)])[1..]
-}
-
-fn suffer(edit words: List<Text>, mishap: Mishap, place: u8) {
-  at = Int(place) % words.size
-  word = copy words[at]
-  if not words[at].contains(".") and word is "|" | "~" | "?" { return }
-  earlier = if at > 0 and words[at - 1] != "|" { words[at - 1] } else { "" }
-  instead = match mishap {
-    :double_feed => ""
-    :file_lost => "~"
-    :no_companion => "?"
-    :empty_image => word.replace(".", "!.")
-    :pause => "| {word}"
-    :fed_again => "{word} | {word}"
-    :two_fed_again => "{word} | {earlier} {word}"
-    :torn_and_fed_again => "? | {word}"
-    :blurred_and_fed_again => "_.blurred | {word}"
-  }
-
-  words = words[..at] + instead.words().map(one => copy one) + words[at + 1..]
-}
-
-// An office, with the word that each of its images was scanned from, by its serial.
-data Trial { office: FakeOffice = FakeOffice {}, words: Map<Size, Text> = Map() }
-
-fn Trial.scan(edit self, words: [Text]) {
-  files = @office.next_files(words.join(" "))
-  sides = words.filter(word => word is not "|" | "~")
-  for at, image in files.filter(scan => scan.content is not :companion(_)) {
-    @words[image.file.serial] = sides[at]
-  }
-
-  @office.receive(files)
-}
-
-fn Trial.published(self, code: Str) -> List<Text>? {
-  if not @office.published().has(code) { return none }
-  @words_of(@office.record(code).placed())
-}
-
-fn Trial.words_of(self, scans: [pages.Page]) -> List<Text> {
-  scans.map(page => copy (@words.get(page.serial()) else panic("it isn't an image")))
-}
+import ./trial { Trial, asked_for, published_trial }
 
 // Scans the papers with these mishaps, and then has a clerk do what's asked, without any.
 fn check_against_paper(papers: [Paper], mishaps: [(Mishap, u8)]) {
@@ -130,14 +26,6 @@ fn check_against_paper(papers: [Paper], mishaps: [(Mishap, u8)]) {
   }
 
   for (code, sides) in deeds { expect trial.published(code) == sides }
-}
-
-// If the list asks for a sheet that the deed doesn't have, the test fails here.
-fn asked_for(office: FakeOffice, code: Str, sides: [Text]) -> List<Text> {
-  held = office.ledger.held.get(code) else return sides
-  wanted = held.wanted_sheets()
-  if wanted.size == held.sheet_count() { return sides }
-  wanted.flat_map(sheet => copy sides[sheet * 2..sheet * 2 + 2])
 }
 
 test "a clean stack is published as it is on paper" (papers: Papers) {
@@ -183,75 +71,6 @@ test "after any two mishaps, a fully numbered deed is either held or as it is on
       }
     }
   }
-}
-
-// The clerk does what the problem list asks, and has no mishaps. Returns whether that meant
-// scanning the deed afresh.
-fn Trial.finish(edit self, code: Str, sides: [Text]) -> Bool {
-  for _ in 0..2 {
-    if @published(code) is not none { break }
-    if @office.ledger.held.get(code) is some(held) and is_shorter(sides, held) {
-      if problems.outcome(held).contains("afresh") {
-        @scan(marked_passes(code, "afresh", sides))
-        return true
-      }
-
-      @scan(both_passes([(code, sides)]))
-    } else {
-      @scan(both_passes([(code, asked_for(@office, code, sides))]))
-    }
-  }
-
-  false
-}
-
-fn is_shorter(sides: [Text], held: Deed) -> Bool {
-  has_page = sides.any(side => side.cut('.').0.cut('/').0.to_int() == held.highest_page)
-  sides.size < held.sheet_count() * 2 or (held.highest_page > 0 and not has_page)
-}
-
-// What the watcher can see of these words: no tags, and no lost file next to a stop.
-fn as_seen(words: [Text]) -> Text {
-  var seen = List<Str>()
-  for word in words {
-    if word is "|" | "~" and seen.last() == "|" { continue }
-    while word == "|" and seen.last() == "~" { seen.pop() }
-    seen.push(word.cut('.').0)
-  }
-
-  seen.join(" ")
-}
-
-// Whether some other deeds, with one mishap at most, would give just the same files. No program
-// could then do better than to publish those.
-fn could_be(words: [Text], others: [(Text, List<Text>)]) -> Bool {
-  seen = as_seen(words)
-  with_a_mishap(both_passes(others)).any(other => as_seen(other) == seen)
-}
-
-// Every way that one mishap can change these words, and no mishap.
-fn with_a_mishap(words: [Text], spares_separators: Bool = false) -> List<List<Text>> {
-  var ways = Set<List<Text>>()
-  ways.add(words)
-  for mishap in Mishap.all {
-    for place in 0..words.size {
-      first = if mishap is :two_fed_again { max(place - 1, 0) } else { place }
-      if spares_separators and words[first..=place].any(word => word.bytes[0].is_letter()) {
-        continue
-      }
-
-      var changed = copy words
-      suffer(edit changed, mishap, u8(place))
-      ways.add(changed)
-    }
-  }
-
-  ways.keys()
-}
-
-fn with_two_mishaps(words: [Text], spares_separators: Bool = false) -> List<List<Text>> {
-  once = with_a_mishap(words, spares_separators)
-  Set.of(once.flat_map(one => with_a_mishap(one, spares_separators))).keys()
 }
 
 // Whatever mishaps these words had, doing what's asked has to publish the deeds as they are on
@@ -314,19 +133,6 @@ test "a rescan may have a mishap too" {
   }
 }
 
-// The sides of some of a deed's sheets, for each way to choose at least one.
-fn some_sheets(sides: [Text]) -> List<List<Text>> {
-  var choices: List<List<Text>> = [[]]
-  for sheet in sides.chunks(2) { choices = choices + choices.map(choice => choice + sheet) }
-  choices[1..]
-}
-
-fn published_trial(sides: [Text]) -> Trial {
-  var trial = Trial {}
-  trial.scan(both_passes([("A", sides)]))
-  trial
-}
-
 test "a published deed stays as it is on paper when any of its sheets are rescanned with a mishap" {
   sides = Paper { style: each(Style.all), sheets: each(1, 2, 3) }.sides("A")
   for rescanned in some_sheets(sides) {
@@ -352,28 +158,6 @@ test "and it keeps its numbered pages through two mishaps" {
       expect (words, numbered_only(trial.published("A") else [])) == (words, numbered_only(sides))
     }
   }
-}
-
-fn numbered_only(sides: [Text]) -> List<Text> {
-  sides.map(side => if side.starts_with("_") { "_" } else { side })
-}
-
-// If doing what's asked doesn't help, the clerk gives up on the printed numbers, but only when the
-// problem list suggests that.
-fn Trial.persist(edit self, code: Str, sides: [Text]) {
-  _ = @finish(code, sides)
-  held = @office.ledger.held.get(code) else return
-  if problems.outcome(held).contains("marked unnumbered") {
-    @scan(marked_passes(code, "unnumbered", sides))
-  }
-}
-
-type Mark = Int where 0 <= it <= 9  // 0 is no number.
-type Numbering = List<(Mark, Mark)> where 1 <= it.size <= 4
-
-fn sides_marked(numbering: Numbering) -> List<Text> {
-  marks = numbering.flat_map(((front, back)) => [front, back])
-  List.filled_by(marks.size, at => if marks[at] == 0 { "_.A{at}" } else { "{marks[at]}.A{at}" })
 }
 
 test "however a deed is numbered, the problem list leads to its being published" (
@@ -407,22 +191,6 @@ test "a scan under a marked separator may have a mishap too" {
     expect (words, trial.published("A")) == (words, sides)
   }
 }
-
-// Every way that one number among these words can be read as another.
-fn with_a_misread(words: [Text]) -> List<List<Text>> {
-  var ways = List<List<Text>>()
-  for at, word in words {
-    if not word.bytes[0].is_digit() { continue }
-    for digit in 1..=7 {
-      ways.push(words[..at] + ["{digit}{word[1..]}"] + words[at + 1..])
-    }
-  }
-
-  ways
-}
-
-// Which side of the paper each of these is, whatever was read on it.
-fn tags(sides: [Text]) -> List<Text> { sides.map(side => copy (side.cut('.').1 else side)) }
 
 test "a misread number in a held deed's rescan doesn't put a page in the wrong place" {
   set_time_limit(120s)
@@ -467,29 +235,6 @@ test "after any two mishaps, a deed with an unnumbered sheet anywhere in it is a
   }
 }
 
-const plans: List<Text> = ["_.plan", "_.plan-back", "_.map", "_.map-back"]
-
-// Each way that one of A's sides can jam and be fed again, while another is missed.
-fn with_a_jam_and_a_miss(sides: [Text]) -> List<List<Text>> {
-  // Under it is another deed, or else the stop would hide the turn.
-  clean = both_passes([("A", sides), ("B", ["1.B0", "2.B1"])])
-  sides.flat_map(jammed => {
-    sides.filter(side => side != jammed).map(missed => {
-      clean.flat_map(word => {
-        fed: List<Text> = if word == jammed {
-          [word, "|", word]
-        } else if word == missed {
-          []
-        } else {
-          [word]
-        }
-
-        fed
-      })
-    })
-  })
-}
-
 test "in a numbered deed, a side that's fed twice is never published in a missed one's place" {
   numbered =
     Paper { style: each(Style.all.filter(style => style is not :unnumbered)), sheets: 3 }.sides("A")
@@ -514,19 +259,6 @@ test "nor is it in a rescan of such a deed's unnumbered sheets" {
     _ = trial.finish("A", numbered + plans)
     expect (words, trial.published("A")) == (words, numbered + plans)
   }
-}
-
-// Two deeds, and each way that the lower one's separator can have a mishap in both passes.
-fn with_a_bad_separator(upper: [Text], lower: [Text]) -> List<List<Text>> {
-  clean = both_passes([("A", upper), ("B", lower)])
-  Mishap.all.flat_map(on_back => {
-    Mishap.all.map(on_front => {
-      var words = copy clean
-      suffer(edit words, on_back, u8(words.find("B'") else panic("B has a back")))
-      suffer(edit words, on_front, u8(words.find("B") else panic("B has a front")))
-      words
-    })
-  })
 }
 
 test "scanning all of a held deed again never publishes its neighbor's pages in it" {
@@ -585,13 +317,6 @@ test "whichever sheets of a one-sided deed stick together, it ends up as it is o
   }
 }
 
-// All that people can see of a deed, apart from its separators.
-fn Trial.shelved(self, code: Str) -> (List<Text>?, List<Size>, Text) {
-  record = @office.record(code)
-  replaced = record.replaced.map(page => page.files[0].serial)
-  (@published(code), replaced, @office.listed())
-}
-
 test "a published deed's marked separator then does just what an unmarked one does" {
   set_time_limit(120s)
   mark = each("afresh", "unnumbered")
@@ -607,13 +332,6 @@ test "a published deed's marked separator then does just what an unmarked one do
       expect (words, marked.shelved("A")) == (words, unmarked.shelved("A"))
     }
   }
-}
-
-// A stack with A's first sheet in it, and B's last. The clerk may forget B's separator.
-fn stack_of_rescans(sides: [Text], is_on_top: Bool, forgets: Bool) -> List<Text> {
-  above: List<(Text, List<Text>)> = if is_on_top { [] } else { [("C", ["1.C0", "2.C1"])] }
-  words = both_passes(above + [("A", sides[..2]), ("B", ["7.B6", "8.B7"])])
-  words.filter(word => not forgets or word is not "B" | "B'")
 }
 
 test "and so it does wherever its stack is given up and started again, even twice" {
@@ -652,16 +370,6 @@ test "whatever a false start told of, the rescan after it puts no page in anothe
       expect (rescanned, number, trial.published("A") else sides) == (rescanned, number, sides)
     }
   }
-}
-
-const styles_with_totals: List<Style> = [
-  :with_totals,
-  :last_back_blank_with_totals,
-  :backs_blank_with_totals,
-]
-
-fn total_of(sides: [Text]) -> Text {
-  sides[0].cut('.').0.cut('/').1 else panic("{sides[0]} has no total")
 }
 
 // Scans another deed's sheets as a rescan of A, and then has the clerk finish A with its own paper.
@@ -737,18 +445,6 @@ test "a deed that's held for stops in both passes, and no other, has the advice 
   expect advised > 0
 }
 
-// The clerk looks at each of A's scans, and places the first good one of each side.
-fn Trial.lay_out_by_eye(edit self, sides: [Text]) {
-  record = copy @office.record()
-  scans = record.placed() + record.set_aside + record.replaced
-  seen = @words_of(scans)
-  named = sides.map(side => if seen.find(side) is some(at) { "{scans[at].serial()}" } else { "?" })
-  fronts = named.chunks(2).map(sheet => copy sheet[0]).join(" ")
-  backs = named.chunks(2).map(sheet => copy sheet[1]).join(" ")
-  unused = scans.map(page => "{page.serial()}").filter(name => not named.has(name)).join(" ")
-  @office.lay_out("deed: A; fronts: {fronts}; backs: {backs}; unused: {unused}")
-}
-
 test "after any two mishaps, a layout by eye and a rescan of what it lacks give the paper's deed" {
   set_time_limit(120s)
   sides = Paper { style: each(Style.all), sheets: each(1, 2, 3) }.sides("A")
@@ -787,24 +483,6 @@ test "that rescan may have a mishap too" {
       expect (first, second, trial.published("A")) == (first, second, sides)
     }
   }
-}
-
-// The sides whose bits are set in `mask` are called blank, whatever is printed on them.
-fn called_blank(sides: [Text], mask: Int) -> List<Text> {
-  List.filled_by(sides.size, at => {
-    if ((mask >> at) & 1) == 1 { sides[at].replace(".", "-.") } else { sides[at] }
-  })
-}
-
-// No number in these styles counts an unnumbered side, so only a side's own number keeps it.
-fn without_blanks(sides: [Text]) -> List<Text> {
-  if sides.all(side => side.contains("-")) { return sides }
-  sides.filter(side => not side.starts_with("_-"))
-}
-
-fn Trial.in_folder(self, code: Str) -> List<Text> {
-  record = @office.record(code)
-  @words_of(blanks.part_sides(record).kept.filter_map(side => side))
 }
 
 test "whichever sides are called blank, the others are published as they are on paper" {
