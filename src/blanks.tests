@@ -28,11 +28,11 @@ test "a blank side stays if the deed's numbers count it as a page" {
   expect office_after(["A 1 _- 5 | _- 4 2 A'"]).parted() == "2 12 4 10 6 / 8"
 }
 
-test "even if only a scan that was set aside has told of that page" {
+test "a blank side stays as a page that only a set-aside scan has told of" {
   expect office_after(["A 1 3 | 4! 2 A' | A 3 | _- A'"]).parted() == "2 8 14 16 /"
 }
 
-test "but not while those numbers are ignored" {
+test "no number keeps a blank side while the deed's numbers are ignored" {
   expect office_after(["A:unnumbered 1 3- | 4 _- A'"]).parted() == "2 6 / 8 4"
   expect office_after(["A 1 3- | 4 _- A'", "fronts: 2 4; backs: 8 6; numbers: mislead"]).parted()
     == "2 6 / 8 4"

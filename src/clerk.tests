@@ -22,7 +22,7 @@ test "a layout with no wanted side publishes the deed, and its unused scans are 
   expect office.listed() == "" and office.record().layouts.size == 1
 }
 
-test "one with a wanted side holds even a published deed, and asks for just that sheet" {
+test "a layout with a wanted side holds even a published deed, and asks for just that sheet" {
   office = office_after(["A 1 3 5 | 6 4 2 A'", "fronts: 2-6; backs: 12 ? 8; unused: 10"])
   expect office.listed()
     == "To scan again:\n"
@@ -105,7 +105,7 @@ test "a layout takes effect in order of arrival, however often the watcher looks
   expect office.published() == ["A"] and office.record().replaced.size == 2
 }
 
-test "it doesn't part a slow upload from its stack" {
+test "a layout doesn't part a slow upload from its stack" {
   var files = with_layout("A _ | _ A' | B 1 2 B'", 16, "fronts: 4; backs: 2")
   var office = FakeOffice {}
   var late = files.remove(13)
@@ -114,7 +114,7 @@ test "it doesn't part a slow upload from its stack" {
   expect office.published() == ["A", "B"] and office.listed() == "" and office.sides() == "4 2"
 }
 
-test "nor does it make a mark count that didn't when the fronts were scanned" {
+test "a layout doesn't make a mark count that didn't when the fronts were scanned" {
   mark = each("afresh", "unnumbered")
   words = "A:{mark} _ _ | _ _ A' | A:{mark} _ | _ A'"
   var office = FakeOffice {}
@@ -122,7 +122,7 @@ test "nor does it make a mark count that didn't when the fronts were scanned" {
   expect office.published() == ["A"] and office.sides() == "2 8 14 17"
 }
 
-test "even if the stack is then started again" {
+test "a layout in a stack that's then started again doesn't make the last mark count" {
   office = office_after([
     "A:afresh _ _ | _ _ A'",
     "A:afresh _",
@@ -151,20 +151,20 @@ fn after_misleading(steps: [Str]) -> FakeOffice {
   office_after(misleading.map(step => step[..]) + steps)
 }
 
-test "they're then ignored in later layouts and rescans, even under a mark that doesn't count" {
+test "numbers that a layout says mislead stay ignored, even under a mark that doesn't count" {
   expect after_misleading(["fronts: 4 2; backs: 6 8"]).sides() == "4 6 2 8"
   office = after_misleading(["{each("A", "A:afresh")} 101 103 | 104 102 A'"])
   expect office.published() == ["A"] and office.sides() == "15 21 17 19"
   expect after_misleading(["A:afresh 101 | 102 A'"]).sides() == "2 8 4 6"
 }
 
-test "and so are those of a deed that's marked unnumbered" {
+test "a layout ignores the numbers of a deed that's marked unnumbered" {
   office =
     office_after(["A 101 | 102 A'", "A:unnumbered 101 | A'", "fronts: 10; backs: 4; unused: 2"])
   expect office.published() == ["A"]
 }
 
-test "after an afresh that counts they're believed again, even on the earlier scans" {
+test "after an afresh that counts, ignored numbers are believed again, even on earlier scans" {
   held = "fronts: 2 4; backs: 8 ?; unused: 6"
   expect after_misleading([held, "A:afresh 101 | 102 A'"]).published() == []
 
@@ -184,14 +184,14 @@ const lacking_a_side: List<(Text, Text, Text)> = [
   ("A 9 7 | 3 5 8 A'", "fronts: 2 ? 4; backs: 10-6; numbers: mislead", "2 | 2"),
 ]
 
-test "a clean rescan of just the wanted sheet fills it, however the deed is numbered" {
+test "a clean rescan of just a layout's wanted sheet fills it, however the deed is numbered" {
   (first, text, rescan) = each(lacking_a_side)
   office = office_after([first, text, "A {rescan} A'"])
   expect office.published() == ["A"] and office.listed() == ""
   expect office.sides() == "2 10 17 19 {if text.contains("2-6") { "6 8" } else { "4 6" }}"
 }
 
-test "it still does after a rescan that was spoiled" {
+test "a clean rescan still fills a layout's wanted sheet after one that was spoiled" {
   (first, text, rescan) = each(lacking_a_side)
   var office = office_after([first, text, "A {rescan.replace(" |", "! |")}! A'"])
   expect office.listed().contains("A: scan sheet 2 ") and office.listed().contains("was spoiled")
@@ -199,7 +199,7 @@ test "it still does after a rescan that was spoiled" {
   expect office.published() == ["A"] and office.listed() == ""
 }
 
-test "a rescan whose numbers wouldn't fit follows the usual rules" {
+test "a rescan whose numbers wouldn't fit a layout follows the usual rules" {
   (first, text, _) = copy lacking_a_side[0]
   expect office_after([first, text, "A {each("4 | _", "_ | _")} A'"])
     .listed()
@@ -208,18 +208,18 @@ test "a rescan whose numbers wouldn't fit follows the usual rules" {
   expect office_after([first, text, "A 1 2 3 | _ _ _ A'"]).sides() == "17 27 19 25 21 23"
 }
 
-test "another sheet's back doesn't fill a wanted one, nor does another deed's" {
+test "neither another sheet's back nor another deed's fills a layout's wanted back" {
   (first, text, _) = copy lacking_a_side[1]
   expect office_after([first, text, "A {each("3/3 | _", "2/4 | _")} A'"]).published() == []
 }
 
-test "a side whose number wasn't read stays, and the other is filled" {
+test "an unnumbered rescan fills a layout's wanted side, and leaves the numbered one" {
   (first, text, _) = copy lacking_a_side[1]
   office = office_after([first, text, "A _ | _ A'"])
   expect office.sides() == "2 10 4 19 6 8" and office.stray_images() == [17]
 }
 
-test "once all of its pages have been set aside, its layout has no more say" {
+test "once all of a deed's pages have been set aside, its layout has no more say" {
   (first, text, _) = copy lacking_a_side[0]
   var office = office_after([first, text, "A 2 B 1 | 2 B' A'"])
   expect office.listed().contains("A: scan all of it")
@@ -235,7 +235,7 @@ test "the usual rules don't publish a laid-out deed with a hole in its numbers" 
   expect office.published() == ["A"] and office.listed() == ""
 }
 
-test "nor one whose backs were set aside, when a whole scan has lower numbers" {
+test "a whole rescan with lower numbers doesn't publish a laid-out deed that lost its backs" {
   steps = ["A 1 2 5 | _ _ _ A'", "fronts: 2 4 ? 6; backs: 12 10 ? 8", "A _ | _ A'"]
   expect office_after(steps).listed().contains("A: scan all of it")
   expect office_after(steps[..] + ["A 1 2 _ _ | _ _ 3 _ A'"]).published() == []

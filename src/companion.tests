@@ -43,7 +43,7 @@ test "a side is blank if any line says so, and that isn't a second mark" {
   expect parse("{text}\nseparator: D back") == parse("separator: D back")
 }
 
-test "any other value is ignored" {
+test "`blank:` with any value but yes is ignored" {
   text = each("", "blank:", "blank: no", "blank: YES", "blank: yes please", "blanks: yes")
   expect not says_blank(text) and parse(text) == :unmarked
 }

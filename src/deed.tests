@@ -175,7 +175,7 @@ test "a lone number that's out of order or on the wrong side isn't held against 
   expect layout_after([first, "1 3 5 | 6 4 2"]) == "1 2 3 4 5 6"
 }
 
-test "nor are the numbers of a deed whose separator was forgotten" {
+test "the numbers of a deed whose separator was forgotten aren't held against the one above" {
   expect layout_after(["1 3 | 4 2", "3 1/8 3/8 | 4/8 2/8 4"]) == "1 2 3 4"
 }
 
@@ -199,18 +199,18 @@ test "a jammed scan doesn't stand in for a sheet that was missed" {
   expect layout_after(["1 3 | 4 _ |"]) == "1 - 3 4"
 }
 
-test "nor does a torn scan, or an unnumbered sheet that was fed twice" {
+test "neither a torn scan nor an unnumbered second feed stands in for a sheet that was missed" {
   expect layout_after(["1 3 5 | _ 4 | _ 4"]) == "1 - 3 4 5 -"
   expect layout_after(["1 3 5 | 6 ? | _"]) == "1 - 3 - 5 6"
 }
 
-test "a separator that jams twice isn't counted as a sheet either" {
+test "a separator that jams twice isn't counted as a sheet" {
   first = "1 3 5 | 6 4 2 {each("?", "_")} | {each("?", "_")} |"
   expect deed_after([first]).sheet_count() == 3
   expect layout_after([first, "1 3 5 | 6 4 2"]) == "1 2 3 4 5 6"
 }
 
-test "nor are the sheets of a deed whose separator was forgotten" {
+test "the sheets of a deed whose separator was forgotten aren't counted as the one above's" {
   expect layout_after(["1 1 3 5 | 6 4 2 2", "1 | 2"]) == "1 2"
 }
 
@@ -294,7 +294,7 @@ test "a higher total holds the deed, though its pages are refused" {
   expect deed.layout() == "1/6 2/6 3/6 4/6 5/6 6/6" and strays == "3/6 4/6 5/6 6/6"
 }
 
-test "a scan of the whole deed is placed if it has more sheets, whatever its total" {
+test "a rescan of the whole deed is placed if it has more sheets, whatever its total" {
   first = "1/3 3/3 | _ 2/3"
   expect layout_after([first, "1/6 3/6 5/6 | 6/6 4/6 2/6"]) == "1/6 2/6 3/6 4/6 5/6 6/6"
   expect layout_after([first, "1/6 ? 5/6 | 6/6 4/6 2/6"]) == "1/6 2/6 - 4/6 5/6 6/6"

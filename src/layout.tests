@@ -8,7 +8,7 @@ test "a layout has scans, spans and wanted sides, and may have comments" {
     }
 }
 
-test "it may come from any editor, in any order" {
+test "a layout may come from any editor, with its lines in any order" {
   expect parse("\u{feff}Backs :4\r\n  # note\r\n \t\r\nunused:\r\nfronts:\t2 \r\nDEED: a:b")
     == Layout { code: "a%3Ab", fronts: [:scan(2)], backs: [:scan(4)] }
 }
@@ -38,7 +38,7 @@ test "the first line that can't be read is named, with the deed wherever that's 
   }
 }
 
-test "it has to name one deed" {
+test "a layout has to name one deed" {
   expect parse(each("", "fronts: 2\nbacks: 4\n")) fails Refusal { code: none, fault: :no_deed }
   expect parse(each("deed:", "deed: A B", "deed: {"x".repeat(256)}")) fails Refusal {
     code: none,
@@ -48,6 +48,6 @@ test "it has to name one deed" {
   expect parse("deed: A\ndeed: B") fails Refusal { code: "A", fault: :unreadable_line(2) }
 }
 
-test "no text makes it panic" (text: Text) {
+test "no text makes the reading of a layout panic" (text: Text) {
   _ = parse(text) catch _ { return }
 }

@@ -47,7 +47,7 @@ test "a rescan that lacks a separator can still show that a published deed has m
   expect office_after(["A 1 | 2 A' | A 1 1 3 | 4 2 B' 2 A'"]).published() == ["A"]
 }
 
-test "numbers that were said to mislead aren't believed in a rescan either" {
+test "the numbers of a deed that's marked unnumbered aren't believed in its rescans" {
   first = "A:unnumbered 101 {each("?", "103")} | 104 102 A'"
   expect office_after(["{first} | A 103 | 104 A'"]).published() == ["A"]
   expect office_after(["{first} | A:afresh 101 | 102 A'"]).published() == []
@@ -77,7 +77,7 @@ test "if a deed turns out shorter than what was scanned for it, those scans are 
   }
 }
 
-test "a slow scanner's lost files hold a deed too" {
+test "a slow scanner's lost files hold a deed" {
   var office = FakeOffice {}
   office.receive(delivered("A 1 ~ B 1 | 2 B' ~ 2 A'", per_page: 3s))
   expect office.published() == ["B"]
@@ -133,7 +133,7 @@ test "rescanning a sheet under the deed's marked separator doesn't cut a publish
   expect office.deeds.get("A")?.sheet_count() == 3 and office.deeds.get("B")?.sheet_count() == 2
 }
 
-test "a first mark, a different mark and any mark on a held deed still start afresh" {
+test "a first mark, a different mark and any mark on a held deed start it afresh" {
   words = each(
     "A 1 3 | 4 2 A' | A:afresh",
     "A:unnumbered 1 3 | 4 2 A' | A:afresh",
@@ -182,12 +182,12 @@ test "a false start doesn't make the last mark count, whichever separator it had
   expect sheets_after("A:afresh 1 7 B 1 | 2 B' | C 1 A:afresh") == 4
 }
 
-test "but it counts once any stack has been finished with the deed held" {
+test "after a false start, the last mark counts once any stack is finished with the deed held" {
   finished = each("A:afresh 1 B 7 | 8 B' 2 A'", "B 1 | 2 B' | C 1 | 2 C'")
   expect sheets_after("A:afresh 1 7 | {finished} | A:afresh") == 1
 }
 
-test "and a different mark counts all along, as does any mark on a deed that was held before" {
+test "a false start doesn't stop a different mark from counting, or any on a deed held before" {
   expect sheets_after("A:{each("afresh", "unnumbered")} 1 7 | A:unnumbered") == 1
   expect sheets_after("A:afresh 1 7 | A:unnumbered 1 7 | A:unnumbered") == 1
   expect sheets_after("A 7 | A' | A:afresh 1 7 | A:afresh") == 1

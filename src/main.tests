@@ -626,7 +626,7 @@ test "a longer rescan with two totals doesn't bring another deed's pages in" wit
   })
 }
 
-test "nor does one of a deed that has nothing placed" with scenarios {
+test "a rescan with two totals is refused even if the deed has nothing placed" with scenarios {
   with_tool(() => {
     expect_run(
       "B 1/3 2/3 3/3 | _- _- B' | B 1/3.new 2/2 3/3.new | _- _- _- B'",

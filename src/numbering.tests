@@ -16,7 +16,7 @@ test "numbers may count every side, or skip covers and blank backs" {
   expect verdict(each("1 2 _ 4", "1 - 3 _", "_ _ 1 2", "1 _ - _ 3 _", "_ _", "- -")) == "fits"
 }
 
-test "the page at fault is named" {
+test "where numbers don't fit, the page at fault is named" {
   expect verdict("1 _ 2 _ 4 _") == "4" and verdict("1 _ 3 _") == "3"
   expect verdict("1 _ 3 4 6 5") == "6" and verdict("1 _ 1.again -") == "1.again"
   expect verdict("1/3 _ 2/3 _") == "no room for 3" and verdict("1 _ 3 4", 6) == "no room for 6"
@@ -44,7 +44,7 @@ fn every_way(words: [Text], sides: Size) -> List<List<Text>> {
   ways
 }
 
-test "numbers fit just if a scan with some pages on the wanted sides would be published" {
+test "numbers fit just if a trip with some pages on the wanted sides would be published" {
   (marks, sides) =
     each(("_ 1 2 3 4 5", 2), ("_ 1 2 3 4 5", 4), ("_ 1 2/2 3/3 4/5", 4), ("_ 1 2 3", 6))
   highest_page = each(0, 1, 2, 3, 5)

@@ -40,7 +40,7 @@ test "after any one mishap, doing what's asked gives the deeds as they are on pa
   check_against_paper(papers, [(mishap, place)])
 }
 
-test "every mishap at every place in a stack of two deeds" {
+test "a stack of two deeds ends up as it is on paper, after every mishap at every place" {
   papers = [
     Paper { style: each(Style.all), sheets: 3 },
     Paper { style: each(Style.all), sheets: 2 },
@@ -103,7 +103,7 @@ test "after any two mishaps, doing what's asked gives a deed of any style as it 
   check_two_mishaps([Paper { style: each(Style.all), sheets: each(1, 2, 3) }])
 }
 
-test "and so it does above or below another deed" {
+test "after any two mishaps, doing what's asked gives both deeds of a stack as they are on paper" {
   set_time_limit(120s)
   var papers = [
     Paper { style: each(Style.all), sheets: 2 },
@@ -114,7 +114,7 @@ test "and so it does above or below another deed" {
   check_two_mishaps(papers)
 }
 
-test "a rescan may have a mishap too" {
+test "a deed ends up as it is on paper after a mishap in its first trip and one in its rescan" {
   set_time_limit(120s)
   sides = Paper { style: each(Style.all), sheets: each(1, 2, 3) }.sides("A")
   spares_separators = each(true, false)
@@ -145,7 +145,7 @@ test "a published deed stays as it is on paper when any of its sheets are rescan
 }
 
 // An unnumbered side may be swapped for another sheet's, or for a blur, with nothing to show it.
-test "and it keeps its numbered pages through two mishaps" {
+test "a published deed keeps its numbered pages through a rescan with two mishaps" {
   set_time_limit(120s)
   sides = Paper { style: each(Style.all), sheets: each(1, 2, 3) }.sides("A")
   for rescanned in some_sheets(sides) {
@@ -170,7 +170,7 @@ test "however a deed is numbered, the problem list leads to its being published"
   expect trial.published("A") == sides
 }
 
-test "a scan under a marked separator may have a mishap too" {
+test "a deed under a marked separator ends up as it is on paper after any one mishap" {
   (mark, first_number) = each(("afresh", 0), ("afresh", 1), ("unnumbered", 1), ("unnumbered", 101))
   sides = List.filled_by(each(2, 4, 6), at => {
     if first_number == 0 { "_.A{at}" } else { "{first_number + at}.A{at}" }
@@ -208,7 +208,7 @@ test "a misread number in a held deed's rescan doesn't put a page in the wrong p
   }
 }
 
-test "nor does one in a published deed's, unless it looks just like a rescan of other sheets" {
+test "a misread in a published deed's rescan misplaces no page, unless it mimics other sheets" {
   sides = Paper { style: each(Style.all), sheets: each(1, 2, 3) }.sides("A")
   rescans = some_sheets(sides).map(rescanned => both_passes([("A", rescanned)]))
   for words in rescans.flat_map(rescan => with_a_misread(rescan)) {
@@ -247,7 +247,7 @@ test "in a numbered deed, a side that's fed twice is never published in a missed
   }
 }
 
-test "nor is it in a rescan of such a deed's unnumbered sheets" {
+test "in a rescan of a numbered deed's plans, a side that's fed twice never fills a missed one" {
   numbered = Paper { style: :numbered, sheets: 1 }.sides("A")
   var held = Trial {}
   held.scan(["A", "1.A0", "_!.plan", "_!.map", "|", "_.map-back", "_.plan-back", "2.A1", "A'"])
@@ -292,7 +292,7 @@ test "the problem list isn't empty while a sheet that was scanned is in no publi
   }
 }
 
-test "but jams and misfeeds among a deed's own sheets leave nothing on it" {
+test "jams and misfeeds among a deed's own sheets leave nothing on the problem list" {
   sides = Paper { style: each(Style.all), sheets: each(1, 2, 3) }.sides("A")
   for words in with_two_mishaps(both_passes([("A", sides)]), spares_separators: true) {
     var trial = Trial {}
@@ -317,7 +317,7 @@ test "whichever sheets of a one-sided deed stick together, it ends up as it is o
   }
 }
 
-test "a published deed's marked separator then does just what an unmarked one does" {
+test "a published deed's last marked separator does just what an unmarked one does" {
   set_time_limit(120s)
   mark = each("afresh", "unnumbered")
   sides = Paper { style: each(Style.all), sheets: each(1, 2, 3) }.sides("A")
@@ -334,7 +334,7 @@ test "a published deed's marked separator then does just what an unmarked one do
   }
 }
 
-test "and so it does wherever its stack is given up and started again, even twice" {
+test "a published deed's last mark changes nothing wherever its stack is restarted, even twice" {
   set_time_limit(120s)
   mark = each("afresh", "unnumbered")
   sides = Paper { style: each(Style.all), sheets: 3 }.sides("A")
@@ -410,7 +410,7 @@ test "sheets with another deed's total end up as strays, whatever else happens t
   }
 }
 
-test "and so do a deed's own sheets that run on into another's, whatever was placed before" {
+test "a rescan that runs on into another total ends up as strays, whatever was placed before" {
   set_time_limit(120s)
   sides = Paper { style: each(styles_with_totals), sheets: 2 }.sides("A")
   other = Paper { style: each(styles_with_totals), sheets: each(1, 2, 3) }.sides("B")
@@ -468,7 +468,7 @@ test "after any two mishaps, a layout by eye and a rescan of what it lacks give 
   }
 }
 
-test "that rescan may have a mishap too" {
+test "a laid-out deed ends up as it is on paper after a mishap in the rescan of what it lacks" {
   set_time_limit(120s)
   sides = Paper { style: each(Style.all), sheets: each(1, 2, 3) }.sides("A")
   for first in with_a_mishap(both_passes([("A", sides)]), spares_separators: true) {

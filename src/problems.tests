@@ -1,8 +1,10 @@
 import ./helpers { office_after }
 
-test "the list is empty when all is well" { expect office_after(["A 1 | 2 A'"]).listed() == "" }
+test "the problem list is empty when all is well" {
+  expect office_after(["A 1 | 2 A'"]).listed() == ""
+}
 
-test "it says which sheets to scan again, and why" {
+test "the problem list says which sheets to scan again, and why" {
   expect office_after(["A/1 1 3 5 7 9 11 | 12 10 6 A/1'"]).listed()
     == "To scan again:\n"
       + "  A/1: scan sheets 1-2 (pages 1-4) and sheet 4 (pages 7-8) again, because there weren't as"
@@ -15,7 +17,7 @@ test "it says which sheets to scan again, and why" {
     .contains("A: scan all of it (at least 2 sheets) again")
 }
 
-test "it says what to do if a deed may be shorter than it's thought to be" {
+test "the problem list says what to do if a deed may be shorter than it's thought to be" {
   expect office_after(["A _ ? _ | _ ? _ A'"])
     .listed()
     .contains("If it has fewer than 3 sheets, scan all of it under a separator marked afresh.")
@@ -25,20 +27,20 @@ test "it says what to do if a deed may be shorter than it's thought to be" {
   expect not office_after([each("A 1 | A'", "A 1 3 | 2 A'")]).listed().contains("afresh")
 }
 
-test "it says what to do if the printed numbers may mislead" {
+test "the problem list says what to do if the printed numbers may mislead" {
   expect office_after(["A 101 103 | 104 102 A'"])
     .listed()
     .contains("under a separator marked unnumbered.")
   expect not office_after(["A 1 3 | 2 A'"]).listed().contains("unnumbered")
 }
 
-test "it warns against rescanning a part of a deed under the marked separator that it has" {
+test "the problem list warns against rescanning a part of a deed under its marked separator" {
   expect office_after(["A:{each("afresh", "unnumbered")} _ ? | _ _ A'"])
     .listed()
     .contains("A: scan sheet 2 again under an unmarked separator, because")
 }
 
-test "it names each stray, and each file of an unfinished stack" {
+test "the problem list names each stray, and each file of an unfinished stack" {
   expect office_after(["? A ?"]).listed() == """
     In no deed (remove each file when it's dealt with):
       strays/000000000-1.tif wasn't under a separator.
@@ -58,6 +60,6 @@ test "a file's name can't forge a line" {
 
 const hand_feeding = "If a sheet has to be fed by hand, set --pause to longer than that takes."
 
-test "it says what to do about a plan that's fed by hand" {
+test "the problem list says what to do about a plan that's fed by hand" {
   expect office_after(["A 1 _ | 3 | 4 _ | 2 A'"]).listed().ends_with(" {hand_feeding}\n")
 }
