@@ -1,7 +1,7 @@
 // Every file that has ever arrived. A file gets here by one rename and is never changed or removed,
 // so a crash can't lose it, and a restarted counter can't overwrite it.
 import io
-import ./scans { Content, File, Scan }
+import ./scans { Content, File, Arrival }
 
 const files_per_folder = 1000
 
@@ -59,7 +59,7 @@ pub fn files_since(top: io.Folder, first: Size) -> List<File> {
   files.sorted_by(file => file.serial)
 }
 
-pub fn examine(top: io.Folder, file: File) -> Scan {
+pub fn examine(top: io.Folder, file: File) -> Arrival {
   stat = top.stat(path_of(file)) else fail top.error(path_of(file), :missing)
   written = stat.modified.moment()
   content: Content = match if stat.kind is :file { scans.kind_of(file.name) } else { :other } {
@@ -69,18 +69,18 @@ pub fn examine(top: io.Folder, file: File) -> Scan {
     :other => :other
   }
 
-  Scan { file, written, content }
+  Arrival { file, written, content }
 }
 
-fn read_companion(top: io.Folder, file: File, written: Moment) -> Scan {
+fn read_companion(top: io.Folder, file: File, written: Moment) -> Arrival {
   contents = top.read(
     path_of(file),
     max_companion_bytes,
   ) catch io.Error { reason: :too_large, .. } {
-    return Scan { file, written, content: :companion(:unreadable) }
+    return Arrival { file, written, content: :companion(:unreadable) }
   }
 
-  Scan.of_companion(file, written, contents)
+  Arrival.of_companion(file, written, contents)
 }
 
 type NotText {}

@@ -4,7 +4,7 @@ import ./blanks
 import ./deed { Deed }
 import ./helpers { FakeOffice, Word, delivered, layout_file, office_after }
 import ./pages { Page }
-import ./scans { Scan }
+import ./scans { Arrival }
 
 fn FakeOffice.sides(self) -> Text {
   @record().slots.map(slot => if slot is some(page) { "{page.serial()}" } else { "?" }).join(" ")
@@ -86,7 +86,7 @@ test "a number that was taken for a misread counts once a layout places it" {
 }
 
 // The files of these words, with a layout of deed A before the one at `at`.
-fn with_layout(words: Str, at: Size, text: Str) -> List<Scan> {
+fn with_layout(words: Str, at: Size, text: Str) -> List<Arrival> {
   var files = delivered(words)
   for edit later in files[at..] { later.file.serial += 1 }
   files.insert(at, layout_file(at, "deed: A; {text}"))

@@ -16,7 +16,7 @@ import ./one_sided { has_every_number, has_no_numbered_back, shows_a_gap }
 import ./pages { Page }
 import ./placement { Known, Move, Plan }
 import ./scans { File }
-import ./stack { Passes, Reading }
+import ./stack { FedSides, Trip }
 import ./trouble { Trouble }
 
 pub type Deed {

@@ -6,7 +6,7 @@ fn scan_trips(trips: [Str]) -> (Deed, Text) {
   var deed = Deed("A"), strays = List<Page>()
   stacks = trips.map(trip => "{if trip.starts_with("A") { "" } else { "A" }} {trip} A'")
   for finished in finished_by(stacks.join(" ")) {
-    for reading in finished.readings { strays.append(deed.add(reading)) }
+    for trip in finished.trips { strays.append(deed.add(trip)) }
   }
 
   (deed, shown(strays))
@@ -254,7 +254,7 @@ test "a one-sided deed that an earlier version published short stays so until it
   expect deed.is_complete()
 
   doubt = stack.Doubt { pages: [], own: [], least_sheets: 0, cause: :no_backs }
-  _ = deed.add(Reading { code: "A", mode: :usual, separators: [], sides: :doubtful(doubt) })
+  _ = deed.add(Trip { code: "A", mode: :usual, separators: [], sides: :doubtful(doubt) })
   expect deed.wanted_sheets() == [0, 1]
 }
 
@@ -288,7 +288,7 @@ test "a higher total holds the deed, though its pages are refused" {
   trips = ["1/4 3/4 | 4/4 2/4", "3/6 | 4/6", "5/6 | 6/6"]
   expect layout_after(trips[..each(2, 3)]) == "1/4 2/4 3/4 4/4 - -"
 
-  // Only a sound scan of all of it takes their place.
+  // Only a sound rescan of all of it takes their place.
   expect layout_after(trips[..] + ["1/6 ? 5/6 | 6/6 4/6 2/6"]) == "1/4 2/4 3/4 4/4 - -"
   (deed, strays) = scan_trips(trips[..] + ["1/6 3/6 5/6 | 6/6 4/6 2/6"])
   expect deed.layout() == "1/6 2/6 3/6 4/6 5/6 6/6" and strays == "3/6 4/6 5/6 6/6"

@@ -12,7 +12,7 @@ import ./deed { Deed }
 import ./ledger { Ledger }
 import ./pages { Gap, Page }
 import ./problems
-import ./scans { File, Scan }
+import ./scans { File, Arrival }
 import ./stack { Finished, Stack }
 
 pub fn companion_text(word: Str) -> Text? {
@@ -67,15 +67,15 @@ pub fn finished_by(words: Str) -> List<Finished> {
 pub fn shown(list: [Page]) -> Text { list.map(page => copy page.name()).join(" ") }
 
 // The files that a scanner would write for these words. It restarts its counter at each stop.
-pub fn delivered(words: Str, per_page: Duration = 1s) -> List<Scan> {
-  var files = List<Scan>(), counter = 0, now = Moment.epoch()
+pub fn delivered(words: Str, per_page: Duration = 1s) -> List<Arrival> {
+  var files = List<Arrival>(), counter = 0, now = Moment.epoch()
   for word in words.words() {
     counter += 1
     now = now + if word == "|" { 1m } else { per_page }
     if word == "|" { counter = 0 }
     if word == "|" or word == "~" { continue }
     image = File { serial: files.size, name: "{counter}.tif" }
-    files.push(Scan {
+    files.push(Arrival {
       file: image,
       written: now,
       content: if word.contains("!") { :empty_image } else { :image },
@@ -83,15 +83,15 @@ pub fn delivered(words: Str, per_page: Duration = 1s) -> List<Scan> {
 
     text = companion_text(word) else continue
     file = File { serial: files.size, name: "{counter}.txt" }
-    files.push(Scan.of_companion(file, now, text))
+    files.push(Arrival.of_companion(file, now, text))
   }
 
   files
 }
 
 // Each word is a file's name, and "+" is a minute's wait. A companion's page number is its serial.
-pub fn arrive(names: Str) -> List<Scan> {
-  var arrived = List<Scan>(), now = Moment.epoch()
+pub fn arrive(names: Str) -> List<Arrival> {
+  var arrived = List<Arrival>(), now = Moment.epoch()
   for name in names.words() {
     now = now + if name == "+" { 1m } else { 100ms }
     if name == "+" { continue }
@@ -102,7 +102,7 @@ pub fn arrive(names: Str) -> List<Scan> {
       :image
     }
 
-    arrived.push(Scan { file: File { serial, name }, written: now, content })
+    arrived.push(Arrival { file: File { serial, name }, written: now, content })
   }
 
   arrived
@@ -110,7 +110,7 @@ pub fn arrive(names: Str) -> List<Scan> {
 
 // Shows each page as its files' serials, with "?" if it's spoiled.
 pub fn pages_of(names: Str) -> Text {
-  pages.from_scans(arrive(names), none, 5s)
+  pages.from_arrivals(arrive(names), none, 5s)
     .map(page => {
       gap = match page.gap {
         :unbroken => ""
@@ -141,7 +141,7 @@ pub fn office_after(steps: [Str]) -> FakeOffice {
   office
 }
 
-pub fn FakeOffice.receive(edit self, arrived: [Scan]) {
+pub fn FakeOffice.receive(edit self, arrived: [Arrival]) {
   deeds = copy @deeds
   @ledger.take_in(arrived, 5s, code => deeds.get(code) else Deed(code))
   for code, shelved in @ledger.changed { @deeds[code] = shelved }
@@ -149,11 +149,11 @@ pub fn FakeOffice.receive(edit self, arrived: [Scan]) {
 }
 
 // The files for these words, if they're scanned after all that has come so far, and a stop.
-pub fn FakeOffice.next_files(edit self, words: Str) -> List<Scan> {
+pub fn FakeOffice.next_files(edit self, words: Str) -> List<Arrival> {
   var files = delivered(words)
-  for edit scan in files {
-    scan.file.serial += @ledger.next_serial
-    scan.written = scan.written + @elapsed
+  for edit arrival in files {
+    arrival.file.serial += @ledger.next_serial
+    arrival.written = arrival.written + @elapsed
   }
 
   if files.last() is some(last) { @elapsed = last.written - Moment.epoch() + 1m }
@@ -165,9 +165,9 @@ pub fn FakeOffice.scan(edit self, words: Str) {
   @receive(files)
 }
 
-pub fn layout_file(serial: Size, text: Str) -> Scan {
+pub fn layout_file(serial: Size, text: Str) -> Arrival {
   file = File { serial, name: "mine.layout" }
-  Scan { file, written: Moment.epoch(), content: :layout(text.replace("; ", "\n")) }
+  Arrival { file, written: Moment.epoch(), content: :layout(text.replace("; ", "\n")) }
 }
 
 // "; " begins a new line.
@@ -185,7 +185,7 @@ pub fn FakeOffice.record(self, code: Str = "A") -> read Deed {
 
 pub fn FakeOffice.listed(self) -> Text { problems.list(@ledger, []) }
 
-// For generated scans.
+// For generated stacks.
 pub table Word | text: Str {
   a            | "A"
   a_back       | "A'"

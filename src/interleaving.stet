@@ -3,14 +3,14 @@
 // since a scan too many can make up for a sheet that was missed.
 import ./pages { Page }
 import ./passes { Pass, StopRisk }
-import ./stack { Passes }
+import ./stack { FedSides }
 import ./trouble { Trouble }
 
 // Both passes of a deed without their known second feeds, and how many of its files never arrived.
-pub data Scanned { fronts: Pass, backs: Pass, lost: Size, least_sheets: Size }
+pub data SiftedSides { fronts: Pass, backs: Pass, lost: Size, least_sheets: Size }
 
-pub fn without_refeeds(sides: Passes) -> Scanned {
-  Scanned {
+pub fn without_refeeds(sides: FedSides) -> SiftedSides {
+  SiftedSides {
     fronts: Pass(sides.fronts, :front, sides.fronts_end_in_jam),
     backs: Pass(sides.backs, :back, sides.backs_end_in_jam),
     lost: sides.lost,
@@ -18,27 +18,27 @@ pub fn without_refeeds(sides: Passes) -> Scanned {
   }
 }
 
-pub spec fn Scanned.times_kept(self, page: Page) -> Int {
+pub spec fn SiftedSides.times_kept(self, page: Page) -> Int {
   @fronts.pages.count_of(page) + @backs.pages.count_of(page)
 }
 
-pub fn Scanned.has_spoiled(self) -> Bool {
+pub fn SiftedSides.has_spoiled(self) -> Bool {
   @fronts.pages.any(page => page.is_spoiled()) or @backs.pages.any(page => page.is_spoiled())
 }
 
-pub fn Scanned.has_numbers(self) -> Bool {
+pub fn SiftedSides.has_numbers(self) -> Bool {
   @fronts.pages.any(page => page.number() is not none)
     or @backs.pages.any(page => page.number() is not none)
 }
 
 // `was_numbered` says that a page with a number is already placed in the deed.
-pub fn Scanned.can_pair_by_position(self, was_numbered: Bool) -> Bool {
+pub fn SiftedSides.can_pair_by_position(self, was_numbered: Bool) -> Bool {
   claim if result { @fronts.pages.size == @backs.pages.size }
 
   @why_not_by_position(was_numbered) is none
 }
 
-fn Scanned.why_not_by_position(self, was_numbered: Bool) -> Trouble? {
+fn SiftedSides.why_not_by_position(self, was_numbered: Bool) -> Trouble? {
   if @lost > 0 { return :files_lost }
   if @fronts.pages.size != @backs.pages.size { return :counts_differ }
   if @may_hide_a_separator() { return :spoiled }
@@ -59,7 +59,7 @@ table trouble_from_stops(fronts: StopRisk, backs: StopRisk, is_numbered: Bool) -
 }
 
 // A sheet that can't be read on either side may be a separator, with another deed under it.
-fn Scanned.may_hide_a_separator(self) -> Bool {
+fn SiftedSides.may_hide_a_separator(self) -> Bool {
   require @fronts.pages.size == @backs.pages.size
 
   for sheet in 0..@fronts.pages.size - 1 {
@@ -72,12 +72,12 @@ fn Scanned.may_hide_a_separator(self) -> Bool {
 }
 
 // Two jams at the same place look just like an unnumbered sheet that's fed by hand in both passes.
-pub fn Scanned.may_have_dropped_a_sheet(self) -> Bool {
+pub fn SiftedSides.may_have_dropped_a_sheet(self) -> Bool {
   @fronts.jams_before.any(front => @backs.jams_before.has(front + 1))
 }
 
 // What to tell the clerk, if these passes leave the deed incomplete.
-pub fn Scanned.trouble(self, was_numbered: Bool) -> Trouble {
+pub fn SiftedSides.trouble(self, was_numbered: Bool) -> Trouble {
   reason = @why_not_by_position(was_numbered) else Trouble.numbers_disagree
   if reason is :files_lost | :counts_differ { return reason }
   if @fronts.pages.is_empty() { return :no_pages }

@@ -6,8 +6,8 @@ import ./deed { Deed }
 import ./layout { Refusal }
 import ./marks { WerePublished }
 import ./pages { Page }
-import ./scans { File, Scan }
-import ./stack { Finished, Reading, Stack }
+import ./scans { File, Arrival }
+import ./stack { Finished, Trip, Stack }
 
 // A file that belongs to no deed.
 pub data Stray is Json { file: File, reason: StrayReason }
@@ -22,7 +22,7 @@ pub StrayReason is Json
 
 pub data Ledger {
   next_serial: Size = 0,        // of the first file that hasn't been taken in
-  loose: List<Scan> = [],       // what has come since the last separator
+  loose: List<Arrival> = [],    // what has come since the last separator
   last_page: Page? = none,      // that separator
   unpaired: Set<Text> = Set(),  // the stems whose latest page up to there lacked a file
   stack: Stack = Stack {},
@@ -46,19 +46,19 @@ type Event = separator(first: Size, at: Size, label: Separator) | layout(LayoutF
 // What `take_in` keeps until it has gone through all of its events.
 data Batch {
   owed: List<File>,             // Each of these has to be in exactly one place at the end.
-  left_over: List<Stray> = [],  // from readings, and listed after the other strays
+  left_over: List<Stray> = [],  // from trips, and listed after the other strays
 }
 
 // `load` returns what's on record for a code, or a new deed.
 pub fn Ledger.take_in<E>(
   edit self,
-  arrived: [Scan],
+  arrived: [Arrival],
   pause: Duration,
   load: fn(Str) -> Deed fails E,
 ) {
-  var batch = Batch { owed: @unshelved_files() + arrived.map(scan => scan.file) }
+  var batch = Batch { owed: @unshelved_files() + arrived.map(arrival => arrival.file) }
   layouts = @sort_in(arrived)
-  loose_pages = pages.from_scans(@loose, @last_page, pause, @unpaired)
+  loose_pages = pages.from_arrivals(@loose, @last_page, pause, @unpaired)
   ready = count_ready(loose_pages)
   for event in events_of(loose_pages[..ready], layouts) {
     match event {
@@ -76,14 +76,14 @@ pub fn Ledger.take_in<E>(
 }
 
 // Puts each file among the loose ones or the strays, apart from the layouts, which it returns.
-fn Ledger.sort_in(edit self, arrived: [Scan]) -> Deque<LayoutFile> {
+fn Ledger.sort_in(edit self, arrived: [Arrival]) -> Deque<LayoutFile> {
   var layouts = Deque<LayoutFile>()
-  for scan in arrived {
-    @next_serial = scan.file.serial + 1
-    match scan.content {
-      :other => @new_strays.push(Stray { file: scan.file, reason: :not_a_page })
-      :layout(text) => layouts.push_back(LayoutFile { file: scan.file, text })
-      :image | :empty_image | :companion(_) => @loose.push(scan)
+  for arrival in arrived {
+    @next_serial = arrival.file.serial + 1
+    match arrival.content {
+      :other => @new_strays.push(Stray { file: arrival.file, reason: :not_a_page })
+      :layout(text) => layouts.push_back(LayoutFile { file: arrival.file, text })
+      :image | :empty_image | :companion(_) => @loose.push(arrival)
     }
   }
 
@@ -125,7 +125,7 @@ fn Ledger.release_loose(edit self, used: [Page], waiting: [Page]) {
   }
 
   still_loose = Set.of(serials(pages.files_of(waiting)))
-  @loose.retain(scan => still_loose.has(scan.file.serial))
+  @loose.retain(arrival => still_loose.has(arrival.file.serial))
 }
 
 // Takes a separator's page, with the pages between it and the previous separator.
@@ -137,9 +137,9 @@ fn Ledger.follow_stack<E>(
   edit batch: Batch,
   load: fn(Str) -> Deed fails E,
 ) {
-  Finished { readings, strays } = @stack.reach(between, page, separator)
+  Finished { trips: trips, strays } = @stack.reach(between, page, separator)
   @new_strays.append(strays_of(strays, :outside_any_deed))
-  for reading in take readings { @add_reading(reading, edit batch, load) }
+  for trip in take trips { @add_trip(trip, edit batch, load) }
   if separator.face is :front(mark) {
     @stack.begin_deed(separator.code, @mode_for(separator.code, mark, load), page)
   }
@@ -153,13 +153,13 @@ fn Ledger.mode_for<E>(self, code: Str, mark: Mode, load: fn(Str) -> Deed fails E
   marks.mode_for(mark, @changed.get(code) else load(code), @were_published)
 }
 
-fn Ledger.add_reading<E>(
+fn Ledger.add_trip<E>(
   edit self,
-  take reading: Reading,
+  take trip: Trip,
   edit batch: Batch,
   load: fn(Str) -> Deed fails E,
 ) {
-  code = copy reading.code
+  code = copy trip.code
   if not @changed.has(code) {
     known = load(code)
     batch.owed.append(known.all_files())
@@ -167,8 +167,8 @@ fn Ledger.add_reading<E>(
   }
 
   edit changing = @changed.get(code) else panic("it was just loaded")
-  marks.before_reading(edit @were_published, changing, reading.mode)
-  left_over = changing.add(marks.as_believed(reading, changing), @were_published.has(code))
+  marks.before_trip(edit @were_published, changing, trip.mode)
+  left_over = changing.add(marks.as_believed(trip, changing), @were_published.has(code))
   batch.left_over.append(strays_of(left_over, :unplaced_rescan(code)))
 }
 
@@ -212,7 +212,7 @@ pub fn Ledger.mark_shelved(edit self) {
 // The files of a stack that's still being scanned.
 pub fn Ledger.waiting_files(self) -> List<File> {
   open_pages = @stack.open.flat_map(open => [open.separator] + open.fronts.pages)
-  pages.files_of(open_pages) + @loose.map(scan => scan.file)
+  pages.files_of(open_pages) + @loose.map(arrival => arrival.file)
 }
 
 fn Ledger.unshelved_files(self) -> List<File> {

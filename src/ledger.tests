@@ -86,7 +86,7 @@ test "a slow scanner's lost files hold a deed" {
 test "what belongs to no deed is a stray" {
   var office = office_after(["? A 1 | 2 A' | A ? | ? A'"])
   thumbs = File { serial: 99, name: "Thumbs.db" }
-  office.receive([Scan { file: thumbs, written: Moment.epoch(), content: :other }])
+  office.receive([Arrival { file: thumbs, written: Moment.epoch(), content: :other }])
   expect office.ledger.strays.map(stray => stray.reason)
     == [:outside_any_deed, :unplaced_rescan("A"), :unplaced_rescan("A"), :not_a_page]
 }
@@ -107,7 +107,7 @@ test "whatever is scanned, each file is in exactly one place" (words: List<Word>
   found = office.ledger.waiting_files()
     + office.ledger.strays.map(stray => stray.file)
     + office.deeds.values().flat_map(known => pages.files_of(known.all_pages()))
-  expect found.sorted_by(file => file.serial) == files.map(scan => scan.file)
+  expect found.sorted_by(file => file.serial) == files.map(arrival => arrival.file)
 }
 
 test "it makes no difference how often the watcher looks" (words: List<Word>, batch: u8) {
@@ -246,7 +246,7 @@ test "a companion that comes after its page has gone to its deed isn't given to 
   var files = delivered("A _ B _ | _ B' _ A'"), office = FakeOffice {}
   _ = files.remove(11)  // The companion of the backs' 2.tif is lost, and the fronts' is late.
   var late = files.remove(3)
-  for edit scan in files[7..] { scan.file.serial += 1 }
+  for edit arrival in files[7..] { arrival.file.serial += 1 }
   late.file.serial = 8
   office.receive(files[..7])
   office.receive([late] + files[7..])

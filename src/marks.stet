@@ -8,7 +8,7 @@
 // is finished, such a deed's last mark still doesn't count, and it hasn't asked for any sheet.
 import ./companion { Mode }
 import ./deed { Deed }
-import ./stack { Reading, Stack }
+import ./stack { Trip, Stack }
 
 // The codes of the deeds that were published when the unfinished stack came to them. The clerk
 // takes them to be published still. The ledger saves this set, and only this module changes it.
@@ -26,18 +26,18 @@ pub fn mode_for(mark: Mode, known: Deed, were_published: WerePublished) -> Mode 
   if counts(mark, known, is_published) { mark } else { :usual }
 }
 
-// For when a reading is added to its deed, with the mode that `mode_for` gave it. The rule is asked
+// For when a trip is added to its deed, with the mode that `mode_for` gave it. The rule is asked
 // again, since a layout may have published the deed between the two passes.
 pub fn starts_afresh(known: Deed, mode: Mode) -> Bool { counts(mode, known, known.is_complete()) }
 
 // A deed that ignores its numbers goes on doing so, until a mark starts it afresh.
-pub fn as_believed(take reading: Reading, known: Deed) -> Reading {
-  is_ignored = not starts_afresh(known, reading.mode) and known.ignores_numbers()
-  if is_ignored { reading.without_numbers() } else { reading }
+pub fn as_believed(take trip: Trip, known: Deed) -> Trip {
+  is_ignored = not starts_afresh(known, trip.mode) and known.ignores_numbers()
+  if is_ignored { trip.without_numbers() } else { trip }
 }
 
-// Any reading may turn out to be a false start.
-pub fn before_reading(edit were_published: WerePublished, known: Deed, mode: Mode) {
+// Any trip may turn out to be a false start.
+pub fn before_trip(edit were_published: WerePublished, known: Deed, mode: Mode) {
   if starts_afresh(known, mode) {
     were_published.swap_remove(known.code)
   } else if known.is_complete() {

@@ -22,7 +22,7 @@ test "where numbers don't fit, the page at fault is named" {
   expect verdict("1/3 _ 2/3 _") == "no room for 3" and verdict("1 _ 3 4", 6) == "no room for 6"
 }
 
-// Whether a clean scan of these sides is published, after a spoiled one that told of a page.
+// Whether a clean trip of these sides is published, after a spoiled one that told of a page.
 fn is_published(sides: [Text], highest_page: PageCount) -> Bool {
   earlier = if highest_page > 0 { "A {highest_page}! | A' |" } else { "" }
   fed = if highest_page > 0 { with_one_total(sides) } else { copy sides }

@@ -2,7 +2,7 @@
 import json { Json }
 import ./companion { Label, PageCount, PageNumber, Printed }
 import ./pairing
-import ./scans { File, Scan, apart }
+import ./scans { File, Arrival, apart }
 
 // What happened between the previous page and this one.
 pub type Gap =
@@ -60,8 +60,8 @@ pub fn without_numbers(pages: [Page]) -> List<Page> { pages.map(page => page.wit
 
 // `arrived` has only images and companions. `previous` is the last page before these, and
 // `unpaired` has the stems whose latest page up to there lacked a file.
-pub fn from_scans(
-  arrived: [Scan],
+pub fn from_arrivals(
+  arrived: [Arrival],
   previous: Page?,
   pause: Duration,
   unpaired: Set<Text> = Set(),
@@ -77,7 +77,7 @@ pub fn from_scans(
   pages
 }
 
-fn page_of(parts: [Scan]) -> Page {
+fn page_of(parts: [Arrival]) -> Page {
   Page {
     files: parts.map(part => part.file),
     written: parts[0].written,

@@ -18,7 +18,7 @@ type LostRun = Int where 0 <= it <= 9
 
 test "lost pages are counted however long each page takes" (ms: PageTime, lost: LostRun) {
   files = helpers.delivered("_ {"~ ".repeat(lost)}_", per_page: Duration.from_ms(ms))
-  expect from_scans(files, none, 5s)[1].gap == if lost == 0 { :unbroken } else { :lost(lost) }
+  expect from_arrivals(files, none, 5s)[1].gap == if lost == 0 { :unbroken } else { :lost(lost) }
 }
 
 test "a page that was overtaken goes back to its place" {
@@ -31,8 +31,8 @@ test "a counter that restarts in a hole doesn't fill it" {
 }
 
 test "the first page's gap is measured from the page before it" {
-  previous = from_scans(arrive("1.tif 1.txt"), none, 5s)[0]
-  expect from_scans(arrive("3.tif 3.txt"), previous, 5s)[0].gap == :lost(1)
+  previous = from_arrivals(arrive("1.tif 1.txt"), none, 5s)[0]
+  expect from_arrivals(arrive("3.tif 3.txt"), previous, 5s)[0].gap == :lost(1)
 }
 
 table Name | text: Str {
@@ -47,8 +47,8 @@ table Name | text: Str {
 
 test "every file is in exactly one page" (names: List<Name>) {
   arrived = arrive(names.map(name => name.text).join(" "))
-  files = from_scans(arrived, none, 5s).flat_map(page => page.files)
-  expect files.sorted_by(file => file.serial) == arrived.map(scan => scan.file)
+  files = from_arrivals(arrived, none, 5s).flat_map(page => page.files)
+  expect files.sorted_by(file => file.serial) == arrived.map(arrival => arrival.file)
 }
 
 test "a huge number in a name isn't a counter" {

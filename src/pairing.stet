@@ -9,15 +9,15 @@
 // A file that neither way is sure of stays alone, which spoils its scan. series.stet says what a
 // pass and a sequence are. The examples are files in the order of their arrival, with a + where
 // the counter restarts, and pairing.tests has each of them.
-import ./scans { File, Scan }
+import ./scans { File, Arrival }
 import ./series { PageFile, Sequence, Series }
 
 // Returns the files of each page, with the image first. `arrived` has only images and companions.
 // Of the pages that have already gone to their deeds, `previous` is a file of the last, and
 // `unpaired` has the stems whose latest page lacked a file.
-pub fn pair_up(arrived: [Scan], previous: File?, unpaired: Set<Text>) -> List<List<Scan>> {
-  var pages = List<List<Scan>>()
-  for name, group in arrived.group_by(scan => series_of(scan.file)) {
+pub fn pair_up(arrived: [Arrival], previous: File?, unpaired: Set<Text>) -> List<List<Arrival>> {
+  var pages = List<List<Arrival>>()
+  for name, group in arrived.group_by(arrival => series_of(arrival.file)) {
     assembled_up_to = if previous is some(last) and series_of(last) == name {
       scans.counter(last.name)?.value
     } else {
@@ -178,7 +178,7 @@ fn passes_shown_by(files: Series, sequence: Sequence, image_pass: [Size?]) -> Li
 // time than each earlier one.
 fn came_as_one_page(files: Series, pair: Pair, namesakes: [Size]) -> Bool {
   wait = time_apart(files, pair)
-  series.came_together(files.images[pair.image].scan, files.companions[pair.companion].scan)
+  series.came_together(files.images[pair.image].arrival, files.companions[pair.companion].arrival)
     and namesakes.all(other => {
       other >= pair.image or time_apart(files, Pair { ..pair, image: other }) > wait
     })
@@ -197,22 +197,25 @@ fn is_just_late(files: Series, pair: Pair, image_pass: [Size?]) -> Bool {
 }
 
 fn time_apart(files: Series, pair: Pair) -> Duration {
-  scans.apart(files.images[pair.image].scan.written, files.companions[pair.companion].scan.written)
+  scans.apart(
+    files.images[pair.image].arrival.written,
+    files.companions[pair.companion].arrival.written,
+  )
 }
 
 // Each file goes with the first of its pairs whose other file is still free, or else stays alone.
-fn pages_from(files: Series, pairs: [Pair]) -> List<List<Scan>> {
-  var pages = files.images.map(image => List.filled(1, image.scan))
+fn pages_from(files: Series, pairs: [Pair]) -> List<List<Arrival>> {
+  var pages = files.images.map(image => List.filled(1, image.arrival))
   var is_taken = List.filled(files.companions.size, false)
   for pair in pairs {
     if pages[pair.image].size == 1 and not is_taken[pair.companion] {
-      pages[pair.image].push(files.companions[pair.companion].scan)
+      pages[pair.image].push(files.companions[pair.companion].arrival)
       is_taken[pair.companion] = true
     }
   }
 
   for at, companion in files.companions {
-    if not is_taken[at] { pages.push([companion.scan]) }
+    if not is_taken[at] { pages.push([companion.arrival]) }
   }
 
   pages

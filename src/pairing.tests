@@ -57,8 +57,8 @@ fn send(passes: [Size], delivery: Delivery) -> List<Sent> {
 // files' times give no help.
 fn pairs_in(sent: [Sent], per_page: Duration = 0s) -> List<(Size, Size)> {
   var arrived = arrive(sent.map(file => file.name).join(" "))
-  for at, edit scan in arrived { scan.written = Moment.epoch() + per_page * sent[at].page }
-  pages.from_scans(arrived, none, 5s).filter_map(page => {
+  for at, edit arrival in arrived { arrival.written = Moment.epoch() + per_page * sent[at].page }
+  pages.from_arrivals(arrived, none, 5s).filter_map(page => {
     [image, text] = page.files else return none
     some((sent[image.serial - 1].page, sent[text.serial - 1].page))
   })

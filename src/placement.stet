@@ -1,8 +1,8 @@
-// Decides where the pages of one reading go. A deed has two slots for each sheet: slot 0 is the
+// Decides where the pages of one trip go. A deed has two slots for each sheet: slot 0 is the
 // first sheet's front, and slot 1 is its back.
 import ./companion { PageCount }
 import ./extent
-import ./interleaving { Scanned }
+import ./interleaving { SiftedSides }
 import ./numbering
 import ./pages { Page }
 import ./passes { Side }
@@ -18,13 +18,13 @@ pub data Plan {
   starts_over: Bool = false,   // The pages that were placed before may be in the wrong slots.
 }
 
-// What earlier readings have left in the deed.
+// What earlier trips have left in the deed.
 pub data Known {
   slots: [Page?],
   wanted_sheets: List<Size>,
   is_numbered: Bool,  // A page with a number is placed.
   is_irregular: Bool,
-  highest_page: PageCount,  // This counts the new reading too.
+  highest_page: PageCount,  // This counts the new trip too.
   is_laid_out: Bool,
 }
 
@@ -41,75 +41,75 @@ pub spec fn has_number_of(slots: [Page?], page: Page) -> Bool {
   page.number() is none or any slot in slots { slot?.number() == page.number() }
 }
 
-// The deed has pages in it, and the scan is spoiled and shows no number that the deed can't place.
-spec fn is_spoiled_rescan(known: Known, scanned: Scanned) -> Bool {
+// The deed has pages in it, and the trip is spoiled and shows no number that the deed can't place.
+spec fn is_spoiled_rescan(known: Known, sifted: SiftedSides) -> Bool {
   (any slot in known.slots { slot is not none })
-    and scanned.has_spoiled()
-    and (not known.is_irregular or every page in scanned.fronts.pages + scanned.backs.pages {
+    and sifted.has_spoiled()
+    and (not known.is_irregular or every page in sifted.fronts.pages + sifted.backs.pages {
       has_number_of(known.slots, page)
     })
 }
 
 // `was_published` says that the clerk takes the deed to be published, so no sheet was asked for.
-pub fn plan(known: Known, scanned: Scanned, was_published: Bool) -> Plan {
+pub fn plan(known: Known, sifted: SiftedSides, was_published: Bool) -> Plan {
   // Fronts and backs are never paired by position when their counts differ.
-  claim if scanned.fronts.pages.size != scanned.backs.pages.size {
+  claim if sifted.fronts.pages.size != sifted.backs.pages.size {
     every move in result.moves { is_placed_by_number(known, move) }
   }
 
   // A spoiled rescan doesn't undo what's placed, unless it shows more sheets.
-  claim if is_spoiled_rescan(known, scanned) and result.least_sheets * 2 <= known.slots.size {
+  claim if is_spoiled_rescan(known, sifted) and result.least_sheets * 2 <= known.slots.size {
     not result.starts_over and result.is_irregular == known.is_irregular
   }
 
   // Each page is in one move.
-  claim every page: Page { times_moved(result.moves, page) == scanned.times_kept(page) }
+  claim every page: Page { times_moved(result.moves, page) == sifted.times_kept(page) }
 
-  if scanned.may_have_dropped_a_sheet() { return as_unusable(known, scanned) }
-  if known.is_laid_out and as_wanted_sheets(known, scanned) is some(filling) { return filling }
+  if sifted.may_have_dropped_a_sheet() { return as_unusable(known, sifted) }
+  if known.is_laid_out and as_wanted_sheets(known, sifted) is some(filling) { return filling }
 
-  if scanned.can_pair_by_position(known.is_numbered)
-      and could_be_whole(known, scanned)
-      and as_whole_deed(scanned) is some(whole) {
+  if sifted.can_pair_by_position(known.is_numbered)
+      and could_be_whole(known, sifted)
+      and as_whole_deed(sifted) is some(whole) {
     is_reshaped = whole.moves.size != known.slots.size
       or whole.is_irregular != known.is_irregular
       or whole.moves.any(move => known.slot_for(move.page) is some(slot) and move.slot != slot)
 
     // A bad scan may hide a number, so it's no reason to think that the numbering has changed.
-    is_bad = scanned.has_spoiled() or known.would_lose_a_number(whole)
+    is_bad = sifted.has_spoiled() or known.would_lose_a_number(whole)
     if not is_reshaped or not is_bad or known.is_outgrown_by(whole) {
       return Plan { ..whole, starts_over: is_reshaped }
     }
   }
 
-  if known.is_empty() { return as_first_reading(scanned) }
-  as_rescan(known, scanned, was_published)
+  if known.is_empty() { return as_first_trip(sifted) }
+  as_rescan(known, sifted, was_published)
 }
 
-// Whether it's a scan of the whole deed, with more sheets than the deed had. `told_before` is the
-// highest page that earlier scans told of.
-pub fn shows_longer(known: Known, scanned: Scanned, told_before: Size) -> Bool {
+// Whether it's a trip of the whole deed, with more sheets than the deed had. `told_before` is the
+// highest page that earlier trips told of.
+pub fn shows_longer(known: Known, sifted: SiftedSides, told_before: Size) -> Bool {
   claim if result {
-    scanned.fronts.pages.size == scanned.backs.pages.size
-      and (scanned.fronts.pages.size > known.slots.size / 2 or not scanned.has_spoiled())
+    sifted.fronts.pages.size == sifted.backs.pages.size
+      and (sifted.fronts.pages.size > known.slots.size / 2 or not sifted.has_spoiled())
   }
 
-  if not scanned.can_pair_by_position(known.is_numbered)
-      or not could_be_whole(known, scanned)
-      or as_whole_deed(scanned) is none {
+  if not sifted.can_pair_by_position(known.is_numbered)
+      or not could_be_whole(known, sifted)
+      or as_whole_deed(sifted) is none {
     return false
   }
 
-  sheets = scanned.fronts.pages.size
-  last_page = extent.of_pages(scanned.fronts.pages + scanned.backs.pages)
+  sheets = sifted.fronts.pages.size
+  last_page = extent.of_pages(sifted.fronts.pages + sifted.backs.pages)
   last_known_page = extent.of_pages(known.slots.filter_map(slot => slot))
   if sheets > known.slots.size / 2 { return last_page >= last_known_page }
 
-  // An earlier rescan's total may have added the sheets already, and then a sound scan will do.
+  // An earlier rescan's total may have added the sheets already, and then a sound trip will do.
   last_used_slot = known.slots.find_last_where(slot => slot is not none) else 0
   min(told_before, last_page) > last_known_page
     and sheets > max(last_used_slot + 1, last_known_page).ceil_div(2)
-    and not scanned.has_spoiled()
+    and not sifted.has_spoiled()
 }
 
 fn Known.is_empty(self) -> Bool { @slots.all(slot => slot is none) }
@@ -130,34 +130,34 @@ pub fn Move.covers_a_number(self, slots: [Page?]) -> Bool {
 }
 
 // If a sheet is missing, each pass may lack a different one, so equal counts prove nothing.
-fn could_be_whole(known: Known, scanned: Scanned) -> Bool {
-  scanned.fronts.pages.size + scanned.backs.pages.size >= max(known.slots.size, known.highest_page)
-    and (not known.is_numbered or scanned.has_numbers())
+fn could_be_whole(known: Known, sifted: SiftedSides) -> Bool {
+  sifted.fronts.pages.size + sifted.backs.pages.size >= max(known.slots.size, known.highest_page)
+    and (not known.is_numbered or sifted.has_numbers())
 }
 
 // Places nothing, and leaves what's placed as it is.
-fn as_unusable(known: Known, scanned: Scanned) -> Plan {
-  claim every page: Page { times_moved(result.moves, page) == scanned.times_kept(page) }
+fn as_unusable(known: Known, sifted: SiftedSides) -> Plan {
+  claim every page: Page { times_moved(result.moves, page) == sifted.times_kept(page) }
 
   Plan {
-    moves: nowhere(scanned.fronts.pages + scanned.backs.pages),
-    least_sheets: if known.is_empty() { scanned.least_sheets } else { 0 },
+    moves: nowhere(sifted.fronts.pages + sifted.backs.pages),
+    least_sheets: if known.is_empty() { sifted.least_sheets } else { 0 },
     is_irregular: known.is_irregular,
   }
 }
 
-// A clerk has said where the wanted sheets go, so a clean scan of just those needs no number to
+// A clerk has said where the wanted sheets go, so a clean rescan of just those needs no number to
 // find them by. Returns none unless the deed's numbers then fit.
-fn as_wanted_sheets(known: Known, scanned: Scanned) -> Plan? {
-  if scanned.fronts.pages.size != known.wanted_sheets.size
-      or not scanned.can_pair_by_position(known.is_numbered)
-      or scanned.has_spoiled() {
+fn as_wanted_sheets(known: Known, sifted: SiftedSides) -> Plan? {
+  if sifted.fronts.pages.size != known.wanted_sheets.size
+      or not sifted.can_pair_by_position(known.is_numbered)
+      or sifted.has_spoiled() {
     return none
   }
 
   sheets = known.wanted_sheets.map(sheet => some(sheet))
-  moves = on_sheets(nowhere(scanned.fronts.pages), sheets, 0)
-    + on_sheets(nowhere(scanned.backs.pages), sheets, 1)
+  moves = on_sheets(nowhere(sifted.fronts.pages), sheets, 0)
+    + on_sheets(nowhere(sifted.backs.pages), sheets, 1)
   var filled = copy known.slots
   for move in moves {
     slot = move.slot else panic("each page has a sheet")
@@ -174,32 +174,31 @@ fn as_wanted_sheets(known: Known, scanned: Scanned) -> Plan? {
 
 fn nowhere(pass: [Page]) -> List<Move> { pass.map(page => Move { page, slot: none }) }
 
-fn as_whole_deed(scanned: Scanned) -> Plan? {
-  require scanned.fronts.pages.size == scanned.backs.pages.size
+fn as_whole_deed(sifted: SiftedSides) -> Plan? {
+  require sifted.fronts.pages.size == sifted.backs.pages.size
   claim if result is some(whole) { whole.least_sheets * 2 >= whole.moves.size }
   claim if result is some(whole) {
-    every page: Page { times_moved(whole.moves, page) == scanned.times_kept(page) }
+    every page: Page { times_moved(whole.moves, page) == sifted.times_kept(page) }
   }
 
   var moves = List<Move>()
-  for sheet, front in scanned.fronts.pages {
+  for sheet, front in sifted.fronts.pages {
     invariant every page: Page {
       times_moved(moves, page)
-        == scanned.fronts.pages[..sheet].count_of(page)
-          + scanned.backs.pages[..sheet].count_of(page)
+        == sifted.fronts.pages[..sheet].count_of(page) + sifted.backs.pages[..sheet].count_of(page)
     }
 
     moves.push(Move { page: front, slot: sheet * 2 })
-    moves.push(Move { page: scanned.backs.pages[sheet], slot: sheet * 2 + 1 })
+    moves.push(Move { page: sifted.backs.pages[sheet], slot: sheet * 2 + 1 })
   }
 
-  least_sheets = max(scanned.fronts.pages.size, sheets_needed(moves))
+  least_sheets = max(sifted.fronts.pages.size, sheets_needed(moves))
   if moves.all(move => move.page.number() is none or regular_slot(move.page) == move.slot) {
     return Plan { moves, least_sheets }
   }
 
   // Numbers that skip sides say less about a miscount, so they need two steady passes.
-  is_steady = scanned.fronts.risk is :steady and scanned.backs.risk is :steady
+  is_steady = sifted.fronts.risk is :steady and sifted.backs.risk is :steady
   if not is_steady or not has_every_number(moves) { return none }
 
   Plan { moves, least_sheets, is_irregular: true }
@@ -217,64 +216,64 @@ fn has_every_number(moves: [Move]) -> Bool {
 
 // Only numbered pages are placed. If the others can't be those of the holes that this leaves, the
 // holes don't say what's missing, so nothing is placed.
-fn as_first_reading(scanned: Scanned) -> Plan {
-  claim every page: Page { times_moved(result.moves, page) == scanned.times_kept(page) }
+fn as_first_trip(sifted: SiftedSides) -> Plan {
+  claim every page: Page { times_moved(result.moves, page) == sifted.times_kept(page) }
 
-  fronts = scanned.fronts.pages.map(page => on_side(page, regular_slot(page), :front))
-  backs = scanned.backs.pages.map(page => on_side(page, regular_slot(page), :back))
+  fronts = sifted.fronts.pages.map(page => on_side(page, regular_slot(page), :front))
+  backs = sifted.backs.pages.map(page => on_side(page, regular_slot(page), :back))
   moves = fronts + backs
   prove every page: Page {
-    times_moved(fronts, page) == scanned.fronts.pages.count_of(page)
+    times_moved(fronts, page) == sifted.fronts.pages.count_of(page)
   }
 
   prove every page: Page {
-    times_moved(backs, page) == scanned.backs.pages.count_of(page)
+    times_moved(backs, page) == sifted.backs.pages.count_of(page)
   }
 
   // A number that's out of order was probably misread.
   is_in_order = rises(fronts) and rises(backs)
-  least_sheets = max(scanned.least_sheets, if is_in_order { sheets_needed(moves) } else { 0 })
+  least_sheets = max(sifted.least_sheets, if is_in_order { sheets_needed(moves) } else { 0 })
   fits = sheets_taken(fronts) is some(front_sheets)
     and sheets_taken(backs) is some(back_sheets)
     and max(front_sheets, back_sheets) <= least_sheets
-    and moves.size + scanned.lost <= least_sheets * 2
+    and moves.size + sifted.lost <= least_sheets * 2
   Plan { moves: if fits { moves } else { unplaced(moves) }, least_sheets }
 }
 
-fn as_rescan(known: Known, scanned: Scanned, was_published: Bool) -> Plan {
-  claim if is_spoiled_rescan(known, scanned) and result.least_sheets * 2 <= known.slots.size {
+fn as_rescan(known: Known, sifted: SiftedSides, was_published: Bool) -> Plan {
+  claim if is_spoiled_rescan(known, sifted) and result.least_sheets * 2 <= known.slots.size {
     not result.starts_over and result.is_irregular == known.is_irregular
   }
 
-  claim every page: Page { times_moved(result.moves, page) == scanned.times_kept(page) }
+  claim every page: Page { times_moved(result.moves, page) == sifted.times_kept(page) }
 
-  fronts = scanned.fronts.pages.map(page => on_side(page, known.slot_for(page), :front))
-  backs = scanned.backs.pages.map(page => on_side(page, known.slot_for(page), :back))
+  fronts = sifted.fronts.pages.map(page => on_side(page, known.slot_for(page), :front))
+  backs = sifted.backs.pages.map(page => on_side(page, known.slot_for(page), :back))
   var moves = fronts + backs
   prove every page: Page {
-    times_moved(fronts, page) == scanned.fronts.pages.count_of(page)
+    times_moved(fronts, page) == sifted.fronts.pages.count_of(page)
   }
 
   prove every page: Page {
-    times_moved(backs, page) == scanned.backs.pages.count_of(page)
+    times_moved(backs, page) == sifted.backs.pages.count_of(page)
   }
 
   // A number that's there twice suggests another deed's sheets, with their separator forgotten.
   claimed = moves.filter_map(move => move.slot)
-  if Set.of(claimed).size < claimed.size { return as_unusable(known, scanned) }
+  if Set.of(claimed).size < claimed.size { return as_unusable(known, sifted) }
 
   // The deed has a sheet that we didn't know of, and nothing says where it goes.
   least_sheets = sheets_needed(moves)
   is_held = not known.wanted_sheets.is_empty()
-  has_unknown_sheet = scanned.least_sheets > max(least_sheets, known.slots.size / 2)
+  has_unknown_sheet = sifted.least_sheets > max(least_sheets, known.slots.size / 2)
     or (not is_held
       and moves.any(move => move.page.number() is not none and known.slot_for(move.page) is none))
 
   // We may have misjudged how the deed is numbered, and asking for the same sheets wouldn't help.
   is_astray = is_held and known.is_astray(moves)
-  is_misjudged = (is_astray or (is_held and has_misfit(moves))) and not scanned.has_spoiled()
+  is_misjudged = (is_astray or (is_held and has_misfit(moves))) and not sifted.has_spoiled()
   if has_unknown_sheet or is_misjudged {
-    return Plan { moves: unplaced(moves), least_sheets: scanned.least_sheets, starts_over: true }
+    return Plan { moves: unplaced(moves), least_sheets: sifted.least_sheets, starts_over: true }
   }
 
   if is_astray or known.suspects_a_misread(fronts, backs) {
@@ -282,8 +281,8 @@ fn as_rescan(known: Known, scanned: Scanned, was_published: Bool) -> Plan {
   }
 
   // With no number, only having been asked for says which sheets these are.
-  if (scanned.has_numbers() or not was_published)
-      and scanned.can_pair_by_position(known.is_numbered)
+  if (sifted.has_numbers() or not was_published)
+      and sifted.can_pair_by_position(known.is_numbered)
       and find_sheets(fronts, backs, known.lacking_sheets()) is some(sheets) {
     moves = on_sheets(fronts, sheets, 0) + on_sheets(backs, sheets, 1)
   }
@@ -333,7 +332,7 @@ fn Known.has_sheet_like(self, sheet: Size, front: Page, back: Page) -> Bool {
     and sides.all(side => side.page.is_spoiled() or not side.covers_a_number(@slots))
 }
 
-// Those that were asked for, and those that the new reading has told of.
+// Those that were asked for, and those that the new trip has told of.
 fn Known.lacking_sheets(self) -> List<Size> {
   var lacking = @wanted_sheets
   for sheet in @slots.size / 2..@highest_page.ceil_div(2) { lacking.push(sheet) }

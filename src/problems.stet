@@ -44,14 +44,14 @@ fn which_separator(held: Deed) -> Str {
   if is_part and held.last_mark() is not :usual { " under an unmarked separator" } else { "" }
 }
 
-// No usual scan makes a deed shorter, so without this a clerk could be asked forever.
+// No usual rescan makes a deed shorter, so without this a clerk could be asked forever.
 fn if_shorter(held: Deed) -> Text {
   if not held.has_doubtful_length() { return "" }
   page = if held.highest_page > 0 { ", or no page {held.highest_page}" } else { "" }
   " If it has fewer than {held.sheet_count()} sheets{page}, scan all of it under a separator marked afresh."
 }
 
-// Nor does any other scan get past numbers that don't count from 1, or that are always misread.
+// Nor does any other rescan get past numbers that don't count from 1, or that are always misread.
 fn if_misnumbered(held: Deed) -> Str {
   if held.trouble is not :numbers_disagree { return "" }
   " If no sheet is missing and its numbers mislead, scan all of it under a separator marked unnumbered."

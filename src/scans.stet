@@ -14,16 +14,17 @@ pub fn File.from_unique_name(unique_name: Str) -> File? {
 
 pub type Content = image | empty_image | companion(Label) | layout(Text) | other
 
-pub data Scan is Json {
+// A file that has been taken from the inbox, and what was found in it.
+pub data Arrival is Json {
   file: File,
   written: Moment,
   content: Content,
   says_blank: Bool = false,  // It's a companion, and calls its side blank.
 }
 
-pub fn Scan.of_companion(file: File, written: Moment, contents: [u8]) -> Scan {
+pub fn Arrival.of_companion(file: File, written: Moment, contents: [u8]) -> Arrival {
   content: Content = :companion(companion.parse(contents))
-  Scan { file, written, content, says_blank: companion.says_blank(contents) }
+  Arrival { file, written, content, says_blank: companion.says_blank(contents) }
 }
 
 pub Content is Json

@@ -3,7 +3,7 @@
 //
 // The examples are files in the order of their arrival, with a + where the counter restarts. Those
 // with no extension are all of one kind.
-import ./scans { Scan }
+import ./scans { Arrival }
 
 pub type Series {
   pub readonly images: List<PageFile>,      // in the order of arrival
@@ -12,7 +12,7 @@ pub type Series {
 }
 
 pub data PageFile {
-  scan: Scan,
+  arrival: Arrival,
   stem: Text,
   counter: Int,
   is_beside_namesake: Bool,  // It came straight before or after the other kind of file of its name.
@@ -20,7 +20,7 @@ pub data PageFile {
 }
 
 pub fn PageFile.came_before(self, other: PageFile) -> Bool {
-  @scan.file.serial < other.scan.file.serial
+  @arrival.file.serial < other.arrival.file.serial
 }
 
 // The names that one pass's images had.
@@ -31,16 +31,16 @@ data NamesInPass {
 }
 
 // `assembled_up_to` is the counter of the last page before these files, if that's in this series.
-pub fn Series.new(files: [Scan], assembled_up_to: Int?) -> Series {
+pub fn Series.new(files: [Arrival], assembled_up_to: Int?) -> Series {
   var images = List<PageFile>(), companions = List<PageFile>()
-  for at, scan in files {
+  for at, arrival in files {
     neighbors = files[max(at - 1, 0)..min(at + 2, files.size)]
-    edit kind = if is_companion(scan) { companions } else { images }
+    edit kind = if is_companion(arrival) { companions } else { images }
     kind.push(PageFile {
-      scan,
-      stem: scans.stem(scan.file.name),
-      counter: scans.counter(scan.file.name)?.value else 0,
-      is_beside_namesake: neighbors.any(other => came_together(scan, other)),
+      arrival,
+      stem: scans.stem(arrival.file.name),
+      counter: scans.counter(arrival.file.name)?.value else 0,
+      is_beside_namesake: neighbors.any(other => came_together(arrival, other)),
     })
   }
 
@@ -49,10 +49,10 @@ pub fn Series.new(files: [Scan], assembled_up_to: Int?) -> Series {
   Series { images, companions, passes }
 }
 
-fn is_companion(scan: Scan) -> Bool { scan.content is :companion(_) }
+fn is_companion(arrival: Arrival) -> Bool { arrival.content is :companion(_) }
 
 // Whether they're an image and a companion of one name, with no file between them.
-pub fn came_together(one: Scan, other: Scan) -> Bool {
+pub fn came_together(one: Arrival, other: Arrival) -> Bool {
   (one.file.serial - other.file.serial).abs() == 1
     and is_companion(one) != is_companion(other)
     and scans.stem(one.file.name) == scans.stem(other.file.name)

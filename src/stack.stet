@@ -10,12 +10,13 @@ import ./pages { Gap, Page }
 import ./passes { Side }
 import ./trouble { Trouble }
 
-// One trip of one deed through the scanner. Pages are in the order that they were scanned.
-pub data Reading { code: Text, mode: Mode, separators: List<Page>, sides: Sides }
+// One deed's whole way through the scanner. Pages are in the order that they were scanned.
+pub data Trip { code: Text, mode: Mode, separators: List<Page>, sides: Sides }
 
-pub type Sides = clear(Passes) | doubtful(Doubt)
+pub type Sides = clear(FedSides) | doubtful(Doubt)
 
-pub data Passes {
+// Both passes as they were fed, with any second feeds still among them.
+pub data FedSides {
   fronts: List<Page>,
   backs: List<Page>,
   lost: Size,
@@ -29,20 +30,20 @@ pub data Doubt {
   pages: List<Page>,  // These may be of either side, or of another deed.
   own: List<Page>,    // those of them that are taken to be this deed's
   least_sheets: Size,
-  sheets_fed: Size = 0,  // as in Passes, but 0 where a missed separator accounts for other sheets
+  sheets_fed: Size = 0,  // as in FedSides, but 0 where a missed separator accounts for other sheets
   cause: Trouble,
 }
 
-pub fn Reading.pages(self) -> List<Page> {
+pub fn Trip.pages(self) -> List<Page> {
   match @sides {
     :clear(both) => both.fronts + both.backs
     :doubtful(doubt) => doubt.pages
   }
 }
 
-pub fn Reading.without_numbers(self) -> Reading {
+pub fn Trip.without_numbers(self) -> Trip {
   sides: Sides = match @sides {
-    :clear(both) => :clear(Passes {
+    :clear(both) => :clear(FedSides {
       ..both,
       fronts: pages.without_numbers(both.fronts),
       backs: pages.without_numbers(both.backs),
@@ -50,7 +51,7 @@ pub fn Reading.without_numbers(self) -> Reading {
     :doubtful(doubt) => :doubtful(Doubt { ..doubt, own: pages.without_numbers(doubt.own) })
   }
 
-  Reading { ..self, sides }
+  Trip { ..self, sides }
 }
 
 // The pages between two separators, and the gap before the second one.
@@ -67,10 +68,10 @@ pub data OpenDeed is Json {
 
 pub data Stack is Json { open: List<OpenDeed> = [], last: Separator? = none }
 
-pub data Finished { readings: List<Reading> = [], strays: List<Page> = [] }
+pub data Finished { trips: List<Trip> = [], strays: List<Page> = [] }
 
 // Takes a separator's page, with the pages between it and the previous separator. After a front,
-// call `begin_deed`. That's a step of its own, since the readings that this one finishes can change
+// call `begin_deed`. That's a step of its own, since the trips that this one finishes can change
 // whether the front's mark counts.
 pub fn Stack.reach(edit self, between: [Page], page: Page, separator: Separator) -> Finished {
   stretch = Stretch { pages: between, last_gap: page.gap }
@@ -116,14 +117,14 @@ fn Stack.reach_front(edit self, between: Stretch, code: Str) -> Finished {
 
     // The clerk has gone back to this separator, and is feeding what's under it again.
     if @position(code) is some(at) {
-      finished.readings = @abandon_from(at, :no_backs, if at > 0 { :refeed } else { :nothing })
+      finished.trips = @abandon_from(at, :no_backs, if at > 0 { :refeed } else { :nothing })
     }
   } else {
     // A new stack begins. These pages are most likely the backs of the deed that was due next.
     cause: Trouble = if between.pages.is_empty() { :no_backs } else { :separator_missed }
     is_one_due = @open.size == 1
-    finished.readings = @abandon_from(0, cause, @overrun())
-    if edit finished.readings.last() is some(due) and edit due.sides is :doubtful(doubt) {
+    finished.trips = @abandon_from(0, cause, @overrun())
+    if edit finished.trips.last() is some(due) and edit due.sides is :doubtful(doubt) {
       doubt.pages.extend(between.pages)
       if is_one_due {
         doubt.own.append(between.own_pages(due.mode, :back, is_mixed: false))
@@ -140,7 +141,7 @@ fn Stack.reach_back(edit self, between: Stretch, page: Page, code: Str) -> Finis
   previous = copy @last?.code
   if @is_in_fronts() and previous == code {
     bottom = @open.pop() else panic("a front separator opens a deed")
-    return Finished { readings: [bottom.finish(page, split_at_turn(bottom.mode, between))] }
+    return Finished { trips: [bottom.finish(page, split_at_turn(bottom.mode, between))] }
   }
 
   var backs = between
@@ -148,9 +149,9 @@ fn Stack.reach_back(edit self, between: Stretch, page: Page, code: Str) -> Finis
     @open[@open.size - 1].fronts = replace(edit backs, Stretch {})
   }
 
-  var readings = List<Reading>()
+  var trips = List<Trip>()
   if @position(code) is some(at) {
-    readings = @abandon_from(at + 1, :separator_missed, @overrun())
+    trips = @abandon_from(at + 1, :separator_missed, @overrun())
     deed = @open.remove(at)
 
     // If the same neighbor didn't end both passes, one of them has another deed's pages in it.
@@ -160,14 +161,14 @@ fn Stack.reach_back(edit self, between: Stretch, page: Page, code: Str) -> Finis
       least_sheets = sure_sheets(deed.fronts, between)
       :doubtful(Doubt {
         pages: deed.fronts.pages + backs.pages,
-        own: deed.fronts.own_pages(deed.mode, :front, is_mixed: readings.is_empty())
-          + between.own_pages(deed.mode, :back, is_mixed: not readings.is_empty()),
+        own: deed.fronts.own_pages(deed.mode, :front, is_mixed: trips.is_empty())
+          + between.own_pages(deed.mode, :back, is_mixed: not trips.is_empty()),
         least_sheets,
         cause: :separator_missed,
       })
     }
 
-    readings.push(deed.finish(page, sides))
+    trips.push(deed.finish(page, sides))
   } else {
     // If this back has been fed twice, the first try went on into the next deed.
     beside = if previous == code { between.since_last_stop() } else { between }
@@ -178,15 +179,15 @@ fn Stack.reach_back(edit self, between: Stretch, page: Page, code: Str) -> Finis
       cause: :separator_missed,
     }
 
-    readings.push(Reading { code, mode: :usual, separators: [page], sides: :doubtful(doubt) })
+    trips.push(Trip { code, mode: :usual, separators: [page], sides: :doubtful(doubt) })
   }
 
-  Finished { readings }
+  Finished { trips: trips }
 }
 
 fn Stack.position(self, code: Str) -> Size? { @open.find_where(deed => deed.code == code) }
 
-fn Stack.abandon_from(edit self, at: Size, cause: Trouble, overrun: Overrun) -> List<Reading> {
+fn Stack.abandon_from(edit self, at: Size, cause: Trouble, overrun: Overrun) -> List<Trip> {
   abandoned = @open.split_off(at)
   abandoned.map(deed => {
     is_top = deed.code == abandoned.last()?.code
@@ -203,17 +204,12 @@ fn Stack.abandon_from(edit self, at: Size, cause: Trouble, overrun: Overrun) -> 
       cause,
     }
 
-    Reading {
-      code: deed.code,
-      mode: deed.mode,
-      separators: [deed.separator],
-      sides: :doubtful(doubt),
-    }
+    Trip { code: deed.code, mode: deed.mode, separators: [deed.separator], sides: :doubtful(doubt) }
   })
 }
 
-fn OpenDeed.finish(self, separator_back: Page, take sides: Sides) -> Reading {
-  Reading { code: @code, mode: @mode, separators: [@separator, separator_back], sides }
+fn OpenDeed.finish(self, separator_back: Page, take sides: Sides) -> Trip {
+  Trip { code: @code, mode: @mode, separators: [@separator, separator_back], sides }
 }
 
 fn split_at_turn(mode: Mode, between: Stretch) -> Sides {
@@ -235,7 +231,7 @@ fn clear_sides(fronts: Stretch, backs: Stretch) -> Sides {
   has_other_deed = not passes.restarts(fronts.pages, :front).is_empty()
     or not passes.restarts(backs.pages, :back).is_empty()
   longest_run = (fronts.run_sizes(:front) + backs.run_sizes(:back)).max() else 0
-  :clear(Passes {
+  :clear(FedSides {
     fronts: fronts.pages,
     backs: backs.pages,
     lost: fronts.lost() + backs.lost(),

@@ -1,17 +1,17 @@
 import ./helpers { finished_by, shown }
 
-fn describe(reading: Reading) -> Text {
-  match reading.sides {
+fn describe(trip: Trip) -> Text {
+  match trip.sides {
     :clear(sides) =>
-      "{reading.code}: {shown(sides.fronts)} / {shown(sides.backs)}{" ~".repeat(sides.lost)}"
-    :doubtful(doubt) => "{reading.code} {doubt.cause} {doubt.least_sheets}: {shown(doubt.pages)}"
+      "{trip.code}: {shown(sides.fronts)} / {shown(sides.backs)}{" ~".repeat(sides.lost)}"
+    :doubtful(doubt) => "{trip.code} {doubt.cause} {doubt.least_sheets}: {shown(doubt.pages)}"
   }
 }
 
 fn follow(words: Str) -> Text {
   var lines = List<Text>()
   for finished in finished_by(words) {
-    lines.append(finished.readings.map(reading => describe(reading)))
+    lines.append(finished.trips.map(trip => describe(trip)))
     if not finished.strays.is_empty() { lines.push("strays: {shown(finished.strays)}") }
   }
 

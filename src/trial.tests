@@ -19,7 +19,7 @@ pub fn published_trial(sides: [Text]) -> Trial {
 pub fn Trial.scan(edit self, words: [Text]) {
   files = @office.next_files(words.join(" "))
   sides = words.filter(word => word is not "|" | "~")
-  for at, image in files.filter(scan => scan.content is not :companion(_)) {
+  for at, image in files.filter(arrival => arrival.content is not :companion(_)) {
     @words[image.file.serial] = sides[at]
   }
 

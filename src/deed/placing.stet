@@ -1,7 +1,7 @@
-// Puts a reading's pages in their slots, as placement.stet plans.
+// Puts a trip's pages in their slots, as placement.stet plans.
 part of deed
 
-fn Deed.add_passes(edit self, sides: Passes, was_published: Bool) -> List<Page> {
+fn Deed.add_passes(edit self, sides: FedSides, was_published: Bool) -> List<Page> {
   claim @slots.size >= old @slots.size
   claim @is_laid_out == old @is_laid_out or every slot in @slots {
     if slot is some(page) { is_among(sides, page) }
@@ -28,10 +28,10 @@ fn Deed.add_passes(edit self, sides: Passes, was_published: Bool) -> List<Page> 
       == (old self).times_held(page) + sides.fronts.count_of(page) + sides.backs.count_of(page)
   }
 
-  scanned = without_refeeds(sides)
-  plan = placement.plan(@known(), scanned, was_published)
-  @replaced.extend(scanned.fronts.fed_again + scanned.backs.fed_again)
-  @trouble = scanned.trouble(@is_numbered())
+  sifted = without_refeeds(sides)
+  plan = placement.plan(@known(), sifted, was_published)
+  @replaced.extend(sifted.fronts.fed_again + sifted.backs.fed_again)
+  @trouble = sifted.trouble(@is_numbered())
   @is_irregular = plan.is_irregular
   @follow(plan)
 }

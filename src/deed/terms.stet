@@ -26,10 +26,10 @@ spec fn Deed.times_filed(self, files: List<File>) -> Int {
 }
 
 // Second feeds aren't counted.
-fn has_equal_counts(reading: Reading) -> Bool {
-  :clear(sides) = reading.sides else return false
-  scanned = without_refeeds(sides)
-  scanned.fronts.pages.size == scanned.backs.pages.size
+fn has_equal_counts(trip: Trip) -> Bool {
+  :clear(sides) = trip.sides else return false
+  sifted = without_refeeds(sides)
+  sifted.fronts.pages.size == sifted.backs.pages.size
 }
 
 // Each page that's new in its slot bears the slot's number, or that of the page that was there.
@@ -59,19 +59,19 @@ spec fn keeps_good_scan(before: Page?, after: Page?) -> Bool {
 }
 
 // A spoiled scan doesn't count if its sheet was fed again.
-fn is_flawed(reading: Reading) -> Bool {
-  :clear(sides) = reading.sides else return true
+fn is_flawed(trip: Trip) -> Bool {
+  :clear(sides) = trip.sides else return true
   without_refeeds(sides).has_spoiled()
 }
 
-spec fn Deed.has_numbers_of(self, reading: Reading) -> Bool {
-  :clear(sides) = reading.sides else return true
+spec fn Deed.has_numbers_of(self, trip: Trip) -> Bool {
+  :clear(sides) = trip.sides else return true
   not @is_irregular
     or every page in sides.fronts + sides.backs { placement.has_number_of(@slots, page) }
 }
 
-spec fn times_read(reading: Reading, page: Page) -> Int {
-  reading.separators.count_of(page) + match reading.sides {
+spec fn times_in_trip(trip: Trip, page: Page) -> Int {
+  trip.separators.count_of(page) + match trip.sides {
     :clear(sides) => sides.fronts.count_of(page) + sides.backs.count_of(page)
     :doubtful(doubt) => doubt.pages.count_of(page)
   }
@@ -104,20 +104,20 @@ spec fn has_nothing_new(before: [Page?], after: [Page?]) -> Bool {
   every at, slot in after { slot is none or (at < before.size and before[at] == slot) }
 }
 
-spec fn has_only(slots: [Page?], reading: Reading) -> Bool {
+spec fn has_only(slots: [Page?], trip: Trip) -> Bool {
   every slot in slots {
-    if slot is some(page) { reading.sides is :clear(sides) and is_among(sides, page) }
+    if slot is some(page) { trip.sides is :clear(sides) and is_among(sides, page) }
   }
 }
 
-spec fn is_among(sides: Passes, page: Page) -> Bool {
+spec fn is_among(sides: FedSides, page: Page) -> Bool {
   sides.fronts.count_of(page) + sides.backs.count_of(page) > 0
 }
 
-// Either nothing from the reading is placed, or it's taken for the whole deed and nothing else
+// Either nothing from the trip is placed, or it's taken for the whole deed and nothing else
 // stays.
-spec fn is_kept_apart(reading: Reading, before: [Page?], after: [Page?]) -> Bool {
-  has_nothing_new(before, after) or (has_equal_counts(reading) and has_only(after, reading))
+spec fn is_kept_apart(trip: Trip, before: [Page?], after: [Page?]) -> Bool {
+  has_nothing_new(before, after) or (has_equal_counts(trip) and has_only(after, trip))
 }
 
 // Each page that's new in its slot was sent there by one of the moves.

@@ -3,34 +3,33 @@ part of deed
 
 type Verdict =
   | same_deed
-  | longer_deed(sheets: Size)  // The reading is all of the deed, and takes the place of its pages.
+  | longer_deed(sheets: Size)  // The trip is all of the deed, and takes the place of its pages.
   | other_deed
 
-// `told_before` is the highest page that earlier readings told of, and `is_first` says that this
+// `told_before` is the highest page that earlier trips told of, and `is_first` says that this
 // one isn't a rescan.
-fn Deed.judge_totals(self, reading: Reading, told_before: PageCount, is_first: Bool) -> Verdict {
+fn Deed.judge_totals(self, trip: Trip, told_before: PageCount, is_first: Bool) -> Verdict {
   // A rescan with two totals is another deed's, unless the placed pages have both.
-  claim if not is_first and result is not :other_deed and reading.sides is :clear(_) {
-    every one in reading.pages() {
-      every other in reading.pages() { has_both(@slots, one.total(), other.total()) }
+  claim if not is_first and result is not :other_deed and trip.sides is :clear(_) {
+    every one in trip.pages() {
+      every other in trip.pages() { has_both(@slots, one.total(), other.total()) }
     }
   }
 
-  claim if reading.sides is :clear(_)
-      and any page in reading.pages() { has_other_total(@slots, page) } {
+  claim if trip.sides is :clear(_) and any page in trip.pages() { has_other_total(@slots, page) } {
     result is not :same_deed
   }
 
-  totals = totals_in(reading)
+  totals = totals_in(trip)
   placed = @placed_totals()
   if totals.all(total => placed.has(total)) { return :same_deed }
   if not is_first and totals.any(total => total != totals[0]) { return :other_deed }
   if placed.is_empty() { return :same_deed }
-  :longer_deed(@longer_length_in(reading, told_before) else return :other_deed)
+  :longer_deed(@longer_length_in(trip, told_before) else return :other_deed)
 }
 
-fn Deed.refuse(edit self, reading: Reading) {
-  @refused.extend(reading.pages())
+fn Deed.refuse(edit self, trip: Trip) {
+  @refused.extend(trip.pages())
   @trouble = :numbers_disagree
 }
 
@@ -42,21 +41,21 @@ fn Deed.placed_totals(self) -> Set<PageNumber> {
   Set.of(@slots.filter_map(slot => slot?.total()))
 }
 
-fn totals_in(reading: Reading) -> List<PageNumber> {
-  own = if reading.sides is :doubtful(doubt) { doubt.own } else { reading.pages() }
+fn totals_in(trip: Trip) -> List<PageNumber> {
+  own = if trip.sides is :doubtful(doubt) { doubt.own } else { trip.pages() }
   own.filter_map(page => page.total())
 }
 
-// How many sheets the reading has, if it's all of the deed and shows it to be longer.
-fn Deed.longer_length_in(self, reading: Reading, told_before: PageCount) -> Size? {
+// How many sheets the trip has, if it's all of the deed and shows it to be longer.
+fn Deed.longer_length_in(self, trip: Trip, told_before: PageCount) -> Size? {
   claim if result is some(sheets) {
-    has_equal_counts(reading) and (sheets > @sheet_count() or not is_flawed(reading))
+    has_equal_counts(trip) and (sheets > @sheet_count() or not is_flawed(trip))
   }
 
-  :clear(sides) = reading.sides else return none
-  scanned = without_refeeds(sides)
-  if placement.shows_longer(@known(), scanned, told_before) {
-    scanned.fronts.pages.size
+  :clear(sides) = trip.sides else return none
+  sifted = without_refeeds(sides)
+  if placement.shows_longer(@known(), sifted, told_before) {
+    sifted.fronts.pages.size
   } else {
     none
   }
