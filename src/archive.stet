@@ -1,5 +1,8 @@
-// Every file that has ever arrived. A file gets here by one rename and is never changed or removed,
-// so a crash can't lose it, and a restarted counter can't overwrite it.
+// Every file that has ever arrived. A file gets here by one rename, and the watcher never changes
+// or removes it, so a crash can't lose it and a restarted counter can't overwrite it.
+//
+// But the other folders link to these files, so someone who edits one there in place, as in mending
+// a stray, changes it here too. That does no harm to the ledger, which doesn't read a file again.
 import io
 import ./scans { Content, File, Arrival }
 

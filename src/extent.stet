@@ -13,7 +13,7 @@ pub fn own_pages(scanned: [Page], side: Side, is_mixed: Bool = false) -> List<Pa
     return leading_run(if side is :front { scanned } else { scanned.reversed() })
   }
 
-  restarts = passes.restarts(scanned, side)
+  restarts = passes.number_restarts(scanned, side)
   match side {
     :front => scanned[..restarts.first() else scanned.size]
     :back => scanned[(restarts.last() else 0)..]

@@ -192,14 +192,14 @@ pub table Word | text: Str {
   b            | "B"
   b_back       | "B'"
   afresh       | "A:afresh"
-  plain        | "B:unnumbered"
+  b_unnumbered | "B:unnumbered"
   one          | "1"
   two          | "2"
   three        | "3"
   four         | "4/6"
   other_total  | "1/2"
-  blank        | "_"
-  called_blank | "_-"
+  unnumbered   | "_"
+  blank        | "_-"
   faint        | "2-"
   torn         | "?"
   empty        | "3!"

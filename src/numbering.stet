@@ -3,7 +3,7 @@
 // `highest_page` is the highest that any scan told of.
 import ./companion { PageCount }
 import ./one_sided {
-  has_blank_backs, has_every_number, has_no_numbered_back, has_pages_up_to, highest_placed,
+  has_unnumbered_backs, has_every_number, has_no_numbered_back, has_pages_up_to, highest_placed,
 }
 import ./pages { Page }
 
@@ -55,7 +55,7 @@ fn may_count_every_side(slots: [Page?], last_page: PageCount) -> Bool {
 }
 
 fn is_one_sided(slots: [Page?]) -> Bool {
-  has_blank_backs(slots) and slots.any(slot => slot?.number() is not none)
+  has_unnumbered_backs(slots) and slots.any(slot => slot?.number() is not none)
 }
 
 // The first slot whose page has another side's number.

@@ -12,7 +12,7 @@ fn verdict(sides: Str, highest_page: PageCount = 0) -> Text {
   }
 }
 
-test "numbers may count every side, or skip covers and blank backs" {
+test "numbers may count every side, or skip covers and unnumbered backs" {
   expect verdict(each("1 2 _ 4", "1 - 3 _", "_ _ 1 2", "1 _ - _ 3 _", "_ _", "- -")) == "fits"
 }
 

@@ -39,13 +39,13 @@ pub fn is_short(slots: [Page?], highest_page: PageCount) -> Bool {
     has_every_number(slots, highest_page)
   }
 
-  if not has_blank_backs(slots) or slots.all(slot => slot?.number() is none) { return false }
+  if not has_unnumbered_backs(slots) or slots.all(slot => slot?.number() is none) { return false }
   if slots.any(slot => slot is none) { return has_too_few_sheets(slots, highest_page) }
   not runs_up_to(slots, max(highest_page, highest_placed(slots)))
 }
 
 // A back that's still wanted may turn out to have a number.
-pub fn has_blank_backs(slots: [Page?]) -> Bool {
+pub fn has_unnumbered_backs(slots: [Page?]) -> Bool {
   for at, slot in slots {
     if at % 2 == 1 and (slot is none or slot?.number() is not none) { return false }
   }

@@ -304,10 +304,10 @@ test "jams and misfeeds among a deed's own sheets leave nothing on the problem l
 
 // The last sheets can go missing without a trace, unless there's a total.
 test "whichever sheets of a one-sided deed stick together, it ends up as it is on paper" {
-  style = each(Style.backs_blank, Style.backs_blank_with_totals)
+  style = each(Style.backs_unnumbered, Style.backs_unnumbered_with_totals)
   sides = Paper { style, sheets: each(2, 3, 4) }.sides("A")
   for fed in some_sheets(sides) {
-    if style is :backs_blank and fed == sides[..fed.size] { continue }
+    if style is :backs_unnumbered and fed == sides[..fed.size] { continue }
     for words in with_a_mishap(both_passes([("A", fed)]), spares_separators: true) {
       var trial = Trial {}
       trial.scan(words)

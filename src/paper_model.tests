@@ -7,17 +7,17 @@
 pub type Style =
   | with_totals
   | numbered
-  | last_back_blank
-  | last_back_blank_with_totals
+  | last_back_unnumbered
+  | last_back_unnumbered_with_totals
   | unnumbered
-  | backs_blank
-  | backs_blank_with_totals
+  | backs_unnumbered
+  | backs_unnumbered_with_totals
   | cover_sheet
 
 pub const styles_with_totals: List<Style> = [
   :with_totals,
-  :last_back_blank_with_totals,
-  :backs_blank_with_totals,
+  :last_back_unnumbered_with_totals,
+  :backs_unnumbered_with_totals,
 ]
 
 pub type Sheets = Int where 1 <= it <= 4
@@ -29,15 +29,15 @@ pub fn Paper.sides(self, code: Str) -> List<Text> {
     mark = match @style {
       :with_totals => "{at + 1}/{@sheets * 2}"
       :numbered => "{at + 1}"
-      :last_back_blank => if at + 1 == @sheets * 2 { "_" } else { "{at + 1}" }
-      :last_back_blank_with_totals => if at + 1 == @sheets * 2 {
+      :last_back_unnumbered => if at + 1 == @sheets * 2 { "_" } else { "{at + 1}" }
+      :last_back_unnumbered_with_totals => if at + 1 == @sheets * 2 {
         "_"
       } else {
         "{at + 1}/{@sheets * 2 - 1}"
       }
       :unnumbered => "_"
-      :backs_blank => if at % 2 == 1 { "_" } else { "{at / 2 + 1}" }
-      :backs_blank_with_totals => if at % 2 == 1 { "_" } else { "{at / 2 + 1}/{@sheets}" }
+      :backs_unnumbered => if at % 2 == 1 { "_" } else { "{at / 2 + 1}" }
+      :backs_unnumbered_with_totals => if at % 2 == 1 { "_" } else { "{at / 2 + 1}/{@sheets}" }
       :cover_sheet => if at < 2 { "_" } else { "{at - 1}" }
     }
 

@@ -137,7 +137,8 @@ pub fn find_turn(scanned: [Page], last_gap: Gap) -> Size? {
   if candidates is [only] { only } else { none }
 }
 
-// As in `1 3 4`, a stop and a blank, where taking 4 for a back would hide that page 2 is missing.
+// As in `1 3 4`, a stop and an unnumbered side, where taking 4 for a back would hide that page 2 is
+// missing.
 fn may_be_short_and_one_sided(scanned: [Page], stop: Size) -> Bool {
   numbers = scanned[..stop].filter_map(page => page.number())
   (numbers.last() else 0) > numbers.size and scanned[stop..].all(page => page.number() is none)
@@ -171,7 +172,7 @@ pub fn run_sizes(scanned: [Page], side: Side) -> List<Size> {
 
 // Where the numbers turn back and then repeat, other than as a second feed straight after a stop.
 // That suggests that another deed begins there, and that its separator was forgotten.
-pub fn restarts(scanned: [Page], side: Side) -> List<Size> {
+pub fn number_restarts(scanned: [Page], side: Side) -> List<Size> {
   claim if has_no_repeat(scanned) { result.is_empty() }
 
   var found = List<Size>(), seen = Set<Int>(), may_be_refeed = false

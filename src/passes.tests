@@ -68,8 +68,8 @@ test "a run ends at a stop, or where the numbers turn back" {
 }
 
 test "numbers restart where they turn back and then repeat, unless it's a second feed" {
-  expect restarts(scanned("1 3 _ 1 3 5 1"), :front) == [3, 6]
-  expect restarts(scanned(each("3 5 1 3", "1 | 3 1")), :front) == [2]
-  expect restarts(scanned("4 2 6 4 2"), :back) == [2]
-  expect restarts(scanned(each("1 3 | 1 3 5", "_ _", "1 9 5")), :front).is_empty()
+  expect number_restarts(scanned("1 3 _ 1 3 5 1"), :front) == [3, 6]
+  expect number_restarts(scanned(each("3 5 1 3", "1 | 3 1")), :front) == [2]
+  expect number_restarts(scanned("4 2 6 4 2"), :back) == [2]
+  expect number_restarts(scanned(each("1 3 | 1 3 5", "_ _", "1 9 5")), :front).is_empty()
 }

@@ -14,7 +14,7 @@ fn Move.sheet(self) -> Size? { (try @slot) / 2 }
 pub data Plan {
   moves: List<Move>,
   least_sheets: Size,
-  is_irregular: Bool = false,  // The numbers skip some sides, as when the backs are blank.
+  is_irregular: Bool = false,  // The numbers skip some sides, as when the backs have none.
   starts_over: Bool = false,   // The pages that were placed before may be in the wrong slots.
 }
 
@@ -199,12 +199,12 @@ fn as_whole_deed(sifted: SiftedSides) -> Plan? {
 
   // Numbers that skip sides say less about a miscount, so they need two steady passes.
   is_steady = sifted.fronts.risk is :steady and sifted.backs.risk is :steady
-  if not is_steady or not has_every_number(moves) { return none }
+  if not is_steady or not counts_from_one(moves) { return none }
 
   Plan { moves, least_sheets, is_irregular: true }
 }
 
-fn has_every_number(moves: [Move]) -> Bool {
+fn counts_from_one(moves: [Move]) -> Bool {
   if moves.any(move => move.page.is_spoiled() and move.page.number() is not none) { return false }
   printed = moves.filter_map(move => move.page.printed())
   for at, mark in printed {

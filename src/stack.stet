@@ -228,8 +228,8 @@ fn split_at_turn(mode: Mode, between: Stretch) -> Sides {
 }
 
 fn clear_sides(fronts: Stretch, backs: Stretch) -> Sides {
-  has_other_deed = not passes.restarts(fronts.pages, :front).is_empty()
-    or not passes.restarts(backs.pages, :back).is_empty()
+  has_other_deed = not passes.number_restarts(fronts.pages, :front).is_empty()
+    or not passes.number_restarts(backs.pages, :back).is_empty()
   longest_run = (fronts.run_sizes(:front) + backs.run_sizes(:back)).max() else 0
   :clear(FedSides {
     fronts: fronts.pages,
