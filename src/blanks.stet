@@ -1,7 +1,7 @@
 // Which sides a deed's folder shows. The record keeps every side in its slot, so that blank ones
 // are counted, paired and replaced like any others.
 import ./deed { Deed }
-import ./one_sided
+import ./extent
 import ./pages { Page }
 
 // `kept` has what's numbered 0001, 0002 and so on, with none for a wanted side.
@@ -59,8 +59,8 @@ pub fn part_sides(shown: Deed) -> Parted {
   // Where the numbers need none of them, they all go.
   claim if shown.is_complete()
       and (any slot in shown.slots { slot?.is_blank == false })
-      and one_sided.has_pages_up_to(shown.slots, shown.highest_page)
-      and one_sided.has_every_number(shown.slots, shown.highest_page) {
+      and extent.has_pages_up_to(shown.slots, shown.highest_page)
+      and extent.has_every_number(shown.slots, shown.highest_page) {
     every side in result.kept { not is_plain_blank(side) }
   }
 
@@ -94,6 +94,6 @@ fn sides_counted_as_pages(shown: Deed) -> Size {
     }
   }
 
-  last_page = max(shown.highest_page, one_sided.highest_placed(shown.slots))
-  if one_sided.runs_up_to(shown.slots, last_page) { 0 } else { last_page }
+  last_page = extent.last_page(shown.slots, shown.highest_page)
+  if extent.runs_up_to(shown.slots, last_page) { 0 } else { last_page }
 }

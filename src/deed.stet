@@ -7,12 +7,12 @@ part deed/adding, deed/laying_out, deed/placing, deed/terms, deed/totals
 import json { Json }
 import ./arrangement { times_among, times_placed }
 import ./companion { Mode, PageCount, PageNumber }
-import ./extent
+import ./extent { has_every_number }
 import ./interleaving { without_refeeds }
 import ./layout { Fault, Layout }
 import ./marks
 import ./numbering
-import ./one_sided { has_every_number, has_no_numbered_back, shows_a_gap }
+import ./one_sided { has_no_numbered_back, shows_a_gap }
 import ./pages { Page }
 import ./placement { Known, Move, Plan }
 import ./scans { File }

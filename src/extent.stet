@@ -120,3 +120,48 @@ fn is_out_of_place(top: Int, fronts: [Page], backs: [Page]) -> Bool {
 }
 
 fn has_numbers(pass: [Page]) -> Bool { pass.any(page => page.number() is not none) }
+
+// The rest is about a deed's placed pages. `slots` has each sheet's front and then its back, and
+// `highest_page` is the highest that any scan told of.
+
+// If the deed has numbers, they leave out no page that was told of.
+pub spec fn has_every_number(slots: [Page?], highest_page: Int) -> Bool {
+  every slot in slots {
+    if slot is some(page) and page.label is :numbered(printed) {
+      has_pages_up_to(slots, max(max(printed.number, printed.total else 0), highest_page))
+    }
+  }
+}
+
+pub spec fn has_pages_up_to(slots: [Page?], last: Int) -> Bool {
+  every number in 1..=last {
+    any slot in slots { slot?.number() == number }
+  }
+}
+
+pub fn runs_up_to(slots: [Page?], last: PageCount) -> Bool {
+  claim result == has_pages_up_to(slots, last)
+
+  var numbers = Set<Int>()
+  for at, slot in slots {
+    invariant every number: Int {
+      numbers.has(number) == any done in slots[..at] { done?.number() == number }
+    }
+
+    if slot?.number() is some(number) { numbers.add(number) }
+  }
+
+  for number in 1..last + 1 {
+    if not numbers.has(number) { return false }
+  }
+
+  true
+}
+
+// A placed page can tell of more than `highest_page`, if its number was taken for a misread.
+pub fn last_page(slots: [Page?], highest_page: PageCount) -> PageCount {
+  claim highest_page <= result and every slot in slots { (slot?.least_pages() else 0) <= result }
+  claim result == highest_page or any slot in slots { slot?.least_pages() == result }
+
+  max(highest_page, slots.map(slot => slot?.least_pages() else 0).max() else 0)
+}

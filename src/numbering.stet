@@ -2,9 +2,8 @@
 // to count every side, or else run 1, 2, 3. `slots` has each sheet's front and then its back, and
 // `highest_page` is the highest that any scan told of.
 import ./companion { PageCount }
-import ./one_sided {
-  has_unnumbered_backs, has_every_number, has_no_numbered_back, has_pages_up_to, highest_placed,
-}
+import ./extent { has_every_number, has_pages_up_to }
+import ./one_sided { has_no_numbered_back, has_unnumbered_backs }
 import ./pages { Page }
 
 pub type Misfit = out_of_place(Page) | no_room_for(PageCount)
@@ -32,7 +31,7 @@ pub fn misfit(slots: [Page?], highest_page: PageCount) -> Misfit? {
     has_no_gap(slots, highest_page)
   }
 
-  last_page = max(highest_page, highest_placed(slots))
+  last_page = extent.last_page(slots, highest_page)
   if may_count_every_side(slots, last_page) { return none }
   broken = break_in_run(slots, last_page) else return none
 

@@ -1,25 +1,11 @@
 // A deed with no number on any back is one-sided, so its numbers have to run 1, 2, 3. `slots` has
 // each sheet's front and then its back, and `highest_page` is the highest that any scan told of.
 import ./companion { PageCount }
+import ./extent { has_every_number }
 import ./pages { Page }
 
 pub spec fn has_no_numbered_back(slots: [Page?]) -> Bool {
   every at, slot in slots { at % 2 == 0 or slot?.number() is none }
-}
-
-// If it has numbers, they leave out no page that was told of.
-pub spec fn has_every_number(slots: [Page?], highest_page: Int) -> Bool {
-  every slot in slots {
-    if slot is some(page) and page.label is :numbered(printed) {
-      has_pages_up_to(slots, max(max(printed.number, printed.total else 0), highest_page))
-    }
-  }
-}
-
-pub spec fn has_pages_up_to(slots: [Page?], last: Int) -> Bool {
-  every number in 1..=last {
-    any slot in slots { slot?.number() == number }
-  }
 }
 
 // It lacks a number, or has too few sheets for one.
@@ -41,7 +27,7 @@ pub fn is_short(slots: [Page?], highest_page: PageCount) -> Bool {
 
   if not has_unnumbered_backs(slots) or slots.all(slot => slot?.number() is none) { return false }
   if slots.any(slot => slot is none) { return has_too_few_sheets(slots, highest_page) }
-  not runs_up_to(slots, max(highest_page, highest_placed(slots)))
+  not extent.runs_up_to(slots, extent.last_page(slots, highest_page))
 }
 
 // A back that's still wanted may turn out to have a number.
@@ -62,30 +48,4 @@ fn has_too_few_sheets(slots: [Page?], highest_page: PageCount) -> Bool {
   }
 
   highest_page > slots.size / 2
-}
-
-pub fn runs_up_to(slots: [Page?], last: PageCount) -> Bool {
-  claim result == has_pages_up_to(slots, last)
-
-  var numbers = Set<Int>()
-  for at, slot in slots {
-    invariant every number: Int {
-      numbers.has(number) == any done in slots[..at] { done?.number() == number }
-    }
-
-    if slot?.number() is some(number) { numbers.add(number) }
-  }
-
-  for number in 1..last + 1 {
-    if not numbers.has(number) { return false }
-  }
-
-  true
-}
-
-pub fn highest_placed(slots: [Page?]) -> PageCount {
-  claim every slot in slots { (slot?.least_pages() else 0) <= result }
-  claim result == 0 or any slot in slots { slot?.least_pages() == result }
-
-  slots.map(slot => slot?.least_pages() else 0).max() else 0
 }

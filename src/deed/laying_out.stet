@@ -37,7 +37,7 @@ pub fn Deed.lay_out(edit self, asked: Layout, file: File) -> List<Page> {
     arrangement.check_numbers(slots, @highest_page, @all_pages())
   }
 
-  @highest_page = if is_believed { max(@highest_page, one_sided.highest_placed(slots)) } else { 0 }
+  @highest_page = if is_believed { extent.last_page(slots, @highest_page) } else { 0 }
   @numbers_mislead = @numbers_mislead or asked.numbers_mislead
   @is_irregular = numbering.is_irregular(slots)
   @slots = slots
