@@ -149,6 +149,10 @@ fn as_unusable(known: Known, sifted: SiftedSides) -> Plan {
 // A clerk has said where the wanted sheets go, so a clean rescan of just those needs no number to
 // find them by. Returns none unless the deed's numbers then fit.
 fn as_wanted_sheets(known: Known, sifted: SiftedSides) -> Plan? {
+  claim if result is some(filling) {
+    every page: Page { times_moved(filling.moves, page) == sifted.times_kept(page) }
+  }
+
   if sifted.fronts.pages.size != known.wanted_sheets.size
       or not sifted.can_pair_by_position(known.is_numbered)
       or sifted.has_spoiled() {

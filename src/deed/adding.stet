@@ -93,6 +93,10 @@ fn Deed.start_afresh(edit self) {
 
 // These count whatever becomes of the trip's pages.
 fn Deed.record_facts(edit self, trip: Trip) {
+  claim every page: Page {
+    @times_held(page) == (old self).times_held(page) + trip.separators.count_of(page)
+  }
+
   @separators.extend(trip.separators)
   @highest_page = max(@highest_page, highest_page_in(trip))
   @sheets_fed = max(@sheets_fed, sheets_fed_in(trip))
@@ -125,6 +129,12 @@ fn Deed.place_or_refuse(
   claim @is_laid_out == old @is_laid_out or has_only(@slots, trip)
   claim if any page in trip.pages() { has_other_total(old @slots, page) } {
     is_kept_apart(trip, old @slots, @slots)
+  }
+
+  claim if not has_equal_counts(trip) { is_placed_by_number(old @slots, @slots) }
+  claim every page: Page {
+    @times_held(page) + result.count_of(page) + trip.separators.count_of(page)
+      == (old self).times_held(page) + times_in_trip(trip, page)
   }
 
   match @judge_totals(trip, told_before, is_first) {
@@ -166,6 +176,8 @@ fn Deed.place_or_refuse(
 // list asks for the right sheets. `was_wanted` says which slots were empty before this trip.
 fn Deed.hold_for_missing_pages(edit self, was_wanted: [Bool]) {
   require was_wanted.size <= @slots.size
+  claim @slots.size >= old @slots.size and has_nothing_new(old @slots, @slots)
+  claim every page: Page { @times_held(page) == (old self).times_held(page) }
 
   @grow_to(@highest_page.ceil_div(2))
   if @is_complete() and @lacks_highest_page() {

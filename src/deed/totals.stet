@@ -20,6 +20,17 @@ fn Deed.judge_totals(self, trip: Trip, told_before: PageCount, is_first: Bool) -
     result is not :same_deed
   }
 
+  // So placing it among the deed's pages brings no two totals together.
+  claim if result is :same_deed and trip.sides is :clear(_) {
+    every page in trip.pages() {
+      every slot in @slots { has_both(@slots, page.total(), slot?.total()) }
+    }
+  }
+
+  claim if result is :longer_deed(sheets) {
+    has_equal_counts(trip) and (sheets > @sheet_count() or not is_flawed(trip))
+  }
+
   totals = totals_in(trip)
   placed = @placed_totals()
   if totals.all(total => placed.has(total)) { return :same_deed }
