@@ -1,5 +1,5 @@
 # Notes
-A *scan* is the image of one side of a sheet. A *trip* is one deed's whole way through the scanner, from the front of its separator to the back, and a *rescan* is any trip after the first.
+README.md explains the words that are used here, such as *scan*, *pass* and *trip*.
 
 ## Rules that always hold
 1. Fronts and backs are never paired by position when their counts differ.
@@ -20,6 +20,7 @@ A *scan* is the image of one side of a sheet. A *trip* is one deed's whole way t
 - An image is known by its extension (bmp, gif, jp2, jpeg, jpg, pbm, pdf, pgm, png, pnm, ppm, tif, tiff, webp), and isn't looked into. Its companion may be `a.txt` or `a.tif.txt`.
 - Up to nine digits at the end of a name are the counter, so names mustn't end in a time of day. If it skips while the scanner keeps running, those pages count as lost. A skip of up to nine pages is allowed one more pause for each before the scanner counts as having stopped.
 - A scan is spoiled if its image is empty or missing, or its companion is missing, over 64 KiB, not UTF-8, gives two page numbers or separators, or one of each, or has a line with no colon. Other keys are ignored, and a `page:` that isn't from 1 to 99,999 counts as unnumbered.
+- Once a name has been used in two passes, a companion is in doubt if it comes in a pass that has no image of its name, and that pass has got as far as the name before, or goes on past it. If another page of that name lacks a file, it's also in doubt unless it comes straight before or after its image, in order with companions that are surely that pass's, or later in that same pass.
 - `blank: yes` can go with a `page:`, or be repeated. Its key may be in capitals, but its value may not.
 - A code is one word, and is percent-encoded in folder names, where it has to fit in 255 bytes.
 

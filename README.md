@@ -1,19 +1,61 @@
 # Deeds from loose scans
-A watcher that turns a scanner's page files into one ordered folder for each deed, or says which sheet to scan again.
+Clerks at a land registry scan a stack of deeds in two passes: first all the fronts, and then all the backs in reverse. The scanner only leaves a heap of loose files. This program, the watcher, turns that heap into one folder for each deed, with the pages in order. When a page is missing or spoiled, it holds the deed back and says which sheet to scan again.
 
-    stet build                # writes tmp/main
-    tmp/main registry         # watches registry/inbox until it's stopped
-    tmp/main registry --once  # deals with what's there, and exits with 3 if problems.txt isn't empty
-    tmp/main registry --show D-17  # prints a deed's layout, or exits with 1 if there's no such deed
+## Try it
+Build the program with `stet build`, which writes `tmp/main`. Then play the scanner, which writes an image and a small text file for each side. Deed D-17 has two sheets, and the back of the second is missed:
 
-It exits with 1 if it can't go on, as on a full disk. It may be killed at any time, and the next run carries on.
+    mkdir -p registry/inbox
+    side() { echo "$1" > registry/inbox/$1.tif; echo "$2" > registry/inbox/$1.txt; }
+    side front1 'separator: D-17'; side front2 'page: 1'; side front3 'page: 3'
+    sleep 1  # The clerk turns the stack over.
+    side back1 'page: 2'; side back2 'separator: D-17 back'
+    tmp/main registry --once
+
+The watcher holds the deed, and prints:
+
+    D-17: scan sheet 2 (pages 3-4) again, because there weren't as many backs as fronts. Its scans are in held/D-17.
+
+Scan just that sheet again, under the deed's separator:
+
+    side front1 'separator: D-17'; side front2 'page: 3'
+    sleep 1
+    side back1 'page: 4'; side back2 'separator: D-17 back'
+    tmp/main registry --once
+    echo registry/deeds/D-17/*.tif
+
+Now the deed is complete, and those two commands print:
+
+    D-17: published, with 2 sheets.
+    registry/deeds/D-17/0001.tif registry/deeds/D-17/0002.tif registry/deeds/D-17/0003.tif registry/deeds/D-17/0004.tif
+
+## Running it
+| Command | What it does |
+|-|-|
+| `tmp/main registry` | Watches `registry/inbox` until it's stopped. This is the usual way to run it |
+| `tmp/main registry --once` | Deals with what's there, and exits with 3 if `problems.txt` isn't empty |
+| `tmp/main registry --show D-17` | Prints where each of a deed's scans is, or exits with 1 if there's no such deed |
+
+The watcher exits with 1 if it can't go on, as on a full disk. It may be killed at any time, and the next run carries on. It keeps everything in the folder that you name:
+
+| In the folder | What it has |
+|-|-|
+| `deeds/CODE/` | A complete deed without its blank sides: `0001.tif`, `0001.txt`, `0002.tif` and so on, its `separators/` and any `layouts/` |
+| `problems.txt` | What to scan again and why, strays, and any stack that isn't finished |
+| `held/CODE/` | The scans of a deed that isn't complete |
+| `replaced/CODE/` | Scans that later ones have replaced, and the blank sides that a published deed leaves out |
+| `strays/` | Files that belong to no deed, or may be another deed's, such as a rescan with a different printed total, and refused layouts. Remove one to take it off the list |
+| `.store/` | Every file that has arrived, and the watcher's records. The folders above link to it |
+
+## Words used here
+- A **scan** is the image of one side of a sheet. Its **companion** is the text file that comes with it. A scan is **spoiled** if either file is missing, the image is empty or the companion can't be read.
+- A **pass** is one feeding of a stack: all its fronts, or all its backs.
+- A **trip** is one deed's whole way through the scanner, in both passes. It begins with the front of the deed's **separator**, a sheet that bears its code. A **rescan** is any trip after the first.
+- A **false start** is a stack that the clerk gives up and starts again.
+- A scan is **placed** once the watcher knows which side of which sheet it is. A deed is **published** when every side is placed, and **held** until then.
+- A **total** is the 8 in a printed "page 3 of 8".
 
 ## Scanning
-Put each deed under its own separator sheet. Scan the whole stack's fronts, turn it over, and scan the backs. After a jam, feed the sheet again and carry on. To rescan, put just the sheets that are needed under the deed's separator, in order, and scan both passes as usual. If the deed is shorter than the problem list thinks, scan all of it under a separator marked `afresh`, or `unnumbered` if its printed numbers mislead. What's under a marked separator is taken for the whole deed, so use an unmarked one to rescan a part of a held deed.
-
-A marked separator can stay with the paper. While a deed is published, a separator with the same mark as its last marked one counts as unmarked. It still does if a false start holds the deed and you start the stack again, until a stack has been finished. So to shorten such a deed on purpose, scan all of it under the other mark: `unnumbered` if it was last marked `afresh`, and `afresh` if it was last marked `unnumbered`. Then scan all of it once more under its own mark, so that its numbers are believed or ignored as they were before.
-
-A deed with no number on any back is taken to be one-sided, so its numbers have to run 1, 2, 3, up to any printed total. A two-sided deed whose backs' numbers aren't read needs `unnumbered`, or a layout with `numbers: mislead`.
+Put each deed under its own separator. Scan the whole stack's fronts, turn it over, and scan the backs. After a jam, feed the sheet again and carry on. To rescan, put just the sheets that are needed under the deed's separator, in order, and scan both passes as usual.
 
 The scanner writes each image, such as `scan_0007.tif`, to `inbox/`, with a companion `scan_0007.txt`:
 
@@ -29,14 +71,13 @@ The scanner writes each image, such as `scan_0007.tif`, to `inbox/`, with a comp
 
 The scanner counts as having stopped when its counter restarts, its names change, or 5 seconds pass between two pages. That's how jams and the turn of the stack are recognized, so set `--pause` to more than a page takes, and less than it takes to turn a stack over. A sheet that's fed by hand counts as a page. If the scanner stops just after an unnumbered page of a numbered deed, other than at the turn, that deed's unnumbered sides are asked for again. Deeds are assembled whenever the inbox has been quiet for that long.
 
-| In the folder | What it has |
-|-|-|
-| `deeds/CODE/` | A complete deed without its blank sides: `0001.tif`, `0001.txt`, `0002.tif` and so on, its `separators/` and any `layouts/` |
-| `problems.txt` | What to scan again and why, strays, and any stack that isn't finished |
-| `held/CODE/` | The scans of a deed that isn't complete |
-| `replaced/CODE/` | Scans that later ones have replaced, and the blank sides that a published deed leaves out |
-| `strays/` | Files that belong to no deed, or may be another deed's, such as a rescan with a different printed total, and refused layouts. Remove one to take it off the list |
-| `.store/` | Every file that has arrived, and the watcher's records. The folders above link to it |
+### Marked separators
+If a deed is shorter than the problem list thinks, scan all of it under a separator marked `afresh`. If its printed numbers mislead, use one marked `unnumbered`. What's under a marked separator is taken for the whole deed, so use an unmarked one to rescan a part of a held deed.
+
+A marked separator can stay with the paper. While a deed is published, a separator with the same mark as its last marked one counts as unmarked. It still does if a false start holds the deed and you start the stack again, until a stack has been finished. So to shorten such a deed on purpose, scan all of it under the other mark: `unnumbered` if it was last marked `afresh`, and `afresh` if it was last marked `unnumbered`. Then scan all of it once more under its own mark, so that its numbers are believed or ignored as they were before.
+
+### One-sided deeds
+A deed with no number on any back is taken to be one-sided, so its numbers have to run 1, 2, 3, up to any printed total. A two-sided deed whose backs' numbers aren't read needs `unnumbered`, or a layout with `numbers: mislead`.
 
 ## Blank sides
 A published deed leaves out each side whose companion says `blank: yes`. Its other pages are named `0001`, `0002` and so on with no gaps, and the blank ones are filed in `replaced/CODE/` under their stored names. Any other value is ignored, and so is the line on a separator.
@@ -48,22 +89,6 @@ A blank side stays in the published deed in two cases:
 - **The deed's numbers count it as a page,** so they'd show a page missing without it. That's a side with a page number of its own, or the blank in `1, blank, 3, 4` or `1 of 4, 2 of 4, 3 of 4, blank`. It may be a faint page, so look at it. This doesn't apply while the deed's numbers are ignored.
 
 A deed that was published before blank sides were read stays as it is, and only its new scans can count as blank.
-
-## Try it
-The back of the second sheet is missed, and then rescanned.
-
-    mkdir -p registry/inbox
-    page() { echo "$1" > registry/inbox/$1.tif; echo "$2" > registry/inbox/$1.txt; }
-    page front1 'separator: D-17'; page front2 'page: 1'; page front3 'page: 3'
-    sleep 1  # turning the stack over
-    page back1 'page: 2'; page back2 'separator: D-17 back'
-    tmp/main registry --once  # D-17: scan sheet 2 (pages 3-4) again, because there weren't as many…
-
-    page front1 'separator: D-17'; page front2 'page: 3'
-    sleep 1
-    page back1 ''; page back2 'separator: D-17 back'
-    tmp/main registry --once  # D-17: published, with 2 sheets.
-    ls registry/deeds/D-17 registry/replaced/D-17
 
 ## Laying out a deed by eye
 When the watcher can't tell what goes where, you can look at the scans and tell it, and rescan only what's really missing. This works for a held deed or a published one, and the watcher may keep running.
@@ -94,7 +119,7 @@ Say that a one-sided deed has three sheets, and the front of the second was miss
 
 3. **Move it to the inbox,** under any name that ends in `.layout`. The deed then has just those sheets. With no `?` it's published. With any it's held, even if it was published: `D-17: scan sheet 2 again, because its layout lacks a side.`
 
-4. **Scan just the sheets that are asked for,** in order, under an unmarked separator. If the scan is clean and the numbers then fit, the deed is published. Any other rescan is treated as usual, and may lead to all of the deed's being asked for. Then lay it out again.
+4. **Scan just the sheets that are asked for,** in order, under an unmarked separator. If that rescan is clean and the numbers then fit, the deed is published. Any other rescan is treated as usual, and may lead to all of the deed's being asked for. Then lay it out again.
 
 Unused scans go to `replaced/` once the deed is published. But if more sheets were scanned for it than it now has, they go to `strays/`, since they may be another deed's. Each accepted layout is kept in the deed's `layouts/`.
 
@@ -112,50 +137,60 @@ A refused layout changes nothing. It goes to `strays/`, and the log and the prob
 If nothing is missing and the numbers themselves are wrong, as when the last one was misread, add the line `numbers: mislead`. That drops the last check. The deed's numbers are then ignored, in rescans too, until it's scanned under an `afresh` that counts.
 
 ## What's proved
-The proofs are about adding one scan of a deed, or one layout, to its record, and about choosing the sides that its folder shows. A scan here is one trip through the scanner, so feeding a deed's separator again begins another.
+The compiler proves the rules below for every input. They cover the middle of the job: adding one trip or one layout to a deed's record, and choosing the sides that its folder shows.
 
-What comes before and after is only tested: matching each image with its companion, telling deeds apart, telling fronts from backs, reading a layout, and all work on the disk. So the rules below take a page's number, and whether it's spoiled or blank, on trust.
+Everything around that is only tested. That includes matching images with companions, telling deeds apart, telling fronts from backs, reading a layout and all work on the disk. So the proofs take it on trust what a page's number is, and whether it's spoiled or blank.
 
-For a scan:
+The proofs say what can't go wrong, and a watcher that published nothing would satisfy them. It's only tested that deeds do get published, that each page goes in the right place, and that a scan which is filed as replaced really was.
 
-- **Counts.** If a deed's fronts and backs differ in count, or it isn't clear which are which, a page is placed only by its own printed number. Pages that are taken for a jam's or for a second feed aren't counted, and picking them out is only tested.
-- **No lost pages.** No page is lost or doubled: each is placed, kept as a separator, replaced, set aside, refused, or handed back as a stray.
-- **Missing pages.** A deed is handed to the code that publishes it only if both sides of each known sheet have a scan that isn't spoiled. Counting unnumbered sheets, and their order, is only tested.
-- **Known sheets.** A sheet is never forgotten, unless a mark starts the deed afresh. A deed's last mark doesn't do that while the deed is published. That it doesn't after a false start either is only tested.
-- **Printed numbers.** Unless a deed's numbers are ignored or it's started afresh, the highest number or total on its own pages is remembered, even from a scan that's spoiled, replaced or set aside. The deed isn't complete until it has that many sides. If its numbers were found to skip sides, it also needs a page with a number that high. Two things aren't covered:
-  - A scan's highest number may be dropped as a misread, if only one page has it and it's out of order or on the wrong side. Any even number on a front, or odd one on a back, counts as on the wrong side. So the proof leaves out the last page of a one-sided deed numbered 1 to 4 with no total.
-  - Which pages are the deed's own is only tested if a number repeats, a separator is missed or repeated, or the turn isn't found.
-- **One-sided deeds.** If a deed's placed pages have numbers, but none on a back, it's complete only if it has every number from 1 up to the highest number or total that it remembers. It's only tested that they're in order, and that the whole deed is asked for if one is missing.
-- **Other deeds' totals.** A rescan never brings two totals together: any two among the placed pages afterwards were both there before. And if the placed pages have totals and a rescan has one that none of them has, the two aren't mixed. Either nothing from the rescan is placed, or it has as many backs as fronts and none of the earlier pages stay. It's only tested that the second needs a longer scan of the whole deed, and that refused scans become strays. A mark that starts the deed afresh isn't covered.
-- **Spoiled scans.** A spoiled scan is never placed, and a spoiled second feed never drives out a good numbered page. After a rescan that's spoiled, or whose sides are in doubt, each side that had a good scan still has one, with the same number. That doesn't cover a mark that starts the deed afresh, a rescan that shows more sheets, or a page number that this scan or an earlier one tells of and the deed doesn't have. A one-sided deed whose numbers show a gap is only sure to keep its fronts.
-- **A deed that's held on its layout** isn't completed with a gap in its numbers, unless the rescan takes the place of all its pages. That a clean rescan does fill it is only tested.
+### When a deed is scanned
+**Fronts and backs aren't paired by position when their counts differ,** or when it isn't clear which are which. Only a printed number can then place a page. Jammed scans and second feeds aren't counted, and picking those out is only tested.
 
-For a layout:
+**No scan is lost or doubled.** Each one stays in the deed's record once, or is handed back as a stray.
 
-- **All or nothing.** One that's refused leaves the record as it was, and one that's accepted is kept in it. That it takes effect just once, even across a crash, is only tested.
-- **No lost scans.** No scan is lost or doubled: each stays in the record once, or is handed back as a stray. None that's spoiled is placed.
-- **No gap.** Unless its numbers are ignored, the deed still remembers its highest page. It's complete only if it has enough sides for that page, and for each placed number and total. If any placed page has a number, then either every number up to the highest is there, or the deed is two-sided and each numbered page is on the side that its number says. It's only tested that the totals agree, that numbers which skip sides are in order, that a layout with a `?` could still fit, and that numbers are ignored just when they should be.
+**A deed is published only if both sides of every known sheet have a good scan.** Counting unnumbered sheets, and putting them in order, is only tested.
 
-For blank sides:
+**A known sheet is never forgotten,** unless a mark starts the deed afresh. A deed's last mark can't do that while the deed is published. It's only tested that it can't after a false start either.
 
-- **Order.** Each placed side either stays or is left out, once, and those that stay keep their order.
-- **Only blanks.** A side is left out only if it's called blank and has no number that's believed. A deed keeps every side if it's held, has no blank side or is all blank, and a complete one always keeps a page.
-- **No new gap.** For each page number up to the highest that the deed remembers and has room for, either a page with that number stays, or every side up to that one does.
-- **They do go.** A complete deed that isn't all blank keeps no unnumbered blank side, if it has every number up to its highest or remembers none. Where a number is lacking, it's only tested that the blank sides after the highest page go.
+**A deed isn't published with too few sides for the highest page number or total that it has shown,** even on a scan that was spoiled or replaced. If its numbers were found to skip sides, it also needs a page with a number that high. This doesn't apply to numbers that are ignored, or to those from before a mark that counts. The proof has two gaps:
+- It lets a trip's highest number be dropped as a misread, if only one page has it and it's out of order or on the wrong side of its sheet. Any even number on a front counts as that, so the proof leaves out the last page of a one-sided deed numbered 1 to 4 with no total.
+- It's only tested which pages are the deed's own when a number repeats, a separator is missed or repeated, or the turn isn't found.
 
-A watcher that placed nothing, and refused every layout, would keep all of these rules. So it's only tested that deeds do get published, that a page goes in the right place, and that a scan which is filed as replaced really was.
+**A numbered, one-sided deed is published only with every number from 1 to its highest.** It's only tested that they're in order, and that the whole deed is asked for if one is missing.
+
+**A rescan doesn't mix in pages with another total.** It never brings two totals together. And if the deed's pages have totals and the rescan has a new one, either none of the rescan is placed or none of the earlier pages stay. It's only tested that the second takes a longer trip of the whole deed, and that refused scans become strays. A mark that counts isn't covered.
+
+**A spoiled scan is never placed, and doesn't drive out a good one.** A spoiled second feed leaves a good numbered page where it is. After a rescan that's spoiled or in doubt, each side that had a good scan still has one, with the same number. The proof leaves out a mark that counts, a rescan that shows more sheets, and a deed that lacks a page number which some scan has told of. A one-sided deed with a gap in its numbers is only sure to keep its fronts.
+
+**A rescan doesn't complete a deed that's held on its layout while its numbers have a gap,** unless it takes the place of all the deed's pages. It's only tested that a clean rescan does fill the gap.
+
+### When a deed is laid out
+**A refused layout leaves the deed's record as it was,** and an accepted one is kept in it. It's only tested that a layout takes effect just once, even across a crash.
+
+**No scan is lost or doubled, and no spoiled one is placed.**
+
+**A layout doesn't publish a deed whose numbers show a missing page,** unless its numbers are ignored. The deed needs enough sides for the highest page that it has shown. If it has numbered pages, either every number is there, or it's two-sided and each number is on its own side. It's only tested that the totals agree, that numbers which skip sides are in order, that a layout with a `?` could still fit, and that numbers are ignored just when they should be.
+
+### When blank sides are left out
+**Only blank sides go, and the rest keep their order.** A side that goes has no number that's believed, and none is lost or doubled. A deed keeps every side if it's held or all blank.
+
+**No page that the numbers tell of goes.** Either a page with that number stays, or every side up to that one does.
+
+**They do go.** If a published deed isn't all blank and lacks no number, it keeps no unnumbered blank side. Where a number is lacking, it's only tested that the blank sides after the highest page go.
 
 ## What's checked as it runs
 Before each batch is saved, the watcher checks that every file in it is in exactly one place, and stops if it isn't.
 
 ## What's tested
-src/paper.tests compares the results with a model of the paper, in eight styles of numbering, with nine kinds of mishap and a clerk who does what's asked.
+`stet test --thorough --scripts` runs the tests, and `stet prove --thorough` the proofs.
 
-| It tries, at every place | And expects |
+The main tests, in src/paper.tests, feed made-up deeds through a scanner that has mishaps, and compare what's published with the paper. They use eight styles of numbering, nine kinds of mishap, and a clerk who does what the problem list asks.
+
+| They try, at every place | And expect |
 |-|-|
 | One mishap in a stack | Each deed is published as it is on paper |
 | Two mishaps, in a stack of one or two short deeds | The same, unless the files are just those of other deeds with one mishap at most. The clerk needs `afresh` only if a mishap was at a separator |
-| One mishap in a deed's scan, and one in its rescan | It's published as it is on paper |
+| One mishap in a deed's first trip, and one in its rescan | It's published as it is on paper |
 | One mishap in a rescan of any sheets of a published deed | It stays published, as it is on paper |
 | Two mishaps in such a rescan | It keeps its numbered pages. It's held again only if a mishap was at a separator, and doing what's asked then publishes it |
 | One misread number in a rescan | Each page ends up in its place, unless the files are just those of a rescan of a published deed's other sheets |
@@ -174,25 +209,47 @@ src/paper.tests compares the results with a model of the paper, in eight styles 
 | One such mishap, a layout, and one mishap in the rescan | It's published as it is on paper |
 | Any sides called blank, in a deed of up to three sheets | It's published as it is on paper, without its unnumbered blank sides unless all are blank |
 
-It also tries generated blank sides with one mishap, and expects the same requests as if none were called blank.
+They also try generated blank sides with one mishap, and expect the same requests as if none were called blank.
 
-src/pages.tests loses every two files of three passes, in six orders of delivery, and checks that no image gets another page's companion. With none lost, it checks that each companion is paired if they keep their order, or if one is early or late by less than a pass.
+src/pairing.tests loses every two files of three passes, in six orders of delivery, and checks that no image gets another page's companion. With none lost, it checks that each companion is paired if they keep their order, or if one is early or late by less than a pass.
 
-src/numbering.tests checks, for layouts of up to three sheets, that their numbers are accepted just if a clean scan with the wanted sides filled would be published. src/clerk.tests mixes generated scans and layouts, and checks that each file stays in one place and that no gap is published.
+src/numbering.tests checks, for layouts of up to three sheets, that their numbers are accepted just if a clean trip with the wanted sides filled would be published. src/clerk.tests mixes generated trips and layouts, and checks that each file stays in one place and that no gap is published.
 
-src/main.tests tries a kill, a power cut and a failing disk while deeds are published, replaced, withdrawn and laid out, and while blank sides go in and out of `replaced/`. Under the same faults, a file that's moved back to the inbox is taken exactly once. It also checks that each image of a generated scan can be found in exactly one place. The scripts in test/ use real files and signals.
+src/main.tests tries a kill, a power cut and a failing disk while deeds are published, replaced, withdrawn and laid out, and while blank sides go in and out of `replaced/`. Under the same faults, a file that's moved back to the inbox is taken exactly once. It also checks that each image of a generated stack can be found in exactly one place. The scripts in test/ use real files and signals.
 
 ## Limits
-No program can see a fault that leaves no trace, such as a last or unnumbered sheet that's missed in both passes, a deed that loses one sheet's front and another's back with no number to show it, a blurred scan that arrives as a sound unnumbered page, or a separator that's missed in both passes where no number shows it. Nor can it tell another deed's sheet by its total if they have the same one, or either has none.
+In these cases the watcher can publish a deed wrongly, and the problem list may say nothing.
 
-The scanner is trusted about blank sides, so a faint page that no number tells of is left out if it's called blank. It's still in `replaced/`.
+**Some faults leave no trace in the files.**
+- A last or unnumbered sheet is missed in both passes.
+- A deed loses one sheet's front and another's back, and no number shows it.
+- A blurred scan arrives as a sound, unnumbered page.
+- A separator is missed in both passes, and no number shows it.
+- Another deed's sheet is in a rescan, and the two deeds have the same total, or either has none. Its pages can replace the deed's own, or be added at the end.
 
-A companion may come before or after its image, even across a restart of the counter, so long as it's there when the next separator is assembled. But once a name has been used in two passes, the watcher has to tell whose it is:
-- **It's in doubt, and the scan counts as spoiled,** if the companion comes in another pass that has no image of its name, and that pass has got as far as the name before, or goes on past it. If another page of that name lacks a file, it's also in doubt unless it comes straight before or after its image, in order with companions that are surely that pass's, or later in that same pass.
-- **It can go to the wrong image** if another file of that name is missing or hasn't come yet, and the companion is so early or late that it lands where the missing one belongs. That takes a delay of most of a pass, or one across a restart. It can also happen if the losses hide the restart itself: a pass has only one page or no image at all, or names have no counter.
+**A printed number is believed if nothing contradicts it.**
+- A number that's misread as another page's can replace that page. That happens straight after a stop, in a rescan with unequal passes, or in a rescan of a published deed with unnumbered backs.
+- A trip's highest number is taken for a misread if it's on the wrong side of its sheet. So `1, 2, 4, blank` is published without page 4 once sheet 2 is rescanned as `3, blank`.
+- Odd and even numbers decide where the bottom deed was turned over. If its last backs are missed, a last front with an even number can be taken for a back.
 
-A layout is taken on trust wherever no number contradicts it, so it can leave out an unnumbered sheet or put one in the wrong place.
+**The scanner is trusted about blank sides.** A faint page that no number tells of is left out if it's called blank, even if an earlier scan of it was good. It's still in `replaced/`.
 
-Two kinds of fault leave a trace that the watcher doesn't act on:
-- **A skip in the counter during a long stop is ignored,** since a scanner may skip at a jam or a new job. If both sides of a stack's last sheet are lost around the turn, its deed can be published without them.
-- **A number that nothing contradicts is believed.** One that's misread as another page's replaces that page if it comes straight after a stop, in a rescan with unequal passes, or in a rescan of a published deed with blank backs. And a highest number on the wrong side of its sheet is taken for a misread, so `1, 2, 4, blank` is published without page 4 once sheet 2 is rescanned as `3, blank`.
+**A layout is trusted wherever no number contradicts it.** It can leave out an unnumbered sheet, or put one in the wrong place.
+
+**A companion can go to the wrong image** once the counter has restarted and a name has been used twice. A companion may come before or after its image, so long as it's there when the next separator is assembled. When the watcher can't tell whose it is, it counts the scan as spoiled, and asks for the sheet again. But it can be fooled if another file of that name is missing, and the companion is so early or late that it lands in that file's place. That takes a delay of most of a pass, or one across a restart. It can also be fooled if it can't see the restart, because a pass has only one page or no image, or the names have no counter.
+
+**Files that are lost during a long stop aren't noticed,** since a scanner may skip numbers at a jam or a new job. If both sides of a stack's last sheet are lost around the turn, its deed can be published without them.
+
+## Finding your way in the code
+A file goes through these modules of src/, in this order. NOTES.md has the finer rules.
+
+| Modules | Their job |
+|-|-|
+| `watcher`, `inbox`, `archive` | Take each finished file from the inbox, and store it |
+| `office`, `ledger` | Save the watcher's state, and run the steps below on each batch |
+| `series`, `pairing`, `pages` | Match images with companions, and put them in order |
+| `stack`, `marks` | Cut a stack into trips, and decide whether a mark counts |
+| `passes`, `interleaving` | Take out second feeds, and say whether fronts and backs pair by position |
+| `placement`, `deed` | Plan where a trip's pages go, and keep each deed's record |
+| `layout`, `arrangement`, `numbering` | Read a clerk's layout, and check it |
+| `blanks`, `shelves`, `problems`, `show` | Make the folders, the problem list and the text of `--show` |
