@@ -79,5 +79,5 @@ README.md explains the words that are used here, such as *scan*, *pass* and *tri
 - A clean rescan still fills a layout after other rescans, unless one of them set all of its pages aside. No rescan fills a `?` so that the numbers could no longer fit.
 
 ### Folders
-- A deed's folder is rebuilt whenever the deed is scanned again, and may be after a crash, even if it was taken away. Anything that was added to it is then removed.
+- A deed's folder is rebuilt whenever the deed is scanned again, and may be after a crash, even if it was taken away.
 - Published files are hard links where possible, so copy one before editing it. Nothing is ever removed from `.store/scans`.

@@ -218,7 +218,7 @@ src/numbering.tests checks, for layouts of up to three sheets, that their number
 src/main.tests tries a kill, a power cut and a failing disk while deeds are published, replaced, withdrawn and laid out, and while blank sides go in and out of `replaced/`. Under the same faults, a file that's moved back to the inbox is taken exactly once. It also checks that each image of a generated stack can be found in exactly one place. The scripts in test/ use real files and signals.
 
 ## Limits
-In these cases the watcher can publish a deed wrongly, and the problem list may say nothing.
+In most of these cases the watcher can publish a deed wrongly, and the problem list says nothing.
 
 **Some faults leave no trace in the files.**
 - A last or unnumbered sheet is missed in both passes.
@@ -226,6 +226,15 @@ In these cases the watcher can publish a deed wrongly, and the problem list may 
 - A blurred scan arrives as a sound, unnumbered page.
 - A separator is missed in both passes, and no number shows it.
 - Another deed's sheet is in a rescan, and the two deeds have the same total, or either has none. Its pages can replace the deed's own, or be added at the end.
+
+**An unnumbered sheet can be mistaken for something else.**
+- If the scanner stops just after a plan in a one-sided deed, the numbers leave no room for the plan, so it's taken for a jam's scan. If a back is missed too, the deed is published without the plan, which is in `replaced/`.
+- In a deed with no numbers, a jam's scan that looks sound can stand in for a side that was missed in the same pass.
+- If a numbered sheet is left out, a plan beside it can be published as those pages. Scanning the missing sheet then replaces the plan.
+
+**Totals don't always keep deeds apart.**
+- A longer deed that's scanned under the wrong separator takes the place of that separator's deed, even a published one. The earlier pages are in `replaced/`.
+- A deed's first trip is published even if its pages have two different totals.
 
 **A printed number is believed if nothing contradicts it.**
 - A number that's misread as another page's can replace that page. That happens straight after a stop, in a rescan with unequal passes, or in a rescan of a published deed with unnumbered backs.
@@ -239,6 +248,12 @@ In these cases the watcher can publish a deed wrongly, and the problem list may 
 **A companion can go to the wrong image** once the counter has restarted and a name has been used twice. A companion may come before or after its image, so long as it's there when the next separator is assembled. When the watcher can't tell whose it is, it counts the scan as spoiled, and asks for the sheet again. But it can be fooled if another file of that name is missing, and the companion is so early or late that it lands in that file's place. That takes a delay of most of a pass, or one across a restart. It can also be fooled if it can't see the restart, because a pass has only one page or no image, or the names have no counter.
 
 **Files that are lost during a long stop aren't noticed,** since a scanner may skip numbers at a jam or a new job. If both sides of a stack's last sheet are lost around the turn, its deed can be published without them.
+
+**A file that's written slowly can be misread.** If an image is closed half written and the rest is added later, the second half can be published as the page. If the names have no counter, an image that's still open when the next one arrives can be published out of order.
+
+Two more limits don't harm a deed's pages:
+- A plan that's fed by hand holds its deed for as long as it stops both passes. In a one-sided deed, the list may then blame the count of backs, and not suggest the longer `--pause` that would help.
+- A file that someone adds to a deed's folder is deleted without a word when the folder is rebuilt, as it is after any rescan.
 
 ## Finding your way in the code
 A file goes through these modules of src/, in this order. NOTES.md has the finer rules.
